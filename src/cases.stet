@@ -1,17 +1,81 @@
-// The routes for a barrister's cases.
+// The routes for cases and their teams.
+import error
 import json { Json }
 import server/http { Created, Reply, Request, Response, SignedIn }
 import server/verbs { Verbs }
-import ./state { database, Title }
+import ./state { CaseSummary, database, Title }
 
-pub fn add_routes(edit router: http.Router<Text>) { router.write("POST /cases", open) }
+pub fn add_routes(edit router: http.Router<Text>) {
+  router.write("POST /cases", open)
+  router.read("GET /cases", list)
+  router.read("GET /cases/:id", show)
+  router.write("DELETE /cases/:id", delete)
+  router.write("POST /cases/:id/juniors", add_junior)
+  router.write("DELETE /cases/:id/juniors/:junior", remove_junior)
+}
 
 data NewCase is Json { title: Title }
-data CaseSummary is Json { id: Text, title: Text }
 
 fn open(caller: SignedIn<Text>, request: Request, new: NewCase) -> Response {
   database.write(request, caller, (state, tx) => {
     id = state.open_case(edit tx, new.title)
-    Created(CaseSummary { id, title: new.title }).respond()
+    Created(CaseSummary { id, title: new.title, role: :barrister }).respond()
+  })
+}
+
+type PageSize = Int where 1 <= it <= 200
+data WantedPage is http.Query { from: Text = "", limit: PageSize = 50 }
+
+data CaseList { cases: List<CaseSummary>, next: Text? }
+CaseList is Json { writes_null = true }
+
+fn list(caller: SignedIn<Text>, request: Request, wanted: WantedPage) -> CaseList {
+  database.read(request, state => {
+    page = state.cases_of(caller, wanted.from, wanted.limit)
+    CaseList { cases: page.items, next: page.next }
+  })
+}
+
+data Person is Json { id: Text, name: Text }
+data CaseDetails is Json { id: Text, title: Text, barrister: Person, juniors: List<Person> }
+
+// A member who has deleted their account is briefly still on their cases, but isn't found here.
+fn find_person(id: Str) -> Person? { Person { id, name: (try database.members().get(id)).name } }
+
+fn show(caller: SignedIn<Text>, request: Request, id: Str) -> CaseDetails {
+  case = database.read(request, state => state.case(state.seat(caller, id, :follow)))
+  CaseDetails {
+    id,
+    title: case.title,
+    barrister: error.found(find_person(case.barrister)),
+    juniors: case.juniors.filter_map(junior => find_person(junior)),
+  }
+}
+
+fn delete(caller: SignedIn<Text>, request: Request, id: Str) -> Response {
+  database.write(request, caller, (state, _) => {
+    state.delete_case(state.seat(caller, id, :lead))
+    http.empty(204)
+  })
+}
+
+data NewJunior is Json { name: Text }
+
+fn add_junior(caller: SignedIn<Text>, request: Request, id: Str, new: NewJunior) -> Response {
+  database.write(request, caller, (state, tx) => {
+    seat = state.seat(caller, id, :lead)
+    member = tx.members.by_name(new.name)
+      else fail error.bad_request("Nobody has joined by that name.", code: "no_such_member")
+    state.add_junior(seat, member.id)
+    Created(Person { id: member.id, name: member.name }).respond()
+  })
+}
+
+// Any junior may leave, but only the barrister may remove someone else.
+fn remove_junior(caller: SignedIn<Text>, request: Request, id: Str, junior: Str) -> Response {
+  database.write(request, caller, (state, tx) => {
+    seat = state.seat(caller, id, if junior == caller.id { :follow } else { :lead })
+    state.remove_junior(edit tx, seat, junior)
+    http.empty(204)
   })
 }

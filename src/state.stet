@@ -1,20 +1,30 @@
 // The stored data, and the rules that every change has to follow. The tables are private, so other
-// modules reach them only through the methods here.
+// modules reach them only through the methods here and in access.stet.
+part access
+
+import error
+import json { Json }
+import server/http
 import server/saved_state { Tx }
 import server/store
 
-pub const max_cases = 100  // for each barrister
+pub const max_cases = 100   // for each barrister
+pub const max_juniors = 20  // for each case
 
 pub type Title = Text
   where not it.is_blank() and it.char_count() <= 200, "must be 1 to 200 characters"
 
-// `barrister` is a member's id.
-pub data Case { title: Title, barrister: Text }
+// The team is listed by member id.
+pub data Case { title: Title, barrister: Text, juniors: List<Text> = [] }
 
-pub data CaseIndexes { barrister: store.Index<Text> }
+pub data CaseIndexes { barrister: store.Index<Text>, member: store.Index<Text> }
 
 pub CaseIndexes is store.Indexes<Text, Case> {
-  fn add_keys(edit self, _id: Text, case: Case) { @barrister.add(case.barrister) }
+  fn add_keys(edit self, _id: Text, case: Case) {
+    @barrister.add(case.barrister)
+    @member.add(case.barrister)
+    for junior in case.juniors { @member.add(junior) }
+  }
 }
 
 pub type State { cases: store.Table<Text, Case, store.InMemory, CaseIndexes> = store.Table() }
@@ -29,9 +39,11 @@ pub State is saved_state.Stored {
   fn rules(before: State, after: State, edit tx: Tx) {
     State { cases } = after  // A new table won't compile until it's listed here.
 
-    only_own_cases = cases.all_old_rows(before.cases, case => case.barrister == tx.user_id)
-      and cases.all_new_values(before.cases, case => case.barrister, id => id == tx.user_id)
-    tx.guard_rule("only its barrister can change a case", only_own_cases)
+    only_own_cases = cases.all_changes(before.cases, (_, old_case, new_case) => {
+      is_allowed_change(old_case, new_case, tx.user_id)
+    })
+
+    tx.guard_rule("only its barrister can change a case, but a junior can leave", only_own_cases)
 
     tx.guard_rule(
       "a barrister has at most 100 cases",
@@ -41,6 +53,20 @@ pub State is saved_state.Stored {
   }
 }
 
+fn is_allowed_change(old_case: Case?, new_case: Case?, member_id: Str) -> Bool {
+  match (old_case, new_case) {
+    (some(was), some(now)) if was.barrister != member_id => now == was.without_junior(member_id)
+    (_, some(case)) | (some(case), none) => case.barrister == member_id
+    (none, none) => true
+  }
+}
+
+fn Case.without_junior(self, member_id: Str) -> Case {
+  Case { ..self, juniors: @juniors.filter(junior => junior != member_id) }
+}
+
+// ## Cases and their teams
+
 // Returns the new case's id.
 pub fn State.open_case(edit self, edit tx: Tx, title: Title) -> Text {
   id = tx.new_id()
@@ -48,7 +74,48 @@ pub fn State.open_case(edit self, edit tx: Tx, title: Title) -> Text {
   id
 }
 
-// Deletes a removed member's cases. The library calls it as that member.
-pub fn State.remove_member(edit self, edit tx: Tx, _member_id: Str) {
-  for id in @cases.all_with_key(it => it.barrister, tx.user_id).keys() { @cases.remove(id) }
+pub fn State.case(self, seat: Seat) -> Case {
+  @cases.get(seat.case_id) else panic("a Seat is only made for a case that exists")
+}
+
+pub fn State.add_junior(edit self, seat: Seat, member_id: Str) {
+  var case = @case(seat)
+  if case.role_of(member_id) is not none {
+    fail error.conflict("They're already on this case.", code: "already_on_team")
+  }
+
+  if case.juniors.size >= max_juniors {
+    fail error.conflict("A case has at most {max_juniors} juniors.", code: "too_many_juniors")
+  }
+
+  case.juniors.push(member_id)
+  @cases.put(seat.case_id, case)
+}
+
+pub fn State.remove_junior(edit self, edit tx: Tx, seat: Seat, member_id: Str) {
+  case = @case(seat)
+  if not case.juniors.has(member_id) { fail error.not_found() }
+  @cases.put(seat.case_id, case.without_junior(member_id))
+  tx.withhold_stored_responses(member_id)
+}
+
+pub fn State.delete_case(edit self, seat: Seat) { @remove_case(seat.case_id) }
+
+fn State.remove_case(edit self, id: Str) {
+  State { cases: _ } = self  // A new table won't compile until it's listed here.
+  @cases.remove(id)
+}
+
+// Takes a removed member off one case, and deletes the case if it's theirs. The library calls this
+// as that member, until it returns false.
+pub fn State.forget_member(edit self, edit tx: Tx, _member_id: Str) -> Bool {
+  [(id, case)] =
+    @cases.all_with_key(it => it.member, tx.user_id).limit(1).to_list() else return false
+  if case.barrister == tx.user_id {
+    @remove_case(id)
+  } else {
+    @cases.put(id, case.without_junior(tx.user_id))
+  }
+
+  true
 }

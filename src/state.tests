@@ -1,15 +1,15 @@
 // These tests break each rule in `State.rules` on purpose. The routes never do, so nothing else
 // would notice if a rule were weakened or removed.
 
-// Ann has one case.
+// Ann has one case, with Jo and Kit as her juniors.
 fn sample_state() -> State {
   var state = State {}
-  add_case(edit state, "c", "ann")
+  add_case(edit state, "c", "ann", ["jo", "kit"])
   state
 }
 
-fn add_case(edit state: State, id: Str, barrister: Str) {
-  state.cases.put(id, Case { title: "Hale v Marsh", barrister })
+fn add_case(edit state: State, id: Str, barrister: Str, take juniors: List<Text> = []) {
+  state.cases.put(id, Case { title: "Hale v Marsh", barrister, juniors })
 }
 
 // Returns whether the rules let `user_id` make this edit to the sample.
@@ -28,6 +28,14 @@ test "only its barrister can change a case" {
   expect not is_allowed("bo", state => add_case(edit state, "d", "ann"))
 }
 
+test "a junior can leave a case, and change nothing else about it" {
+  expect is_allowed("jo", state => add_case(edit state, "c", "ann", ["kit"]))
+  expect not is_allowed("jo", state => add_case(edit state, "c", "ann", ["jo"]))
+  expect not is_allowed("jo", state => add_case(edit state, "c", "jo", ["kit"]))
+  expect not is_allowed("jo", state => state.cases.remove("c"))
+  expect not is_allowed("bo", state => add_case(edit state, "c", "ann", ["jo", "kit", "bo"]))
+}
+
 test "a barrister has at most 100 cases" {
   expect is_allowed("ann", state => for i in 1..100 { add_case(edit state, "{i}", "ann") })
   expect not is_allowed("ann", state => for i in 1..101 { add_case(edit state, "{i}", "ann") })
@@ -35,7 +43,8 @@ test "a barrister has at most 100 cases" {
 
 test "a removed member's cases are deleted, and nobody else's are" {
   var state = sample_state(), tx = saved_state.fake_tx("ann", Moment.epoch())
-  add_case(edit state, "d", "bo")
-  state.remove_member(edit tx, "ann")
+  add_case(edit state, "d", "bo", ["ann"])
+  while state.forget_member(edit tx, "ann") {}
   expect state.cases.all().keys() == ["d"]
+  expect state.cases.get("d") is some(case) and case.juniors.is_empty()
 }

@@ -1,0 +1,58 @@
+// Who may do what. Every method that reads or changes a case takes a Seat, and only this file makes
+// one.
+part of state
+
+pub type Role = barrister | junior
+
+// `follow` is reading anything about the case, and `mark` is marking an answer or striking it out.
+// `lead` is everything else.
+pub type Action = follow | mark | lead
+
+table may(role: Role, action: Action) -> Bool {
+  :barrister | _                => true
+  :junior    | :follow or :mark => true
+  :junior    | :lead            => false
+}
+
+// A member's place on one case's team.
+pub check Seat { pub readonly case_id: Text, pub readonly role: Role }
+
+fn Case.role_of(self, member_id: Str) -> Role? {
+  if @barrister == member_id {
+    :barrister
+  } else if @juniors.has(member_id) {
+    :junior
+  } else {
+    none
+  }
+}
+
+// Someone else's case gets 404, as if it didn't exist.
+pub fn State.seat(self, caller: http.SignedIn<Text>, case_id: Str, action: Action) -> Seat {
+  claim succeeds
+    == (@cases.row(case_id) is some(found)
+      and (found.barrister == caller.id or (found.juniors.has(caller.id) and action != :lead)))
+  claim if succeeds { result.case_id == case_id }
+
+  case = error.found(@cases.get(case_id))
+  role = error.found(case.role_of(caller.id))
+  if not may(role, action) {
+    fail error.forbidden("Only the case's barrister can do that.", code: "barrister_only")
+  }
+
+  Seat { case_id, role }
+}
+
+pub data CaseSummary is Json { id: Text, title: Text, role: Role }
+
+// One page of the cases that the caller is on, oldest first.
+pub fn State.cases_of(
+  self,
+  caller: http.SignedIn<Text>,
+  cursor: Str,
+  limit: Size,
+) -> store.Page<CaseSummary> {
+  @cases.all_with_key(it => it.member, caller.id).page(cursor, limit, (id, case) => {
+    CaseSummary { id, title: case.title, role: try case.role_of(caller.id) }
+  })
+}
