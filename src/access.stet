@@ -27,6 +27,10 @@ fn Case.role_of(self, member_id: Str) -> Role? {
   }
 }
 
+fn State.allows(self, member_id: Str, case_id: Str, action: Action) -> Bool {
+  @cases.get(case_id) is some(case) and case.role_of(member_id) is some(role) and may(role, action)
+}
+
 // Someone else's case gets 404, as if it didn't exist.
 pub fn State.seat(self, caller: http.SignedIn<Text>, case_id: Str, action: Action) -> Seat {
   claim succeeds

@@ -1,8 +1,9 @@
-// The routes for cases and their teams.
+// The routes for cases, their teams and their outlines.
 import error
 import json { Json }
 import server/http { Created, Reply, Request, Response, SignedIn }
 import server/verbs { Verbs }
+import ./outline { Draft, Outline }
 import ./state { CaseSummary, database, Title }
 
 pub fn add_routes(edit router: http.Router<Text>) {
@@ -12,6 +13,10 @@ pub fn add_routes(edit router: http.Router<Text>) {
   router.write("DELETE /cases/:id", delete)
   router.write("POST /cases/:id/juniors", add_junior)
   router.write("DELETE /cases/:id/juniors/:junior", remove_junior)
+  router.read("GET /cases/:id/outline", show_outline)
+  router.with(http.Options { max_body: 2_000_000 }, group => {
+    group.write("PUT /cases/:id/outline", set_outline)
+  })
 }
 
 data NewCase is Json { title: Title }
@@ -76,6 +81,18 @@ fn remove_junior(caller: SignedIn<Text>, request: Request, id: Str, junior: Str)
   database.write(request, caller, (state, tx) => {
     seat = state.seat(caller, id, if junior == caller.id { :follow } else { :lead })
     state.remove_junior(edit tx, seat, junior)
+    http.empty(204)
+  })
+}
+
+fn show_outline(caller: SignedIn<Text>, request: Request, id: Str) -> Draft {
+  database.read(request, state => state.outline(state.seat(caller, id, :follow)).to_draft())
+}
+
+fn set_outline(caller: SignedIn<Text>, request: Request, id: Str, draft: Draft) -> Response {
+  outline = Outline(draft)
+  database.write(request, caller, (state, _) => {
+    state.set_outline(state.seat(caller, id, :lead), outline)
     http.empty(204)
   })
 }

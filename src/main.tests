@@ -3,6 +3,7 @@ import json
 import server/access_test { Customer }
 import server/request_search
 import server/scenarios { TestClient, anonymous, as_user, day, kill, start, wait }
+import ./samples { sale_json }
 
 fn with_server(scenario: fn()) { scenarios.run(main, scenario) }
 
@@ -94,6 +95,23 @@ test "an old session needs the password to delete the account" with scenarios {
   })
 }
 
+// ## Outlines
+
+test "the barrister saves an outline, and her junior can only read it" with scenarios {
+  with_server(() => {
+    (ann, jo) = (sign_up("ann"), sign_up("jo"))
+    case = open_case(ann)
+    _ = add_junior(ann, case, "jo")
+    expect jo.get("{case}/outline").int_at("topics.size") == 0
+    expect jo.put("{case}/outline", sale_json).status() == 403
+    expect ann.put("{case}/outline", sale_json).status() == 204
+
+    refused = ann.put("{case}/outline", sale_json.replace(`["driver"]`, `["nobody"]`))
+    expect refused.status() == 400 and refused.text_at("field") == "topics[5].witnesses[0]"
+    expect jo.get("{case}/outline").text_at("topics.5.witnesses.0") == "driver"
+  })
+}
+
 // ## Every route
 // These tests find each route by themselves.
 
@@ -101,6 +119,7 @@ fn set_up_chambers(name: Str) -> Customer {
   (barrister, junior, spare) = (sign_up(name), sign_up("{name}-junior"), sign_up("{name}-spare"))
   case = open_case(barrister)
   _ = add_junior(barrister, case, "{name}-junior")
+  expect barrister.put("{case}/outline", sale_json.replace("Cara", name)).status() == 204
   spares_place = add_junior(barrister, case, "{name}-spare")
   Customer {
     people: [barrister, junior],

@@ -7,6 +7,7 @@ import json { Json }
 import server/http
 import server/saved_state { Tx }
 import server/store
+import ./outline { Outline }
 
 pub const max_cases = 100   // for each barrister
 pub const max_juniors = 20  // for each case
@@ -27,7 +28,12 @@ pub CaseIndexes is store.Indexes<Text, Case> {
   }
 }
 
-pub type State { cases: store.Table<Text, Case, store.InMemory, CaseIndexes> = store.Table() }
+// Every key is a case's id, or begins with one.
+pub type State {
+  cases: store.Table<Text, Case, store.InMemory, CaseIndexes> = store.Table(),
+  outlines: store.Table<Text, Outline> = store.Table(),
+}
+
 pub State is store.Tables
 
 pub const database = saved_state.Database<State>.new()
@@ -37,13 +43,21 @@ pub State is saved_state.Stored {
 
   // This runs after every change, whichever route made it. If a rule is broken, nothing is saved.
   fn rules(before: State, after: State, edit tx: Tx) {
-    State { cases } = after  // A new table won't compile until it's listed here.
+    State { cases, outlines } = after  // A new table won't compile until it's listed here.
 
     only_own_cases = cases.all_changes(before.cases, (_, old_case, new_case) => {
       is_allowed_change(old_case, new_case, tx.user_id)
     })
 
     tx.guard_rule("only its barrister can change a case, but a junior can leave", only_own_cases)
+
+    only_own_outlines =
+      outlines.all_changes(before.outlines, (id, _, _) => before.allows(tx.user_id, id, :lead))
+    tx.guard_rule("only its barrister can change an outline", only_own_outlines)
+
+    nothing_is_left =
+      cases.all_changes(before.cases, (id, _, _) => { cases.has(id) or not outlines.has(id) })
+    tx.guard_rule("a deleted case leaves nothing behind", nothing_is_left)
 
     tx.guard_rule(
       "a barrister has at most 100 cases",
@@ -102,8 +116,9 @@ pub fn State.remove_junior(edit self, edit tx: Tx, seat: Seat, member_id: Str) {
 pub fn State.delete_case(edit self, seat: Seat) { @remove_case(seat.case_id) }
 
 fn State.remove_case(edit self, id: Str) {
-  State { cases: _ } = self  // A new table won't compile until it's listed here.
+  State { cases: _, outlines: _ } = self  // A new table won't compile until it's listed here.
   @cases.remove(id)
+  @outlines.remove(id)
 }
 
 // Takes a removed member off one case, and deletes the case if it's theirs. The library calls this
@@ -118,4 +133,15 @@ pub fn State.forget_member(edit self, edit tx: Tx, _member_id: Str) -> Bool {
   }
 
   true
+}
+
+// ## Outlines
+
+// A case's outline is empty until its barrister saves one.
+pub fn State.outline(self, seat: Seat) -> Outline {
+  @outlines.get(seat.case_id) else Outline.empty()
+}
+
+pub fn State.set_outline(edit self, seat: Seat, take outline: Outline) {
+  @outlines.put(seat.case_id, outline)
 }

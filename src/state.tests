@@ -1,10 +1,12 @@
 // These tests break each rule in `State.rules` on purpose. The routes never do, so nothing else
 // would notice if a rule were weakened or removed.
+import ./samples { outline_of, sale_json }
 
 // Ann has one case, with Jo and Kit as her juniors.
 fn sample_state() -> State {
   var state = State {}
   add_case(edit state, "c", "ann", ["jo", "kit"])
+  state.outlines.put("c", Outline.empty())
   state
 }
 
@@ -22,8 +24,8 @@ fn is_allowed(user_id: Str, make_edit: fn(edit State)) -> Bool {
 }
 
 test "only its barrister can change a case" {
-  expect is_allowed("ann", state => state.cases.remove("c"))
-  expect not is_allowed("bo", state => state.cases.remove("c"))
+  expect is_allowed("ann", state => state.remove_case("c"))
+  expect not is_allowed("bo", state => state.remove_case("c"))
   expect not is_allowed("bo", state => add_case(edit state, "c", "bo"))
   expect not is_allowed("bo", state => add_case(edit state, "d", "ann"))
 }
@@ -32,8 +34,18 @@ test "a junior can leave a case, and change nothing else about it" {
   expect is_allowed("jo", state => add_case(edit state, "c", "ann", ["kit"]))
   expect not is_allowed("jo", state => add_case(edit state, "c", "ann", ["jo"]))
   expect not is_allowed("jo", state => add_case(edit state, "c", "jo", ["kit"]))
-  expect not is_allowed("jo", state => state.cases.remove("c"))
+  expect not is_allowed("jo", state => state.remove_case("c"))
   expect not is_allowed("bo", state => add_case(edit state, "c", "ann", ["jo", "kit", "bo"]))
+}
+
+test "only its barrister can change an outline" {
+  expect is_allowed("ann", state => state.outlines.put("c", outline_of(sale_json)))
+  expect not is_allowed("jo", state => state.outlines.put("c", outline_of(sale_json)))
+  expect not is_allowed("ann", state => state.outlines.put("d", outline_of(sale_json)))
+}
+
+test "a deleted case leaves nothing behind" {
+  expect not is_allowed("ann", state => state.cases.remove("c"))
 }
 
 test "a barrister has at most 100 cases" {

@@ -1,0 +1,31 @@
+// An outline that many tests share.
+import json
+import ./outline { Draft, Outline }
+
+// The sale can be shown by the contract, which the clerk has to recognize first, or else by a
+// handshake that only the driver saw. Two witnesses know of the delivery.
+pub const sale_json = `
+  {
+    "witnesses": [
+      {"id": "clerk", "name": "Cara Clerk", "minutes": 10},
+      {"id": "driver", "name": "Dev Driver", "minutes": 10}
+    ],
+    "topics": [
+      {"id": "delivered", "text": "The goods arrived", "witnesses": ["clerk", "driver"]},
+      {"id": "late", "text": "They arrived late", "witnesses": ["clerk"]},
+      {"id": "signature", "text": "She knows the signature", "witnesses": ["clerk"]},
+      {"id": "contract", "kind": "exhibit", "text": "The contract", "witnesses": ["clerk"],
+        "preliminaries": ["signature"], "minutes": 3},
+      {"id": "price", "text": "It names a price", "witnesses": ["clerk"],
+        "preliminaries": ["contract"]},
+      {"id": "handshake", "text": "They shook hands on it", "witnesses": ["driver"]}
+    ],
+    "claims": [
+      {"id": "sale", "text": "There was a sale", "lines": [["price"], ["handshake"]]},
+      {"id": "delivery", "text": "It was delivered", "lines": [["delivered"]]},
+      {"id": "delay", "text": "It was late", "is_required": false, "lines": [["late"]]}
+    ]
+  }
+  `
+
+pub fn outline_of(text: Str) -> Outline { Outline(json.decode<Draft>(text)) }
