@@ -1,5 +1,6 @@
 // An outline that many tests share.
 import json
+import ./evidence { Answer, Evidence, Mark }
 import ./outline { Draft, Outline }
 
 // The sale can be shown by the contract, which the clerk has to recognize first, or else by a
@@ -29,3 +30,15 @@ pub const sale_json = `
   `
 
 pub fn outline_of(text: Str) -> Outline { Outline(json.decode<Draft>(text)) }
+
+// Reads an answer such as "clerk admitted signature", which may end in " struck".
+pub fn answer_of(line: Str) -> Answer {
+  words = line.words().list()
+  mark = Mark.from_name(words[1]) else panic("the second word is a mark")
+  Answer { witness: words[0], topic: words[2], mark, minutes: 1, is_struck: words.has("struck") }
+}
+
+// The sale's evidence after these answers.
+pub fn sale_after(answers: [Str]) -> Evidence {
+  Evidence(outline_of(sale_json), answers.map(line => answer_of(line)))
+}
