@@ -28,8 +28,8 @@ fn open(caller: SignedIn<Text>, request: Request, new: NewCase) -> Response {
   })
 }
 
-type PageSize = Int where 1 <= it <= 200
-data WantedPage is http.Query { from: Text = "", limit: PageSize = 50 }
+pub type PageSize = Int where 1 <= it <= 200
+pub data WantedPage is http.Query { from: Text = "", limit: PageSize = 50 }
 
 data CaseList { cases: List<CaseSummary>, next: Text? }
 CaseList is Json { writes_null = true }

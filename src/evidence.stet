@@ -1,5 +1,6 @@
 // What the answers so far establish. Nothing here is stored: it's all worked out afresh from the
 // answers, so no conclusion can outlive the answers that it came from.
+import json { Json }
 import ./outline { Claim, Id, Minutes, Outline, Topic }
 
 // For an exhibit, `admitted` means that it was received in evidence.
@@ -19,6 +20,8 @@ pub data Answer {
   minutes: Minutes,
   is_struck: Bool = false,
 }
+
+pub Answer is Json  // The team may see all of it.
 
 // An answer stands if it's a witness's last word on a topic, leaving out what's been struck.
 pub spec fn stands(answers: [Answer], at: Int) -> Bool {

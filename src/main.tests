@@ -1,9 +1,11 @@
 // These tests run the real server on a simulated network, disk and clock.
 import json
+import tasks
 import server/access_test { Customer }
 import server/request_search
-import server/scenarios { TestClient, anonymous, as_user, day, kill, start, wait }
-import ./samples { sale_json }
+import server/scenarios { Reply, TestClient, anonymous, as_user, day, kill, start, wait }
+import ./evidence { Answer }
+import ./samples { answer_of, sale_json }
 
 fn with_server(scenario: fn()) { scenarios.run(main, scenario) }
 
@@ -112,6 +114,93 @@ test "the barrister saves an outline, and her junior can only read it" with scen
   })
 }
 
+// ## In court
+
+data Court { barrister: TestClient, junior: TestClient, case: Text }
+
+// The sale is being tried, and the clerk is in the box.
+fn open_court() -> Court {
+  (barrister, junior) = (sign_up("ann"), sign_up("jo"))
+  case = open_case(barrister)
+  _ = add_junior(barrister, case, "jo")
+  expect barrister.put("{case}/outline", sale_json).status() == 204
+  court = Court { barrister, junior, case }
+  expect court.call("clerk").status() == 204
+  court
+}
+
+fn Court.get(self, path: Str) -> Reply { @barrister.get("{@case}/{path}") }
+
+fn Court.call(self, witness: Str) -> Reply {
+  @barrister.post("{@case}/witnesses/{witness}/call", "")
+}
+
+// The junior marks an answer such as "clerk admitted signature".
+fn Court.mark(self, line: Str) -> Reply { @junior.post("{@case}/answers", answer_json(line)) }
+
+fn answer_json(line: Str) -> Text {
+  Answer { witness, topic, mark, .. } = answer_of(line)
+  json.object().put("witness", witness).put("topic", topic).put("mark", mark.name).finish()
+}
+
+test "only the barrister calls a witness, and only one at a time" with scenarios {
+  with_server(() => {
+    court = open_court()
+    expect court.call("clerk").status() == 204
+    expect court.call("driver").text_at("error") == "box_occupied"
+    expect court.call("nobody").status() == 404
+    expect court.junior.post("{court.case}/witnesses/clerk/call", "").status() == 403
+  })
+}
+
+test "answers are numbered, and are only taken from a witness who has been called" with scenarios {
+  with_server(() => {
+    court = open_court()
+    expect court.mark("clerk admitted signature").int_at("number") == 1
+    expect court.mark("driver admitted delivered").text_at("error") == "not_called"
+    expect court.mark("clerk admitted nothing").text_at("field") == "topic"
+    expect court.mark("clerk denied contract").int_at("minutes") == 3
+
+    kill()
+    start([])
+    first = court.get("answers?limit=1")
+    expect first.text_at("answers.0.topic") == "signature"
+    expect court.get("answers?from={first.text_at("next")}").int_at("answers.0.number") == 2
+  })
+}
+
+test "a new outline has to keep the witnesses and topics that are on the record" with scenarios {
+  with_server(() => {
+    court = open_court()
+    _ = court.mark("clerk admitted signature")
+    for (id, status) in [("clerk", 409), ("signature", 409), ("driver", 204), ("price", 204)] {
+      renamed = sale_json.replace("\"{id}\"", `"other"`)
+      expect court.barrister.put("{court.case}/outline", renamed).status() == status
+    }
+  })
+}
+
+fn Court.mark_with_key(self, key: Int) -> Reply {
+  member = if key % 2 == 0 { @junior } else { @barrister }
+  member.with_header("idempotency-key", "key-{key}")
+    .post("{@case}/answers", answer_json("clerk admitted late"))
+}
+
+test "whatever fails, answers that are marked at once are each kept once" with scenarios {
+  set_time_limit(5m)
+  with_server(() => {
+    court = open_court()
+    replies = simulate(() => tasks.map_index(3, key => court.mark_with_key(key)))
+    saved = court.get("answers").int_at("answers.size")
+    expect replies.all(reply => reply.end is not :status(201) or reply.int_at("number") <= saved)
+
+    // Someone who got no reply can't tell if their answer was saved, so they try again.
+    numbers = tasks.map_index(3, key => court.mark_with_key(key).int_at("number"))
+    expect numbers.sorted() == [1, 2, 3]
+    expect court.get("answers").int_at("answers.size") == 3
+  })
+}
+
 // ## Every route
 // These tests find each route by themselves.
 
@@ -120,6 +209,9 @@ fn set_up_chambers(name: Str) -> Customer {
   case = open_case(barrister)
   _ = add_junior(barrister, case, "{name}-junior")
   expect barrister.put("{case}/outline", sale_json.replace("Cara", name)).status() == 204
+  court = Court { barrister, junior, case }
+  expect court.call("clerk").status() == 204
+  expect court.mark("clerk admitted signature").status() == 201
   spares_place = add_junior(barrister, case, "{name}-spare")
   Customer {
     people: [barrister, junior],

@@ -135,3 +135,9 @@ fn check_references(field: Str, ids: [Id], known: Set<Text>) {
 pub fn Outline.to_draft(self) -> Draft {
   Draft { witnesses: @witnesses, topics: @topics, claims: @claims }
 }
+
+pub fn Outline.witness(self, id: Str) -> read Witness? {
+  @witnesses.first_where(witness => witness.id == id)
+}
+
+pub fn Outline.topic(self, id: Str) -> read Topic? { @topics.first_where(topic => topic.id == id) }

@@ -7,10 +7,13 @@ import json { Json }
 import server/http
 import server/saved_state { Tx }
 import server/store
+import ./evidence { Answer }
+import ./hearing { Hearing }
 import ./outline { Outline }
 
-pub const max_cases = 100   // for each barrister
-pub const max_juniors = 20  // for each case
+pub const max_cases = 100       // for each barrister
+pub const max_juniors = 20      // for each case
+pub const max_answers = 10_000  // for each case
 
 pub type Title = Text
   where not it.is_blank() and it.char_count() <= 200, "must be 1 to 200 characters"
@@ -32,6 +35,8 @@ pub CaseIndexes is store.Indexes<Text, Case> {
 pub type State {
   cases: store.Table<Text, Case, store.InMemory, CaseIndexes> = store.Table(),
   outlines: store.Table<Text, Outline> = store.Table(),
+  hearings: store.Table<Text, Hearing> = store.Table(),
+  answers: store.Table<(Text, Int), Answer> = store.Table(),  // numbered from 1, with no gaps
 }
 
 pub State is store.Tables
@@ -43,7 +48,8 @@ pub State is saved_state.Stored {
 
   // This runs after every change, whichever route made it. If a rule is broken, nothing is saved.
   fn rules(before: State, after: State, edit tx: Tx) {
-    State { cases, outlines } = after  // A new table won't compile until it's listed here.
+    // A new table won't compile until it's listed here.
+    State { cases, outlines, hearings, answers } = after
 
     only_own_cases = cases.all_changes(before.cases, (_, old_case, new_case) => {
       is_allowed_change(old_case, new_case, tx.user_id)
@@ -55,8 +61,24 @@ pub State is saved_state.Stored {
       outlines.all_changes(before.outlines, (id, _, _) => before.allows(tx.user_id, id, :lead))
     tx.guard_rule("only its barrister can change an outline", only_own_outlines)
 
-    nothing_is_left =
-      cases.all_changes(before.cases, (id, _, _) => { cases.has(id) or not outlines.has(id) })
+    only_own_hearings =
+      hearings.all_changes(before.hearings, (id, _, _) => before.allows(tx.user_id, id, :lead))
+    tx.guard_rule("only its barrister can call or finish with a case's witness", only_own_hearings)
+
+    only_own_answers =
+      answers.all_changes(before.answers, ((id, _), _, _) => before.allows(tx.user_id, id, :mark))
+    tx.guard_rule("only its team can mark a case's answers", only_own_answers)
+
+    answers_are_kept = answers.all_changes(before.answers, ((id, _), old_answer, _) => {
+      old_answer is none or not cases.has(id)
+    })
+
+    tx.guard_rule("an answer is never lost or rewritten", answers_are_kept)
+
+    nothing_is_left = cases.all_changes(before.cases, (id, _, _) => {
+      cases.has(id) or not (outlines.has(id) or hearings.has(id) or answers.count_under(id) > 0)
+    })
+
     tx.guard_rule("a deleted case leaves nothing behind", nothing_is_left)
 
     tx.guard_rule(
@@ -116,9 +138,12 @@ pub fn State.remove_junior(edit self, edit tx: Tx, seat: Seat, member_id: Str) {
 pub fn State.delete_case(edit self, seat: Seat) { @remove_case(seat.case_id) }
 
 fn State.remove_case(edit self, id: Str) {
-  State { cases: _, outlines: _ } = self  // A new table won't compile until it's listed here.
+  // A new table won't compile until it's listed here.
+  State { cases: _, outlines: _, hearings: _, answers: _ } = self
   @cases.remove(id)
   @outlines.remove(id)
+  @hearings.remove(id)
+  _ = @answers.remove_range(:under(id))
 }
 
 // Takes a removed member off one case, and deletes the case if it's theirs. The library calls this
@@ -142,6 +167,59 @@ pub fn State.outline(self, seat: Seat) -> Outline {
   @outlines.get(seat.case_id) else Outline.empty()
 }
 
+// An outline may change during the trial, as long as the record still makes sense.
 pub fn State.set_outline(edit self, seat: Seat, take outline: Outline) {
+  hearing = @hearing(seat)
+  for witness in @outline(seat).witnesses {
+    if hearing.stage(witness.id) != :waiting and outline.witness(witness.id) is none {
+      fail error.conflict(
+        "A witness who has been called has to stay in the outline.",
+        code: "witness_in_use",
+      )
+    }
+  }
+
+  topic_ids = Set.of(outline.topics.map(topic => topic.id))
+  if @answers.all()
+        .under(seat.case_id)
+        .values()
+        .find_where(answer => not topic_ids.has(answer.topic))
+      is some(at) {
+    fail error.conflict(
+      "The topic of answer {at + 1} has to stay in the outline.",
+      code: "topic_in_use",
+    )
+  }
+
   @outlines.put(seat.case_id, outline)
+}
+
+// ## Witnesses and their answers
+
+pub fn State.hearing(self, seat: Seat) -> Hearing { @hearings.get(seat.case_id) else Hearing() }
+
+pub fn State.call_witness(edit self, seat: Seat, witness: Str) {
+  var hearing = @hearing(seat)
+  hearing.call(@outline(seat), witness)
+  @hearings.put(seat.case_id, hearing)
+}
+
+// Returns the answer's number.
+pub fn State.add_answer(edit self, seat: Seat, take answer: Answer) -> Int {
+  if @hearing(seat).stage(answer.witness) == :waiting {
+    fail error.conflict("That witness hasn't been called.", code: "not_called")
+  }
+
+  number = @answers.count_under(seat.case_id) + 1
+  if number > max_answers {
+    fail error.conflict("A case has at most {max_answers} answers.", code: "too_many_answers")
+  }
+
+  @answers.insert((seat.case_id, number), answer)
+  number
+}
+
+// One page of the answers, with their numbers.
+pub fn State.answer_page(self, seat: Seat, cursor: Str, limit: Size) -> store.Page<(Int, Answer)> {
+  @answers.all().under(seat.case_id).page(cursor, limit, ((_, number), answer) => (number, answer))
 }

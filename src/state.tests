@@ -1,12 +1,14 @@
 // These tests break each rule in `State.rules` on purpose. The routes never do, so nothing else
 // would notice if a rule were weakened or removed.
-import ./samples { outline_of, sale_json }
+import ./samples { answer_of, outline_of, sale_json }
 
-// Ann has one case, with Jo and Kit as her juniors.
+// Ann has one case, with Jo and Kit as her juniors, and one answer.
 fn sample_state() -> State {
   var state = State {}
   add_case(edit state, "c", "ann", ["jo", "kit"])
   state.outlines.put("c", Outline.empty())
+  state.hearings.put("c", Hearing())
+  state.answers.put(("c", 1), answer_of("clerk admitted late"))
   state
 }
 
@@ -44,7 +46,28 @@ test "only its barrister can change an outline" {
   expect not is_allowed("ann", state => state.outlines.put("d", outline_of(sale_json)))
 }
 
+test "only its barrister can change who is in the box" {
+  expect is_allowed("ann", state => state.hearings.remove("c"))
+  expect not is_allowed("jo", state => state.hearings.remove("c"))
+}
+
+test "only its team can mark a case's answers" {
+  answer = answer_of("clerk denied late")
+  expect is_allowed("jo", state => state.answers.put(("c", 2), answer))
+  expect not is_allowed("bo", state => state.answers.put(("c", 2), answer))
+}
+
+test "an answer is never lost or rewritten" {
+  expect not is_allowed("ann", state => state.answers.remove(("c", 1)))
+  expect not is_allowed("ann", state => state.answers.put(("c", 1), answer_of("clerk denied late")))
+}
+
 test "a deleted case leaves nothing behind" {
+  expect not is_allowed("ann", state => {
+    state.remove_case("c")
+    state.answers.put(("c", 1), answer_of("clerk admitted late"))
+  })
+
   expect not is_allowed("ann", state => state.cases.remove("c"))
 }
 

@@ -1,0 +1,70 @@
+// The routes that are used in court.
+import error
+import format
+import json { Json }
+import server/http { Created, Reply, Request, Response, SignedIn }
+import server/verbs { Verbs }
+import ./cases { WantedPage }
+import ./evidence { Answer, Mark, Reference, Words }
+import ./outline { Id, Minutes }
+import ./state { database }
+
+pub fn add_routes(edit router: http.Router<Text>) {
+  router.write("POST /cases/:id/witnesses/:witness/call", call)
+  router.write("POST /cases/:id/answers", mark)
+  router.read("GET /cases/:id/answers", list_answers)
+}
+
+fn call(caller: SignedIn<Text>, request: Request, id: Str, witness: Str) -> Response {
+  database.write(request, caller, (state, _) => {
+    state.call_witness(state.seat(caller, id, :lead), witness)
+    http.empty(204)
+  })
+}
+
+// This names its witness, so that an answer that's marked late can't be put down to the next one.
+data NewAnswer is Json {
+  witness: Id,
+  topic: Id,
+  mark: Mark,
+  reference: Reference = "",
+  words: Words = "",
+  minutes: Minutes? = none,  // If this is left out, it took as long as the outline allows.
+}
+
+data NumberedAnswer is Json { number: Int, answer: format.Flat<Answer> }
+
+fn mark(caller: SignedIn<Text>, request: Request, id: Str, new: NewAnswer) -> Response {
+  database.write(request, caller, (state, _) => {
+    seat = state.seat(caller, id, :mark)
+    topic = error.check_field("topic", state.outline(seat).topic(new.topic), "isn't in the outline")
+    answer = Answer {
+      witness: new.witness,
+      topic: topic.id,
+      mark: new.mark,
+      reference: new.reference,
+      words: new.words,
+      minutes: new.minutes else topic.minutes,
+    }
+
+    number = state.add_answer(seat, answer)
+    Created(NumberedAnswer { number, answer: format.Flat(answer) }).respond()
+  })
+}
+
+data AnswerList { answers: List<NumberedAnswer>, next: Text? }
+AnswerList is Json { writes_null = true }
+
+fn list_answers(
+  caller: SignedIn<Text>,
+  request: Request,
+  id: Str,
+  wanted: WantedPage,
+) -> AnswerList {
+  database.read(request, state => {
+    page = state.answer_page(state.seat(caller, id, :follow), wanted.from, wanted.limit)
+    answers =
+      page.items.map(((number, answer)) => NumberedAnswer { number, answer: format.Flat(answer) })
+    AnswerList { answers, next: page.next }
+  })
+}
