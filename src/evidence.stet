@@ -73,6 +73,13 @@ pub type Evidence {
       == (was_admitted(@answers, topic.id) and topic.preliminaries.all(id => @established.has(id)))
   }
 
+  // Nothing is established without an admission that hasn't been struck out.
+  claim every id in @established {
+    any answer in @answers {
+      answer.topic == id and answer.mark == :admitted and not answer.is_struck
+    }
+  }
+
 // The answers are in the order that they were given.
 pub fn Evidence.new(take outline: Outline, take answers: List<Answer>) -> Evidence {
   claim result.outline == outline and result.answers == answers
@@ -118,6 +125,7 @@ fn find_admitted(answers: [Answer], last_words: LastWords) -> Set<Text> {
 
 fn find_established(topics: [Topic], admitted: Set<Text>) -> Set<Text> {
   proved require outline.is_in_order(topics)
+  claim every id in result { admitted.has(id) }
   claim every topic in topics {
     result.has(topic.id)
       == (admitted.has(topic.id) and topic.preliminaries.all(id => result.has(id)))

@@ -8,11 +8,13 @@ import ./cases { WantedPage }
 import ./evidence { Answer, Mark, Reference, Words }
 import ./outline { Id, Minutes }
 import ./state { database }
+import ./striking { Reopened }
 
 pub fn add_routes(edit router: http.Router<Text>) {
   router.write("POST /cases/:id/witnesses/:witness/call", call)
   router.write("POST /cases/:id/answers", mark)
   router.read("GET /cases/:id/answers", list_answers)
+  router.write("POST /cases/:id/answers/:number/strike", strike)
 }
 
 fn call(caller: SignedIn<Text>, request: Request, id: Str, witness: Str) -> Response {
@@ -66,5 +68,16 @@ fn list_answers(
     answers =
       page.items.map(((number, answer)) => NumberedAnswer { number, answer: format.Flat(answer) })
     AnswerList { answers, next: page.next }
+  })
+}
+
+data Struck is Json { number: Int, reopened: Reopened }
+
+fn strike(caller: SignedIn<Text>, request: Request, id: Str, number: Int) -> Response {
+  database.write(request, caller, (state, _) => {
+    seat = state.seat(caller, id, :mark)
+    before = state.evidence(seat)
+    state.strike_answer(seat, number)
+    http.json_of(200, Struck { number, reopened: striking.reopened(before, state.evidence(seat)) })
   })
 }

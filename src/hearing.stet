@@ -10,7 +10,7 @@ pub Hearing is store.Row
 
 pub fn Hearing.new() -> Hearing { Hearing {} }
 
-pub fn Hearing.stage(self, witness: Str) -> Stage {
+pub fn Hearing.stage(self, witness: Id) -> Stage {
   if @in_the_box == witness {
     :in_the_box
   } else if @finished.has(witness) {

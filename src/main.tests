@@ -138,6 +138,8 @@ fn Court.call(self, witness: Str) -> Reply {
 // The junior marks an answer such as "clerk admitted signature".
 fn Court.mark(self, line: Str) -> Reply { @junior.post("{@case}/answers", answer_json(line)) }
 
+fn Court.strike(self, number: Int) -> Reply { @junior.post("{@case}/answers/{number}/strike", "") }
+
 fn answer_json(line: Str) -> Text {
   Answer { witness, topic, mark, .. } = answer_of(line)
   json.object().put("witness", witness).put("topic", topic).put("mark", mark.name).finish()
@@ -177,6 +179,31 @@ test "a new outline has to keep the witnesses and topics that are on the record"
       renamed = sale_json.replace("\"{id}\"", `"other"`)
       expect court.barrister.put("{court.case}/outline", renamed).status() == status
     }
+  })
+}
+
+test "striking out an answer reopens all that depended solely on it" with scenarios {
+  with_server(() => {
+    court = open_court()
+    for topic in ["signature", "contract", "price", "late"] {
+      _ = court.mark("clerk admitted {topic}")
+    }
+
+    expect court.strike(1).json_at("reopened")
+      == `{"topics":["signature","contract","price"],"claims":["sale"]}`
+    expect court.strike(1).json_at("reopened") == `{"topics":[],"claims":[]}`
+    expect court.strike(5).status() == 404
+    expect court.get("answers").json_at("answers.0.is_struck") == "true"
+  })
+}
+
+test "of two admissions that are struck out at once, only the later reopens the fact"
+    with scenarios {
+  with_server(() => {
+    court = open_court()
+    for _ in 0..2 { _ = court.mark("clerk admitted late") }
+    replies = simulate(only: [], () => tasks.map_index(2, at => court.strike(at + 1)))
+    expect replies.map(reply => reply.json_at("reopened.claims")).sorted() == [`["delay"]`, "[]"]
   })
 }
 

@@ -7,7 +7,7 @@ import json { Json }
 import server/http
 import server/saved_state { Tx }
 import server/store
-import ./evidence { Answer }
+import ./evidence { Answer, Evidence }
 import ./hearing { Hearing }
 import ./outline { Outline }
 
@@ -69,11 +69,12 @@ pub State is saved_state.Stored {
       answers.all_changes(before.answers, ((id, _), _, _) => before.allows(tx.user_id, id, :mark))
     tx.guard_rule("only its team can mark a case's answers", only_own_answers)
 
-    answers_are_kept = answers.all_changes(before.answers, ((id, _), old_answer, _) => {
-      old_answer is none or not cases.has(id)
+    answers_are_kept = answers.all_changes(before.answers, ((id, _), old_answer, new_answer) => {
+      was = old_answer else return true
+      new_answer == Answer { ..was, is_struck: true } or not cases.has(id)
     })
 
-    tx.guard_rule("an answer is never lost or rewritten", answers_are_kept)
+    tx.guard_rule("an answer is never lost or rewritten, only struck out", answers_are_kept)
 
     nothing_is_left = cases.all_changes(before.cases, (id, _, _) => {
       cases.has(id) or not (outlines.has(id) or hearings.has(id) or answers.count_under(id) > 0)
@@ -217,6 +218,16 @@ pub fn State.add_answer(edit self, seat: Seat, take answer: Answer) -> Int {
 
   @answers.insert((seat.case_id, number), answer)
   number
+}
+
+pub fn State.strike_answer(edit self, seat: Seat, number: Int) {
+  if not @answers.update((seat.case_id, number), answer => { answer.is_struck = true }) {
+    fail error.not_found()
+  }
+}
+
+pub fn State.evidence(self, seat: Seat) -> Evidence {
+  Evidence(@outline(seat), @answers.all().under(seat.case_id).values())
 }
 
 // One page of the answers, with their numbers.

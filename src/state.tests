@@ -57,7 +57,14 @@ test "only its team can mark a case's answers" {
   expect not is_allowed("bo", state => state.answers.put(("c", 2), answer))
 }
 
-test "an answer is never lost or rewritten" {
+test "an answer is never lost or rewritten, only struck out" {
+  struck = answer_of("clerk admitted late struck")
+  expect is_allowed("jo", state => state.answers.put(("c", 1), struck))
+  expect not is_allowed("jo", state => state.answers.put(("c", 1), Answer {
+    ..struck,
+    words: "No",
+  }))
+
   expect not is_allowed("ann", state => state.answers.remove(("c", 1)))
   expect not is_allowed("ann", state => state.answers.put(("c", 1), answer_of("clerk denied late")))
 }
