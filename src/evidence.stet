@@ -164,6 +164,11 @@ pub fn Evidence.is_admitted(self, topic: Str) -> Bool {
   @admitted.has(topic)
 }
 
+// Whether there's anything to gain by putting this topic to this witness, now or later.
+pub fn Evidence.can_ask(self, witness: Id, topic: Topic) -> Bool {
+  topic.witnesses.has(witness) and @mark(witness, topic.id) is none and not @is_admitted(topic.id)
+}
+
 pub fn Evidence.has_preliminaries(self, topic: Topic) -> Bool {
   topic.preliminaries.all(id => @established.has(id))
 }

@@ -6,21 +6,49 @@ import server/http { Created, Reply, Request, Response, SignedIn }
 import server/verbs { Verbs }
 import ./cases { WantedPage }
 import ./evidence { Answer, Mark, Reference, Words }
+import ./hearing { Finishing }
 import ./outline { Id, Minutes }
 import ./state { database }
 import ./striking { Reopened }
+import ./warnings { Unasked }
 
 pub fn add_routes(edit router: http.Router<Text>) {
   router.write("POST /cases/:id/witnesses/:witness/call", call)
   router.write("POST /cases/:id/answers", mark)
   router.read("GET /cases/:id/answers", list_answers)
   router.write("POST /cases/:id/answers/:number/strike", strike)
+
+  // The body may name every topic in the outline.
+  router.with(http.Options { max_body: 200_000 }, group => {
+    group.write("POST /cases/:id/witnesses/:witness/finish", finish)
+  })
 }
 
 fn call(caller: SignedIn<Text>, request: Request, id: Str, witness: Str) -> Response {
   database.write(request, caller, (state, _) => {
     state.call_witness(state.seat(caller, id, :lead), witness)
     http.empty(204)
+  })
+}
+
+data Release is Json { leave_unasked: List<Id> = [] }
+data Finished is Json { unasked: List<Unasked> }
+data NotFinished is Json { error: Text, message: Text, unasked: List<Unasked> }
+
+fn finish(
+  caller: SignedIn<Text>,
+  request: Request,
+  id: Str,
+  witness: Id,
+  release: Release,
+) -> Response {
+  database.write(request, caller, (state, _) => {
+    seat = state.seat(caller, id, :lead)
+    Finishing { is_finished, unasked } = state.finish_witness(seat, witness, release.leave_unasked)
+    if is_finished { return http.json_of(200, Finished { unasked }) }
+
+    message = "Required points are still unasked. Ask them, or list them in leave_unasked."
+    http.json(409, json.encode(NotFinished { error: "points_unasked", message, unasked }))
   })
 }
 

@@ -1,7 +1,9 @@
 // Who is in the witness box, and who has been.
 import error
 import server/store
+import ./evidence { Evidence }
 import ./outline { Id, Outline }
+import ./warnings { Unasked }
 
 pub type Stage = waiting | in_the_box | finished
 
@@ -32,4 +34,40 @@ pub fn Hearing.call(edit self, outline: Outline, witness: Str) {
 
   @in_the_box = called.id
   @finished.retain(id => id != called.id)
+}
+
+pub data Finishing { is_finished: Bool, unasked: List<Unasked> }
+
+// This is the only way out of the box. A warning that came afterward would be too late, so the
+// witness stays until the barrister has named each unasked point as one that she's leaving.
+pub fn Hearing.finish(
+  edit self,
+  evidence: Evidence,
+  witness: Id,
+  leave_unasked: [Id],
+) -> Finishing {
+  claim succeeds == (old @in_the_box == witness)
+  claim if succeeds {
+    result.unasked == warnings.unasked(evidence, witness)
+      and result.is_finished == every point in result.unasked { leave_unasked.has(point.topic) }
+  }
+
+  claim if succeeds and result.is_finished {
+    @stage(witness) == :finished
+  } else {
+    self == old self
+  }
+
+  if @in_the_box != witness {
+    fail error.conflict("That witness isn't in the box.", code: "not_in_the_box")
+  }
+
+  unasked = warnings.unasked(evidence, witness)
+  is_finished = unasked.all(point => leave_unasked.has(point.topic))
+  if is_finished {
+    @in_the_box = none
+    @finished.push(witness)
+  }
+
+  Finishing { is_finished, unasked }
 }

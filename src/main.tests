@@ -135,6 +135,11 @@ fn Court.call(self, witness: Str) -> Reply {
   @barrister.post("{@case}/witnesses/{witness}/call", "")
 }
 
+fn Court.finish(self, witness: Str, take leave_unasked: List<Text> = []) -> Reply {
+  body = json.object().put("leave_unasked", leave_unasked).finish()
+  @barrister.post("{@case}/witnesses/{witness}/finish", body)
+}
+
 // The junior marks an answer such as "clerk admitted signature".
 fn Court.mark(self, line: Str) -> Reply { @junior.post("{@case}/answers", answer_json(line)) }
 
@@ -207,6 +212,43 @@ test "of two admissions that are struck out at once, only the later reopens the 
   })
 }
 
+test "a witness stays in the box until each unasked point is knowingly left" with scenarios {
+  with_server(() => {
+    court = open_court()
+    for topic in ["signature", "contract"] { _ = court.mark("clerk admitted {topic}") }
+    warned = court.finish("clerk")
+    expect warned.status() == 409 and warned.int_at("unasked.size") == 2
+    expect court.finish("clerk", ["delivered"]).status() == 409
+
+    // The warning has changed since she read it.
+    _ = court.strike(2)
+    expect court.finish("clerk", ["delivered", "price"]).text_at("unasked.1.topic") == "contract"
+    expect court.call("driver").status() == 409
+
+    finished = court.finish("clerk", ["delivered", "contract", "price"])
+    expect finished.status() == 200 and finished.int_at("unasked.size") == 3
+    expect court.finish("clerk").text_at("error") == "not_in_the_box"
+    expect court.call("driver").status() == 204
+  })
+}
+
+test "a finished witness's answer can be marked late, and they can be recalled" with scenarios {
+  with_server(() => {
+    court = open_court()
+    for topic in ["delivered", "signature", "contract", "price"] {
+      _ = court.mark("clerk admitted {topic}")
+    }
+
+    expect court.junior.post("{court.case}/witnesses/clerk/finish", `{}`).status() == 403
+    expect court.finish("clerk").body == `{"unasked":[]}`
+    expect court.mark("clerk admitted late").status() == 201
+
+    _ = court.strike(4)
+    expect court.call("clerk").status() == 204
+    expect court.finish("clerk").text_at("unasked.0.topic") == "price"
+  })
+}
+
 fn Court.mark_with_key(self, key: Int) -> Reply {
   member = if key % 2 == 0 { @junior } else { @barrister }
   member.with_header("idempotency-key", "key-{key}")
@@ -239,6 +281,8 @@ fn set_up_chambers(name: Str) -> Customer {
   court = Court { barrister, junior, case }
   expect court.call("clerk").status() == 204
   expect court.mark("clerk admitted signature").status() == 201
+  expect court.finish("clerk", ["delivered", "contract", "price"]).status() == 200
+  expect court.call("clerk").status() == 204
   spares_place = add_junior(barrister, case, "{name}-spare")
   Customer {
     people: [barrister, junior],

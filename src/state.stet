@@ -8,8 +8,8 @@ import server/http
 import server/saved_state { Tx }
 import server/store
 import ./evidence { Answer, Evidence }
-import ./hearing { Hearing }
-import ./outline { Outline }
+import ./hearing { Finishing, Hearing }
+import ./outline { Id, Outline }
 
 pub const max_cases = 100       // for each barrister
 pub const max_juniors = 20      // for each case
@@ -203,6 +203,13 @@ pub fn State.call_witness(edit self, seat: Seat, witness: Str) {
   var hearing = @hearing(seat)
   hearing.call(@outline(seat), witness)
   @hearings.put(seat.case_id, hearing)
+}
+
+pub fn State.finish_witness(edit self, seat: Seat, witness: Id, leave_unasked: [Id]) -> Finishing {
+  var hearing = @hearing(seat)
+  finishing = hearing.finish(@evidence(seat), witness, leave_unasked)
+  @hearings.put(seat.case_id, hearing)
+  finishing
 }
 
 // Returns the answer's number.

@@ -1,0 +1,25 @@
+import ./samples { sale_after }
+
+fn unasked_ids(witness: Id, answers: [Str]) -> Text {
+  unasked(sale_after(answers), witness).map(point => point.topic).join(" ")
+}
+
+test "the warning has a required claim's topics and their preliminaries, but no optional ones" {
+  expect unasked_ids("clerk", []) == "delivered signature contract price"
+  expect unasked(sale_after([]), "clerk")[2].missing_preliminaries == ["signature"]
+}
+
+test "a point has been asked whatever the answer was, until that's struck out" {
+  expect unasked_ids("driver", ["driver uncertain delivered", "driver denied handshake"]) == ""
+  expect unasked_ids("driver", ["driver denied delivered struck"]) == "delivered handshake"
+}
+
+test "another witness's answer only excuses a point if it's an admission" {
+  expect unasked_ids("driver", ["clerk denied delivered"]) == "delivered handshake"
+  expect unasked_ids("driver", ["clerk admitted delivered"]) == "handshake"
+}
+
+test "an established claim needs nothing more, but a blocked line is still warned of" {
+  expect unasked_ids("clerk", ["driver admitted handshake"]) == "delivered"
+  expect unasked_ids("clerk", ["clerk denied signature"]) == "delivered contract price"
+}
