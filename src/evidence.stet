@@ -173,6 +173,11 @@ pub fn Evidence.has_preliminaries(self, topic: Topic) -> Bool {
   topic.preliminaries.all(id => @established.has(id))
 }
 
+// Those of these topics that aren't established.
+pub fn Evidence.missing(self, topics: [Id]) -> List<Id> {
+  topics.filter(id => not @established.has(id))
+}
+
 pub fn Evidence.establishes(self, asserted: Claim) -> Bool {
   claim result == any line in asserted.lines {
     every id in line { @established.has(id) }

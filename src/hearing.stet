@@ -22,6 +22,13 @@ pub fn Hearing.stage(self, witness: Id) -> Stage {
   }
 }
 
+// The witness in the box, and then those who are waiting.
+pub fn Hearing.upcoming(self, outline: Outline) -> List<Id> {
+  var ids = outline.witnesses.map(witness => witness.id).filter(id => @stage(id) == :waiting)
+  if @in_the_box is some(current) { ids.insert(0, current) }
+  ids
+}
+
 // Witnesses may be called out of order, and one who has finished may be recalled.
 pub fn Hearing.call(edit self, outline: Outline, witness: Str) {
   // Calling the next witness is no way round finishing with this one.

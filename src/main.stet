@@ -12,12 +12,14 @@ import server/saved_state
 import ./accounts
 import ./cases
 import ./examination
+import ./reports
 import ./state { database }
 
 fn add_routes(edit router: http.Router<Text>) {
   accounts.add_routes(edit router)
   cases.add_routes(edit router)
   examination.add_routes(edit router)
+  reports.add_routes(edit router)
   router.health("/healthz", () => true)
 }
 

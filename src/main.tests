@@ -249,6 +249,16 @@ test "a finished witness's answer can be marked late, and they can be recalled" 
   })
 }
 
+test "progress follows each answer and each strike" with scenarios {
+  with_server(() => {
+    court = open_court()
+    for topic in ["signature", "contract"] { _ = court.mark("clerk admitted {topic}") }
+    expect court.get("progress").text_at("exhibits.0.status") == "established"
+    _ = court.strike(1)
+    expect court.get("progress").text_at("exhibits.0.status") == "open"
+  })
+}
+
 fn Court.mark_with_key(self, key: Int) -> Reply {
   member = if key % 2 == 0 { @junior } else { @barrister }
   member.with_header("idempotency-key", "key-{key}")

@@ -2,7 +2,13 @@
 import ./evidence { Evidence }
 import ./outline { Claim, Id, Topic }
 
-// The topics on any line of a required claim that isn't established, and their preliminaries.
+// The topics on any line of a claim that isn't established, and their preliminaries.
+pub fn needed_topics(evidence: Evidence) -> Set<Text> {
+  open = evidence.outline.claims.filter(each => not evidence.establishes(each))
+  with_preliminaries(evidence.outline.topics, topics_on_lines(open))
+}
+
+// The same, for the required claims alone.
 pub fn required_topics(evidence: Evidence) -> Set<Text> {
   claim every id: Id {
     result.has(id)

@@ -1,7 +1,8 @@
 // An outline that many tests share.
 import json
 import ./evidence { Answer, Evidence, Mark }
-import ./outline { Draft, Outline }
+import ./hearing { Hearing }
+import ./outline { Draft, Id, Outline }
 
 // The sale can be shown by the contract, which the clerk has to recognize first, or else by a
 // handshake that only the driver saw. Two witnesses know of the delivery.
@@ -41,4 +42,18 @@ pub fn answer_of(line: Str) -> Answer {
 // The sale's evidence after these answers.
 pub fn sale_after(answers: [Str]) -> Evidence {
   Evidence(outline_of(sale_json), answers.map(line => answer_of(line)))
+}
+
+// Calls these witnesses in turn, and leaves the last one in the box.
+pub fn hearing_after(found: Evidence, called: [Id]) -> Hearing {
+  var hearing = Hearing()
+  for witness in called {
+    if hearing.in_the_box is some(current) {
+      _ = hearing.finish(found, copy current, found.outline.topics.map(topic => topic.id))
+    }
+
+    hearing.call(found.outline, witness)
+  }
+
+  hearing
 }

@@ -30,6 +30,6 @@ pub fn unasked(evidence: Evidence, witness: Id) -> List<Unasked> {
       topic: topic.id,
       kind: topic.kind,
       text: topic.text,
-      missing_preliminaries: topic.preliminaries.filter(id => not evidence.established.has(id)),
+      missing_preliminaries: evidence.missing(topic.preliminaries),
     })
 }

@@ -1,0 +1,91 @@
+// Where the whole case stands: which facts still need evidence, and which exhibits still need
+// introducing.
+import json { Json }
+import ./evidence { Evidence }
+import ./forecast { Forecast }
+import ./hearing { Hearing, Stage }
+import ./needs
+import ./outline { Claim, Id, Topic }
+
+// What's `blocked` can't be established by the remaining witnesses, in their present order.
+pub type Status = established | open | blocked
+
+pub data WitnessProgress { id: Id, name: Text, stage: Stage }
+
+// `line` is the one that established the claim, or else the first that isn't blocked.
+pub data ClaimProgress { id: Id, text: Text, is_required: Bool, status: Status, line: List<Id> }
+
+// A topic is needed until it's established, or every claim that it could support is.
+pub data TopicProgress {
+  id: Id,
+  text: Text,
+  status: Status,
+  is_needed: Bool,
+  missing_preliminaries: List<Id>,
+  witnesses_left: List<Id>,
+}
+
+pub data Progress is Json {
+  witnesses: List<WitnessProgress>,
+  claims: List<ClaimProgress>,
+  facts: List<TopicProgress>,
+  exhibits: List<TopicProgress>,
+}
+
+pub fn Progress.new(evidence: Evidence, hearing: Hearing) -> Progress {
+  forecast = Forecast(evidence, hearing)
+  needed = needs.needed_topics(evidence)
+  var facts = List<TopicProgress>(), exhibits = List<TopicProgress>()
+  for topic in evidence.outline.topics {
+    progress = topic_progress(evidence, forecast, topic, needed.has(topic.id))
+    match topic.kind {
+      :fact => facts.push(progress)
+      :exhibit => exhibits.push(progress)
+    }
+  }
+
+  Progress {
+    witnesses: evidence.outline.witnesses.map(witness => {
+      WitnessProgress { id: witness.id, name: witness.name, stage: hearing.stage(witness.id) }
+    }),
+    claims: evidence.outline.claims.map(each => claim_progress(evidence, forecast, each)),
+    facts,
+    exhibits,
+  }
+}
+
+table status_of(is_established: Bool, is_possible: Bool) -> Status {
+  true  | _     => :established
+  false | true  => :open
+  false | false => :blocked
+}
+
+fn claim_progress(evidence: Evidence, forecast: Forecast, asserted: Claim) -> ClaimProgress {
+  line = asserted.lines.first_where(each => evidence.missing(each).is_empty())
+    else asserted.lines.first_where(each => forecast.can_establish(each))
+
+  ClaimProgress {
+    id: asserted.id,
+    text: asserted.text,
+    is_required: asserted.is_required,
+    status: status_of(evidence.establishes(asserted), line is not none),
+    line: if line is some(ids) { ids } else { [] },
+  }
+}
+
+fn topic_progress(
+  evidence: Evidence,
+  forecast: Forecast,
+  topic: Topic,
+  matters: Bool,
+) -> TopicProgress {
+  is_established = evidence.established.has(topic.id)
+  TopicProgress {
+    id: topic.id,
+    text: topic.text,
+    status: status_of(is_established, forecast.can_establish([topic.id])),
+    is_needed: matters and not is_established,
+    missing_preliminaries: evidence.missing(topic.preliminaries),
+    witnesses_left: forecast.witnesses_left(topic.id),
+  }
+}

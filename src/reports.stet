@@ -1,0 +1,16 @@
+// The routes that show what follows from the answers so far.
+import server/http { Request, SignedIn }
+import server/verbs { Verbs }
+import ./progress { Progress }
+import ./state { database }
+
+pub fn add_routes(edit router: http.Router<Text>) {
+  router.read("GET /cases/:id/progress", show_progress)
+}
+
+fn show_progress(caller: SignedIn<Text>, request: Request, id: Str) -> Progress {
+  database.read(request, state => {
+    seat = state.seat(caller, id, :follow)
+    Progress(state.evidence(seat), state.hearing(seat))
+  })
+}
