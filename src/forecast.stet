@@ -55,3 +55,27 @@ pub fn Forecast.can_establish(self, topics: [Id]) -> Bool { @soonest_for(topics)
 pub fn Forecast.witnesses_left(self, topic: Id) -> List<Id> {
   @turns[topic].map(turn => @upcoming[turn])
 }
+
+// The last turn in which each topic can be established without losing any of the goals, for the
+// goals and their preliminaries. So a preliminary can be due before its own last witness comes.
+// This leaves out what's established already. Each goal has to be one that can be established.
+pub fn Forecast.deadlines(self, evidence: Evidence, goals: [Id]) -> Map<Text, Turn> {
+  var limits = Map<Text, Turn>(), deadlines = Map<Text, Turn>()
+  for id in goals { limits[id] = @upcoming.size }
+
+  for topic in reverse evidence.outline.topics {
+    limit = limits.get(topic.id) else continue
+    if evidence.established.has(topic.id) { continue }
+
+    deadline = if evidence.is_admitted(topic.id) {
+      limit
+    } else {
+      @turns[topic.id].last_where(turn => turn <= limit) else panic("each goal can be established")
+    }
+
+    deadlines[topic.id] = deadline
+    for id in topic.preliminaries { limits[id] = min(deadline, limits.get(id) else deadline) }
+  }
+
+  deadlines
+}

@@ -249,6 +249,24 @@ test "a finished witness's answer can be marked late, and they can be recalled" 
   })
 }
 
+test "a barrister who follows the prompts is left with nothing unasked" with scenarios {
+  with_server(() => {
+    court = open_court()
+    for topic in ["signature", "contract", "price", "late", "delivered"] {
+      expect court.get("prompt").text_at("next.topic") == topic
+      _ = court.mark("clerk admitted {topic}")
+    }
+
+    expect court.get("prompt").json_at("next") == "null"
+    expect court.finish("clerk").status() == 200
+    expect court.get("prompt").text_at("witness.id") == "driver"
+    expect court.get("prompt").int_at("topics.size") == 0
+
+    _ = court.strike(1)
+    expect court.get("prompt").text_at("next.topic") == "handshake"
+  })
+}
+
 test "progress follows each answer and each strike" with scenarios {
   with_server(() => {
     court = open_court()

@@ -2,10 +2,19 @@
 import server/http { Request, SignedIn }
 import server/verbs { Verbs }
 import ./progress { Progress }
+import ./prompts { Prompt }
 import ./state { database }
 
 pub fn add_routes(edit router: http.Router<Text>) {
+  router.read("GET /cases/:id/prompt", show_prompt)
   router.read("GET /cases/:id/progress", show_progress)
+}
+
+fn show_prompt(caller: SignedIn<Text>, request: Request, id: Str) -> Prompt {
+  database.read(request, state => {
+    seat = state.seat(caller, id, :follow)
+    Prompt(state.evidence(seat), state.hearing(seat))
+  })
 }
 
 fn show_progress(caller: SignedIn<Text>, request: Request, id: Str) -> Progress {

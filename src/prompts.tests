@@ -1,0 +1,62 @@
+import ./samples { answer_of, hearing_after, outline_of, sale_after, sale_json }
+
+fn summary(found: Evidence, called: [Id]) -> Text {
+  Prompt(found, hearing_after(found, called)).topics
+    .map(cue => "{cue.topic} {cue.reason.name}")
+    .join(", ")
+}
+
+// The clerk's prompts, once a part of the sample has been edited.
+fn edited_summary(original: Str, edited: Str, answers: [Str]) -> Text {
+  expect sale_json.contains(original)
+  outline = outline_of(sale_json.replace(original, edited))
+  summary(Evidence(outline, answers.map(line => answer_of(line))), ["clerk"])
+}
+
+test "what only this witness knows comes first, and required claims before optional ones" {
+  expect summary(sale_after([]), ["clerk"])
+    == "signature required_last_chance, late optional_last_chance, delivered required"
+}
+
+test "an exhibit is prompted once its preliminaries are established, and until one is struck" {
+  expect summary(sale_after(["clerk admitted signature"]), ["clerk"]).starts_with("contract ")
+  for answer in [
+    "clerk denied signature",
+    "clerk uncertain signature",
+    "clerk admitted signature struck",
+  ] {
+    expect not summary(sale_after([answer]), ["clerk"]).contains("contract")
+  }
+}
+
+test "a fallback is opened when the line ahead of it fails, and dropped when that succeeds" {
+  called: List<Id> = ["clerk", "driver"]
+  expect summary(sale_after(["clerk denied signature"]), called)
+    == "delivered required_last_chance, handshake required_last_chance"
+
+  sold = ["clerk admitted signature", "clerk admitted contract", "clerk admitted price"]
+  expect summary(sale_after(sold), called) == "delivered required_last_chance"
+}
+
+test "a fallback stays closed while this witness can settle the line ahead of it" {
+  expect not edited_summary(`["driver"]`, `["clerk"]`, []).contains("handshake")
+  expect edited_summary(`["driver"]`, `["clerk"]`, ["clerk uncertain signature"])
+    .starts_with("handshake required_last_chance")
+}
+
+test "a fallback that would leave with this witness is asked as a precaution" {
+  expect edited_summary(`[["price"], ["handshake"]]`, `[["handshake"], ["price"]]`, [])
+    .starts_with("signature required_precaution")
+}
+
+test "a preliminary can't wait for a later witness if its exhibit can't" {
+  expect edited_summary(`["signature"]`, `["delivered"]`, [])
+    .starts_with("delivered required_last_chance")
+}
+
+test "before a witness is called, the prompt is for the next one, if there is one" {
+  found = sale_after([])
+  expect Prompt(found, Hearing()).witness
+    == CurrentWitness { id: "clerk", name: "Cara Clerk", stage: :waiting }
+  expect Prompt(Evidence(outline.Outline.empty(), []), Hearing()) == Prompt {}
+}
