@@ -3,15 +3,26 @@ import json { Json }
 import ./evidence { Evidence }
 import ./forecast { Forecast }
 import ./hearing { Hearing, Stage }
-import ./outline { Id, Kind, Topic }
+import ./outline { Id, Kind, Witness }
 import ./planner { Plan, Reason }
 
-pub data Cue { topic: Id, kind: Kind, text: Text, reason: Reason }
+pub data Cue { topic: Id, kind: Kind, text: Text, minutes: Int, reason: Reason }
 pub data CurrentWitness { id: Id, name: Text, stage: Stage }
+
+// `left` is negative once the witness's time is overrun. `planned` is what it would take to ask all
+// that's worth asking them, including what waits on preliminaries that they can give, and
+// `last_chances` is the part of that which no later witness can supply.
+pub data Time { left: Int, planned: Int, last_chances: Int, is_short: Bool }
 
 // `witness` is the one in the box, or else the next to be called. `topics` is all that can be put
 // to them now, best first, and `next` is the first of those.
-pub data Prompt { witness: CurrentWitness? = none, next: Cue? = none, topics: List<Cue> = [] }
+pub data Prompt {
+  witness: CurrentWitness? = none,
+  minutes: Time? = none,
+  next: Cue? = none,
+  topics: List<Cue> = [],
+}
+
 pub Prompt is Json { writes_null = true }
 
 // The id is that of a topic whose preliminaries are all established.
@@ -38,10 +49,12 @@ pub fn Prompt.new(evidence: Evidence, hearing: Hearing) -> Prompt {
 
   id = hearing.upcoming(evidence.outline).first() else return Prompt {}
   witness = evidence.outline.witness(id) else panic("a witness who is called stays in the outline")
-  plan = Plan(evidence, Forecast(evidence, hearing))
+  forecast = Forecast(evidence, hearing)
+  plan = Plan(evidence, forecast)
   topics = ready_cues(evidence, plan, id).sorted_by(cue => Int(cue.reason))
   Prompt {
     witness: CurrentWitness { id, name: witness.name, stage: hearing.stage(id) },
+    minutes: time_for(evidence, forecast, plan, witness),
     next: topics.first(),
     topics,
   }
@@ -56,8 +69,35 @@ fn ready_cues(evidence: Evidence, plan: Plan, witness: Id) -> List<Cue> {
   for topic in evidence.outline.topics {
     if not (evidence.can_ask(witness, topic) and evidence.has_preliminaries(topic)) { continue }
     reason = plan.reason(topic.id) else continue
-    cues.push(Cue { topic: topic.id, kind: topic.kind, text: topic.text, reason })
+    cues.push(Cue {
+      topic: topic.id,
+      kind: topic.kind,
+      text: topic.text,
+      minutes: topic.minutes,
+      reason,
+    })
   }
 
   cues
+}
+
+fn time_for(evidence: Evidence, forecast: Forecast, plan: Plan, witness: Witness) -> Time {
+  // An answer that's struck out still took its time.
+  used = evidence.answers.sum(answer => if answer.witness == witness.id {
+    Int(answer.minutes)
+  } else {
+    0
+  })
+
+  left = witness.minutes - used
+
+  var planned = 0, last_chances = 0
+  for topic in evidence.outline.topics {
+    if not evidence.can_ask(witness.id, topic) or forecast.soonest_for([topic.id]) != 0 { continue }
+    reason = plan.reason(topic.id) else continue
+    planned += topic.minutes
+    if reason.is_last_chance { last_chances += topic.minutes }
+  }
+
+  Time { left, planned, last_chances, is_short: planned > max(left, 0) }
 }

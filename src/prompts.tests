@@ -1,3 +1,5 @@
+import ./evidence { Answer }
+import ./outline { Minutes, Outline }
 import ./samples { answer_of, hearing_after, outline_of, sale_after, sale_json }
 
 fn summary(found: Evidence, called: [Id]) -> Text {
@@ -58,5 +60,24 @@ test "before a witness is called, the prompt is for the next one, if there is on
   found = sale_after([])
   expect Prompt(found, Hearing()).witness
     == CurrentWitness { id: "clerk", name: "Cara Clerk", stage: :waiting }
-  expect Prompt(Evidence(outline.Outline.empty(), []), Hearing()) == Prompt {}
+  expect Prompt(Evidence(Outline.empty(), []), Hearing()) == Prompt {}
+}
+
+fn clerks_prompt(found: Evidence) -> Prompt { Prompt(found, hearing_after(found, ["clerk"])) }
+
+test "the time that's planned includes an exhibit that's still to come, unless it's blocked" {
+  expect clerks_prompt(sale_after([])).minutes
+    == Time { left: 10, planned: 7, last_chances: 6, is_short: false }
+  expect clerks_prompt(sale_after(["clerk denied signature"])).minutes
+    == Time { left: 9, planned: 2, last_chances: 1, is_short: false }
+}
+
+test "a struck answer still uses up its witness's time, and running out hides nothing" {
+  for (minutes, is_short) in [(3, false), (4, true), (12, true)] {
+    struck = Answer { ..answer_of("clerk admitted late struck"), minutes: Minutes(minutes) }
+    prompt =
+      clerks_prompt(Evidence(outline_of(sale_json), [struck, answer_of("driver denied handshake")]))
+    expect prompt.minutes == Time { left: 10 - minutes, planned: 7, last_chances: 6, is_short }
+    expect prompt.topics.size == 3
+  }
 }
