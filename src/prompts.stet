@@ -3,10 +3,12 @@ import json { Json }
 import ./evidence { Evidence }
 import ./forecast { Forecast }
 import ./hearing { Hearing, Stage }
+import ./needs
 import ./outline { Id, Kind, Witness }
 import ./planner { Plan, Reason }
 
 pub data Cue { topic: Id, kind: Kind, text: Text, minutes: Int, reason: Reason }
+pub data Doubt { topic: Id, kind: Kind, text: Text }
 pub data CurrentWitness { id: Id, name: Text, stage: Stage }
 
 // `left` is negative once the witness's time is overrun. `planned` is what it would take to ask all
@@ -15,12 +17,14 @@ pub data CurrentWitness { id: Id, name: Text, stage: Stage }
 pub data Time { left: Int, planned: Int, last_chances: Int, is_short: Bool }
 
 // `witness` is the one in the box, or else the next to be called. `topics` is all that can be put
-// to them now, best first, and `next` is the first of those.
+// to them now, best first, and `next` is the first of those. `revisit` is what they were
+// uncertain of and still matters. It's kept apart, so that `next` doesn't ask one thing forever.
 pub data Prompt {
   witness: CurrentWitness? = none,
   minutes: Time? = none,
   next: Cue? = none,
   topics: List<Cue> = [],
+  revisit: List<Doubt> = [],
 }
 
 pub Prompt is Json { writes_null = true }
@@ -36,6 +40,7 @@ pub spec fn is_ready(evidence: Evidence, id: Id) -> Bool {
 pub fn Prompt.new(evidence: Evidence, hearing: Hearing) -> Prompt {
   // Nothing is prompted before its preliminaries, whatever the planner would like.
   claim every cue in result.topics { is_ready(evidence, cue.topic) }
+  claim every doubt in result.revisit { is_ready(evidence, doubt.topic) }
   claim result.next == result.topics.first()
 
   // No time is spent on what's been admitted.
@@ -57,6 +62,7 @@ pub fn Prompt.new(evidence: Evidence, hearing: Hearing) -> Prompt {
     minutes: time_for(evidence, forecast, plan, witness),
     next: topics.first(),
     topics,
+    revisit: doubts(evidence, id),
   }
 }
 
@@ -79,6 +85,20 @@ fn ready_cues(evidence: Evidence, plan: Plan, witness: Id) -> List<Cue> {
   }
 
   cues
+}
+
+fn doubts(evidence: Evidence, witness: Id) -> List<Doubt> {
+  claim every doubt in result { is_ready(evidence, doubt.topic) }
+
+  needed = needs.needed_topics(evidence)
+  evidence.outline.topics
+    .filter(topic => {
+      evidence.mark(witness, topic.id) == :uncertain
+        and needed.has(topic.id)
+        and not evidence.is_admitted(topic.id)
+        and evidence.has_preliminaries(topic)
+    })
+    .map(topic => Doubt { topic: topic.id, kind: topic.kind, text: topic.text })
 }
 
 fn time_for(evidence: Evidence, forecast: Forecast, plan: Plan, witness: Witness) -> Time {

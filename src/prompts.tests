@@ -81,3 +81,19 @@ test "a struck answer still uses up its witness's time, and running out hides no
     expect prompt.topics.size == 3
   }
 }
+
+fn to_revisit(answers: [Str]) -> Text {
+  clerks_prompt(sale_after(answers)).revisit.map(doubt => doubt.topic).join(" ")
+}
+
+test "an uncertain answer is offered again for as long as it matters, and a denial isn't" {
+  expect to_revisit(["clerk uncertain signature", "clerk denied late"]) == "signature"
+  expect to_revisit(["clerk uncertain signature", "clerk admitted signature"]) == ""
+  expect to_revisit(["clerk uncertain signature", "driver admitted handshake"]) == ""
+  expect to_revisit(["driver uncertain delivered"]) == ""
+}
+
+test "an exhibit isn't offered again once its preliminary is struck out" {
+  expect to_revisit(["clerk admitted signature", "clerk uncertain contract"]) == "contract"
+  expect to_revisit(["clerk admitted signature struck", "clerk uncertain contract"]) == ""
+}
