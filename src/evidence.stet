@@ -157,6 +157,13 @@ pub fn Evidence.mark(self, witness: Str, topic: Str) -> Mark? {
   @answers[try @last_words.get((witness, topic))].mark
 }
 
+pub fn Evidence.is_standing(self, at: Int) -> Bool {
+  require 0 <= at < @answers.size
+  claim result == stands(@answers, at)
+
+  @last_words.get((@answers[at].witness, @answers[at].topic)) == at
+}
+
 // A topic that's admitted needs no more asking, though it may still wait for its preliminaries.
 pub fn Evidence.is_admitted(self, topic: Str) -> Bool {
   claim result == was_admitted(@answers, topic)

@@ -267,6 +267,21 @@ test "a barrister who follows the prompts is left with nothing unasked" with sce
   })
 }
 
+test "the closing references quote an answer until it's struck out" with scenarios {
+  with_server(() => {
+    court = open_court()
+    answer = `{"witness":"clerk","topic":"late","mark":"admitted","reference":"p. 4","words":"Yes"}`
+    expect court.junior.post("{court.case}/answers", answer).status() == 201
+    expect court.get("closing").json_at("claims.2.is_established") == "true"
+    expect court.get("closing").json_at("topics.1.answers.admitted")
+      == `[{"answer":1,"witness":"clerk","reference":"p. 4","words":"Yes"}]`
+
+    _ = court.strike(1)
+    expect court.get("closing").json_at("claims.2.is_established") == "false"
+    expect not court.get("closing").contains("p. 4")
+  })
+}
+
 test "progress follows each answer and each strike" with scenarios {
   with_server(() => {
     court = open_court()

@@ -1,6 +1,7 @@
 // The routes that show what follows from the answers so far.
 import server/http { Request, SignedIn }
 import server/verbs { Verbs }
+import ./closing { Closing }
 import ./progress { Progress }
 import ./prompts { Prompt }
 import ./state { database }
@@ -8,6 +9,7 @@ import ./state { database }
 pub fn add_routes(edit router: http.Router<Text>) {
   router.read("GET /cases/:id/prompt", show_prompt)
   router.read("GET /cases/:id/progress", show_progress)
+  router.read("GET /cases/:id/closing", show_closing)
 }
 
 fn show_prompt(caller: SignedIn<Text>, request: Request, id: Str) -> Prompt {
@@ -22,4 +24,8 @@ fn show_progress(caller: SignedIn<Text>, request: Request, id: Str) -> Progress 
     seat = state.seat(caller, id, :follow)
     Progress(state.evidence(seat), state.hearing(seat))
   })
+}
+
+fn show_closing(caller: SignedIn<Text>, request: Request, id: Str) -> Closing {
+  database.read(request, state => Closing(state.evidence(state.seat(caller, id, :follow))))
 }
