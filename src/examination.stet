@@ -67,7 +67,7 @@ data NumberedAnswer is Json { number: Int, answer: format.Flat<Answer> }
 fn mark(caller: SignedIn<Text>, request: Request, id: Str, new: NewAnswer) -> Response {
   database.write(request, caller, (state, _) => {
     seat = state.seat(caller, id, :mark)
-    topic = error.check_field("topic", state.outline(seat).topic(new.topic), "isn't in the outline")
+    topic = error.check_field("topic", state.topic(seat, new.topic), "isn't in the outline")
     answer = Answer {
       witness: new.witness,
       topic: topic.id,

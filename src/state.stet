@@ -9,7 +9,7 @@ import server/saved_state { Tx }
 import server/store
 import ./evidence { Answer, Evidence }
 import ./hearing { Finishing, Hearing }
-import ./outline { Id, Outline }
+import ./outline { Id, Outline, Topic }
 
 pub const max_cases = 100       // for each barrister
 pub const max_juniors = 20      // for each case
@@ -166,6 +166,11 @@ pub fn State.forget_member(edit self, edit tx: Tx, _member_id: Str) -> Bool {
 // A case's outline is empty until its barrister saves one.
 pub fn State.outline(self, seat: Seat) -> Outline {
   @outlines.get(seat.case_id) else Outline.empty()
+}
+
+// This doesn't copy the rest of the outline, which would hold up every answer in a large case.
+pub fn State.topic(self, seat: Seat, id: Str) -> Topic? {
+  try @outlines.read(seat.case_id, outline => copy outline.topic(id))
 }
 
 // An outline may change during the trial, as long as the record still makes sense.

@@ -1,13 +1,23 @@
-// Runs the built server, for what a simulation can't show: real sockets and files.
+// Runs the built server, for what a simulation can't show: real sockets and files, and the largest
+// case that the limits allow.
 import exec
 import json { Json }
 import settings
+import tasks
 import unix
 import web
 
-data Login is Json { name: Text, password: Text }
-data Joined is Json { token: Text }
-data Case is Json { id: Text }
+const witness_count = 100
+const topic_count = 2_000
+const claim_count = 500
+const answer_count = 10_000
+
+data Witness { id: Text, name: Text = "A witness", minutes: Int = 60 }
+data Topic { id: Text, text: Text = "A topic", witnesses: List<Text>, preliminaries: List<Text> }
+data Claim { id: Text, text: Text = "A claim", lines: List<List<Text>> }
+data Outline is Json { witnesses: List<Witness>, topics: List<Topic>, claims: List<Claim> }
+data Answer is Json { witness: Text = "w0", topic: Text, mark: Text = "admitted", words: Text }
+data Release is Json { leave_unasked: List<Text> }
 
 // Starts the server, and waits until it says that it's ready.
 fn start() -> exec.Child {
@@ -18,13 +28,94 @@ fn start() -> exec.Child {
   server
 }
 
+fn ids(prefix: Str, from: Int, count: Int) -> List<Text> {
+  List.filled_by(count, i => "{prefix}{from + i}")
+}
+
+// Each topic needs the ten before it, so every conclusion rests on the first. As JSON, this is just
+// under the limit of 2 MB.
+fn largest_outline() -> Outline {
+  witnesses = ids("w", 0, witness_count)
+  Outline {
+    witnesses: witnesses.map(id => Witness { id }),
+    topics: List.filled_by(topic_count, i => {
+      Topic { id: "t{i}", witnesses, preliminaries: ids("t", max(i - 10, 0), min(i, 10)) }
+    }),
+    claims: List.filled_by(claim_count, i => {
+      Claim { id: "c{i}", lines: List.filled_by(10, line => ids("t", 3 * i + 54 * line, 13)) }
+    }),
+  }
+}
+
+// Fails unless the reply is a success.
+fn send(api: web.Client, method: Str, path: Url, body: Str = "") -> List<u8> {
+  sent: web.Body = if body.is_empty() { :empty } else { :bytes("application/json", body) }
+  api.request(path, web.Request { method, body: sent, max_body: 100 << 20 }).body
+}
+
+fn size_at(reply: [u8], name: Str) -> Int { json.parse(reply).at(name).items().count() }
+
+// Every answer is as long as it may be. All but the first are on the other topics, in rotation.
+fn mark_answers(api: web.Client, case: Str) {
+  words = "\u{1F4DC}".repeat(1_000)
+  _ = send(api, "POST", "/cases/{case}/answers", json.encode(Answer { topic: "t0", words }))
+  _ = tasks.map_index(10, task => {
+    for i in 1 + task..answer_count by 10 {
+      answer = Answer { topic: "t{1 + i % (topic_count - 1)}", words }
+      _ = send(api, "POST", "/cases/{case}/answers", json.encode(answer))
+    }
+  })
+}
+
+fn read_reports(api: web.Client, case: Str) {
+  _ = send(api, "GET", "/cases/{case}/prompt")
+  if size_at(send(api, "GET", "/cases/{case}/progress"), "facts") != topic_count {
+    panic("the progress lacks a fact")
+  }
+
+  if size_at(send(api, "GET", "/cases/{case}/closing"), "claims") != claim_count {
+    panic("the closing lacks a claim")
+  }
+}
+
 fn main() {
   url = settings.url("URL") else panic("URL isn't set")
   var api = web.Client { site: web.site(url) }, server = start()
-  login = Login { name: "ann", password: "a long password" }
-  token = api.post_json<Joined>("/join", json.encode(login)).token
-  api.auth = web.bearer_from_secret(copy token, url)
-  _ = api.post_json<Case>("/cases", `{"title":"Hale v Marsh"}`)
+  joined = send(api, "POST", "/join", `{"name":"ann","password":"a long password"}`)
+  api.auth = web.bearer_from_secret(json.parse(joined).at("token").text(), url)
+  case = json.parse(send(api, "POST", "/cases", `{"title":"Hale v Marsh"}`)).at("id").text()
+
+  outline = json.encode(largest_outline())
+  _ = send(api, "PUT", "/cases/{case}/outline", outline)
+  read_reports(api, case)
+  _ = send(api, "POST", "/cases/{case}/witnesses/w0/call")
+  release = json.encode(Release { leave_unasked: ids("t", 0, topic_count) })
+  _ = send(api, "POST", "/cases/{case}/witnesses/w0/finish", release)
+  _ = send(api, "POST", "/cases/{case}/witnesses/w0/call")
+
+  mark_answers(api, case)
+  one_more = web.Request {
+    method: "POST",
+    body: :bytes("application/json", `{"witness":"w0","topic":"t0","mark":"denied"}`),
+  }
+
+  if api.send("/cases/{case}/answers", one_more)
+      is not :response(web.Response { status: 409, .. }) {
+    panic("an answer was taken past the limit")
+  }
+
+  // The answers are really on the disk.
+  _ = exec.stop(server, :kill, 0s)
+  server = start()
+  _ = send(api, "PUT", "/cases/{case}/outline", outline)
+  read_reports(api, case)
+  struck = json.parse(send(api, "POST", "/cases/{case}/answers/1/strike"))
+  if struck.at("reopened").at("claims").items().count() != claim_count {
+    panic("a claim outlived its evidence")
+  }
+
+  _ = send(api, "POST", "/cases/{case}/witnesses/w0/finish", release)
+  _ = send(api, "DELETE", "/cases/{case}")
 
   // On Windows, :term is a kill.
   stopped = exec.stop(server, :term, 10s)
