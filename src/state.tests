@@ -83,6 +83,13 @@ test "a barrister has at most 100 cases" {
   expect not is_allowed("ann", state => for i in 1..101 { add_case(edit state, "{i}", "ann") })
 }
 
+test "a case has at most 20 juniors" {
+  var state = sample_state()
+  seat = Seat { case_id: "c", role: :barrister }
+  for i in 2..20 { state.add_junior(seat, "junior-{i}") }
+  expect state.add_junior(seat, "one more") fails error.Error { status: 409, .. }
+}
+
 test "a removed member's cases are deleted, and nobody else's are" {
   var state = sample_state(), tx = saved_state.fake_tx("ann", Moment.epoch())
   add_case(edit state, "d", "bo", ["ann"])
