@@ -19,3 +19,23 @@
 6. An answer that was marked is never lost or rewritten while its case exists. It can only be
    struck out.
 7. Nobody outside my team can see or change my case.
+
+## Other rules
+- A witness's last unstruck answer on a topic is the one that stands, so marking it again corrects
+  it. A strike can't be undone, but the answer can be marked again.
+- A denied or uncertain answer counts as asked, and isn't prompted again for that witness unless
+  it's struck out. That holds even for an exhibit that was tried before its preliminaries.
+- An answer is taken from any witness who has been called, even one who has finished or isn't listed
+  for that topic. One that's admitted before its preliminaries counts once they're established.
+- A topic that no open claim leads to is never prompted, even if it's an exhibit.
+- The plan supposes that the waiting witnesses come in the outline's order, and that nobody is
+  recalled. With nobody in the box, the prompt is for the next of them.
+- Court time is the sum of a witness's answers' minutes, struck ones included, and not the clock's,
+  so an adjournment uses none. Running out is reported, and hides no topic.
+- The outline can be replaced during the trial, but has to keep each witness who has been called and
+  each topic that has an answer.
+- Any member can be made a junior by name, without being asked, and can leave. Deleting an account
+  deletes the cases that it's the barrister of.
+- A barrister has at most 100 cases. A case has at most 20 juniors and 10,000 answers, and an outline
+  of 2 MB with 100 witnesses, 2,000 topics and 500 claims. A claim has at most 10 lines, and any
+  list of ids in an outline at most 100.
