@@ -320,7 +320,8 @@ fn set_up_chambers(name: Str) -> Customer {
   (barrister, junior, spare) = (sign_up(name), sign_up("{name}-junior"), sign_up("{name}-spare"))
   case = open_case(barrister)
   _ = add_junior(barrister, case, "{name}-junior")
-  expect barrister.put("{case}/outline", sale_json.replace("Cara", name)).status() == 204
+  outline = sale_json.replace("Cara", name).replace(`["price"]`, `["price", "delivered"]`)
+  expect barrister.put("{case}/outline", outline).status() == 204
   court = Court { barrister, junior, case }
   expect court.call("clerk").status() == 204
   expect court.mark("clerk admitted signature").status() == 201

@@ -186,11 +186,8 @@ pub fn State.set_outline(edit self, seat: Seat, take outline: Outline) {
   }
 
   topic_ids = Set.of(outline.topics.map(topic => topic.id))
-  if @answers.all()
-        .under(seat.case_id)
-        .values()
-        .find_where(answer => not topic_ids.has(answer.topic))
-      is some(at) {
+  answered = @answers.all().under(seat.case_id).map(row => row.value().topic)
+  if answered.find_where(id => not topic_ids.has(id)) is some(at) {
     fail error.conflict(
       "The topic of answer {at + 1} has to stay in the outline.",
       code: "topic_in_use",
