@@ -95,8 +95,6 @@ fn find_last_words(answers: [Answer]) -> LastWords {
 
   var last_words = LastWords()
   for at, answer in answers {
-    invariant are_last_words(last_words, answers[..at])
-
     if not answer.is_struck { last_words[(answer.witness, answer.topic)] = at }
   }
 

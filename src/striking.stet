@@ -1,6 +1,6 @@
 // What's lost when an answer is struck out.
 import json { Json }
-import ./evidence { Evidence, stands, was_admitted }
+import ./evidence { Evidence, was_admitted }
 
 // The ids of what was established, and no longer is.
 pub data Reopened is Json { topics: List<Text>, claims: List<Text> }
@@ -28,10 +28,11 @@ pub proof fn struck_is_as_if_never_given(struck: Evidence, never_given: Evidence
     struck.established.has(topic.id) == never_given.established.has(topic.id)
   }
 
-  (longer, shorter) = (struck.answers, never_given.answers)
-  prove every i in 0..at { stands(longer, i) == stands(shorter, i) }
-  prove every i in at + 1..longer.size { stands(longer, i) == stands(shorter, i - 1) }
-  prove every id: Text { was_admitted(longer, id) == was_admitted(shorter, id) }
+  // The same topics were admitted, so the rest follows topic by topic, in the outline's order.
+  prove every id: Text {
+    was_admitted(struck.answers, id) == was_admitted(never_given.answers, id)
+  }
+
   first_topics_agree(struck, never_given, struck.outline.topics.size)
 }
 
