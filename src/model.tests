@@ -1,18 +1,24 @@
-// Tries random trials against a slow model. The model works out no deadlines: it plays the rest of
-// the trial through, with and without each question, and sees what would be lost.
-import random
-import ./closing { Closing }
-import ./evidence { Answer, Evidence, Mark }
-import ./hearing { Hearing }
-import ./outline { Claim, Draft, Id, Ids, Kind, Line, Lines, Outline, Topic, Witness }
+// A slow model of the reports, which trials.tests compares with the real ones. It works out no
+// deadlines: it plays the rest of the trial through, with and without each question, and sees what
+// would be lost. It takes only types from the real code.
+import ./closing { Citation, Citations, CitedTopic, Closing, Submission }
+import ./evidence { Answer, Mark }
+import ./hearing { Stage }
+import ./outline { Claim, Draft, Id, Kind, Topic, Witness }
 import ./planner { Reason }
-import ./progress { Progress }
-import ./prompts { Prompt }
-import ./warnings
+import ./progress { ClaimProgress, Progress, Status, TopicProgress, WitnessProgress }
+import ./prompts { Cue, CurrentWitness, Doubt, Prompt, Time }
+import ./warnings { Unasked }
 
-// ## The model
+// `called` has everyone who has ever been in the box.
+pub data Model {
+  draft: Draft,
+  answers: List<Answer> = [],
+  in_the_box: Id? = none,
+  called: List<Id> = [],
+}
 
-data Model { draft: Draft, answers: List<Answer> = [], upcoming: List<Id> }
+// ## What's established
 
 fn Model.topic(self, id: Id) -> Topic {
   @draft.topics.first_where(topic => topic.id == id) else panic("the outline is valid")
@@ -32,10 +38,29 @@ fn Model.has_all(self, topics: [Id]) -> Bool {
   topics.all(id => @is_admitted(id) and @has_all(@topic(id).preliminaries))
 }
 
-fn Model.has_claim(self, asserted: Claim) -> Bool { asserted.lines.any(line => @has_all(line)) }
+pub fn Model.has_claim(self, asserted: Claim) -> Bool { asserted.lines.any(line => @has_all(line)) }
+
+fn Model.missing(self, topics: [Id]) -> List<Id> { topics.filter(id => not @has_all([id])) }
 
 fn Model.leads_to(self, topic: Id, goals: [Id]) -> Bool {
   goals.any(goal => goal == topic or @leads_to(topic, @topic(goal).preliminaries))
+}
+
+fn Model.is_needed(self, topic: Id, claims: [Claim]) -> Bool {
+  not @has_all([topic])
+    and claims.any(each => not @has_claim(each) and each.lines.any(line => @leads_to(topic, line)))
+}
+
+// ## The rest of the trial
+
+fn Model.stage(self, witness: Id) -> Stage {
+  if not @called.has(witness) { return :waiting }
+  if @in_the_box == witness { :in_the_box } else { :finished }
+}
+
+pub fn Model.upcoming(self) -> List<Id> {
+  ids = @draft.witnesses.map(witness => witness.id)
+  ids.filter(id => @in_the_box == id) + ids.filter(id => not @called.has(id))
 }
 
 fn Model.is_unasked(self, witness: Id, topic: Topic) -> Bool {
@@ -46,7 +71,7 @@ fn Model.is_unasked(self, witness: Id, topic: Topic) -> Bool {
 
 // The trial once these witnesses have admitted all that they can be asked, if the first of them
 // isn't asked about `skipped`.
-fn Model.at_best(self, witnesses: [Id], skipped: Id? = none) -> Model {
+pub fn Model.at_best(self, witnesses: [Id], skipped: Id? = none) -> Model {
   var future = copy self
   for turn, witness in witnesses {
     for topic in @draft.topics {
@@ -60,9 +85,11 @@ fn Model.at_best(self, witnesses: [Id], skipped: Id? = none) -> Model {
   future
 }
 
+// ## The reports
+
 fn Model.reasons(self, topic: Id) -> List<Reason> {
-  (best, without) = (@at_best(@upcoming), @at_best(@upcoming, topic))
-  with_this_witness = @at_best(@upcoming[..1])
+  (best, without) = (@at_best(@upcoming()), @at_best(@upcoming(), topic))
+  with_this_witness = @at_best(@upcoming()[..1])
   var reasons = List<Reason>()
   for each in @draft.claims.filter(each => not @has_claim(each)) {
     lines = each.lines.filter(line => best.has_all(line))
@@ -83,140 +110,138 @@ fn Model.reasons(self, topic: Id) -> List<Reason> {
   reasons
 }
 
-fn Model.cues(self) -> List<(Id, Reason)> {
-  witness = @upcoming.first() else return []
+// All that's worth asking this witness, if they go on to admit the preliminaries.
+fn Model.cues(self, witness: Id) -> List<Cue> {
+  with_this_witness = @at_best([witness])
   @draft.topics
-    .filter(topic => @is_unasked(witness, topic) and @has_all(topic.preliminaries))
-    .filter_map(topic => (topic.id, try @reasons(topic.id).min_by(reason => Int(reason))))
-    .sorted_by(((_, reason)) => Int(reason))
-}
-
-fn Model.warnings(self, witness: Id) -> List<Id> {
-  open = @draft.claims.filter(each => each.is_required and not @has_claim(each))
-  @draft.topics
-    .filter(topic => @is_unasked(witness, topic))
-    .filter(topic => open.any(each => each.lines.any(line => @leads_to(topic.id, line))))
-    .map(topic => topic.id)
-}
-
-// ## Random trials
-
-fn some_of(edit rng: random.Rng, ids: [Id], most: Int) -> List<Id> {
-  var chosen = copy ids
-  rng.shuffle(edit chosen)
-  chosen.truncate(1 + rng.below(most))
-  chosen
-}
-
-fn random_draft(edit rng: random.Rng) -> Draft {
-  witnesses: List<Id> = ["x", "y", "z"]
-  ids: List<Id> = ["a", "b", "c", "d", "e", "f", "g"]
-  var topics = List<Topic>(), claims = List<Claim>()
-  for at, id in ids {
-    topics.push(Topic {
-      id,
-      kind: Kind.all[rng.below(2)],
-      text: "A topic",
-      witnesses: Ids(some_of(edit rng, witnesses, 3)),
-      preliminaries: Ids(if rng.below(2) == 0 { some_of(edit rng, ids[..at], 2) } else { [] }),
+    .filter(topic => @is_unasked(witness, topic) and with_this_witness.has_all([topic.id]))
+    .filter_map(topic => Cue {
+      topic: topic.id,
+      kind: topic.kind,
+      text: topic.text,
+      minutes: topic.minutes,
+      reason: try @reasons(topic.id).min_by(reason => Int(reason)),
     })
-  }
+    .sorted_by(cue => Int(cue.reason))
+}
 
-  for id in ids[..3] {
-    var lines = List<Line>()
-    for _ in 0..=rng.below(3) { lines.push(Line(some_of(edit rng, ids, 2))) }
-    claims.push(Claim { id, text: "A claim", is_required: rng.below(3) > 0, lines: Lines(lines) })
-  }
+fn Model.time(self, witness: Witness, cues: [Cue]) -> Time {
+  var left = Int(witness.minutes)
+  for answer in @answers.filter(answer => answer.witness == witness.id) { left -= answer.minutes }
+  planned = cues.sum(cue => cue.minutes)
+  can_wait = cues.filter(cue => cue.reason is :required | :optional).sum(cue => cue.minutes)
+  Time { left, planned, last_chances: planned - can_wait, is_short: planned > 0 and planned > left }
+}
 
-  Draft {
-    witnesses: witnesses.map(id => Witness { id, name: "A witness", minutes: 9 }),
+pub fn Model.prompt(self) -> Prompt {
+  id = @upcoming().first() else return Prompt {}
+  witness = @draft.witnesses.first_where(each => each.id == id) else panic("they're in the outline")
+  cues = @cues(id)
+  topics = cues.filter(cue => @has_all(@topic(cue.topic).preliminaries))
+  Prompt {
+    witness: CurrentWitness { id, name: witness.name, stage: @stage(id) },
+    minutes: @time(witness, cues),
+    next: topics.first(),
     topics,
-    claims,
+    revisit: @draft.topics
+      .filter(topic => @last_word(id, topic.id) == :uncertain and @has_all(topic.preliminaries))
+      .filter(topic => @is_needed(topic.id, @draft.claims))
+      .map(topic => Doubt { topic: topic.id, kind: topic.kind, text: topic.text }),
   }
 }
 
-fn expect_agreement(model: Model, found: Evidence, hearing: Hearing) {
-  expect Prompt(found, hearing).topics.map(cue => (cue.topic, cue.reason)) == model.cues()
-  for witness in model.draft.witnesses {
-    expect warnings.unasked(found, witness.id).map(point => point.topic)
-      == model.warnings(witness.id)
-  }
-
-  (progress, closing, best) =
-    (Progress(found, hearing), Closing(found), model.at_best(model.upcoming))
-  for at, each in model.draft.claims {
-    expect closing.claims[at].is_established == model.has_claim(each)
-    expect (progress.claims[at].status == :established) == model.has_claim(each)
-    expect (progress.claims[at].status == :blocked) == not best.has_claim(each)
-  }
-
-  for topic in progress.facts + progress.exhibits {
-    expect (topic.status == :established) == model.has_all([topic.id])
-    expect (topic.status == :blocked) == not best.has_all([topic.id])
-  }
-
-  cited = closing.topics.map(topic => topic.answers)
-  expect cited.sum(each => (each.admitted + each.denied + each.uncertain + each.superseded).size)
-    == model.answers.count(answer => not answer.is_struck)
+pub fn Model.warnings(self, witness: Id) -> List<Unasked> {
+  required = @draft.claims.filter(each => each.is_required)
+  @draft.topics
+    .filter(topic => @is_unasked(witness, topic) and @is_needed(topic.id, required))
+    .map(topic => Unasked {
+      topic: topic.id,
+      kind: topic.kind,
+      text: topic.text,
+      missing_preliminaries: @missing(topic.preliminaries),
+    })
 }
 
-test "the reports agree with the model throughout a trial" (seed: u64) {
-  var rng = random.new(seed), hearing = Hearing()
-  draft = random_draft(edit rng)
-  var model = Model { draft, upcoming: draft.witnesses.map(witness => witness.id) }
-  for _ in 0..14 {
-    found = Evidence(Outline(draft), model.answers)
-    expect_agreement(model, found, hearing)
+fn Model.status(self, best: Model, topics: [Id]) -> Status {
+  if @has_all(topics) { return :established }
+  if best.has_all(topics) { :open } else { :blocked }
+}
 
-    anyone = draft.witnesses[rng.below(3)].id
-    witness = hearing.in_the_box else {
-      hearing.call(found.outline, anyone)
-      model.upcoming = [anyone] + model.upcoming.filter(id => id != anyone)
-      continue
-    }
+fn Model.topic_progress(self, best: Model, kind: Kind) -> List<TopicProgress> {
+  @draft.topics.filter(topic => topic.kind == kind).map(topic => TopicProgress {
+    id: topic.id,
+    text: topic.text,
+    status: @status(best, [topic.id]),
+    is_needed: @is_needed(topic.id, @draft.claims),
+    missing_preliminaries: @missing(topic.preliminaries),
+    witnesses_left: @upcoming().filter(witness => @is_unasked(witness, topic)),
+  })
+}
 
-    match rng.below(8) {
-      0 => {
-        _ = hearing.finish(found, copy witness, draft.topics.map(topic => topic.id))
-        model.upcoming.remove(0)
+pub fn Model.progress(self) -> Progress {
+  best = @at_best(@upcoming())
+  Progress {
+    witnesses: @draft.witnesses.map(each => WitnessProgress {
+      id: each.id,
+      name: each.name,
+      stage: @stage(each.id),
+    }),
+    claims: @draft.claims.map(each => {
+      line = each.lines.sorted_by(ids => Int(@status(best, ids)))[0]
+      status = @status(best, line)
+      ClaimProgress {
+        id: each.id,
+        text: each.text,
+        is_required: each.is_required,
+        status,
+        line: if status == :blocked { [] } else { line },
       }
-      1 if not model.answers.is_empty() =>
-        model.answers[rng.below(model.answers.size)].is_struck = true
-      else => {
-        mark = [Mark.admitted, :admitted, :denied, :uncertain][rng.below(4)]
-        model.answers.push(Answer {
-          witness,
-          topic: draft.topics[rng.below(7)].id,
-          mark,
-          minutes: 1,
-        })
-      }
-    }
+    }),
+    facts: @topic_progress(best, :fact),
+    exhibits: @topic_progress(best, :exhibit),
   }
 }
 
-// The harm that the order of the prompts is there to prevent.
-test "with time only for last chances, willing witnesses establish every claim that they can" (
-  seed: u64,
-) {
-  var rng = random.new(seed), hearing = Hearing(), answers = List<Answer>()
-  draft = random_draft(edit rng)
-  witnesses = draft.witnesses.map(witness => witness.id)
-  for witness in witnesses {
-    hearing.call(Outline(draft), witness)
-    while Prompt(Evidence(Outline(draft), answers), hearing).next is some(cue)
-        and cue.reason.is_last_chance {
-      answers.push(Answer { witness, topic: cue.topic, mark: :admitted, minutes: 1 })
+// The last words with this mark, or with none, those that were replaced.
+fn Model.citations(self, topic: Id, mark: Mark?) -> List<Citation> {
+  var found = List<Citation>()
+  for at, answer in @answers {
+    if answer.topic != topic or answer.is_struck { continue }
+    later = Model { draft: @draft, answers: @answers[at + 1..] }
+    is_replaced = later.last_word(answer.witness, topic) is not none
+    if if is_replaced { mark is none } else { mark == answer.mark } {
+      Answer { witness, reference, words, .. } = answer
+      found.push(Citation { answer: at + 1, witness, reference, words })
     }
-
-    _ = hearing.finish(
-      Evidence(Outline(draft), answers),
-      witness,
-      draft.topics.map(topic => topic.id),
-    )
   }
 
-  best = Model { draft, upcoming: [] }.at_best(witnesses)
-  ended = Model { draft, answers, upcoming: [] }
-  expect draft.claims.all(each => ended.has_claim(each) == best.has_claim(each))
+  found
+}
+
+pub fn Model.closing(self) -> Closing {
+  Closing {
+    claims: @draft.claims.map(each => {
+      line = each.lines.sorted_by(ids => @missing(ids).size)[0]
+      Submission {
+        id: each.id,
+        text: each.text,
+        is_established: @has_claim(each),
+        line,
+        missing: @missing(line),
+      }
+    }),
+    topics: @draft.topics.map(topic => CitedTopic {
+      id: topic.id,
+      kind: topic.kind,
+      text: topic.text,
+      is_established: @has_all([topic.id]),
+      preliminaries: topic.preliminaries,
+      answers: Citations {
+        admitted: @citations(topic.id, :admitted),
+        denied: @citations(topic.id, :denied),
+        uncertain: @citations(topic.id, :uncertain),
+        superseded: @citations(topic.id, none),
+      },
+    }),
+  }
 }
