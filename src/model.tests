@@ -8,6 +8,7 @@ import ./outline { Claim, Draft, Id, Kind, Topic, Witness }
 import ./planner { Reason }
 import ./progress { ClaimProgress, Progress, Status, TopicProgress, WitnessProgress }
 import ./prompts { Cue, CurrentWitness, Doubt, Prompt, Time }
+import ./striking { Reopened }
 import ./warnings { Unasked }
 
 // `called` has everyone who has ever been in the box.
@@ -244,4 +245,58 @@ pub fn Model.closing(self) -> Closing {
       },
     }),
   }
+}
+
+// What this trial has established and a later one hasn't.
+pub fn Model.lost_in(self, later: Model) -> Reopened {
+  Reopened {
+    topics: @draft.topics
+      .filter(topic => @has_all([topic.id]) and not later.has_all([topic.id]))
+      .map(topic => topic.id),
+    claims: @draft.claims
+      .filter(each => @has_claim(each) and not later.has_claim(each))
+      .map(each => each.id),
+  }
+}
+
+// ## What happens in court
+
+pub type Step =
+  | replace_outline(Draft)
+  | call(Id)
+  | finish(witness: Id, leave_unasked: List<Id>)
+  | mark(Answer)
+  | strike(number: Int)
+
+pub fn Model.allows(self, step: Step) -> Bool {
+  match step {
+    :replace_outline(draft) => @called.all(id => draft.witnesses.any(each => each.id == id))
+      and @answers.all(answer => draft.topics.any(topic => topic.id == answer.topic))
+    :call(witness) => @draft.witnesses.any(each => each.id == witness)
+      and (@in_the_box is none or @in_the_box == witness)
+    :finish(witness, leave_unasked) =>
+      @in_the_box == witness and @warnings(witness).all(point => leave_unasked.has(point.topic))
+    :mark(answer) =>
+      @called.has(answer.witness) and @draft.topics.any(topic => topic.id == answer.topic)
+    :strike(number) => 1 <= number <= @answers.size
+  }
+}
+
+// A step that isn't allowed changes nothing.
+pub fn Model.after(self, step: Step) -> Model {
+  var next = copy self
+  if not @allows(step) { return next }
+
+  match step {
+    :replace_outline(draft) => next.draft = draft
+    :call(witness) => {
+      next.in_the_box = witness
+      next.called.push_unique(witness)
+    }
+    :finish(_, _) => next.in_the_box = none
+    :mark(answer) => next.answers.push(answer)
+    :strike(number) => next.answers[number - 1].is_struck = true
+  }
+
+  next
 }

@@ -1,14 +1,25 @@
 // Tries random trials against the slow model in model.tests.
 import random
 import ./closing { Closing }
-import ./evidence { Answer, Evidence, Mark }
+import ./evidence { Answer, Evidence, Mark, Reference, Words }
 import ./hearing { Hearing }
-import ./model { Model }
-import ./outline { Claim, Draft, Id, Ids, Kind, Line, Lines, Outline, Topic, Witness }
+import ./model { Model, Step }
+import ./outline {
+  Claim, Claims, Draft, Id, Ids, Kind, Line, Lines, Minutes, Outline, Topic, Topics, Wording,
+  Witness, Witnesses,
+}
 import ./progress { Progress }
 import ./prompts { Prompt }
+import ./striking
 import ./warnings
 
+// ## Random outlines
+
+// Every outline draws on these, so that one can often replace another.
+const witness_ids: List<Id> = ["v", "w", "x", "y", "z"]
+const topic_ids: List<Id> = ["a", "b", "c", "d", "e", "f", "g", "h", "i"]
+
+// From one to `most` of the ids, in any order.
 fn some_of(edit rng: random.Rng, ids: [Id], most: Int) -> List<Id> {
   var chosen = copy ids
   rng.shuffle(edit chosen)
@@ -16,32 +27,100 @@ fn some_of(edit rng: random.Rng, ids: [Id], most: Int) -> List<Id> {
   chosen
 }
 
-fn random_draft(edit rng: random.Rng) -> Draft {
-  witnesses: List<Id> = ["x", "y", "z"]
-  ids: List<Id> = ["a", "b", "c", "d", "e", "f", "g"]
-  var topics = List<Topic>(), claims = List<Claim>()
-  for at, id in ids {
-    topics.push(Topic {
-      id,
-      kind: Kind.all[rng.below(2)],
-      text: "A topic",
-      witnesses: Ids(some_of(edit rng, witnesses, 3)),
-      preliminaries: Ids(if rng.below(2) == 0 { some_of(edit rng, ids[..at], 2) } else { [] }),
-    })
-  }
+// The ids that are `kept` and some others, in any order. That may be none, but is more often many.
+fn random_ids(edit rng: random.Rng, ids: [Id], kept: [Id]) -> List<Id> {
+  count = max(rng.below(ids.size + 1), rng.below(ids.size + 1))
+  var chosen = copy ids[..count]
+  for id in kept { chosen.push_unique(id) }
+  rng.shuffle(edit chosen)
+  chosen
+}
 
-  for id in ids[..3] {
-    var lines = List<Line>()
-    for _ in 0..=rng.below(3) { lines.push(Line(some_of(edit rng, ids, 2))) }
-    claims.push(Claim { id, text: "A claim", is_required: rng.below(3) > 0, lines: Lines(lines) })
-  }
-
-  Draft {
-    witnesses: witnesses.map(id => Witness { id, name: "A witness", minutes: 9 }),
-    topics,
-    claims,
+fn random_topic(edit rng: random.Rng, id: Id, witnesses: [Id], earlier: [Id]) -> Topic {
+  Topic {
+    id,
+    kind: Kind.all[rng.below(2)],
+    text: Wording("Topic {id}"),
+    witnesses: Ids(if rng.below(20) == 0 { [] } else { some_of(edit rng, witnesses, 3) }),
+    preliminaries: Ids(if rng.below(2) == 0 { some_of(edit rng, earlier, 2) } else { [] }),
+    minutes: Minutes(rng.below(5)),
   }
 }
+
+fn random_claim(edit rng: random.Rng, id: Id, topics: [Id]) -> Claim {
+  var lines = List<Line>()
+  for _ in 0..=rng.below(3) { lines.push(Line(some_of(edit rng, topics, 3))) }
+  Claim { id, text: Wording("Claim {id}"), is_required: rng.below(3) > 0, lines: Lines(lines) }
+}
+
+pub fn random_draft(
+  edit rng: random.Rng,
+  kept_witnesses: [Id] = [],
+  kept_topics: [Id] = [],
+) -> Draft {
+  cast = random_ids(edit rng, witness_ids, kept_witnesses)
+  ids = random_ids(edit rng, topic_ids, kept_topics)
+  var witnesses = List<Witness>(), topics = List<Topic>(), claims = List<Claim>()
+  for id in cast {
+    witnesses.push(Witness { id, name: Wording("Witness {id}"), minutes: Minutes(rng.below(12)) })
+  }
+
+  for at, id in ids { topics.push(random_topic(edit rng, id, cast, ids[..at])) }
+  if not ids.is_empty() {
+    for id in random_ids(edit rng, topic_ids[..4], []) {
+      claims.push(random_claim(edit rng, id, ids))
+    }
+  }
+
+  Draft { witnesses: Witnesses(witnesses), topics: Topics(topics), claims: Claims(claims) }
+}
+
+// ## Random steps
+
+fn one_of(edit rng: random.Rng, likely: [Id], all: [Id]) -> Id {
+  ids = if likely.is_empty() or rng.below(10) == 0 { all } else { likely }
+  ids[rng.below(ids.size)]
+}
+
+// It may be marked late, for a witness who has finished.
+fn random_answer(edit rng: random.Rng, model: Model) -> Answer {
+  speakers: List<Id> = if model.in_the_box is some(id) and rng.below(4) > 0 {
+    [id]
+  } else {
+    model.called
+  }
+
+  Answer {
+    witness: one_of(edit rng, speakers, witness_ids),
+    topic: one_of(edit rng, model.draft.topics.map(topic => topic.id), topic_ids),
+    mark: [Mark.admitted, :admitted, :admitted, :denied, :uncertain][rng.below(5)],
+    reference: Reference("p. {model.answers.size}"),
+    words: Words("Answer {model.answers.size}"),
+    minutes: Minutes(rng.below(4)),
+  }
+}
+
+// Most steps are allowed, and some aren't.
+pub fn random_step(edit rng: random.Rng, model: Model) -> Step {
+  cast = model.draft.witnesses.map(witness => witness.id)
+  if model.in_the_box is none and rng.below(2) == 0 {
+    return :call(one_of(edit rng, cast, witness_ids))
+  }
+
+  match rng.below(20) {
+    0 => :replace_outline(random_draft(edit rng))
+    1 => :replace_outline(
+      random_draft(edit rng, model.called, model.answers.map(each => each.topic))
+    )
+    2 => :call(one_of(edit rng, cast, witness_ids))
+    3 => :finish(one_of(edit rng, model.called, witness_ids), some_of(edit rng, topic_ids, 9))
+    4 | 5 => :finish(model.in_the_box else "v", topic_ids)
+    6..=8 => :strike(rng.below(model.answers.size + 2))
+    else => :mark(random_answer(edit rng, model))
+  }
+}
+
+// ## Trials
 
 fn expect_agreement(model: Model, found: Evidence, hearing: Hearing) {
   expect Prompt(found, hearing) == model.prompt()
@@ -52,39 +131,26 @@ fn expect_agreement(model: Model, found: Evidence, hearing: Hearing) {
   }
 }
 
+// main.tests plays such trials through the server, which also has to refuse the bad steps.
 test "the reports agree with the model throughout a trial" (seed: u64) {
-  var rng = random.new(seed), hearing = Hearing()
-  draft = random_draft(edit rng)
-  var model = Model { draft }
-  for _ in 0..14 {
-    found = Evidence(Outline(draft), model.answers)
+  var rng = random.new(seed), hearing = Hearing(), model = Model { draft: random_draft(edit rng) }
+  for _ in 0..30 {
+    found = Evidence(Outline(model.draft), model.answers)
     expect_agreement(model, found, hearing)
 
-    anyone = draft.witnesses[rng.below(3)].id
-    witness = hearing.in_the_box else {
-      hearing.call(found.outline, anyone)
-      model.in_the_box = anyone
-      model.called.push_unique(anyone)
-      continue
+    step = random_step(edit rng, model)
+    next = model.after(step)
+    match step {
+      :call(witness) => expect (hearing.call(found.outline, witness) succeeds) == model.allows(step)
+      :finish(witness, leave_unasked) => if model.in_the_box == witness {
+        expect hearing.finish(found, witness, leave_unasked).is_finished == model.allows(step)
+      }
+      :strike(_) => expect striking.reopened(found, Evidence(found.outline, next.answers))
+        == model.lost_in(next)
+      :replace_outline(_) | :mark(_) => {}
     }
 
-    match rng.below(8) {
-      0 => {
-        _ = hearing.finish(found, copy witness, draft.topics.map(topic => topic.id))
-        model.in_the_box = none
-      }
-      1 if not model.answers.is_empty() =>
-        model.answers[rng.below(model.answers.size)].is_struck = true
-      else => {
-        mark = [Mark.admitted, :admitted, :denied, :uncertain][rng.below(4)]
-        model.answers.push(Answer {
-          witness,
-          topic: draft.topics[rng.below(7)].id,
-          mark,
-          minutes: 1,
-        })
-      }
-    }
+    model = next
   }
 }
 
