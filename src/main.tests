@@ -1,11 +1,14 @@
 // These tests run the real server on a simulated network, disk and clock.
 import json
+import random
 import tasks
 import server/access_test { Customer }
 import server/request_search
 import server/scenarios { Reply, TestClient, anonymous, as_user, day, kill, start, wait }
 import ./evidence { Answer }
+import ./model { Model, Step }
 import ./samples { answer_of, sale_json }
+import ./trials
 
 fn with_server(scenario: fn()) { scenarios.run(main, scenario) }
 
@@ -310,6 +313,57 @@ test "whatever fails, answers that are marked at once are each kept once" with s
     numbers = tasks.map_index(3, key => court.mark_with_key(key).int_at("number"))
     expect numbers.sorted() == [1, 2, 3]
     expect court.get("answers").int_at("answers.size") == 3
+  })
+}
+
+// ## Random trials
+
+fn Court.play(self, step: Step) -> Reply {
+  match step {
+    :replace_outline(draft) => @barrister.put("{@case}/outline", json.encode(draft))
+    :call(witness) => @call(witness)
+    :finish(witness, leave_unasked) => @finish(witness, leave_unasked.map(id => "{id}"))
+    :mark(answer) =>
+      @junior.post("{@case}/answers", json.encode(answer).replace(`,"is_struck":false`, ""))
+    :strike(number) => @strike(number)
+  }
+}
+
+fn Court.expect_step(self, model: Model, step: Step) {
+  reply = @play(step)
+  expect if model.allows(step) { reply.status() < 300 } else { 400 <= reply.status() < 500 }
+  if step is :finish(witness, _) and model.in_the_box == witness {
+    expect reply.json_at("unasked") == json.encode(model.warnings(witness))
+  }
+
+  next = model.after(step)
+  if step is :strike(_) and model.allows(step) {
+    expect reply.json_at("reopened") == json.encode(model.lost_in(next))
+  }
+
+  expect @get("outline").body == json.encode(next.draft)
+  expect @get("prompt").body == json.encode(next.prompt())
+  expect @get("progress").body == json.encode(next.progress())
+  expect @get("closing").body == json.encode(next.closing())
+}
+
+test "the server agrees with the model throughout a trial" (seed: u64) with scenarios {
+  set_time_limit(2m)
+  with_server(() => {
+    (barrister, junior) = (sign_up("ann"), sign_up("jo"))
+    court = Court { barrister, junior, case: open_case(barrister) }
+    _ = add_junior(barrister, court.case, "jo")
+
+    var rng = random.new(seed), model = Model { draft: trials.random_draft(edit rng) }
+    expect court.play(:replace_outline(model.draft)).status() == 204
+    for _ in 0..30 {
+      step = trials.random_step(edit rng, model)
+      court.expect_step(model, step)
+      model = model.after(step)
+    }
+
+    saved = json.parse(court.get("answers").body).at("answers").decode<List<Answer>>()
+    expect saved == model.answers
   })
 }
 

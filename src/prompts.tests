@@ -51,6 +51,13 @@ test "a fallback that would leave with this witness is asked as a precaution" {
     .starts_with("signature required_precaution")
 }
 
+test "an optional claim's precaution comes after the last chances, and before what can wait" {
+  original = `"There was a sale", "lines": [["price"], ["handshake"]]`
+  edited = `"There was a sale", "is_required": false, "lines": [["handshake"], ["price"]]`
+  expect edited_summary(original, edited, [])
+    == "late optional_last_chance, signature optional_precaution, delivered required"
+}
+
 test "a preliminary can't wait for a later witness if its exhibit can't" {
   expect edited_summary(`["signature"]`, `["delivered"]`, [])
     .starts_with("delivered required_last_chance")
