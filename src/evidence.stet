@@ -73,6 +73,10 @@ pub type Evidence {
       == (was_admitted(@answers, topic.id) and topic.preliminaries.all(id => @established.has(id)))
   }
 
+  claim every id in @established {
+    any topic in @outline.topics { topic.id == id }
+  }
+
   // Nothing is established without an admission that hasn't been struck out.
   claim every id in @established {
     any answer in @answers {
@@ -123,7 +127,10 @@ fn find_admitted(answers: [Answer], last_words: LastWords) -> Set<Text> {
 
 fn find_established(topics: [Topic], admitted: Set<Text>) -> Set<Text> {
   proved require outline.is_in_order(topics)
-  claim every id in result { admitted.has(id) }
+  claim every id in result {
+    admitted.has(id) and any topic in topics { topic.id == id }
+  }
+
   claim every topic in topics {
     result.has(topic.id)
       == (admitted.has(topic.id) and topic.preliminaries.all(id => result.has(id)))

@@ -24,8 +24,23 @@ pub fn Hearing.stage(self, witness: Id) -> Stage {
 
 // The witness in the box, and then those who are waiting.
 pub fn Hearing.upcoming(self, outline: Outline) -> List<Id> {
-  var ids = outline.witnesses.map(witness => witness.id).filter(id => @stage(id) == :waiting)
-  if @in_the_box is some(current) { ids.insert(0, current) }
+  claim if @in_the_box is some(current) { result.first() == current }
+  claim every id: Id {
+    result.has(id)
+      == (@in_the_box == id
+        or (not @finished.has(id) and any witness in outline.witnesses { witness.id == id }))
+  }
+
+  claim every at, id in result {
+    every earlier in 0..at { result[earlier] != id }
+  }
+
+  var ids = List<Id>()
+  if @in_the_box is some(current) { ids.push(current) }
+  for witness in outline.witnesses {
+    if @stage(witness.id) == :waiting { ids.push_unique(witness.id) }
+  }
+
   ids
 }
 

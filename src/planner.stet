@@ -1,7 +1,8 @@
 // Which topics are worth putting to the current witness, and why.
 import ./evidence { Evidence }
 import ./forecast { Forecast, Turn }
-import ./outline { Id }
+import ./outline { Claim, Id }
+import ./supply { Future }
 
 // Why a topic is worth asking, with the most pressing first. A last chance is a topic that no later
 // witness can supply in time. A precaution is a last chance on a fallback line, which is taken
@@ -17,22 +18,51 @@ pub table Reason       | is_last_chance: Bool {
 
 // The deadlines of the topics on some claims' lines. A claim's main line is its first that isn't
 // blocked.
-data Deadlines { main: Map<Text, Turn>, fallback: Map<Text, Turn> }
+data Deadlines { main: Map<Id, Turn>, fallback: Map<Id, Turn> }
+
+spec fn Deadlines.are_right(self, future: Future, is_required: Bool) -> Bool {
+  every topic in future.evidence.outline.topics {
+    future.evidence.is_admitted(topic.id)
+      or ((@main.get(topic.id) == 0) == future.is_last_chance(is_required, topic.id)
+        and (@fallback.get(topic.id) == 0) == future.is_precaution(is_required, topic.id)
+        and @main.has(topic.id) == future.serves_main_line(is_required, topic.id))
+  }
+}
 
 fn Deadlines.new(evidence: Evidence, forecast: Forecast, is_required: Bool) -> Deadlines {
+  proved require identical(forecast.future.evidence, evidence)
+  claim result.are_right(forecast.future, is_required)
+
+  spec future = forecast.future
+  spec claims = evidence.outline.claims
   var main = List<Id>(), fallback = List<Id>()
-  for each in evidence.outline.claims {
-    if each.is_required != is_required or evidence.establishes(each) { continue }
-
-    lines = each.lines.filter(line => forecast.can_establish(line))
-    main_line = lines.first() else continue
-    main.extend(main_line)
-
-    // If this witness can settle the main line, their answers will show whether a fallback is
-    // needed.
-    if forecast.soonest_for(main_line) != 0 {
-      for line in lines[1..] { fallback.extend(line) }
+  for done, each in evidence.outline.claims {
+    invariant every id: Id {
+      main.has(id) == any i in 0..done {
+        claims[i].is_required == is_required and future.has_on_main_line(claims[i], id)
+      }
     }
+
+    invariant every id: Id {
+      fallback.has(id) == any i in 0..done {
+        claims[i].is_required == is_required and future.has_on_open_fallback(claims[i], id)
+      }
+    }
+
+    if each.is_required == is_required {
+      add_goals(evidence, forecast, each, edit main, edit fallback)
+    }
+  }
+
+  prove every id: Id { main.has(id) == future.is_main_goal(is_required, id) }
+  prove every id: Id { fallback.has(id) == future.is_fallback_goal(is_required, id) }
+  prove future.can_reach(main) and future.can_reach(fallback)
+  prove every id: Id {
+    future.is_last_chance(is_required, id) == not future.skipping(id).can_reach(main)
+  }
+
+  prove every id: Id {
+    future.is_precaution(is_required, id) == not future.skipping(id).can_reach(fallback)
   }
 
   Deadlines {
@@ -41,17 +71,72 @@ fn Deadlines.new(evidence: Evidence, forecast: Forecast, is_required: Bool) -> D
   }
 }
 
-pub type Plan { required: Deadlines, optional: Deadlines }
+fn add_goals(
+  evidence: Evidence,
+  forecast: Forecast,
+  asserted: Claim,
+  edit main: List<Id>,
+  edit fallback: List<Id>,
+) {
+  proved require identical(forecast.future.evidence, evidence)
+  claim every id: Id {
+    main.has(id) == ((old main).has(id) or forecast.future.has_on_main_line(asserted, id))
+  }
+
+  claim every id: Id {
+    fallback.has(id)
+      == ((old fallback).has(id) or forecast.future.has_on_open_fallback(asserted, id))
+  }
+
+  if evidence.establishes(asserted) { return }
+  first = asserted.lines.find_where(line => forecast.can_establish(line)) else return
+  main.extend(asserted.lines[first])
+
+  // If this witness can settle the main line, their answers will show whether a fallback is needed.
+  if forecast.soonest_for(asserted.lines[first]) == 0 { return }
+  for at in first + 1..asserted.lines.size {
+    invariant every id: Id {
+      fallback.has(id)
+        == ((old fallback).has(id) or any i in first + 1..at {
+          forecast.future.can_reach(asserted.lines[i]) and asserted.lines[i].has(id)
+        })
+    }
+
+    if forecast.can_establish(asserted.lines[at]) { fallback.extend(asserted.lines[at]) }
+  }
+}
+
+pub type Plan { pub readonly future: ProofOnly<Future>, required: Deadlines, optional: Deadlines }
+  claim @required.are_right(@future, is_required: true)
+  claim @optional.are_right(@future, is_required: false)
 
 pub fn Plan.new(evidence: Evidence, forecast: Forecast) -> Plan {
+  proved require identical(forecast.future.evidence, evidence)
+  claim identical(result.future, forecast.future)
+
   Plan {
+    future: forecast.future,
     required: Deadlines(evidence, forecast, is_required: true),
     optional: Deadlines(evidence, forecast, is_required: false),
   }
 }
 
+// What README.md says of each reason.
+pub spec fn reason_for(future: Future, id: Id) -> Reason? {
+  if future.is_last_chance(is_required: true, id: id) { return :required_last_chance }
+  if future.is_precaution(is_required: true, id: id) { return :required_precaution }
+  if future.is_last_chance(is_required: false, id: id) { return :optional_last_chance }
+  if future.is_precaution(is_required: false, id: id) { return :optional_precaution }
+  if future.serves_main_line(is_required: true, id: id) { return :required }
+  if future.serves_main_line(is_required: false, id: id) { :optional } else { none }
+}
+
 // The most pressing reason to establish this topic now, or none if it's needless.
 pub fn Plan.reason(self, topic: Id) -> Reason? {
+  proved require any each in @future.evidence.outline.topics { each.id == topic }
+  proved require not @future.evidence.is_admitted(topic)
+  claim result == reason_for(@future, topic)
+
   Reason.all.first_where(reason => match reason {
     :required_last_chance => @required.main.get(topic) == 0
     :required_precaution => @required.fallback.get(topic) == 0

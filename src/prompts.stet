@@ -4,8 +4,9 @@ import ./evidence { Evidence }
 import ./forecast { Forecast }
 import ./hearing { Hearing, Stage }
 import ./needs
-import ./outline { Id, Kind, Witness }
-import ./planner { Plan, Reason }
+import ./outline { Claim, Id, Kind, Line, Topic, Witness }
+import ./planner { Plan, Reason, reason_for }
+import ./supply { Future }
 
 pub data Cue { topic: Id, kind: Kind, text: Text, minutes: Int, reason: Reason }
 pub data Doubt { topic: Id, kind: Kind, text: Text }
@@ -37,11 +38,28 @@ pub spec fn is_ready(evidence: Evidence, id: Id) -> Bool {
     }
 }
 
+// The topic can be put to the first witness now, and there's a reason to.
+pub spec fn is_worth_asking(future: Future, topic: Topic) -> Bool {
+  future.can_ask_now(topic) and reason_for(future, topic.id) is not none
+}
+
+// There's a cue for each topic that's worth asking, with its reason, and for nothing else.
+pub spec fn are_the_cues(future: Future, cues: [Cue]) -> Bool {
+  (every topic in future.evidence.outline.topics {
+    is_worth_asking(future, topic) == any cue in cues { cue.topic == topic.id }
+  }) and every cue in cues { cue.reason == reason_for(future, cue.topic) }
+}
+
 pub fn Prompt.new(evidence: Evidence, hearing: Hearing) -> Prompt {
   // Nothing is prompted before its preliminaries, whatever the planner would like.
   claim every cue in result.topics { is_ready(evidence, cue.topic) }
   claim every doubt in result.revisit { is_ready(evidence, doubt.topic) }
   claim result.next == result.topics.first()
+
+  // All that's worth asking the first witness is prompted, each for the right reason.
+  spec future = Future { evidence, upcoming: hearing.upcoming(evidence.outline) }
+  claim result.witness?.id == future.upcoming.first()
+  claim are_the_cues(future, result.topics)
 
   // No time is spent on what's been admitted.
   claim every cue in result.topics { not evidence.is_admitted(cue.topic) }
@@ -50,6 +68,10 @@ pub fn Prompt.new(evidence: Evidence, hearing: Hearing) -> Prompt {
   claim every at, cue in result.topics {
     not cue.reason.is_last_chance
       or every earlier in 0..at { result.topics[earlier].reason.is_last_chance }
+  }
+
+  claim every at, cue in result.topics {
+    every earlier in 0..at { Int(result.topics[earlier].reason) <= Int(cue.reason) }
   }
 
   id = hearing.upcoming(evidence.outline).first() else return Prompt {}
@@ -67,12 +89,26 @@ pub fn Prompt.new(evidence: Evidence, hearing: Hearing) -> Prompt {
 }
 
 fn ready_cues(evidence: Evidence, plan: Plan, witness: Id) -> List<Cue> {
+  proved require identical(plan.future.evidence, evidence)
+  proved require plan.future.upcoming.first() == witness and plan.future.skipped is none
+  claim are_the_cues(plan.future, result)
   claim every cue in result {
     is_ready(evidence, cue.topic) and not evidence.is_admitted(cue.topic)
   }
 
   var cues = List<Cue>()
-  for topic in evidence.outline.topics {
+  for at, topic in evidence.outline.topics {
+    invariant every cue in cues {
+      cue.reason == reason_for(plan.future, cue.topic)
+        and any done in evidence.outline.topics[..at] {
+          done.id == cue.topic and is_worth_asking(plan.future, done)
+        }
+    }
+
+    invariant every done in evidence.outline.topics[..at] {
+      not is_worth_asking(plan.future, done) or any cue in cues { cue.topic == done.id }
+    }
+
     if not (evidence.can_ask(witness, topic) and evidence.has_preliminaries(topic)) { continue }
     reason = plan.reason(topic.id) else continue
     cues.push(Cue {
@@ -102,6 +138,8 @@ fn doubts(evidence: Evidence, witness: Id) -> List<Doubt> {
 }
 
 fn time_for(evidence: Evidence, forecast: Forecast, plan: Plan, witness: Witness) -> Time {
+  proved require identical(plan.future.evidence, evidence)
+
   // An answer that's struck out still took its time.
   used = evidence.answers.sum(answer => if answer.witness == witness.id {
     Int(answer.minutes)
@@ -120,4 +158,42 @@ fn time_for(evidence: Evidence, forecast: Forecast, plan: Plan, witness: Witness
   }
 
   Time { left, planned, last_chances, is_short: planned > max(left, 0) }
+}
+
+// The harm that the order of the prompts is there to prevent. Once no last chance is prompted, the
+// witness can leave, and the later ones can still establish every claim that could be established.
+pub proof fn leaving_after_last_chances_loses_no_claim(
+  evidence: Evidence,
+  hearing: Hearing,
+  asserted: Claim,
+  line: Line,
+) {
+  require evidence.outline.claims.has(asserted) and asserted.lines.has(line)
+
+  spec future = Future { evidence, upcoming: hearing.upcoming(evidence.outline) }
+
+  require future.can_reach(line)
+  require every cue in Prompt(evidence, hearing).topics { not cue.reason.is_last_chance }
+
+  claim any each in asserted.lines { future.without_first().can_reach(each) }
+
+  rest = future.without_first()
+  if asserted.lines.first_where(each => every id in each { evidence.established.has(id) })
+      is some(done) {
+    prove every id in done { rest.reaches(id, rest.upcoming.size) } by {
+      supply.established_is_reached(rest, id, rest.upcoming.size)
+    }
+  } else if asserted.lines.find_where(each => future.can_reach(each)) is some(at) {
+    main = asserted.lines[at]
+    prove future.is_main_line(asserted, at)
+    prove every id in main { future.is_main_goal(asserted.is_required, id) }
+    prove every topic in evidence.outline.topics {
+      if future.can_ask_now(topic) { not future.is_last_chance(asserted.is_required, topic.id) }
+    }
+
+    prove every id in main { rest.reaches(id, rest.upcoming.size) } by {
+      supply.all_can_wait(future, id, future.upcoming.size)
+      supply.stays_reached(rest, id, future.upcoming.size - 1, rest.upcoming.size)
+    }
+  }
 }
