@@ -6,6 +6,7 @@ import ./forecast { Forecast }
 import ./hearing { Hearing, Stage }
 import ./needs
 import ./outline { Claim, Id, Topic }
+import ./supply { Future }
 
 // What's `blocked` can't be established by the remaining witnesses, in their present order.
 pub type Status = established | open | blocked
@@ -32,7 +33,31 @@ pub data Progress is Json {
   exhibits: List<TopicProgress>,
 }
 
+pub spec fn is_status(status: Status, is_established: Bool, can_be_reached: Bool) -> Bool {
+  (status == :established) == is_established
+    and (status == :blocked) == not (is_established or can_be_reached)
+}
+
+pub spec fn is_claim_status(future: Future, asserted: Claim, status: Status) -> Bool {
+  is_status(status, future.evidence.establishes(asserted), any line in asserted.lines {
+    future.can_reach(line)
+  })
+}
+
+pub spec fn is_topic_status(future: Future, id: Id, status: Status) -> Bool {
+  is_status(status, future.evidence.established.has(id), future.reaches(id, future.upcoming.size))
+}
+
 pub fn Progress.new(evidence: Evidence, hearing: Hearing) -> Progress {
+  spec future = Future { evidence, upcoming: hearing.upcoming(evidence.outline) }
+  claim every fact in result.facts { is_topic_status(future, fact.id, fact.status) }
+  claim every exhibit in result.exhibits { is_topic_status(future, exhibit.id, exhibit.status) }
+  claim result.facts.size + result.exhibits.size == evidence.outline.topics.size
+  claim result.claims.size == evidence.outline.claims.size
+    and every at, each in evidence.outline.claims {
+      result.claims[at].id == each.id and is_claim_status(future, each, result.claims[at].status)
+    }
+
   forecast = Forecast(evidence, hearing)
   needed = needs.needed_topics(evidence)
   var facts = List<TopicProgress>(), exhibits = List<TopicProgress>()
@@ -61,6 +86,9 @@ table status_of(is_established: Bool, is_possible: Bool) -> Status {
 }
 
 fn claim_progress(evidence: Evidence, forecast: Forecast, asserted: Claim) -> ClaimProgress {
+  proved require identical(forecast.future.evidence, evidence)
+  claim result.id == asserted.id and is_claim_status(forecast.future, asserted, result.status)
+
   line = asserted.lines.first_where(each => evidence.missing(each).is_empty())
     else asserted.lines.first_where(each => forecast.can_establish(each))
 
@@ -79,6 +107,9 @@ fn topic_progress(
   topic: Topic,
   matters: Bool,
 ) -> TopicProgress {
+  proved require identical(forecast.future.evidence, evidence)
+  claim result.id == topic.id and is_topic_status(forecast.future, topic.id, result.status)
+
   is_established = evidence.established.has(topic.id)
   TopicProgress {
     id: topic.id,

@@ -1,6 +1,8 @@
 // What's lost when an answer is struck out.
 import json { Json }
-import ./evidence { Evidence, was_admitted }
+import ./evidence { Answer, Evidence, stands, was_admitted }
+import ./outline { Id }
+import ./supply { leads_to }
 
 // The ids of what was established, and no longer is.
 pub data Reopened is Json { topics: List<Text>, claims: List<Text> }
@@ -8,6 +10,12 @@ pub data Reopened is Json { topics: List<Text>, claims: List<Text> }
 pub fn reopened(before: Evidence, after: Evidence) -> Reopened {
   claim every id: Text {
     result.topics.has(id) == (before.established.has(id) and not after.established.has(id))
+  }
+
+  claim every id: Text {
+    result.claims.has(id) == any each in before.outline.claims {
+      each.id == id and before.establishes(each) and not after.establishes(each)
+    }
   }
 
   Reopened {
@@ -18,8 +26,8 @@ pub fn reopened(before: Evidence, after: Evidence) -> Reopened {
   }
 }
 
-// A struck answer counts for nothing: the same topics are established as if it had never been
-// given.
+// A struck answer counts for nothing: the same topics and claims are established as if it had
+// never been given.
 pub proof fn struck_is_as_if_never_given(struck: Evidence, never_given: Evidence, at: Int) {
   require 0 <= at < struck.answers.size and struck.answers[at].is_struck
   require never_given.answers == struck.answers.without(at)
@@ -28,12 +36,78 @@ pub proof fn struck_is_as_if_never_given(struck: Evidence, never_given: Evidence
     struck.established.has(topic.id) == never_given.established.has(topic.id)
   }
 
+  claim every each in struck.outline.claims {
+    struck.establishes(each) == never_given.establishes(each)
+  }
+
   // The same topics were admitted, so the rest follows topic by topic, in the outline's order.
   prove every id: Text {
     was_admitted(struck.answers, id) == was_admitted(never_given.answers, id)
   }
 
   first_topics_agree(struck, never_given, struck.outline.topics.size)
+  prove every id: Text {
+    struck.established.has(id) == never_given.established.has(id)
+  }
+}
+
+// The two differ only in that the answer at this position has been struck out.
+pub spec fn is_strike(before: Evidence, after: Evidence, at: Int) -> Bool {
+  0 <= at < before.answers.size
+    and after.outline == before.outline
+    and after.answers
+      == before.answers.with_item_at(at, Answer { ..before.answers[at], is_struck: true })
+}
+
+// Once a topic's only admission is struck out, nothing that rests on that topic is established.
+pub proof fn sole_support_takes_all_with_it(before: Evidence, after: Evidence, at: Int, goal: Id) {
+  require is_strike(before, after, at)
+
+  spec topic = before.answers[at].topic
+
+  require every other, answer in before.answers {
+    other == at or answer.topic != topic or answer.mark != :admitted or answer.is_struck
+  }
+
+  require leads_to(after.outline, topic, goal)
+
+  claim not after.established.has(goal)
+
+  supply.goal_needs_all_that_leads_to_it(after, topic, goal)
+}
+
+// A strike makes no difference to a topic that doesn't rest on the answer's.
+pub proof fn the_rest_is_untouched(before: Evidence, after: Evidence, at: Int, goal: Id) {
+  require is_strike(before, after, at)
+  require not leads_to(before.outline, before.answers[at].topic, goal)
+  claim after.established.has(goal) == before.established.has(goal)
+
+  prove every id: Id {
+    id == before.answers[at].topic
+      or was_admitted(before.answers, id) == was_admitted(after.answers, id)
+  }
+
+  supply.only_what_leads_to_a_goal_matters(before, after, before.answers[at].topic, goal)
+}
+
+// Nothing is reopened while another admission of the same topic stands.
+pub proof fn other_support_keeps_everything(
+  before: Evidence,
+  after: Evidence,
+  at: Int,
+  other: Int,
+) {
+  require is_strike(before, after, at) and other != at and stands(before.answers, other)
+  require before.answers[other].topic == before.answers[at].topic
+  require before.answers[other].mark == :admitted
+  claim every id: Text { after.established.has(id) == before.established.has(id) }
+
+  prove stands(after.answers, other)
+  prove every id: Text {
+    was_admitted(before.answers, id) == was_admitted(after.answers, id)
+  }
+
+  first_topics_agree(before, after, before.outline.topics.size)
 }
 
 proof fn first_topics_agree(a: Evidence, b: Evidence, count: Int) {

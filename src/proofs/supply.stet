@@ -76,6 +76,58 @@ proof fn reached_by_last_turn(
   reached_after_preliminaries(future.skipping(skipped), topic, deadline)
 }
 
+// ## Chains of preliminaries
+
+pub proof fn goal_needs_all_that_leads_to_it(evidence: Evidence, id: Id, goal: Id) {
+  decreases evidence.outline.topics.size - position(evidence.outline.topics, id)
+  require leads_to(evidence.outline, id, goal) and not evidence.established.has(id)
+  claim not evidence.established.has(goal)
+
+  prove every topic in evidence.outline.topics {
+    if topic.preliminaries.has(id) and leads_to(evidence.outline, topic.id, goal) {
+      not evidence.established.has(goal)
+    }
+  } by {
+    goal_needs_all_that_leads_to_it(evidence, topic.id, goal)
+  }
+}
+
+proof fn chain_goes_on(outline: Outline, id: Id, needed: Id, topic: Topic) {
+  decreases outline.topics.size - position(outline.topics, id)
+  require outline.topics.has(topic)
+    and topic.preliminaries.has(needed)
+    and leads_to(outline, id, needed)
+  claim leads_to(outline, id, topic.id)
+
+  prove every next in outline.topics {
+    if next.preliminaries.has(id) and leads_to(outline, next.id, needed) {
+      leads_to(outline, next.id, topic.id)
+    }
+  } by {
+    chain_goes_on(outline, next.id, needed, topic)
+  }
+}
+
+pub proof fn only_what_leads_to_a_goal_matters(a: Evidence, b: Evidence, changed: Id, goal: Id) {
+  decreases position(a.outline.topics, goal)
+  require a.outline == b.outline and not leads_to(a.outline, changed, goal)
+  require every id: Id {
+    id == changed or was_admitted(a.answers, id) == was_admitted(b.answers, id)
+  }
+
+  claim a.established.has(goal) == b.established.has(goal)
+
+  if a.outline.topics.get(position(a.outline.topics, goal)) is some(topic) {
+    prove every id in topic.preliminaries { not leads_to(a.outline, changed, id) } by {
+      if leads_to(a.outline, changed, id) { chain_goes_on(a.outline, changed, id, topic) }
+    }
+
+    prove every id in topic.preliminaries { a.established.has(id) == b.established.has(id) } by {
+      only_what_leads_to_a_goal_matters(a, b, changed, id)
+    }
+  }
+}
+
 // ## Deadlines
 
 // Whichever question is skipped, the goals are only reached if this topic is reached by that turn.
