@@ -8,6 +8,8 @@ import ./warnings { Unasked }
 pub type Stage = waiting | in_the_box | finished
 
 pub type Hearing { pub readonly in_the_box: Id? = none, pub readonly finished: List<Id> = [] }
+  claim every method except [finish] { old @in_the_box is none or @in_the_box == old @in_the_box }
+
 pub Hearing is store.Row
 
 pub fn Hearing.new() -> Hearing { Hearing {} }
@@ -20,6 +22,13 @@ pub fn Hearing.stage(self, witness: Id) -> Stage {
   } else {
     :waiting
   }
+}
+
+// Everyone who has been in the box.
+pub fn Hearing.called(self) -> List<Id> {
+  claim every id: Id { result.has(id) == (@in_the_box == id or @finished.has(id)) }
+
+  if @in_the_box is some(current) { @finished + [current] } else { @finished }
 }
 
 // The witness in the box, and then those who are waiting.

@@ -82,12 +82,79 @@ pub State is saved_state.Stored {
 
     tx.guard_rule("a deleted case leaves nothing behind", nothing_is_left)
 
+    answers_are_numbered = answers.all_changes(before.answers, ((id, number), _, _) => {
+      1 <= number <= answers.count_under(id) or not cases.has(id)
+    })
+
+    tx.guard_rule("a case's answers are numbered from 1, with no gaps", answers_are_numbered)
+
+    leaves_by_finishing = hearings.all_changes(before.hearings, (id, old_hearing, new_hearing) => {
+      witness = old_hearing?.in_the_box else return true
+      not cases.has(id)
+        or (new_hearing is some(now) and (now.in_the_box == witness or now.finished.has(witness)))
+    })
+
+    tx.guard_rule("a witness leaves the box only by being finished with", leaves_by_finishing)
+
+    stays_called = hearings.all_changes(before.hearings, (id, old_hearing, _) => {
+      was = old_hearing else return true
+      not cases.has(id) or was.finished.all(witness => after.has_called(id, witness))
+    })
+
+    tx.guard_rule("a witness who has finished never goes back to waiting", stays_called)
+
+    witnesses_are_listed = hearings.all_changes(
+      before.hearings,
+      (id, _, _) => after.lists_called_witnesses(id),
+    ) and outlines.all_changes(before.outlines, (id, _, _) => after.lists_called_witnesses(id))
+    tx.guard_rule("a witness who has been called is in the outline", witnesses_are_listed)
+
+    answers_fit = answers.all_changes(before.answers, ((id, _), _, new_answer) => {
+      answer = new_answer else return true
+      after.has_called(id, answer.witness) and after.lists_topic(id, answer.topic)
+    })
+
+    tx.guard_rule(
+      "an answer is from a witness who has been called, on a topic in the outline",
+      answers_fit,
+    )
+
+    topics_are_kept = outlines.all_changes(before.outlines, (id, _, new_outline) => {
+      after.first_stray_answer(id, new_outline else Outline.empty()) is none
+    })
+
+    tx.guard_rule("a topic that has an answer stays in the outline", topics_are_kept)
+
     tx.guard_rule(
       "a barrister has at most 100 cases",
       cases.count_by(it => it.barrister, tx.user_id) <= max_cases,
       message: "You have too many cases. Delete one first.",
     )
   }
+}
+
+fn State.has_called(self, case_id: Str, witness: Id) -> Bool {
+  @hearings.get(case_id) is some(hearing) and hearing.stage(witness) != :waiting
+}
+
+fn State.lists_called_witnesses(self, case_id: Str) -> Bool {
+  hearing = @hearings.get(case_id) else return true
+  hearing.called()
+    .all(id => @outlines.read(case_id, outline => outline.witness(id) is not none) == true)
+}
+
+fn State.lists_topic(self, case_id: Str, topic: Id) -> Bool {
+  @outlines.read(case_id, outline => outline.topic(topic) is not none) == true
+}
+
+// The number of the first of the case's answers whose topic isn't in this outline.
+fn State.first_stray_answer(self, case_id: Str, outline: Outline) -> Int? {
+  topic_ids = Set.of(outline.topics.map(topic => topic.id))
+  for row in @answers.all().under(case_id) {
+    if not topic_ids.has(row.value().topic) { return row.key().1 }
+  }
+
+  none
 }
 
 fn is_allowed_change(old_case: Case?, new_case: Case?, member_id: Str) -> Bool {
@@ -175,21 +242,16 @@ pub fn State.topic(self, seat: Seat, id: Str) -> Topic? {
 
 // An outline may change during the trial, as long as the record still makes sense.
 pub fn State.set_outline(edit self, seat: Seat, take outline: Outline) {
-  hearing = @hearing(seat)
-  for witness in @outline(seat).witnesses {
-    if hearing.stage(witness.id) != :waiting and outline.witness(witness.id) is none {
-      fail error.conflict(
-        "A witness who has been called has to stay in the outline.",
-        code: "witness_in_use",
-      )
-    }
+  if @hearing(seat).called().any(id => outline.witness(id) is none) {
+    fail error.conflict(
+      "A witness who has been called has to stay in the outline.",
+      code: "witness_in_use",
+    )
   }
 
-  topic_ids = Set.of(outline.topics.map(topic => topic.id))
-  answered = @answers.all().under(seat.case_id).map(row => row.value().topic)
-  if answered.find_where(id => not topic_ids.has(id)) is some(at) {
+  if @first_stray_answer(seat.case_id, outline) is some(number) {
     fail error.conflict(
-      "The topic of answer {at + 1} has to stay in the outline.",
+      "The topic of answer {number} has to stay in the outline.",
       code: "topic_in_use",
     )
   }

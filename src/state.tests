@@ -1,29 +1,41 @@
 // These tests break each rule in `State.rules` on purpose. The routes never do, so nothing else
 // would notice if a rule were weakened or removed.
-import ./samples { answer_of, outline_of, sale_json }
+import ./samples { answer_of, hearing_after, outline_of, sale_after, sale_json }
 
-// Ann has one case, with Jo and Kit as her juniors, and one answer.
+// Ann has one case, with Jo and Kit as her juniors, and one answer. The clerk is in the box.
 fn sample_state() -> State {
   var state = State {}
   add_case(edit state, "c", "ann", ["jo", "kit"])
-  state.outlines.put("c", Outline.empty())
-  state.hearings.put("c", Hearing())
+  state.outlines.put("c", outline_of(sale_json))
+  state.hearings.put("c", hearing_of(["clerk"]))
   state.answers.put(("c", 1), answer_of("clerk admitted late"))
   state
 }
+
+fn hearing_of(called: [Id]) -> Hearing { hearing_after(sale_after([]), called) }
+
+// The sample's outline, with another id in place of this one.
+fn outline_without(id: Str) -> Outline { outline_of(sale_json.replace("\"{id}\"", `"other"`)) }
 
 fn add_case(edit state: State, id: Str, barrister: Str, take juniors: List<Text> = []) {
   state.cases.put(id, Case { title: "Hale v Marsh", barrister, juniors })
 }
 
-// Returns whether the rules let `user_id` make this edit to the sample.
-fn is_allowed(user_id: Str, make_edit: fn(edit State)) -> Bool {
-  before = sample_state()
+// The first rule that's broken if `user_id` makes this edit, or "".
+fn broken_rule(before: State, user_id: Str, make_edit: fn(edit State)) -> Text {
   var after = copy before, tx = saved_state.fake_tx(user_id, Moment.epoch())
   make_edit(edit after)
   saved_state.run_rules(before, after, edit tx)
-  tx.broken_rule is none
+  if tx.broken_rule is some(broken) { "{broken.text()}" } else { "" }
 }
+
+// Returns whether the rules let `user_id` make this edit to the sample.
+fn is_allowed(user_id: Str, make_edit: fn(edit State)) -> Bool {
+  broken_rule(sample_state(), user_id, make_edit) == ""
+}
+
+// The rule that stops even its barrister from making this edit to the sample.
+fn refusal(make_edit: fn(edit State)) -> Text { broken_rule(sample_state(), "ann", make_edit) }
 
 test "only its barrister can change a case" {
   expect is_allowed("ann", state => state.remove_case("c"))
@@ -41,14 +53,14 @@ test "a junior can leave a case, and change nothing else about it" {
 }
 
 test "only its barrister can change an outline" {
-  expect is_allowed("ann", state => state.outlines.put("c", outline_of(sale_json)))
-  expect not is_allowed("jo", state => state.outlines.put("c", outline_of(sale_json)))
+  expect is_allowed("ann", state => state.outlines.put("c", outline_without("price")))
+  expect not is_allowed("jo", state => state.outlines.put("c", outline_without("price")))
   expect not is_allowed("ann", state => state.outlines.put("d", outline_of(sale_json)))
 }
 
 test "only its barrister can change who is in the box" {
-  expect is_allowed("ann", state => state.hearings.remove("c"))
-  expect not is_allowed("jo", state => state.hearings.remove("c"))
+  expect is_allowed("ann", state => state.hearings.put("c", hearing_of(["clerk", "driver"])))
+  expect not is_allowed("jo", state => state.hearings.put("c", hearing_of(["clerk", "driver"])))
 }
 
 test "only its team can mark a case's answers" {
@@ -65,17 +77,79 @@ test "an answer is never lost or rewritten, only struck out" {
     words: "No",
   }))
 
-  expect not is_allowed("ann", state => state.answers.remove(("c", 1)))
+  expect refusal(state => state.answers.remove(("c", 1))).contains("never lost")
   expect not is_allowed("ann", state => state.answers.put(("c", 1), answer_of("clerk denied late")))
 }
 
+test "a strike can't be undone" {
+  var struck = sample_state()
+  struck.answers.put(("c", 1), answer_of("clerk admitted late struck"))
+  expect broken_rule(
+    struck,
+    "ann",
+    state => state.answers.put(("c", 1), answer_of("clerk admitted late")),
+  ).contains("never lost")
+}
+
+test "a case's answers are numbered from 1, with no gaps" {
+  for number in [-1, 0, 3] {
+    expect refusal(state => state.answers.put(("c", number), answer_of("clerk denied late")))
+      .contains("no gaps")
+  }
+}
+
+test "a witness leaves the box only by being finished with" {
+  expect refusal(state => state.hearings.remove("c")).contains("leaves the box")
+  expect refusal(state => state.hearings.put("c", Hearing())).contains("leaves the box")
+  expect refusal(state => state.hearings.put("c", hearing_of(["driver"])))
+    .contains("leaves the box")
+}
+
+test "a witness who has finished can be recalled, but never goes back to waiting" {
+  var later = sample_state()
+  later.hearings.put("c", hearing_of(["driver", "clerk"]))
+  expect broken_rule(later, "ann", state => state.hearings.put("c", hearing_of([
+    "clerk", "driver",
+  ]))) == ""
+  expect broken_rule(later, "ann", state => state.hearings.put("c", hearing_of(["clerk"])))
+    .contains("back to waiting")
+}
+
+test "a witness who has been called is in the outline" {
+  expect refusal(state => state.outlines.put("c", outline_without("driver"))) == ""
+  expect refusal(state => state.outlines.put("c", outline_without("clerk")))
+    .contains("called is in the outline")
+  expect refusal(state => state.outlines.remove("c")).contains("called is in the outline")
+
+  var renamed = sample_state()
+  renamed.outlines.put("c", outline_without("driver"))
+  for called in [hearing_of(["clerk", "driver"]), hearing_of(["driver", "clerk"])] {
+    expect broken_rule(renamed, "ann", state => state.hearings.put("c", called))
+      .contains("called is in the outline")
+  }
+}
+
+test "an answer is from a witness who has been called, on a topic in the outline" {
+  for line in ["driver admitted late", "clerk admitted nothing"] {
+    expect refusal(state => state.answers.put(("c", 2), answer_of(line)))
+      .contains("an answer is from")
+  }
+}
+
+test "a topic that has an answer stays in the outline, even if the answer is struck out" {
+  var state = sample_state()
+  state.answers.put(("c", 1), answer_of(each("clerk admitted late", "clerk admitted late struck")))
+  expect broken_rule(state, "ann", after => after.outlines.put("c", outline_without("late")))
+    .contains("stays in the outline")
+}
+
 test "a deleted case leaves nothing behind" {
-  expect not is_allowed("ann", state => {
+  expect refusal(state => {
     state.remove_case("c")
     state.answers.put(("c", 1), answer_of("clerk admitted late"))
-  })
+  }).contains("nothing behind")
 
-  expect not is_allowed("ann", state => state.cases.remove("c"))
+  expect refusal(state => state.cases.remove("c")).contains("nothing behind")
 }
 
 test "a barrister has at most 100 cases" {
