@@ -31,15 +31,33 @@ fn State.allows(self, member_id: Str, case_id: Str, action: Action) -> Bool {
   @cases.get(case_id) is some(case) and case.role_of(member_id) is some(role) and may(role, action)
 }
 
+// A Seat for reading a case.
+pub fn State.seat(self, caller: http.SignedIn<Text>, case_id: Str) -> Seat {
+  claim succeeds == @is_on_team(caller.id, case_id)
+  claim if succeeds { result.case_id == case_id }
+
+  @seat_of(caller.id, case_id, :follow)
+}
+
+// A Seat for the member that this change is made for, who is the one that `State.rules` judges.
+pub fn State.seat_to(self, tx: Tx, case_id: Str, action: Action) -> Seat {
+  @seat_of(tx.user_id, case_id, action)
+}
+
+spec fn State.is_on_team(self, member_id: Str, case_id: Str) -> Bool {
+  @cases.row(case_id) is some(found)
+    and (found.barrister == member_id or found.juniors.has(member_id))
+}
+
 // Someone else's case gets 404, as if it didn't exist.
-pub fn State.seat(self, caller: http.SignedIn<Text>, case_id: Str, action: Action) -> Seat {
+fn State.seat_of(self, member_id: Str, case_id: Str, action: Action) -> Seat {
   claim succeeds
     == (@cases.row(case_id) is some(found)
-      and (found.barrister == caller.id or (found.juniors.has(caller.id) and action != :lead)))
+      and (found.barrister == member_id or (found.juniors.has(member_id) and action != :lead)))
   claim if succeeds { result.case_id == case_id }
 
   case = error.found(@cases.get(case_id))
-  role = error.found(case.role_of(caller.id))
+  role = error.found(case.role_of(member_id))
   if not may(role, action) {
     fail error.forbidden("Only the case's barrister can do that.", code: "barrister_only")
   }

@@ -48,7 +48,7 @@ data CaseDetails is Json { id: Text, title: Text, barrister: Person, juniors: Li
 fn find_person(id: Str) -> Person? { Person { id, name: (try database.members().get(id)).name } }
 
 fn show(caller: SignedIn<Text>, request: Request, id: Str) -> CaseDetails {
-  case = database.read(request, state => state.case(state.seat(caller, id, :follow)))
+  case = database.read(request, state => state.case(state.seat(caller, id)))
   CaseDetails {
     id,
     title: case.title,
@@ -58,8 +58,8 @@ fn show(caller: SignedIn<Text>, request: Request, id: Str) -> CaseDetails {
 }
 
 fn delete(caller: SignedIn<Text>, request: Request, id: Str) -> Response {
-  database.write(request, caller, (state, _) => {
-    state.delete_case(state.seat(caller, id, :lead))
+  database.write(request, caller, (state, tx) => {
+    state.delete_case(state.seat_to(tx, id, :lead))
     http.empty(204)
   })
 }
@@ -68,7 +68,7 @@ data NewJunior is Json { name: Text }
 
 fn add_junior(caller: SignedIn<Text>, request: Request, id: Str, new: NewJunior) -> Response {
   database.write(request, caller, (state, tx) => {
-    seat = state.seat(caller, id, :lead)
+    seat = state.seat_to(tx, id, :lead)
     member = tx.members.by_name(new.name)
       else fail error.bad_request("Nobody has joined by that name.", code: "no_such_member")
     state.add_junior(seat, member.id)
@@ -79,20 +79,20 @@ fn add_junior(caller: SignedIn<Text>, request: Request, id: Str, new: NewJunior)
 // Any junior may leave, but only the barrister may remove someone else.
 fn remove_junior(caller: SignedIn<Text>, request: Request, id: Str, junior: Str) -> Response {
   database.write(request, caller, (state, tx) => {
-    seat = state.seat(caller, id, if junior == caller.id { :follow } else { :lead })
+    seat = state.seat_to(tx, id, if junior == tx.user_id { :follow } else { :lead })
     state.remove_junior(edit tx, seat, junior)
     http.empty(204)
   })
 }
 
 fn show_outline(caller: SignedIn<Text>, request: Request, id: Str) -> Draft {
-  database.read(request, state => state.outline(state.seat(caller, id, :follow)).to_draft())
+  database.read(request, state => state.outline(state.seat(caller, id)).to_draft())
 }
 
 fn set_outline(caller: SignedIn<Text>, request: Request, id: Str, draft: Draft) -> Response {
   outline = Outline(draft)
-  database.write(request, caller, (state, _) => {
-    state.set_outline(state.seat(caller, id, :lead), outline)
+  database.write(request, caller, (state, tx) => {
+    state.set_outline(state.seat_to(tx, id, :lead), outline)
     http.empty(204)
   })
 }

@@ -25,8 +25,8 @@ pub fn add_routes(edit router: http.Router<Text>) {
 }
 
 fn call(caller: SignedIn<Text>, request: Request, id: Str, witness: Str) -> Response {
-  database.write(request, caller, (state, _) => {
-    state.call_witness(state.seat(caller, id, :lead), witness)
+  database.write(request, caller, (state, tx) => {
+    state.call_witness(state.seat_to(tx, id, :lead), witness)
     http.empty(204)
   })
 }
@@ -42,8 +42,8 @@ fn finish(
   witness: Id,
   release: Release,
 ) -> Response {
-  database.write(request, caller, (state, _) => {
-    seat = state.seat(caller, id, :lead)
+  database.write(request, caller, (state, tx) => {
+    seat = state.seat_to(tx, id, :lead)
     Finishing { is_finished, unasked } = state.finish_witness(seat, witness, release.leave_unasked)
     if is_finished { return http.json_of(200, Finished { unasked }) }
 
@@ -65,8 +65,8 @@ data NewAnswer is Json {
 data NumberedAnswer is Json { number: Int, answer: format.Flat<Answer> }
 
 fn mark(caller: SignedIn<Text>, request: Request, id: Str, new: NewAnswer) -> Response {
-  database.write(request, caller, (state, _) => {
-    seat = state.seat(caller, id, :mark)
+  database.write(request, caller, (state, tx) => {
+    seat = state.seat_to(tx, id, :mark)
     topic = error.check_field("topic", state.topic(seat, new.topic), "isn't in the outline")
     answer = Answer {
       witness: new.witness,
@@ -92,7 +92,7 @@ fn list_answers(
   wanted: WantedPage,
 ) -> AnswerList {
   database.read(request, state => {
-    page = state.answer_page(state.seat(caller, id, :follow), wanted.from, wanted.limit)
+    page = state.answer_page(state.seat(caller, id), wanted.from, wanted.limit)
     answers =
       page.items.map(((number, answer)) => NumberedAnswer { number, answer: format.Flat(answer) })
     AnswerList { answers, next: page.next }
@@ -102,8 +102,8 @@ fn list_answers(
 data Struck is Json { number: Int, reopened: Reopened }
 
 fn strike(caller: SignedIn<Text>, request: Request, id: Str, number: Int) -> Response {
-  database.write(request, caller, (state, _) => {
-    seat = state.seat(caller, id, :mark)
+  database.write(request, caller, (state, tx) => {
+    seat = state.seat_to(tx, id, :mark)
     before = state.evidence(seat)
     state.strike_answer(seat, number)
     http.json_of(200, Struck { number, reopened: striking.reopened(before, state.evidence(seat)) })

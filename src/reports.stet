@@ -14,18 +14,18 @@ pub fn add_routes(edit router: http.Router<Text>) {
 
 fn show_prompt(caller: SignedIn<Text>, request: Request, id: Str) -> Prompt {
   database.read(request, state => {
-    seat = state.seat(caller, id, :follow)
+    seat = state.seat(caller, id)
     Prompt(state.evidence(seat), state.hearing(seat))
   })
 }
 
 fn show_progress(caller: SignedIn<Text>, request: Request, id: Str) -> Progress {
   database.read(request, state => {
-    seat = state.seat(caller, id, :follow)
+    seat = state.seat(caller, id)
     Progress(state.evidence(seat), state.hearing(seat))
   })
 }
 
 fn show_closing(caller: SignedIn<Text>, request: Request, id: Str) -> Closing {
-  database.read(request, state => Closing(state.evidence(state.seat(caller, id, :follow))))
+  database.read(request, state => Closing(state.evidence(state.seat(caller, id))))
 }

@@ -55,38 +55,53 @@ pub State is saved_state.Stored {
       is_allowed_change(old_case, new_case, tx.user_id)
     })
 
-    tx.guard_rule("only its barrister can change a case, but a junior can leave", only_own_cases)
+    kept_only_own_cases =
+      tx.keeps_rule("only its barrister can change a case, but a junior can leave", only_own_cases)
+    proved require kept_only_own_cases
 
     only_own_outlines =
       outlines.all_changes(before.outlines, (id, _, _) => before.allows(tx.user_id, id, :lead))
-    tx.guard_rule("only its barrister can change an outline", only_own_outlines)
+    kept_only_own_outlines =
+      tx.keeps_rule("only its barrister can change an outline", only_own_outlines)
+    proved require kept_only_own_outlines
 
     only_own_hearings =
       hearings.all_changes(before.hearings, (id, _, _) => before.allows(tx.user_id, id, :lead))
-    tx.guard_rule("only its barrister can call or finish with a case's witness", only_own_hearings)
+    kept_only_own_hearings = tx.keeps_rule(
+      "only its barrister can call or finish with a case's witness",
+      only_own_hearings,
+    )
+    proved require kept_only_own_hearings
 
     only_own_answers =
       answers.all_changes(before.answers, ((id, _), _, _) => before.allows(tx.user_id, id, :mark))
-    tx.guard_rule("only its team can mark a case's answers", only_own_answers)
+    kept_only_own_answers =
+      tx.keeps_rule("only its team can mark a case's answers", only_own_answers)
+    proved require kept_only_own_answers
 
     answers_are_kept = answers.all_changes(before.answers, ((id, _), old_answer, new_answer) => {
       was = old_answer else return true
       new_answer == Answer { ..was, is_struck: true } or not cases.has(id)
     })
 
-    tx.guard_rule("an answer is never lost or rewritten, only struck out", answers_are_kept)
+    kept_answers_are_kept =
+      tx.keeps_rule("an answer is never lost or rewritten, only struck out", answers_are_kept)
+    proved require kept_answers_are_kept
 
     nothing_is_left = cases.all_changes(before.cases, (id, _, _) => {
       cases.has(id) or not (outlines.has(id) or hearings.has(id) or answers.count_under(id) > 0)
     })
 
-    tx.guard_rule("a deleted case leaves nothing behind", nothing_is_left)
+    kept_nothing_is_left = tx.keeps_rule("a deleted case leaves nothing behind", nothing_is_left)
+    proved require kept_nothing_is_left
 
-    answers_are_numbered = answers.all_changes(before.answers, ((id, number), _, _) => {
-      1 <= number <= answers.count_under(id) or not cases.has(id)
+    answers_are_numbered = answers.all_changes(before.answers, ((id, number), old_answer, _) => {
+      old_answer is not none or 1 <= number <= answers.count_under(id)
     })
 
-    tx.guard_rule("a case's answers are numbered from 1, with no gaps", answers_are_numbered)
+    kept_answers_are_numbered =
+      tx.keeps_rule("a case's answers are numbered from 1, with no gaps", answers_are_numbered)
+    proved require kept_answers_are_numbered
 
     leaves_by_finishing = hearings.all_changes(before.hearings, (id, old_hearing, new_hearing) => {
       witness = old_hearing?.in_the_box else return true
@@ -94,36 +109,51 @@ pub State is saved_state.Stored {
         or (new_hearing is some(now) and (now.in_the_box == witness or now.finished.has(witness)))
     })
 
-    tx.guard_rule("a witness leaves the box only by being finished with", leaves_by_finishing)
+    kept_leaves_by_finishing =
+      tx.keeps_rule("a witness leaves the box only by being finished with", leaves_by_finishing)
+    proved require kept_leaves_by_finishing
 
     stays_called = hearings.all_changes(before.hearings, (id, old_hearing, _) => {
       was = old_hearing else return true
       not cases.has(id) or was.finished.all(witness => after.has_called(id, witness))
     })
 
-    tx.guard_rule("a witness who has finished never goes back to waiting", stays_called)
+    kept_stays_called =
+      tx.keeps_rule("a witness who has finished never goes back to waiting", stays_called)
+    proved require kept_stays_called
 
-    witnesses_are_listed = hearings.all_changes(
-      before.hearings,
-      (id, _, _) => after.lists_called_witnesses(id),
-    ) and outlines.all_changes(before.outlines, (id, _, _) => after.lists_called_witnesses(id))
-    tx.guard_rule("a witness who has been called is in the outline", witnesses_are_listed)
+    witnesses_are_listed = hearings.all_changes(before.hearings, (id, _, new_hearing) => {
+      now = new_hearing else return true
+      now.called()
+        .all(witness => before.has_called(id, witness) or after.lists_witness(id, witness))
+    })
+      and outlines.all_changes(before.outlines, (id, _, _) => {
+        now = hearings.get(id) else return true
+        now.called().all(witness => after.lists_witness(id, witness))
+      })
 
-    answers_fit = answers.all_changes(before.answers, ((id, _), _, new_answer) => {
-      answer = new_answer else return true
+    kept_witnesses_are_listed =
+      tx.keeps_rule("a witness who has been called is in the outline", witnesses_are_listed)
+    proved require kept_witnesses_are_listed
+
+    answers_fit = answers.all_changes(before.answers, ((id, _), old_answer, new_answer) => {
+      (none, some(answer)) = (old_answer, new_answer) else return true
       after.has_called(id, answer.witness) and after.lists_topic(id, answer.topic)
     })
 
-    tx.guard_rule(
+    kept_answers_fit = tx.keeps_rule(
       "an answer is from a witness who has been called, on a topic in the outline",
       answers_fit,
     )
+    proved require kept_answers_fit
 
     topics_are_kept = outlines.all_changes(before.outlines, (id, _, new_outline) => {
       after.first_stray_answer(id, new_outline else Outline.empty()) is none
     })
 
-    tx.guard_rule("a topic that has an answer stays in the outline", topics_are_kept)
+    kept_topics_are_kept =
+      tx.keeps_rule("a topic that has an answer stays in the outline", topics_are_kept)
+    proved require kept_topics_are_kept
 
     tx.guard_rule(
       "a barrister has at most 100 cases",
@@ -137,10 +167,8 @@ fn State.has_called(self, case_id: Str, witness: Id) -> Bool {
   @hearings.get(case_id) is some(hearing) and hearing.stage(witness) != :waiting
 }
 
-fn State.lists_called_witnesses(self, case_id: Str) -> Bool {
-  hearing = @hearings.get(case_id) else return true
-  hearing.called()
-    .all(id => @outlines.read(case_id, outline => outline.witness(id) is not none) == true)
+fn State.lists_witness(self, case_id: Str, witness: Id) -> Bool {
+  @outlines.read(case_id, outline => outline.witness(witness) is not none) == true
 }
 
 fn State.lists_topic(self, case_id: Str, topic: Id) -> Bool {
