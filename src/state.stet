@@ -1,6 +1,6 @@
 // The stored data, and the rules that every change has to follow. The tables are private, so other
 // modules reach them only through the methods here and in access.stet.
-part access
+part access, record
 
 import error
 import json { Json }
@@ -160,6 +160,13 @@ pub State is saved_state.Stored {
       cases.count_by(it => it.barrister, tx.user_id) <= max_cases,
       message: "You have too many cases. Delete one first.",
     )
+
+    // Only the tests that break a rule on purpose skip the proof.
+    if not tx.skips_proof {
+      proved require if before.called_witnesses_are_listed() { after.called_witnesses_are_listed() }
+      proved require if before.answered_topics_are_listed() { after.answered_topics_are_listed() }
+      proved require if before.answers_have_no_gaps() { after.answers_have_no_gaps() }
+    }
   }
 }
 
