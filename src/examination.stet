@@ -103,9 +103,7 @@ data Struck is Json { number: Int, reopened: Reopened }
 
 fn strike(caller: SignedIn<Text>, request: Request, id: Str, number: Int) -> Response {
   database.write(request, caller, (state, tx) => {
-    seat = state.seat_to(tx, id, :mark)
-    before = state.evidence(seat)
-    state.strike_answer(seat, number)
-    http.json_of(200, Struck { number, reopened: striking.reopened(before, state.evidence(seat)) })
+    reopened = state.strike_answer(state.seat_to(tx, id, :mark), number)
+    http.json_of(200, Struck { number, reopened })
   })
 }

@@ -10,6 +10,8 @@ import server/store
 import ./evidence { Answer, Evidence }
 import ./hearing { Finishing, Hearing }
 import ./outline { Id, Outline, Topic }
+import ./striking { Reopened }
+import ./warnings
 
 pub const max_cases = 100       // for each barrister
 pub const max_juniors = 20      // for each case
@@ -184,6 +186,17 @@ fn State.lists_topic(self, case_id: Str, topic: Id) -> Bool {
 
 // The number of the first of the case's answers whose topic isn't in this outline.
 fn State.first_stray_answer(self, case_id: Str, outline: Outline) -> Int? {
+  claim if result is some(number) {
+    @answers.row((case_id, number)) is some(answer)
+      and every topic in outline.topics { topic.id != answer.topic }
+  } else {
+    every number: Int {
+      if @answers.row((case_id, number)) is some(answer) {
+        any topic in outline.topics { topic.id == answer.topic }
+      }
+    }
+  }
+
   topic_ids = Set.of(outline.topics.map(topic => topic.id))
   for row in @answers.all().under(case_id) {
     if not topic_ids.has(row.value().topic) { return row.key().1 }
@@ -277,6 +290,18 @@ pub fn State.topic(self, seat: Seat, id: Str) -> Topic? {
 
 // An outline may change during the trial, as long as the record still makes sense.
 pub fn State.set_outline(edit self, seat: Seat, take outline: Outline) {
+  claim succeeds
+    == ((every id in (old self).hearing(seat).called() {
+      any witness in outline.witnesses { witness.id == id }
+    })
+      and every number: Int {
+        if (old @answers).row((seat.case_id, number)) is some(answer) {
+          any topic in outline.topics { topic.id == answer.topic }
+        }
+      })
+
+  claim if succeeds { @outlines.row(seat.case_id) == outline }
+
   if @hearing(seat).called().any(id => outline.witness(id) is none) {
     fail error.conflict(
       "A witness who has been called has to stay in the outline.",
@@ -299,12 +324,27 @@ pub fn State.set_outline(edit self, seat: Seat, take outline: Outline) {
 pub fn State.hearing(self, seat: Seat) -> Hearing { @hearings.get(seat.case_id) else Hearing() }
 
 pub fn State.call_witness(edit self, seat: Seat, witness: Str) {
+  claim succeeds
+    == ((any each in @outline(seat).witnesses { each.id == witness })
+      and if (old self).hearing(seat).in_the_box is some(current) { current == witness })
+  claim if succeeds {
+    @hearing(seat).in_the_box is some(current) and current == witness
+  }
+
   var hearing = @hearing(seat)
   hearing.call(@outline(seat), witness)
   @hearings.put(seat.case_id, hearing)
 }
 
 pub fn State.finish_witness(edit self, seat: Seat, witness: Id, leave_unasked: [Id]) -> Finishing {
+  // The warning is from the answers as they're stored now, and she leaves only what it lists.
+  claim succeeds == ((old self).hearing(seat).in_the_box == witness)
+  claim if succeeds {
+    result.unasked == warnings.unasked((old self).evidence(seat), witness)
+      and result.is_finished == (every point in result.unasked { leave_unasked.has(point.topic) })
+      and (@hearing(seat).in_the_box == witness) == not result.is_finished
+  }
+
   var hearing = @hearing(seat)
   finishing = hearing.finish(@evidence(seat), witness, leave_unasked)
   @hearings.put(seat.case_id, hearing)
@@ -313,6 +353,14 @@ pub fn State.finish_witness(edit self, seat: Seat, witness: Id, leave_unasked: [
 
 // Returns the answer's number.
 pub fn State.add_answer(edit self, seat: Seat, take answer: Answer) -> Int {
+  spec count = (old @answers).count_in(:under(seat.case_id))
+  claim succeeds == (@hearing(seat).called().has(answer.witness) and count < 10_000)
+  claim if succeeds {
+    result == count + 1
+      and @answers.row((seat.case_id, result)) == answer
+      and @answers.differs_only_at(old @answers, (seat.case_id, result))
+  }
+
   if @hearing(seat).stage(answer.witness) == :waiting {
     fail error.conflict("That witness hasn't been called.", code: "not_called")
   }
@@ -326,14 +374,43 @@ pub fn State.add_answer(edit self, seat: Seat, take answer: Answer) -> Int {
   number
 }
 
-pub fn State.strike_answer(edit self, seat: Seat, number: Int) {
+pub fn State.strike_answer(edit self, seat: Seat, number: Int) -> Reopened {
+  // The answer that was asked for is struck out, and nothing else changes.
+  claim succeeds == ((old @answers).row((seat.case_id, number)) is not none)
+  claim if (old @answers).row((seat.case_id, number)) is some(was) {
+    @answers.row((seat.case_id, number)) == Answer { ..was, is_struck: true }
+      and @answers.differs_only_at(old @answers, (seat.case_id, number))
+      and identical(self, State { ..old self, answers: @answers })
+  }
+
+  // This brings in what striking.stet proves of a strike.
+  claim if succeeds and (old self).answers_have_no_gaps() {
+    striking.is_strike((old self).evidence(seat), @evidence(seat), number - 1)
+  }
+
+  claim if succeeds {
+    result == striking.reopened((old self).evidence(seat), @evidence(seat))
+  }
+
+  before = @evidence(seat)
   if not @answers.update((seat.case_id, number), answer => { answer.is_struck = true }) {
     fail error.not_found()
   }
+
+  striking.reopened(before, @evidence(seat))
 }
 
 pub fn State.evidence(self, seat: Seat) -> Evidence {
-  Evidence(@outline(seat), @answers.all().under(seat.case_id).values())
+  Evidence(@outline(seat), @answers_of(seat.case_id))
+}
+
+fn State.answers_of(self, case_id: Str) -> List<Answer> {
+  claim result.size == @answers.count_in(:under(case_id))
+  claim every at, answer in result { identical(@answers.row((case_id, at + 1)), some(answer)) }
+
+  List.filled_by(@answers.count_under(case_id), at => {
+    @answers.get((case_id, at + 1)) else panic("a case's answers have no gaps")
+  })
 }
 
 // One page of the answers, with their numbers.
