@@ -5,8 +5,10 @@ import tasks
 import server/access_test { Customer }
 import server/request_search
 import server/scenarios { Reply, TestClient, anonymous, as_user, day, kill, start, wait }
+import server/two_worlds
 import ./evidence { Answer }
 import ./model { Model, Step }
+import ./outline { Draft }
 import ./samples { answer_of, sale_json }
 import ./trials
 
@@ -393,6 +395,52 @@ test "each route keeps teams apart" with scenarios {
 
   // A barrister may take any member as a junior, so members' names are no team's secret.
   access_test.run(with_server, set_up_chambers, [:shared_input("POST /cases/:id/juniors", "name")])
+}
+
+// Bo has a trial of his own, with the same ids in it, and Kit used to be Ann's junior.
+test "no outsider can tell what happens in my case" with scenarios {
+  set_time_limit(5m)
+  two_worlds.run(with_server, worlds => {
+    court = open_court()
+    (bo, kit) = (sign_up("bo"), sign_up("kit"))
+    expect court.barrister.delete(add_junior(court.barrister, court.case, "kit")).status() == 204
+    other = Court { barrister: bo, junior: bo, case: open_case(bo) }
+    expect bo.put("{other.case}/outline", sale_json).status() == 204
+    expect other.call("clerk").status() == 204
+
+    outsiders = [bo, kit, anonymous()]
+    steps: List<Step> = [
+      :mark(answer_of("clerk admitted signature")),
+      :mark(answer_of("clerk denied late")),
+      :strike(1),
+      :finish("clerk", ["delivered", "signature", "contract", "price"]),
+      :replace_outline(json.decode<Draft>(sale_json.replace("Cara", "Secret"))),
+    ]
+
+    for step in steps {
+      _ = worlds.secretly(court.barrister, outsiders, () => court.play(step))
+    }
+
+    expect other.mark("clerk admitted late").int_at("number") == 1
+    worlds.also_get(["{other.case}/answers?limit=1"])
+  })
+}
+
+test "no outsider can tell that my case exists" with scenarios {
+  set_time_limit(5m)
+  two_worlds.run(with_server, worlds => {
+    (ann, bo) = (sign_up("ann"), sign_up("bo"))
+    _ = open_case(bo)
+    opened =
+      worlds.secretly(ann, [bo, anonymous()], () => ann.post("/cases", `{"title":"Hale v Marsh"}`))
+    _ = open_case(bo)
+
+    intruder = Court { barrister: bo, junior: bo, case: "/cases/{opened.text_at("id")}" }
+    expect bo.put("{intruder.case}/outline", sale_json).status() == 404
+    expect intruder.mark("clerk admitted late").status() == 404
+    expect intruder.finish("clerk").status() == 404
+    worlds.also_get(["/cases?limit=1"])
+  })
 }
 
 test "no sequence of requests breaks a rule" (seed: request_search.Seed) with scenarios {
