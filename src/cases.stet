@@ -1,10 +1,12 @@
-// The routes for cases, their teams and their outlines.
+// The routes for cases, their teams and their outlines. Each handler passes its inputs to a
+// function of the State, which privacy.stet covers, so put any new logic there.
 import error
 import json { Json }
 import server/http { Created, Reply, Request, Response, SignedIn }
+import server/saved_state { Tx }
 import server/verbs { Verbs }
 import ./outline { Draft, Outline }
-import ./state { CaseSummary, database, Title }
+import ./state { Case, CaseSummary, database, State, Title }
 
 pub fn add_routes(edit router: http.Router<Text>) {
   router.write("POST /cases", open)
@@ -22,10 +24,12 @@ pub fn add_routes(edit router: http.Router<Text>) {
 data NewCase is Json { title: Title }
 
 fn open(caller: SignedIn<Text>, request: Request, new: NewCase) -> Response {
-  database.write(request, caller, (state, tx) => {
-    id = state.open_case(edit tx, new.title)
-    Created(CaseSummary { id, title: new.title, role: :barrister }).respond()
-  })
+  database.write(request, caller, (state, tx) => open_reply(edit state, edit tx, new.title))
+}
+
+pub fn open_reply(edit state: State, edit tx: Tx, title: Title) -> Response {
+  id = state.open_case(edit tx, title)
+  Created(CaseSummary { id, title, role: :barrister }).respond()
 }
 
 pub type PageSize = Int where 1 <= it <= 200
@@ -48,7 +52,7 @@ data CaseDetails is Json { id: Text, title: Text, barrister: Person, juniors: Li
 fn find_person(id: Str) -> Person? { Person { id, name: (try database.members().get(id)).name } }
 
 fn show(caller: SignedIn<Text>, request: Request, id: Str) -> CaseDetails {
-  case = database.read(request, state => state.case(state.seat(caller, id)))
+  case = database.read(request, state => case_to_show(state, caller, id))
   CaseDetails {
     id,
     title: case.title,
@@ -57,42 +61,62 @@ fn show(caller: SignedIn<Text>, request: Request, id: Str) -> CaseDetails {
   }
 }
 
+pub fn case_to_show(state: State, caller: SignedIn<Text>, id: Str) -> Case {
+  state.case(state.seat(caller, id))
+}
+
 fn delete(caller: SignedIn<Text>, request: Request, id: Str) -> Response {
-  database.write(request, caller, (state, tx) => {
-    state.delete_case(state.seat_to(tx, id, :lead))
-    http.empty(204)
-  })
+  database.write(request, caller, (state, tx) => delete_reply(edit state, tx, id))
+}
+
+pub fn delete_reply(edit state: State, tx: Tx, id: Str) -> Response {
+  state.delete_case(state.seat_to(tx, id, :lead))
+  http.empty(204)
 }
 
 data NewJunior is Json { name: Text }
 
 fn add_junior(caller: SignedIn<Text>, request: Request, id: Str, new: NewJunior) -> Response {
-  database.write(request, caller, (state, tx) => {
-    seat = state.seat_to(tx, id, :lead)
-    member = tx.members.by_name(new.name)
-      else fail error.bad_request("Nobody has joined by that name.", code: "no_such_member")
-    state.add_junior(seat, member.id)
-    Created(Person { id: member.id, name: member.name }).respond()
-  })
+  database.write(request, caller, (state, tx) => add_junior_reply(edit state, tx, id, new.name))
+}
+
+pub fn add_junior_reply(edit state: State, tx: Tx, id: Str, name: Str) -> Response {
+  seat = state.seat_to(tx, id, :lead)
+  member = tx.members.by_name(name)
+    else fail error.bad_request("Nobody has joined by that name.", code: "no_such_member")
+  state.add_junior(seat, member.id)
+  Created(Person { id: member.id, name: member.name }).respond()
+}
+
+fn remove_junior(caller: SignedIn<Text>, request: Request, id: Str, junior: Str) -> Response {
+  database.write(
+    request,
+    caller,
+    (state, tx) => remove_junior_reply(edit state, edit tx, id, junior),
+  )
 }
 
 // Any junior may leave, but only the barrister may remove someone else.
-fn remove_junior(caller: SignedIn<Text>, request: Request, id: Str, junior: Str) -> Response {
-  database.write(request, caller, (state, tx) => {
-    seat = state.seat_to(tx, id, if junior == tx.user_id { :follow } else { :lead })
-    state.remove_junior(edit tx, seat, junior)
-    http.empty(204)
-  })
+pub fn remove_junior_reply(edit state: State, edit tx: Tx, id: Str, junior: Str) -> Response {
+  seat = state.seat_to(tx, id, if junior == tx.user_id { :follow } else { :lead })
+  state.remove_junior(edit tx, seat, junior)
+  http.empty(204)
 }
 
 fn show_outline(caller: SignedIn<Text>, request: Request, id: Str) -> Draft {
-  database.read(request, state => state.outline(state.seat(caller, id)).to_draft())
+  database.read(request, state => outline_reply(state, caller, id))
+}
+
+pub fn outline_reply(state: State, caller: SignedIn<Text>, id: Str) -> Draft {
+  state.outline(state.seat(caller, id)).to_draft()
 }
 
 fn set_outline(caller: SignedIn<Text>, request: Request, id: Str, draft: Draft) -> Response {
   outline = Outline(draft)
-  database.write(request, caller, (state, tx) => {
-    state.set_outline(state.seat_to(tx, id, :lead), outline)
-    http.empty(204)
-  })
+  database.write(request, caller, (state, tx) => set_outline_reply(edit state, tx, id, outline))
+}
+
+pub fn set_outline_reply(edit state: State, tx: Tx, id: Str, outline: Outline) -> Response {
+  state.set_outline(state.seat_to(tx, id, :lead), outline)
+  http.empty(204)
 }

@@ -1,14 +1,16 @@
-// The routes that are used in court.
+// The routes that are used in court. Each handler passes its inputs to a function of the State,
+// which privacy.stet covers, so put any new logic there.
 import error
 import format
 import json { Json }
 import server/http { Created, Reply, Request, Response, SignedIn }
+import server/saved_state { Tx }
 import server/verbs { Verbs }
 import ./cases { WantedPage }
 import ./evidence { Answer, Mark, Reference, Words }
 import ./hearing { Finishing }
 import ./outline { Id, Minutes }
-import ./state { database }
+import ./state { database, State }
 import ./striking { Reopened }
 import ./warnings { Unasked }
 
@@ -25,10 +27,12 @@ pub fn add_routes(edit router: http.Router<Text>) {
 }
 
 fn call(caller: SignedIn<Text>, request: Request, id: Str, witness: Str) -> Response {
-  database.write(request, caller, (state, tx) => {
-    state.call_witness(state.seat_to(tx, id, :lead), witness)
-    http.empty(204)
-  })
+  database.write(request, caller, (state, tx) => call_reply(edit state, tx, id, witness))
+}
+
+pub fn call_reply(edit state: State, tx: Tx, id: Str, witness: Str) -> Response {
+  state.call_witness(state.seat_to(tx, id, :lead), witness)
+  http.empty(204)
 }
 
 data Release is Json { leave_unasked: List<Id> = [] }
@@ -42,18 +46,30 @@ fn finish(
   witness: Id,
   release: Release,
 ) -> Response {
-  database.write(request, caller, (state, tx) => {
-    seat = state.seat_to(tx, id, :lead)
-    Finishing { is_finished, unasked } = state.finish_witness(seat, witness, release.leave_unasked)
-    if is_finished { return http.json_of(200, Finished { unasked }) }
+  database.write(
+    request,
+    caller,
+    (state, tx) => finish_reply(edit state, tx, id, witness, release.leave_unasked),
+  )
+}
 
-    message = "Required points are still unasked. Ask them, or list them in leave_unasked."
-    http.json(409, json.encode(NotFinished { error: "points_unasked", message, unasked }))
-  })
+pub fn finish_reply(
+  edit state: State,
+  tx: Tx,
+  id: Str,
+  witness: Id,
+  leave_unasked: [Id],
+) -> Response {
+  seat = state.seat_to(tx, id, :lead)
+  Finishing { is_finished, unasked } = state.finish_witness(seat, witness, leave_unasked)
+  if is_finished { return http.json_of(200, Finished { unasked }) }
+
+  message = "Required points are still unasked. Ask them, or list them in leave_unasked."
+  http.json(409, json.encode(NotFinished { error: "points_unasked", message, unasked }))
 }
 
 // This names its witness, so that an answer that's marked late can't be put down to the next one.
-data NewAnswer is Json {
+pub data NewAnswer is Json {
   witness: Id,
   topic: Id,
   mark: Mark,
@@ -62,28 +78,30 @@ data NewAnswer is Json {
   minutes: Minutes? = none,  // If this is left out, it took as long as the outline allows.
 }
 
-data NumberedAnswer is Json { number: Int, answer: format.Flat<Answer> }
+pub data NumberedAnswer is Json { number: Int, answer: format.Flat<Answer> }
 
 fn mark(caller: SignedIn<Text>, request: Request, id: Str, new: NewAnswer) -> Response {
-  database.write(request, caller, (state, tx) => {
-    seat = state.seat_to(tx, id, :mark)
-    topic = error.check_field("topic", state.topic(seat, new.topic), "isn't in the outline")
-    answer = Answer {
-      witness: new.witness,
-      topic: topic.id,
-      mark: new.mark,
-      reference: new.reference,
-      words: new.words,
-      minutes: new.minutes else topic.minutes,
-    }
-
-    number = state.add_answer(seat, answer)
-    Created(NumberedAnswer { number, answer: format.Flat(answer) }).respond()
-  })
+  database.write(request, caller, (state, tx) => mark_reply(edit state, tx, id, new))
 }
 
-data AnswerList { answers: List<NumberedAnswer>, next: Text? }
-AnswerList is Json { writes_null = true }
+pub fn mark_reply(edit state: State, tx: Tx, id: Str, new: NewAnswer) -> Response {
+  seat = state.seat_to(tx, id, :mark)
+  topic = error.check_field("topic", state.topic(seat, new.topic), "isn't in the outline")
+  answer = Answer {
+    witness: new.witness,
+    topic: topic.id,
+    mark: new.mark,
+    reference: new.reference,
+    words: new.words,
+    minutes: new.minutes else topic.minutes,
+  }
+
+  number = state.add_answer(seat, answer)
+  Created(NumberedAnswer { number, answer: format.Flat(answer) }).respond()
+}
+
+pub data AnswerList { answers: List<NumberedAnswer>, next: Text? }
+pub AnswerList is Json { writes_null = true }
 
 fn list_answers(
   caller: SignedIn<Text>,
@@ -91,19 +109,28 @@ fn list_answers(
   id: Str,
   wanted: WantedPage,
 ) -> AnswerList {
-  database.read(request, state => {
-    page = state.answer_page(state.seat(caller, id), wanted.from, wanted.limit)
-    answers =
-      page.items.map(((number, answer)) => NumberedAnswer { number, answer: format.Flat(answer) })
-    AnswerList { answers, next: page.next }
-  })
+  database.read(request, state => answers_reply(state, caller, id, wanted))
+}
+
+pub fn answers_reply(
+  state: State,
+  caller: SignedIn<Text>,
+  id: Str,
+  wanted: WantedPage,
+) -> AnswerList {
+  page = state.answer_page(state.seat(caller, id), wanted.from, wanted.limit)
+  answers =
+    page.items.map(((number, answer)) => NumberedAnswer { number, answer: format.Flat(answer) })
+  AnswerList { answers, next: page.next }
 }
 
 data Struck is Json { number: Int, reopened: Reopened }
 
 fn strike(caller: SignedIn<Text>, request: Request, id: Str, number: Int) -> Response {
-  database.write(request, caller, (state, tx) => {
-    reopened = state.strike_answer(state.seat_to(tx, id, :mark), number)
-    http.json_of(200, Struck { number, reopened })
-  })
+  database.write(request, caller, (state, tx) => strike_reply(edit state, tx, id, number))
+}
+
+pub fn strike_reply(edit state: State, tx: Tx, id: Str, number: Int) -> Response {
+  reopened = state.strike_answer(state.seat_to(tx, id, :mark), number)
+  http.json_of(200, Struck { number, reopened })
 }

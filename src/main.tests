@@ -181,6 +181,23 @@ test "answers are numbered, and are only taken from a witness who has been calle
   })
 }
 
+test "each answer is on one page, and a cursor that isn't one gets the first page" with scenarios {
+  with_server(() => {
+    court = open_court()
+    expect court.get("answers").body == `{"answers":[],"next":null}`
+    for _ in 0..4 { _ = court.mark("clerk admitted late") }
+
+    first = court.get("answers?limit=2")
+    last = court.get("answers?limit=2&from={first.text_at("next")}")
+    expect first.int_at("answers.size") == 2 and first.int_at("answers.1.number") == 2
+    expect last.int_at("answers.size") == 2 and last.int_at("answers.1.number") == 4
+    expect last.json_at("next") == "null"
+    for cursor in ["-1", "5", "x", "99999999999999999999"] {
+      expect court.get("answers?limit=2&from={cursor}").body == first.body
+    }
+  })
+}
+
 test "a new outline has to keep the witnesses and topics that are on the record" with scenarios {
   with_server(() => {
     court = open_court()

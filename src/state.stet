@@ -401,19 +401,31 @@ pub fn State.strike_answer(edit self, seat: Seat, number: Int) -> Reopened {
 }
 
 pub fn State.evidence(self, seat: Seat) -> Evidence {
-  Evidence(@outline(seat), @answers_of(seat.case_id))
+  Evidence(@outline(seat), @answers_after(seat.case_id, 0, @answers.count_under(seat.case_id)))
 }
 
-fn State.answers_of(self, case_id: Str) -> List<Answer> {
-  claim result.size == @answers.count_in(:under(case_id))
-  claim every at, answer in result { identical(@answers.row((case_id, at + 1)), some(answer)) }
+// The `count` answers that follow the first `skipped`.
+fn State.answers_after(self, case_id: Str, skipped: Size, count: Size) -> List<Answer> {
+  claim result.size == count
+  claim every at, answer in result {
+    identical(@answers.row((case_id, skipped + at + 1)), some(answer))
+  }
 
-  List.filled_by(@answers.count_under(case_id), at => {
-    @answers.get((case_id, at + 1)) else panic("a case's answers have no gaps")
+  List.filled_by(count, at => {
+    @answers.get((case_id, skipped + at + 1)) else panic("a case's answers have no gaps")
   })
 }
 
-// One page of the answers, with their numbers.
+// One page of the answers, with their numbers. A cursor is the number of the last one seen, and
+// anything else gets the first page. The store's own paging would hide from privacy.stet's proof
+// which rows are on a page.
 pub fn State.answer_page(self, seat: Seat, cursor: Str, limit: Size) -> store.Page<(Int, Answer)> {
-  @answers.all().under(seat.case_id).page(cursor, limit, ((_, number), answer) => (number, answer))
+  total = @answers.count_under(seat.case_id)
+  seen = if cursor.to_int() is some(number) and 0 <= number <= total { number } else { 0 }
+  count = min(limit, total - seen)
+  answers = @answers_after(seat.case_id, seen, count)
+  store.Page {
+    items: List.filled_by(count, at => (seen + at + 1, answers[at])),
+    next: if seen + count < total { "{seen + count}" } else { none },
+  }
 }
