@@ -74,7 +74,29 @@ pub fn State.cases_of(
   cursor: Str,
   limit: Size,
 ) -> store.Page<CaseSummary> {
+  claim every item in result.items {
+    @is_on_team(caller.id, item.id) and @cases.row(item.id)?.title == item.title
+  }
+
   @cases.all_with_key(it => it.member, caller.id).page(cursor, limit, (id, case) => {
     CaseSummary { id, title: case.title, role: try case.role_of(caller.id) }
   })
+}
+
+// The two states have the same rows for every case that this member is on. They may differ in any
+// way in the others. This doesn't call `role_of`, or a mistake there would change the rule too.
+pub spec fn State.looks_the_same_to(self, other: State, member_id: Str) -> Bool {
+  every id: Text {
+    if @is_on_team(member_id, id) or other.is_on_team(member_id, id) { @has_same_case(other, id) }
+  }
+}
+
+pub spec fn State.has_same_case(self, other: State, id: Str) -> Bool {
+  identical(@cases.row(id), other.cases.row(id))
+    and identical(@outlines.row(id), other.outlines.row(id))
+    and identical(@hearings.row(id), other.hearings.row(id))
+    and @answers.count_in(:under(id)) == other.answers.count_in(:under(id))
+    and every number: Int {
+      identical(@answers.row((id, number)), other.answers.row((id, number)))
+    }
 }

@@ -1,5 +1,5 @@
-// The routes for cases, their teams and their outlines. Each handler passes its inputs to a
-// function of the State, which privacy.stet covers, so put any new logic there.
+// The routes for cases, their teams and their outlines. A handler under /cases/:id passes its
+// inputs to a function of the State, which privacy.stet covers, so put any new logic there.
 import error
 import json { Json }
 import server/http { Created, Reply, Request, Response, SignedIn }
@@ -24,12 +24,10 @@ pub fn add_routes(edit router: http.Router<Text>) {
 data NewCase is Json { title: Title }
 
 fn open(caller: SignedIn<Text>, request: Request, new: NewCase) -> Response {
-  database.write(request, caller, (state, tx) => open_reply(edit state, edit tx, new.title))
-}
-
-pub fn open_reply(edit state: State, edit tx: Tx, title: Title) -> Response {
-  id = state.open_case(edit tx, title)
-  Created(CaseSummary { id, title, role: :barrister }).respond()
+  database.write(request, caller, (state, tx) => {
+    id = state.open_case(edit tx, new.title)
+    Created(CaseSummary { id, title: new.title, role: :barrister }).respond()
+  })
 }
 
 pub type PageSize = Int where 1 <= it <= 200

@@ -86,7 +86,8 @@ fn mark(caller: SignedIn<Text>, request: Request, id: Str, new: NewAnswer) -> Re
 
 pub fn mark_reply(edit state: State, tx: Tx, id: Str, new: NewAnswer) -> Response {
   seat = state.seat_to(tx, id, :mark)
-  topic = error.check_field("topic", state.topic(seat, new.topic), "isn't in the outline")
+  topic = state.topic(seat, new.topic)
+    else fail error.with_field(error.bad_request("isn't in the outline"), "topic")
   answer = Answer {
     witness: new.witness,
     topic: topic.id,

@@ -12,6 +12,7 @@ import server/saved_state
 import ./accounts
 import ./cases
 import ./examination
+import ./privacy
 import ./reports
 import ./state { database }
 

@@ -197,6 +197,14 @@ fn State.first_stray_answer(self, case_id: Str, outline: Outline) -> Int? {
     }
   }
 
+  claim if result is some(number) {
+    every earlier: Int {
+      if earlier < number and @answers.row((case_id, earlier)) is some(answer) {
+        any topic in outline.topics { topic.id == answer.topic }
+      }
+    }
+  }
+
   topic_ids = Set.of(outline.topics.map(topic => topic.id))
   for row in @answers.all().under(case_id) {
     if not topic_ids.has(row.value().topic) { return row.key().1 }
@@ -221,6 +229,10 @@ fn Case.without_junior(self, member_id: Str) -> Case {
 
 // Returns the new case's id.
 pub fn State.open_case(edit self, edit tx: Tx, title: Title) -> Text {
+  // No other case is touched, and all that the caller learns is an id that wasn't in use.
+  claim (old @cases).row(result) is none and @cases.differs_only_at(old @cases, result)
+  claim @cases.row(result) == Case { title, barrister: tx.user_id }
+
   id = tx.new_id()
   @cases.insert(id, Case { title, barrister: tx.user_id })
   id
@@ -254,6 +266,11 @@ pub fn State.remove_junior(edit self, edit tx: Tx, seat: Seat, member_id: Str) {
 pub fn State.delete_case(edit self, seat: Seat) { @remove_case(seat.case_id) }
 
 fn State.remove_case(edit self, id: Str) {
+  claim every other: Text { other == id or @has_same_case(old self, other) }
+  claim @cases.row(id) is none and @outlines.row(id) is none and @hearings.row(id) is none
+  claim @answers.count_in(:under(id)) == 0
+    and every number: Int { @answers.row((id, number)) is none }
+
   // A new table won't compile until it's listed here.
   State { cases: _, outlines: _, hearings: _, answers: _ } = self
   @cases.remove(id)
@@ -285,6 +302,8 @@ pub fn State.outline(self, seat: Seat) -> Outline {
 
 // This doesn't copy the rest of the outline, which would hold up every answer in a large case.
 pub fn State.topic(self, seat: Seat, id: Str) -> Topic? {
+  claim identical(result, @outline(seat).topics.first_where(topic => topic.id == id))
+
   try @outlines.read(seat.case_id, outline => copy outline.topic(id))
 }
 
@@ -359,6 +378,9 @@ pub fn State.add_answer(edit self, seat: Seat, take answer: Answer) -> Int {
     result == count + 1
       and @answers.row((seat.case_id, result)) == answer
       and @answers.differs_only_at(old @answers, (seat.case_id, result))
+      and identical(self, State { ..old self, answers: @answers })
+  } else {
+    identical(self, old self)
   }
 
   if @hearing(seat).stage(answer.witness) == :waiting {
@@ -383,13 +405,15 @@ pub fn State.strike_answer(edit self, seat: Seat, number: Int) -> Reopened {
       and identical(self, State { ..old self, answers: @answers })
   }
 
-  // This brings in what striking.stet proves of a strike.
-  claim if succeeds and (old self).answers_have_no_gaps() {
-    striking.is_strike((old self).evidence(seat), @evidence(seat), number - 1)
-  }
-
+  // What's reported is from striking that same answer, in the evidence as it was stored.
   claim if succeeds {
-    result == striking.reopened((old self).evidence(seat), @evidence(seat))
+    identical(
+      result,
+      striking.reopened(
+        (old self).evidence(seat),
+        striking.strike((old self).evidence(seat), number - 1),
+      ),
+    )
   }
 
   before = @evidence(seat)
@@ -397,11 +421,21 @@ pub fn State.strike_answer(edit self, seat: Seat, number: Int) -> Reopened {
     fail error.not_found()
   }
 
-  striking.reopened(before, @evidence(seat))
+  striking.reopened(before, striking.strike(before, number - 1))
 }
 
 pub fn State.evidence(self, seat: Seat) -> Evidence {
-  Evidence(@outline(seat), @answers_after(seat.case_id, 0, @answers.count_under(seat.case_id)))
+  claim identical(result, Evidence(@outline(seat), @answers_of(seat.case_id)))
+
+  Evidence(@outline(seat), @answers_of(seat.case_id))
+}
+
+// All of a case's answers, each in the place that its number gives it.
+fn State.answers_of(self, case_id: Str) -> List<Answer> {
+  claim result.size == @answers.count_in(:under(case_id))
+  claim every at, answer in result { identical(@answers.row((case_id, at + 1)), some(answer)) }
+
+  @answers_after(case_id, 0, @answers.count_under(case_id))
 }
 
 // The `count` answers that follow the first `skipped`.

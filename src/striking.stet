@@ -59,6 +59,15 @@ pub spec fn is_strike(before: Evidence, after: Evidence, at: Int) -> Bool {
       == before.answers.with_item_at(at, Answer { ..before.answers[at], is_struck: true })
 }
 
+pub fn strike(before: Evidence, at: Int) -> Evidence {
+  require 0 <= at < before.answers.size
+  claim is_strike(before, result, at)
+
+  var answers = copy before.answers
+  answers[at].is_struck = true
+  Evidence(before.outline, answers)
+}
+
 // Once a topic's only admission is struck out, nothing that rests on that topic is established.
 pub proof fn sole_support_takes_all_with_it(before: Evidence, after: Evidence, at: Int, goal: Id) {
   require is_strike(before, after, at)
