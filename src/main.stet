@@ -12,9 +12,13 @@ import server/saved_state
 import ./accounts
 import ./cases
 import ./examination
+import ./hearing
 import ./privacy
 import ./reports
 import ./state { database }
+
+// No route can finish with a witness except the one that sends the warning.
+claim never uses hearing.Hearing.finish except [examination.finish_reply]
 
 fn add_routes(edit router: http.Router<Text>) {
   accounts.add_routes(edit router)
