@@ -31,7 +31,11 @@ pub fn Hearing.called(self) -> List<Id> {
   if @in_the_box is some(current) { @finished + [current] } else { @finished }
 }
 
-// The witness in the box, and then those who are waiting.
+pub spec fn place(outline: Outline, id: Id) -> Int {
+  outline.witnesses.find_where(witness => witness.id == id) else outline.witnesses.size
+}
+
+// The witness in the box, and then those who are waiting, in the outline's order.
 pub fn Hearing.upcoming(self, outline: Outline) -> List<Id> {
   claim if @in_the_box is some(current) { result.first() == current }
   claim every id: Id {
@@ -42,6 +46,12 @@ pub fn Hearing.upcoming(self, outline: Outline) -> List<Id> {
 
   claim every at, id in result {
     every earlier in 0..at { result[earlier] != id }
+  }
+
+  claim every at, id in result {
+    every earlier in 0..at {
+      @in_the_box == result[earlier] or place(outline, result[earlier]) < place(outline, id)
+    }
   }
 
   var ids = List<Id>()

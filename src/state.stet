@@ -165,9 +165,7 @@ pub State is saved_state.Stored {
 
     // Only the tests that break a rule on purpose skip the proof.
     if not tx.skips_proof {
-      proved require if before.called_witnesses_are_listed() { after.called_witnesses_are_listed() }
-      proved require if before.answered_topics_are_listed() { after.answered_topics_are_listed() }
-      proved require if before.answers_have_no_gaps() { after.answers_have_no_gaps() }
+      proved require if before.is_valid() { after.is_valid() }
     }
   }
 }
