@@ -433,7 +433,14 @@ fn State.answers_of(self, case_id: Str) -> List<Answer> {
   claim result.size == @answers.count_in(:under(case_id))
   claim every at, answer in result { identical(@answers.row((case_id, at + 1)), some(answer)) }
 
-  @answers_after(case_id, 0, @answers.count_under(case_id))
+  var answers = List<Answer>()
+  for row in @answers.all().under(case_id) {
+    if row.key().1 != answers.size + 1 { break }
+    answers.push(row.value())
+  }
+
+  if answers.size != @answers.count_under(case_id) { panic("a case's answers have no gaps") }
+  answers
 }
 
 // The `count` answers that follow the first `skipped`.
