@@ -134,8 +134,6 @@ fn soonest_of(
   claim if result is some(first) { 0 <= first <= future.upcoming.size }
   claim every turn in 0..=future.upcoming.size {
     future.reaches(topic.id, turn) == (result is some(first) and first <= turn)
-  } by {
-    supply.reaches_step(future, topic, turn)
   }
 
   // A witness who leaves before the preliminaries can be established is no use for this topic.
@@ -153,7 +151,6 @@ fn latest_of(soonest: Soonest, topics: [Id], future: ProofOnly<Future>) -> Turn?
 
   var latest = 0
   for at, id in topics {
-    invariant 0 <= latest <= future.upcoming.size
     invariant every turn in 0..=future.upcoming.size {
       (latest <= turn) == every i in 0..at { future.reaches(topics[i], turn) }
     }
@@ -293,15 +290,5 @@ fn bring_forward(edit limits: Map<Id, Turn>, ids: [Id], deadline: Turn) {
     }
   }
 
-  for at, id in ids {
-    invariant every other: Id {
-      if ids[..at].has(other) {
-        limits.get(other) == min(deadline, (old limits).get(other) else deadline)
-      } else {
-        limits.get(other) == (old limits).get(other)
-      }
-    }
-
-    limits[id] = min(deadline, limits.get(id) else deadline)
-  }
+  for id in ids { limits[id] = min(deadline, limits.get(id) else deadline) }
 }

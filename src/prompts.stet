@@ -193,7 +193,6 @@ pub proof fn leaving_after_last_chances_loses_no_claim(
 
     prove every id in main { rest.reaches(id, rest.upcoming.size) } by {
       supply.all_can_wait(future, id, future.upcoming.size)
-      supply.stays_reached(rest, id, future.upcoming.size - 1, rest.upcoming.size)
     }
   }
 }

@@ -46,9 +46,6 @@ pub proof fn struck_is_as_if_never_given(struck: Evidence, never_given: Evidence
   }
 
   first_topics_agree(struck, never_given, struck.outline.topics.size)
-  prove every id: Text {
-    struck.established.has(id) == never_given.established.has(id)
-  }
 }
 
 // The two differ only in that the answer at this position has been struck out.
@@ -91,11 +88,6 @@ pub proof fn the_rest_is_untouched(before: Evidence, after: Evidence, at: Int, g
   require not leads_to(before.outline, before.answers[at].topic, goal)
   claim after.established.has(goal) == before.established.has(goal)
 
-  prove every id: Id {
-    id == before.answers[at].topic
-      or was_admitted(before.answers, id) == was_admitted(after.answers, id)
-  }
-
   supply.only_what_leads_to_a_goal_matters(before, after, before.answers[at].topic, goal)
 }
 
@@ -110,11 +102,6 @@ pub proof fn other_support_keeps_everything(
   require before.answers[other].topic == before.answers[at].topic
   require before.answers[other].mark == :admitted
   claim every id: Text { after.established.has(id) == before.established.has(id) }
-
-  prove stands(after.answers, other)
-  prove every id: Text {
-    was_admitted(before.answers, id) == was_admitted(after.answers, id)
-  }
 
   first_topics_agree(before, after, before.outline.topics.size)
 }

@@ -42,7 +42,6 @@ proof fn reached_after_preliminaries(future: Future, topic: Topic, turn: Int) {
   require future.evidence.outline.topics.has(topic) and future.reaches(topic.id, turn)
   claim future.reaches_all(topic.preliminaries, turn)
 
-  reaches_step(future, topic, turn)
   prove every asked in 0..=turn {
     every id in topic.preliminaries {
       if future.reaches(id, asked) { future.reaches(id, turn) }
@@ -71,8 +70,6 @@ proof fn reached_by_last_turn(
   claim future.skipping(skipped).reaches(topic.id, deadline)
   claim future.skipping(skipped).reaches_all(topic.preliminaries, deadline)
 
-  reaches_step(future.skipping(skipped), topic, limit)
-  reaches_step(future.skipping(skipped), topic, deadline)
   reached_after_preliminaries(future.skipping(skipped), topic, deadline)
 }
 
@@ -190,7 +187,6 @@ pub proof fn scheduled_is_reached(future: Future, schedule: Map<Id, Int>, id: Id
       scheduled_is_reached(future, schedule, needed, schedule[id])
     }
 
-    reaches_step(future, topic, schedule[id])
     stays_reached(future, id, schedule[id], turn)
   }
 }
@@ -250,7 +246,6 @@ pub proof fn deadlines_are_exact(
   without = future.skipping(topic.id)
   if deadlines.get(topic.id) == 0 {
     reaches_step(without, topic, 0)
-    prove not without.reaches(topic.id, 0)
   } else {
     prove without.keeps_to(deadlines)
     prove every goal in goals { without.reaches(goal, future.upcoming.size) } by {
