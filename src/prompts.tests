@@ -46,6 +46,12 @@ test "a fallback stays closed while this witness can settle the line ahead of it
     .starts_with("handshake required_last_chance")
 }
 
+// NOTES.md asks whether this is right.
+test "a fallback stays closed even if the line ahead of it could be left to a later witness" {
+  expect edited_summary(`[["price"], ["handshake"]]`, `[["delivered"], ["price"]]`, [])
+    == "late optional_last_chance, delivered required"
+}
+
 test "a fallback that would leave with this witness is asked as a precaution" {
   expect edited_summary(`[["price"], ["handshake"]]`, `[["handshake"], ["price"]]`, [])
     .starts_with("signature required_precaution")

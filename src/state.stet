@@ -295,6 +295,9 @@ pub fn State.forget_member(edit self, edit tx: Tx, _member_id: Str) -> Bool {
 
 // A case's outline is empty until its barrister saves one.
 pub fn State.outline(self, seat: Seat) -> Outline {
+  // Other claims call this, so only this one would notice a mistake in it.
+  claim identical(result, @outlines.row(seat.case_id) else Outline.empty())
+
   @outlines.get(seat.case_id) else Outline.empty()
 }
 
@@ -338,7 +341,11 @@ pub fn State.set_outline(edit self, seat: Seat, take outline: Outline) {
 
 // ## Witnesses and their answers
 
-pub fn State.hearing(self, seat: Seat) -> Hearing { @hearings.get(seat.case_id) else Hearing() }
+pub fn State.hearing(self, seat: Seat) -> Hearing {
+  claim identical(result, @hearings.row(seat.case_id) else Hearing())
+
+  @hearings.get(seat.case_id) else Hearing()
+}
 
 pub fn State.call_witness(edit self, seat: Seat, witness: Str) {
   claim succeeds
