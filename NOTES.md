@@ -8,6 +8,10 @@
 - **Which points are "required"?** For now, every topic on any line of a required claim that isn't
   established yet, with its preliminaries. That includes fallback lines and blocked ones, so the
   warning can name a topic that was never prompted. One warning too many seemed the lesser harm.
+- **Should a fallback that only this witness knows be prompted, if they could settle the line ahead
+  of it?** For now it isn't until that line fails, since it may be needless. But if that line can
+  wait and she leaves it to a later witness, who denies it, the fallback has gone. Finishing does
+  warn of it, if the claim is required.
 
 ## Rules that must always hold
 1. An exhibit is never prompted before its listed preliminaries are established.
@@ -18,7 +22,10 @@
 5. What no later witness can supply is prompted before what can wait.
 6. An answer that was marked is never lost or rewritten while its case exists. It can only be
    struck out.
-7. Nobody outside my team can see or change my case.
+7. Nobody outside my team can see or change my case, or tell from any reply that it exists.
+8. A witness leaves the box only by being finished with, and never goes back to waiting.
+9. The outline keeps each witness who has been called and each topic that has an answer.
+10. A case's answers are numbered from 1 with no gaps, and each is from a witness who was called.
 
 ## Other rules
 - A witness's last unstruck answer on a topic is the one that stands, so marking it again corrects
@@ -32,8 +39,7 @@
   recalled. With nobody in the box, the prompt is for the next of them.
 - Court time is the sum of a witness's answers' minutes, struck ones included, and not the clock's,
   so an adjournment uses none. Running out is reported, and hides no topic.
-- The outline can be replaced during the trial, but has to keep each witness who has been called and
-  each topic that has an answer.
+- The outline can be replaced during the trial, as long as it keeps rule 9.
 - Any member can be made a junior by name, without being asked, and can leave. Deleting an account
   deletes the cases that it's the barrister of.
 - A barrister has at most 100 cases. A case has at most 20 juniors and 10,000 answers, and an outline

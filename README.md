@@ -86,26 +86,81 @@ Prompts are in the order of their `reason`, and then of the outline:
 
 ## What's proved, and what's tested
 
-Proved, for any outline and any list of answers:
+### Proved, for any outline and any list of answers
+
+What's established:
 - A topic is established exactly when some witness's last unstruck answer admits it and its
   preliminaries are established. A claim is established exactly when all of one of its lines is.
-- A struck answer counts for nothing: the same topics are established as if it had never been given.
+- The progress report calls a claim or a topic established exactly when it is, and blocked exactly
+  when the remaining witnesses can't establish it.
+
+The prompt, which supposes that those witnesses come in order and admit all that they're asked:
 - No exhibit or fact is prompted, or offered for revisiting, before its preliminaries are
   established. A topic that's been admitted isn't prompted.
-- Finishing with a witness lists exactly the required points that they know and haven't answered,
-  and that nobody has admitted. They leave the box exactly when the barrister has named them all,
-  and calling another witness doesn't replace them.
-- Topics that are marked as last chances come before the others. Which they are is only tested.
-- Every closing reference matches an unstruck answer on its topic, and one that's listed as admitted
-  is an admission that stands. That none is left out is only tested.
+- It has every topic that can be put to this witness now and has a `reason`, and no other. Each has
+  the first reason in the table above that fits, and they're in that order. A topic is a last
+  chance exactly when its line would be lost if this witness weren't asked about it.
+- Once no last chance or precaution is prompted, the witness can leave, and every claim that could
+  be established still can be. A fallback may go with them, as NOTES.md explains.
+
+Finishing with a witness:
+- It lists exactly the required points that they know and haven't answered, and that nobody has
+  admitted. They leave the box exactly when the barrister has named them all. Calling another
+  witness doesn't replace them, and no other route can finish with one.
+
+Striking out:
+- The answer with that number is struck, and nothing else that's stored changes. What's reported as
+  reopened is exactly the topics and claims that were established and no longer are.
+- The same topics and claims are established as if the answer had never been given.
+- If it was its topic's only admission, no topic that rests on that one is established. Topics that
+  don't rest on it are untouched, and nothing is reopened while another admission of it stands.
+
+The closing:
+- It cites every unstruck answer once, as it was marked, and no struck one. One that stands is
+  listed under its own mark, and any other as superseded.
+- Each claim is shown as established exactly when it is, on the first of its lines with the fewest
+  topics missing, and with just those topics. Each of the line's others has an admission to cite.
+
+### Proved of the stored data, for every route and job
+
+These are checked on every write too.
+- Only a case's barrister changes its team, its outline or who is in the box, though a junior can
+  leave. Only its team marks or strikes its answers. A deleted case leaves no rows behind.
+- An answer is never lost or rewritten, except to strike it out. Answers are numbered with no gaps,
+  and each is from a witness who has been called.
+- A witness leaves the box only by being finished with, and never goes back to waiting. Called
+  witnesses and answered topics stay in the outline.
+
+It's also proved that a new outline, a call, a finish, an answer and a strike are each accepted by
+the stored data exactly when they should be, so those rules aren't kept by refusing everything.
+
+### Proved of outsiders
+
+- No reply or refusal from a route under `/cases/:id` depends on a case that the caller isn't on,
+  or on whether it exists. No such route copies anything from one to where they could see it.
+- `GET /cases` lists only the caller's cases, and `POST /cases` touches no other. That their pages
+  and ids give nothing away is only tested.
 - The access check passes for the barrister, and for her juniors in all but her own actions, and
-  refuses everyone else. That each route asks it the right question is only tested.
+  refuses everyone else.
 
-Checked on every write: only a case's team changes it, an answer is never lost or rewritten except
-to strike it out, and a deleted case leaves no rows behind.
+### Where the proofs stop
 
-Only tested:
-- Which topics are prompted and why, and what's reported as established or blocked. These are
-  compared on random trials with a slow model that plays each trial through.
-- The minutes, the rest of the reports, and the code that loads a case and sends the replies.
-- That answers survive crashes and races, that teams are kept apart, and the largest case.
+- They take the store's word for its tables, and sign-in's for who is calling. They say nothing of
+  timing or of a call that panics, and the stored data's say nothing of rows edited by other means.
+- They end at the functions that make the replies. That each handler passes those its own inputs,
+  and the JSON that's sent, are only tested. So are the members' names in `GET /cases/:id`, and the
+  stored reply to a retried write.
+- src/privacy.stet lists its routes by hand, so a new one isn't proved until it's added there.
+
+### Only checked as it runs
+
+The limits on a barrister's cases, on a case's juniors and on an outline's size, and that an
+outline's ids fit together.
+
+### Only tested
+
+- The minutes, which answers are to be revisited, the order of prompts that have the same reason,
+  what's still needed, the witnesses left, the progress report's lines, and the reports' wording.
+  Random trials compare every report in full with a slow model, both directly and through the
+  server. They have up to 5 witnesses and 9 topics, replace the outline and mark answers late.
+- That answers survive crashes and races, and the largest case.
