@@ -99,7 +99,8 @@ The prompt, which supposes that those witnesses come in order and admit all that
   established. A topic that's been admitted isn't prompted.
 - It has every topic that can be put to this witness now and has a `reason`, and no other. Each has
   the first reason in the table above that fits, and they're in that order. A topic is a last
-  chance exactly when its line would be lost if this witness weren't asked about it.
+  chance exactly when an open claim's first line that isn't blocked would be lost if this witness
+  weren't asked about it.
 - Once no last chance or precaution is prompted, the witness can leave, and every claim that could
   be established still can be. A fallback may go with them, as NOTES.md explains.
 
@@ -116,8 +117,8 @@ Striking out:
   don't rest on it are untouched, and nothing is reopened while another admission of it stands.
 
 The closing:
-- It cites every unstruck answer once, as it was marked, and no struck one. One that stands is
-  listed under its own mark, and any other as superseded.
+- It cites every unstruck answer on the outline's topics once, as it was marked, and no struck one.
+  One that stands is listed under its own mark, and any other as superseded.
 - Each claim is shown as established exactly when it is, on the first of its lines with the fewest
   topics missing, and with just those topics. Each of the line's others has an admission to cite.
 
@@ -155,7 +156,8 @@ the stored data exactly when they should be, so those rules aren't kept by refus
 ### Only checked as it runs
 
 The limits on a barrister's cases, on a case's juniors and on an outline's size, and that an
-outline's ids fit together.
+outline's ids fit together. That a report has read all of its case's answers, in the order of their
+numbers, is checked on every call.
 
 ### Only tested
 
