@@ -46,9 +46,20 @@ test "a fallback stays closed while this witness can settle the line ahead of it
     .starts_with("handshake required_last_chance")
 }
 
-// NOTES.md asks whether this is right.
-test "a fallback stays closed even if the line ahead of it could be left to a later witness" {
-  expect edited_summary(`[["price"], ["handshake"]]`, `[["delivered"], ["price"]]`, [])
+test "a line can't wait if its fallback would leave with this witness" {
+  (original, edited) = (`[["price"], ["handshake"]]`, `[["delivered"], ["price"]]`)
+  expect edited_summary(original, edited, [])
+    == "delivered required_precaution, late optional_last_chance"
+
+  // The fallback is only opened if this witness doesn't settle that line.
+  expect edited_summary(original, edited, ["clerk admitted delivered"])
+    == "late optional_last_chance"
+  expect edited_summary(original, edited, ["clerk denied delivered"])
+    .starts_with("signature required_precaution")
+}
+
+test "a line can wait if its fallback can too" {
+  expect edited_summary(`[["price"], ["handshake"]]`, `[["delivered"], ["handshake"]]`, [])
     == "late optional_last_chance, delivered required"
 }
 
