@@ -162,6 +162,7 @@ fn time_for(evidence: Evidence, forecast: Forecast, plan: Plan, witness: Witness
 
 // The harm that the order of the prompts is there to prevent. Once no last chance is prompted, the
 // witness can leave, and the later ones can still establish every claim that could be established.
+// They can do so on each line that could have, so she still has her fallbacks if one lets her down.
 pub proof fn leaving_after_last_chances_loses_no_claim(
   evidence: Evidence,
   hearing: Hearing,
@@ -176,6 +177,7 @@ pub proof fn leaving_after_last_chances_loses_no_claim(
   require every cue in Prompt(evidence, hearing).topics { not cue.reason.is_last_chance }
 
   claim any each in asserted.lines { future.without_first().can_reach(each) }
+  claim evidence.establishes(asserted) or future.without_first().can_reach(line)
 
   rest = future.without_first()
   if asserted.lines.first_where(each => every id in each { evidence.established.has(id) })
