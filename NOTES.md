@@ -8,10 +8,6 @@
 - **Which points are "required"?** For now, every topic on any line of a required claim that isn't
   established yet, with its preliminaries. That includes fallback lines and blocked ones, so the
   warning can name a topic that was never prompted. One warning too many seemed the lesser harm.
-- **Should a fallback that only this witness knows be prompted, if they could settle the line ahead
-  of it?** For now it isn't until that line fails, since it may be needless. But if that line can
-  wait and she leaves it to a later witness, who denies it, the fallback has gone. Finishing does
-  warn of it, if the claim is required.
 
 ## Rules that must always hold
 1. An exhibit is never prompted before its listed preliminaries are established.
@@ -19,7 +15,8 @@
 3. When an answer is struck out, every conclusion that depended solely on it is open again, and
    whatever has other support stays established.
 4. My closing speech never cites an answer that was struck out.
-5. What no later witness can supply is prompted before what can wait.
+5. What no later witness can supply is prompted before what can wait, and I'm never told that a line
+   can wait if that would cost me its fallback.
 6. An answer that was marked is never lost or rewritten while its case exists. It can only be
    struck out.
 7. Nobody outside my team can see or change my case, or tell from any reply that it exists.

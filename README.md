@@ -80,7 +80,7 @@ Prompts are in the order of their `reason`, and then of the outline:
 | `reason` | The topic is |
 |-|-|
 | `required_last_chance` | On a required claim's first line that isn't blocked, and no later witness can supply it in time |
-| `required_precaution` | A last chance on a fallback, when the line ahead of it has to wait for a later witness |
+| `required_precaution` | Guarding against the loss of a required claim's fallback, which would leave with this witness. It's on the line ahead of that if they can settle it, and otherwise it's a last chance on the fallback |
 | `optional_last_chance`, `optional_precaution` | The same, for an optional claim |
 | `required`, `optional` | On a claim's first line that isn't blocked, but a later witness could supply it |
 
@@ -102,7 +102,7 @@ The prompt, which supposes that those witnesses come in order and admit all that
   chance exactly when an open claim's first line that isn't blocked would be lost if this witness
   weren't asked about it.
 - Once no last chance or precaution is prompted, the witness can leave, and every claim that could
-  be established still can be. A fallback may go with them, as NOTES.md explains.
+  be established still can be. One that's still open keeps all of its lines that weren't blocked.
 
 Finishing with a witness:
 - It lists exactly the required points that they know and haven't answered, and that nobody has

@@ -34,13 +34,19 @@ spec fn is_soonest(future: Future, soonest: Soonest, id: Id) -> Bool {
   }
 }
 
+spec fn has_no_repeats(witnesses: [Id]) -> Bool {
+  every at, id in witnesses {
+    every earlier in 0..at { witnesses[earlier] != id }
+  }
+}
+
 pub type Forecast {
   pub readonly future: ProofOnly<Future>,
   upcoming: List<Id>,  // the witness for each turn
   turns: Turns,        // the turns in which each topic can be asked, in order
   soonest: Soonest,    // This leaves out the topics that can't be established.
 }
-  claim @future.upcoming == @upcoming and @future.skipped is none
+  claim @future.upcoming == @upcoming and @future.skipped is none and has_no_repeats(@upcoming)
   claim are_turns(@future, @turns)
   claim every id: Id { is_soonest(@future, @soonest, id) }
   claim every _, turn in @soonest { 0 <= turn <= @upcoming.size }
@@ -48,7 +54,21 @@ pub type Forecast {
 pub fn Forecast.new(evidence: Evidence, hearing: Hearing) -> Forecast {
   claim identical(result.future, Future { evidence, upcoming: hearing.upcoming(evidence.outline) })
 
-  upcoming = hearing.upcoming(evidence.outline)
+  forecast_for(evidence, hearing.upcoming(evidence.outline))
+}
+
+// The forecast if the first witness leaves now.
+pub fn Forecast.without_first(self, evidence: Evidence) -> Forecast {
+  proved require identical(@future.evidence, evidence)
+  claim identical(result.future, @future.without_first())
+
+  forecast_for(evidence, if @upcoming.is_empty() { [] } else { @upcoming[1..] })
+}
+
+fn forecast_for(evidence: Evidence, take upcoming: List<Id>) -> Forecast {
+  proved require has_no_repeats(upcoming)
+  claim identical(result.future, Future { evidence, upcoming })
+
   turns = find_turns(evidence, upcoming)
   spec future = Future { evidence, upcoming }
   soonest = find_soonest(evidence, turns, proof_only(future))
@@ -56,10 +76,7 @@ pub fn Forecast.new(evidence: Evidence, hearing: Hearing) -> Forecast {
 }
 
 fn find_turns(evidence: Evidence, upcoming: List<Id>) -> Turns {
-  proved require every at, id in upcoming {
-    every earlier in 0..at { upcoming[earlier] != id }
-  }
-
+  proved require has_no_repeats(upcoming)
   claim are_turns(Future { evidence, upcoming }, result)
 
   var turn_of = Map<Id, Turn>(), turns = Turns()

@@ -91,6 +91,7 @@ pub fn Model.at_best(self, witnesses: [Id], skipped: Id? = none) -> Model {
 fn Model.reasons(self, topic: Id) -> List<Reason> {
   (best, without) = (@at_best(@upcoming()), @at_best(@upcoming(), topic))
   with_this_witness = @at_best(@upcoming()[..1])
+  once_they_leave = @at_best(@upcoming()[1..])
   var reasons = List<Reason>()
   for each in @draft.claims.filter(each => not @has_claim(each)) {
     lines = each.lines.filter(line => best.has_all(line))
@@ -103,7 +104,13 @@ fn Model.reasons(self, topic: Id) -> List<Reason> {
       reasons.push(if each.is_required { :required_last_chance } else { :optional_last_chance })
     }
 
-    if not with_this_witness.has_all(main) and lines[1..].any(line => not without.has_all(line)) {
+    is_precaution = if with_this_witness.has_all(main) {
+      @leads_to(topic, main) and lines[1..].any(line => not once_they_leave.has_all(line))
+    } else {
+      lines[1..].any(line => not without.has_all(line))
+    }
+
+    if is_precaution {
       reasons.push(if each.is_required { :required_precaution } else { :optional_precaution })
     }
   }

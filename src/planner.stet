@@ -5,8 +5,9 @@ import ./outline { Claim, Id }
 import ./supply { Future }
 
 // Why a topic is worth asking, with the most pressing first. A last chance is a topic that no later
-// witness can supply in time. A precaution is a last chance on a fallback line, which is taken
-// because the line ahead of it has to wait for a later witness, who may let it down.
+// witness can supply in time. A precaution is taken when a fallback would leave with this witness,
+// since a later one may let down the line ahead of it. If this witness can settle that line,
+// they're asked to, and otherwise they're asked the fallback.
 pub table Reason       | is_last_chance: Bool {
   required_last_chance | true
   required_precaution  | true
@@ -17,25 +18,37 @@ pub table Reason       | is_last_chance: Bool {
 }
 
 // The deadlines of the topics on some claims' lines. A claim's main line is its first that isn't
-// blocked.
-data Deadlines { main: Map<Id, Turn>, fallback: Map<Id, Turn> }
+// blocked. It's pressing if this witness can settle it, and a fallback would leave with them.
+data Deadlines { main: Map<Id, Turn>, pressing: Map<Id, Turn>, fallback: Map<Id, Turn> }
 
 spec fn Deadlines.are_right(self, future: Future, is_required: Bool) -> Bool {
   every topic in future.evidence.outline.topics {
     future.evidence.is_admitted(topic.id)
       or ((@main.get(topic.id) == 0) == future.is_last_chance(is_required, topic.id)
-        and (@fallback.get(topic.id) == 0) == future.is_precaution(is_required, topic.id)
+        and (@fallback.get(topic.id) == 0) == future.keeps_fallback(is_required, topic.id)
+        and @pressing.has(topic.id) == future.serves_pressing_line(is_required, topic.id)
         and @main.has(topic.id) == future.serves_main_line(is_required, topic.id))
   }
 }
 
-fn Deadlines.new(evidence: Evidence, forecast: Forecast, is_required: Bool) -> Deadlines {
+fn Deadlines.is_precaution(self, topic: Id) -> Bool {
+  @fallback.get(topic) == 0 or @pressing.has(topic)
+}
+
+// `later` is the forecast if this witness leaves now.
+fn Deadlines.new(
+  evidence: Evidence,
+  forecast: Forecast,
+  later: Forecast,
+  is_required: Bool,
+) -> Deadlines {
   proved require identical(forecast.future.evidence, evidence)
+  proved require identical(later.future, forecast.future.without_first())
   claim result.are_right(forecast.future, is_required)
 
   spec future = forecast.future
   spec claims = evidence.outline.claims
-  var main = List<Id>(), fallback = List<Id>()
+  var main = List<Id>(), pressing = List<Id>(), fallback = List<Id>()
   for done, each in evidence.outline.claims {
     invariant every id: Id {
       main.has(id) == any i in 0..done {
@@ -49,24 +62,32 @@ fn Deadlines.new(evidence: Evidence, forecast: Forecast, is_required: Bool) -> D
       }
     }
 
+    invariant every id: Id {
+      pressing.has(id) == any i in 0..done {
+        claims[i].is_required == is_required and future.has_on_pressing_line(claims[i], id)
+      }
+    }
+
     if each.is_required == is_required {
-      add_goals(evidence, forecast, each, edit main, edit fallback)
+      add_goals(evidence, forecast, later, each, edit main, edit pressing, edit fallback)
     }
   }
 
   prove every id: Id { main.has(id) == future.is_main_goal(is_required, id) }
   prove every id: Id { fallback.has(id) == future.is_fallback_goal(is_required, id) }
-  prove future.can_reach(main) and future.can_reach(fallback)
+  prove every id: Id { pressing.has(id) == future.is_pressing_goal(is_required, id) }
+  prove future.can_reach(main) and future.can_reach(pressing) and future.can_reach(fallback)
   prove every id: Id {
     future.is_last_chance(is_required, id) == not future.skipping(id).can_reach(main)
   }
 
   prove every id: Id {
-    future.is_precaution(is_required, id) == not future.skipping(id).can_reach(fallback)
+    future.keeps_fallback(is_required, id) == not future.skipping(id).can_reach(fallback)
   }
 
   Deadlines {
     main: forecast.deadlines(evidence, main),
+    pressing: forecast.deadlines(evidence, pressing),
     fallback: forecast.deadlines(evidence, fallback),
   }
 }
@@ -74,11 +95,14 @@ fn Deadlines.new(evidence: Evidence, forecast: Forecast, is_required: Bool) -> D
 fn add_goals(
   evidence: Evidence,
   forecast: Forecast,
+  later: Forecast,
   asserted: Claim,
   edit main: List<Id>,
+  edit pressing: List<Id>,
   edit fallback: List<Id>,
 ) {
   proved require identical(forecast.future.evidence, evidence)
+  proved require identical(later.future, forecast.future.without_first())
   claim every id: Id {
     main.has(id) == ((old main).has(id) or forecast.future.has_on_main_line(asserted, id))
   }
@@ -88,12 +112,26 @@ fn add_goals(
       == ((old fallback).has(id) or forecast.future.has_on_open_fallback(asserted, id))
   }
 
+  claim every id: Id {
+    pressing.has(id)
+      == ((old pressing).has(id) or forecast.future.has_on_pressing_line(asserted, id))
+  }
+
   if evidence.establishes(asserted) { return }
   first = asserted.lines.find_where(line => forecast.can_establish(line)) else return
   main.extend(asserted.lines[first])
 
   // If this witness can settle the main line, their answers will show whether a fallback is needed.
-  if forecast.soonest_for(asserted.lines[first]) == 0 { return }
+  if forecast.soonest_for(asserted.lines[first]) == 0 {
+    if asserted.lines[first + 1..].any(
+      line => forecast.can_establish(line) and not later.can_establish(line)
+    ) {
+      pressing.extend(asserted.lines[first])
+    }
+
+    return
+  }
+
   for at in first + 1..asserted.lines.size {
     invariant every id: Id {
       fallback.has(id)
@@ -114,10 +152,11 @@ pub fn Plan.new(evidence: Evidence, forecast: Forecast) -> Plan {
   proved require identical(forecast.future.evidence, evidence)
   claim identical(result.future, forecast.future)
 
+  later = forecast.without_first(evidence)
   Plan {
     future: forecast.future,
-    required: Deadlines(evidence, forecast, is_required: true),
-    optional: Deadlines(evidence, forecast, is_required: false),
+    required: Deadlines(evidence, forecast, later, is_required: true),
+    optional: Deadlines(evidence, forecast, later, is_required: false),
   }
 }
 
@@ -139,9 +178,9 @@ pub fn Plan.reason(self, topic: Id) -> Reason? {
 
   Reason.all.first_where(reason => match reason {
     :required_last_chance => @required.main.get(topic) == 0
-    :required_precaution => @required.fallback.get(topic) == 0
+    :required_precaution => @required.is_precaution(topic)
     :optional_last_chance => @optional.main.get(topic) == 0
-    :optional_precaution => @optional.fallback.get(topic) == 0
+    :optional_precaution => @optional.is_precaution(topic)
     :required => @required.main.has(topic)
     :optional => @optional.main.has(topic)
   })

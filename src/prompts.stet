@@ -14,7 +14,7 @@ pub data CurrentWitness { id: Id, name: Text, stage: Stage }
 
 // `left` is negative once the witness's time is overrun. `planned` is what it would take to ask all
 // that's worth asking them, including what waits on preliminaries that they can give, and
-// `last_chances` is the part of that which no later witness can supply.
+// `last_chances` is the part of that which can't be left to a later witness.
 pub data Time { left: Int, planned: Int, last_chances: Int, is_short: Bool }
 
 // `witness` is the one in the box, or else the next to be called. `topics` is all that can be put
@@ -190,11 +190,16 @@ pub proof fn leaving_after_last_chances_loses_no_claim(
     prove future.is_main_line(asserted, at)
     prove every id in main { future.is_main_goal(asserted.is_required, id) }
     prove every topic in evidence.outline.topics {
-      if future.can_ask_now(topic) { not future.is_last_chance(asserted.is_required, topic.id) }
+      if future.can_ask_now(topic) {
+        not future.is_last_chance(asserted.is_required, topic.id)
+          and not future.is_precaution(asserted.is_required, topic.id)
+      }
     }
 
     prove every id in main { rest.reaches(id, rest.upcoming.size) } by {
       supply.all_can_wait(future, id, future.upcoming.size)
     }
+
+    if line != main { supply.fallback_can_wait(future, asserted, at, line) }
   }
 }

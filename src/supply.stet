@@ -3,7 +3,7 @@
 part proofs/supply
 
 import ./evidence { Evidence, was_admitted, was_asked }
-import ./outline { Claim, Id, Outline, Topic }
+import ./outline { Claim, Id, Line, Outline, Topic }
 
 // The rest of a trial, in which the `upcoming` witnesses each take one turn, counted from 0, and
 // admit all that they're asked. The first of them isn't asked about `skipped`.
@@ -78,12 +78,25 @@ pub spec fn Future.is_open_fallback(self, asserted: Claim, at: Int) -> Bool {
   }
 }
 
+// If they can, they should do so now when a fallback would be lost once they'd left.
+pub spec fn Future.is_pressing_line(self, asserted: Claim, at: Int) -> Bool {
+  @is_main_line(asserted, at)
+    and @reaches_all(asserted.lines[at], 0)
+    and any later in at + 1..asserted.lines.size {
+      @can_reach(asserted.lines[later]) and not @without_first().can_reach(asserted.lines[later])
+    }
+}
+
 pub spec fn Future.has_on_main_line(self, asserted: Claim, id: Id) -> Bool {
   any at, line in asserted.lines { @is_main_line(asserted, at) and line.has(id) }
 }
 
 pub spec fn Future.has_on_open_fallback(self, asserted: Claim, id: Id) -> Bool {
   any at, line in asserted.lines { @is_open_fallback(asserted, at) and line.has(id) }
+}
+
+pub spec fn Future.has_on_pressing_line(self, asserted: Claim, id: Id) -> Bool {
+  any at, line in asserted.lines { @is_pressing_line(asserted, at) and line.has(id) }
 }
 
 pub spec fn Future.is_main_goal(self, is_required: Bool, id: Id) -> Bool {
@@ -100,6 +113,13 @@ pub spec fn Future.is_fallback_goal(self, is_required: Bool, id: Id) -> Bool {
   }
 }
 
+pub spec fn Future.is_pressing_goal(self, is_required: Bool, id: Id) -> Bool {
+  opaque
+  any each in @evidence.outline.claims {
+    each.is_required == is_required and @has_on_pressing_line(each, id)
+  }
+}
+
 // A main line would be lost if this witness weren't asked about this topic.
 pub spec fn Future.is_last_chance(self, is_required: Bool, id: Id) -> Bool {
   any goal: Id {
@@ -108,10 +128,20 @@ pub spec fn Future.is_last_chance(self, is_required: Bool, id: Id) -> Bool {
 }
 
 // An open fallback would be.
-pub spec fn Future.is_precaution(self, is_required: Bool, id: Id) -> Bool {
+pub spec fn Future.keeps_fallback(self, is_required: Bool, id: Id) -> Bool {
   any goal: Id {
     @is_fallback_goal(is_required, goal) and not @skipping(id).reaches(goal, @upcoming.size)
   }
+}
+
+pub spec fn Future.serves_pressing_line(self, is_required: Bool, id: Id) -> Bool {
+  any goal: Id {
+    @is_pressing_goal(is_required, goal) and leads_to(@evidence.outline, id, goal)
+  }
+}
+
+pub spec fn Future.is_precaution(self, is_required: Bool, id: Id) -> Bool {
+  @keeps_fallback(is_required, id) or @serves_pressing_line(is_required, id)
 }
 
 pub spec fn Future.serves_main_line(self, is_required: Bool, id: Id) -> Bool {

@@ -307,3 +307,47 @@ pub proof fn all_can_wait(future: Future, id: Id, turn: Int) {
     or future.without_first().may_ask(topic, asked - 1)
   reaches_step(future.without_first(), topic, turn - 1)
 }
+
+// A goal that this witness can establish has a question that can be put to them now.
+proof fn has_first_question(future: Future, id: Id, goal: Id) {
+  decreases position(future.evidence.outline.topics, id)
+  require future.reaches(id, 0) and not future.evidence.established.has(id)
+  require leads_to(future.evidence.outline, id, goal)
+  claim any topic in future.evidence.outline.topics {
+    future.can_ask_now(topic) and leads_to(future.evidence.outline, topic.id, goal)
+  }
+
+  topic = future.evidence.outline.topics[position(future.evidence.outline.topics, id)]
+  reached_after_preliminaries(future, topic, 0)
+  if topic.preliminaries.first_where(each => not future.evidence.established.has(each))
+      is some(needed) {
+    has_first_question(future, needed, goal)
+  }
+}
+
+// With no precaution to take, a fallback is still there once this witness has left.
+pub proof fn fallback_can_wait(future: Future, asserted: Claim, main: Int, line: Line) {
+  require future.skipped is none and future.evidence.outline.claims.has(asserted)
+  require future.is_main_line(asserted, main)
+  require asserted.lines.has(line) and line != asserted.lines[main] and future.can_reach(line)
+  require every topic in future.evidence.outline.topics {
+    if future.can_ask_now(topic) { not future.is_precaution(asserted.is_required, topic.id) }
+  }
+
+  claim future.without_first().can_reach(line)
+
+  rest = future.without_first()
+  at = asserted.lines.find(line) else return
+  if not future.reaches_all(asserted.lines[main], 0) {
+    prove future.is_open_fallback(asserted, at)
+    prove every id in line { future.is_fallback_goal(asserted.is_required, id) }
+    prove every id in line { rest.reaches(id, rest.upcoming.size) } by {
+      all_can_wait(future, id, future.upcoming.size)
+    }
+  } else if future.is_pressing_line(asserted, main) {
+    goal =
+      asserted.lines[main].first_where(id => not future.evidence.established.has(id)) else return
+    prove future.is_pressing_goal(asserted.is_required, goal)
+    has_first_question(future, goal, goal)
+  }
+}
