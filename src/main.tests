@@ -335,6 +335,24 @@ test "whatever fails, answers that are marked at once are each kept once" with s
   })
 }
 
+test "a retried answer isn't shown once its case is deleted" with scenarios {
+  with_server(() => {
+    court = open_court()
+    expect court.mark_with_key(0).status() == 201
+    expect court.barrister.delete(court.case).status() == 204
+    expect court.mark_with_key(0).status() == 404
+  })
+}
+
+test "an outsider can't spoil the reply to my retry" with scenarios {
+  with_server(() => {
+    (court, bo) = (open_court(), sign_up("bo"))
+    first = court.mark_with_key(0)
+    expect bo.delete(add_junior(bo, open_case(bo), "jo")).status() == 204
+    expect court.mark_with_key(0).body == first.body
+  })
+}
+
 // ## Random trials
 
 fn Court.play(self, step: Step) -> Reply {
