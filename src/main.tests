@@ -353,6 +353,75 @@ test "an outsider can't spoil the reply to my retry" with scenarios {
   })
 }
 
+fn Court.with_key(self, key: Str) -> Court {
+  Court {
+    barrister: @barrister.with_header("idempotency-key", key),
+    junior: @junior.with_header("idempotency-key", key),
+    case: @case,
+  }
+}
+
+// Makes each kind of write that the barrister can, and always under the same key.
+fn Court.barristers_replies(self) -> List<Reply> {
+  [
+    @with_key("outline").barrister.put("{@case}/outline", sale_json),
+    @with_key("junior").barrister.post("{@case}/juniors", `{"name":"bo"}`),
+    @with_key("finish").finish("clerk", ["delivered", "signature", "contract", "price"]),
+    @with_key("call").call("driver"),
+  ]
+}
+
+fn Court.juniors_replies(self) -> List<Reply> {
+  [@with_key("mark").mark("clerk admitted late"), @with_key("strike").strike(1)]
+}
+
+fn expect_retries(retries: [Reply], first: [Reply], is_on_team: Bool) {
+  for at, retry in retries {
+    expect first[at].status() < 300
+    if is_on_team {
+      expect retry.status() == first[at].status() and retry.body == first[at].body
+    } else {
+      expect retry.status() == 404
+    }
+  }
+}
+
+type Parting = removed | left | case_deleted | account_deleted
+
+// Ends a junior's place on a case.
+fn Court.part(self, parting: Parting) {
+  place = "{@case}/juniors/{@barrister.get(@case).text_at("juniors.0.id")}"
+  reply = match parting {
+    :removed => @barrister.delete(place)
+    :left => @junior.delete(place)
+    :case_deleted => @barrister.delete(@case)
+    :account_deleted => @barrister.delete("/me")
+  }
+
+  expect reply.status() == 204
+  wait(1m)
+}
+
+test "a retry gets its first reply just while its caller is on that case" with scenarios {
+  parting = each(Parting.all)
+  with_server(() => {
+    (court, bo) = (open_court(), sign_up("bo"))
+    (barristers, juniors) = (court.barristers_replies(), court.juniors_replies())
+
+    other = Court { barrister: bo, junior: court.junior, case: open_case(bo) }
+    for name in ["jo", "ann"] { _ = add_junior(bo, other.case, name) }
+    other.part(parting)
+    expect_retries(court.barristers_replies(), barristers, is_on_team: true)
+    expect_retries(court.juniors_replies(), juniors, is_on_team: true)
+
+    court.part(parting)
+    expect_retries(court.juniors_replies(), juniors, is_on_team: false)
+    if parting != :account_deleted {
+      expect_retries(court.barristers_replies(), barristers, is_on_team: parting != :case_deleted)
+    }
+  })
+}
+
 // ## Random trials
 
 fn Court.play(self, step: Step) -> Reply {
