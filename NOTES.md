@@ -39,6 +39,8 @@
 - The outline can be replaced during the trial, as long as it keeps rule 9.
 - Any member can be made a junior by name, without being asked, and can leave. Deleting an account
   deletes the cases that it's the barrister of.
+- Retrying a write to a case gets 404 once the caller is off it, or it's deleted. But a retried
+  removal of a junior or a case still gets its 204.
 - A barrister has at most 100 cases. A case has at most 20 juniors and 10,000 answers, and an outline
   of 2 MB with 100 witnesses, 2,000 topics and 500 claims. A claim has at most 10 lines, and any
   list of ids in an outline at most 100.

@@ -73,7 +73,8 @@ caller that case's barrister, and `GET /cases` lists the cases that they're on.
 | `GET /closing` | team | Each claim's best line, and the answers for and against each topic |
 
 The two lists come in pages: pass a reply's `next` as `?from=`. A write that's retried with the same
-`Idempotency-Key` header is done once. An error is `{error, message}`, with the `field` at fault.
+`Idempotency-Key` header is done once, and gets its first reply while the caller is still on the
+case. An error is `{error, message}`, with the `field` at fault.
 
 Prompts are in the order of their `reason`, and then of the outline:
 

@@ -21,6 +21,18 @@ pub fn add_routes(edit router: http.Router<Text>) {
   })
 }
 
+// A retry is sent the stored reply without `reply` being run, so this first checks that the caller
+// is still on the case.
+pub fn write_to_case(
+  request: Request,
+  caller: SignedIn<Text>,
+  id: Str,
+  reply: saved_state.Edit<State, Response>,
+) -> Response {
+  _ = database.state().seat(caller, id)
+  database.write(request, caller, reply)
+}
+
 data NewCase is Json { title: Title }
 
 fn open(caller: SignedIn<Text>, request: Request, new: NewCase) -> Response {
@@ -75,7 +87,7 @@ pub fn delete_reply(edit state: State, tx: Tx, id: Str) -> Response {
 data NewJunior is Json { name: Text }
 
 fn add_junior(caller: SignedIn<Text>, request: Request, id: Str, new: NewJunior) -> Response {
-  database.write(request, caller, (state, tx) => add_junior_reply(edit state, tx, id, new.name))
+  write_to_case(request, caller, id, (state, tx) => add_junior_reply(edit state, tx, id, new.name))
 }
 
 pub fn add_junior_reply(edit state: State, tx: Tx, id: Str, name: Str) -> Response {
@@ -87,17 +99,13 @@ pub fn add_junior_reply(edit state: State, tx: Tx, id: Str, name: Str) -> Respon
 }
 
 fn remove_junior(caller: SignedIn<Text>, request: Request, id: Str, junior: Str) -> Response {
-  database.write(
-    request,
-    caller,
-    (state, tx) => remove_junior_reply(edit state, edit tx, id, junior),
-  )
+  database.write(request, caller, (state, tx) => remove_junior_reply(edit state, tx, id, junior))
 }
 
 // Any junior may leave, but only the barrister may remove someone else.
-pub fn remove_junior_reply(edit state: State, edit tx: Tx, id: Str, junior: Str) -> Response {
+pub fn remove_junior_reply(edit state: State, tx: Tx, id: Str, junior: Str) -> Response {
   seat = state.seat_to(tx, id, if junior == tx.user_id { :follow } else { :lead })
-  state.remove_junior(edit tx, seat, junior)
+  state.remove_junior(seat, junior)
   http.empty(204)
 }
 
@@ -111,7 +119,7 @@ pub fn outline_reply(state: State, caller: SignedIn<Text>, id: Str) -> Draft {
 
 fn set_outline(caller: SignedIn<Text>, request: Request, id: Str, draft: Draft) -> Response {
   outline = Outline(draft)
-  database.write(request, caller, (state, tx) => set_outline_reply(edit state, tx, id, outline))
+  write_to_case(request, caller, id, (state, tx) => set_outline_reply(edit state, tx, id, outline))
 }
 
 pub fn set_outline_reply(edit state: State, tx: Tx, id: Str, outline: Outline) -> Response {

@@ -6,7 +6,7 @@ import json { Json }
 import server/http { Created, Reply, Request, Response, SignedIn }
 import server/saved_state { Tx }
 import server/verbs { Verbs }
-import ./cases { WantedPage }
+import ./cases { WantedPage, write_to_case }
 import ./evidence { Answer, Mark, Reference, Words }
 import ./hearing { Finishing }
 import ./outline { Id, Minutes }
@@ -27,7 +27,7 @@ pub fn add_routes(edit router: http.Router<Text>) {
 }
 
 fn call(caller: SignedIn<Text>, request: Request, id: Str, witness: Str) -> Response {
-  database.write(request, caller, (state, tx) => call_reply(edit state, tx, id, witness))
+  write_to_case(request, caller, id, (state, tx) => call_reply(edit state, tx, id, witness))
 }
 
 pub fn call_reply(edit state: State, tx: Tx, id: Str, witness: Str) -> Response {
@@ -46,9 +46,10 @@ fn finish(
   witness: Id,
   release: Release,
 ) -> Response {
-  database.write(
+  write_to_case(
     request,
     caller,
+    id,
     (state, tx) => finish_reply(edit state, tx, id, witness, release.leave_unasked),
   )
 }
@@ -81,7 +82,7 @@ pub data NewAnswer is Json {
 pub data NumberedAnswer is Json { number: Int, answer: format.Flat<Answer> }
 
 fn mark(caller: SignedIn<Text>, request: Request, id: Str, new: NewAnswer) -> Response {
-  database.write(request, caller, (state, tx) => mark_reply(edit state, tx, id, new))
+  write_to_case(request, caller, id, (state, tx) => mark_reply(edit state, tx, id, new))
 }
 
 pub fn mark_reply(edit state: State, tx: Tx, id: Str, new: NewAnswer) -> Response {
@@ -128,7 +129,7 @@ pub fn answers_reply(
 data Struck is Json { number: Int, reopened: Reopened }
 
 fn strike(caller: SignedIn<Text>, request: Request, id: Str, number: Int) -> Response {
-  database.write(request, caller, (state, tx) => strike_reply(edit state, tx, id, number))
+  write_to_case(request, caller, id, (state, tx) => strike_reply(edit state, tx, id, number))
 }
 
 pub fn strike_reply(edit state: State, tx: Tx, id: Str, number: Int) -> Response {

@@ -20,6 +20,16 @@ import ./state { database }
 // No route can finish with a witness except the one that sends the warning.
 claim never uses hearing.Hearing.finish except [examination.finish_reply]
 
+// A stored reply is only sent again to someone who is still on its case. The other three have
+// nothing to give away: one repeats the title that it was sent, and the removals' replies are
+// empty.
+claim never uses saved_state.Database.write except [
+  cases.write_to_case,
+  cases.open,
+  cases.delete,
+  cases.remove_junior,
+]
+
 fn add_routes(edit router: http.Router<Text>) {
   accounts.add_routes(edit router)
   cases.add_routes(edit router)

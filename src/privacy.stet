@@ -106,12 +106,7 @@ pub fn remove_junior_reveals_no_other_case(
   proved require a.looks_the_same_to(b, tx.user_id)
   claim result
 
-  writes_agree(edit a, edit b, tx, state => {
-    var own_tx = copy tx
-
-    // allow(lost-edit): both runs have to start from the same transaction.
-    cases.remove_junior_reply(edit state, edit own_tx, id, junior)
-  })
+  writes_agree(edit a, edit b, tx, state => cases.remove_junior_reply(edit state, tx, id, junior))
 }
 
 pub fn set_outline_reveals_no_other_case(

@@ -254,11 +254,10 @@ pub fn State.add_junior(edit self, seat: Seat, member_id: Str) {
   @cases.put(seat.case_id, case)
 }
 
-pub fn State.remove_junior(edit self, edit tx: Tx, seat: Seat, member_id: Str) {
+pub fn State.remove_junior(edit self, seat: Seat, member_id: Str) {
   case = @case(seat)
   if not case.juniors.has(member_id) { fail error.not_found() }
   @cases.put(seat.case_id, case.without_junior(member_id))
-  tx.withhold_stored_responses(member_id)
 }
 
 pub fn State.delete_case(edit self, seat: Seat) { @remove_case(seat.case_id) }
