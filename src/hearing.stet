@@ -104,7 +104,8 @@ pub fn Hearing.finish(
   }
 
   unasked = warnings.unasked(evidence, witness)
-  is_finished = unasked.all(point => leave_unasked.has(point.topic))
+  left = Set.of(leave_unasked)
+  is_finished = unasked.all(point => left.has(point.topic))
   if is_finished {
     @in_the_box = none
     @finished.push(witness)
