@@ -109,6 +109,8 @@ Finishing with a witness:
 - It lists exactly the required points that they know and haven't answered, and that nobody has
   admitted. They leave the box exactly when the barrister has named them all. Calling another
   witness doesn't replace them, and no other route can finish with one.
+- Calling a witness or finishing with one changes nobody else's stage, so nobody is put down as
+  finished without that warning.
 
 Striking out:
 - The answer with that number is struck, and nothing else that's stored changes. What's reported as

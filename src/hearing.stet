@@ -10,6 +10,11 @@ pub type Stage = waiting | in_the_box | finished
 pub type Hearing { pub readonly in_the_box: Id? = none, pub readonly finished: List<Id> = [] }
   claim every method except [finish] { old @in_the_box is none or @in_the_box == old @in_the_box }
 
+  // Nobody is put down as finished except by `finish`, which gives the warning.
+  claim every method except [finish] {
+    every id in @finished { (old @finished).has(id) }
+  }
+
 pub Hearing is store.Row
 
 pub fn Hearing.new() -> Hearing { Hearing {} }
@@ -67,6 +72,9 @@ pub fn Hearing.upcoming(self, outline: Outline) -> List<Id> {
 pub fn Hearing.call(edit self, outline: Outline, witness: Str) {
   // Calling the next witness is no way round finishing with this one.
   claim if old @in_the_box is some(earlier) { @in_the_box == earlier }
+  claim every id: Id {
+    @stage(id) == if succeeds and id == witness { :in_the_box } else { (old self).stage(id) }
+  }
 
   called = error.found(outline.witness(witness))
   if @in_the_box is some(current) and current != called.id {
@@ -98,6 +106,8 @@ pub fn Hearing.finish(
   } else {
     self == old self
   }
+
+  claim every id: Id { id == witness or @stage(id) == (old self).stage(id) }
 
   if @in_the_box != witness {
     fail error.conflict("That witness isn't in the box.", code: "not_in_the_box")
