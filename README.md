@@ -94,6 +94,8 @@ What's established:
   preliminaries are established. A claim is established exactly when all of one of its lines is.
 - The progress report calls a claim or a topic established exactly when it is, and blocked exactly
   when the remaining witnesses can't establish it.
+- It lists each fact and each exhibit once, under its own kind. One is needed exactly when it isn't
+  established, and is on a line of a claim that isn't, or is a preliminary that such a line rests on.
 
 The prompt, which supposes that those witnesses come in order and admit all that they're asked:
 - No exhibit or fact is prompted, or offered for revisiting, before its preliminaries are
@@ -165,7 +167,7 @@ numbers, is checked on every call.
 ### Only tested
 
 - The minutes, which answers are to be revisited, the order of prompts that have the same reason,
-  what's still needed, the witnesses left, the progress report's lines, and the reports' wording.
+  the witnesses left, the progress report's lines, and the reports' wording.
   Random trials compare every report in full with a slow model, both directly and through the
   server. They have up to 5 witnesses and 9 topics, replace the outline and mark answers late.
 - That answers survive crashes and races, and the largest case.

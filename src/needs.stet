@@ -4,6 +4,16 @@ import ./outline { Claim, Id, Topic }
 
 // The topics on any line of a claim that isn't established, and their preliminaries.
 pub fn needed_topics(evidence: Evidence) -> Set<Text> {
+  claim every id: Id {
+    result.has(id)
+      == ((any each in evidence.outline.claims {
+        not evidence.establishes(each) and any line in each.lines { line.has(id) }
+      })
+        or any topic in evidence.outline.topics {
+          result.has(topic.id) and topic.preliminaries.has(id)
+        })
+  }
+
   open = evidence.outline.claims.filter(each => not evidence.establishes(each))
   with_preliminaries(evidence.outline.topics, topics_on_lines(open))
 }

@@ -5,7 +5,7 @@ import ./evidence { Evidence }
 import ./forecast { Forecast }
 import ./hearing { Hearing, Stage }
 import ./needs
-import ./outline { Claim, Id, Topic }
+import ./outline { Claim, Id, Kind, Topic }
 import ./supply { Future }
 
 // What's `blocked` can't be established by the remaining witnesses, in their present order.
@@ -48,11 +48,23 @@ pub spec fn is_topic_status(future: Future, id: Id, status: Status) -> Bool {
   is_status(status, future.evidence.established.has(id), future.reaches(id, future.upcoming.size))
 }
 
+// These are the topics of this kind, each once and in the outline's order.
+pub spec fn lists_all(topics: [Topic], kind: Kind, listed: [TopicProgress]) -> Bool {
+  listed.map(each => each.id) == topics.filter(topic => topic.kind == kind).map(topic => topic.id)
+}
+
 pub fn Progress.new(evidence: Evidence, hearing: Hearing) -> Progress {
   spec future = Future { evidence, upcoming: hearing.upcoming(evidence.outline) }
   claim every fact in result.facts { is_topic_status(future, fact.id, fact.status) }
   claim every exhibit in result.exhibits { is_topic_status(future, exhibit.id, exhibit.status) }
   claim result.facts.size + result.exhibits.size == evidence.outline.topics.size
+  claim lists_all(evidence.outline.topics, :fact, result.facts)
+  claim lists_all(evidence.outline.topics, :exhibit, result.exhibits)
+  claim every each in result.facts + result.exhibits {
+    each.is_needed
+      == (needs.needed_topics(evidence).has(each.id) and not evidence.established.has(each.id))
+  }
+
   claim result.claims.size == evidence.outline.claims.size
     and every at, each in evidence.outline.claims {
       result.claims[at].id == each.id and is_claim_status(future, each, result.claims[at].status)
