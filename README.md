@@ -137,6 +137,9 @@ These are checked on every write too.
 - A witness leaves the box only by being finished with, and never goes back to waiting. Called
   witnesses and answered topics stay in the outline.
 
+An answer is stored with the witness, topic, mark, reference and words that its route was given, and
+a strike falls on the number that it was given. Finishing gets 200 just when the witness has left.
+
 It's also proved that a new outline, a call, a finish, an answer and a strike are each accepted by
 the stored data exactly when they should be, so those rules aren't kept by refusing everything.
 
@@ -153,9 +156,9 @@ the stored data exactly when they should be, so those rules aren't kept by refus
 
 - They take the store's word for its tables, and sign-in's for who is calling. They say nothing of
   timing or of a call that panics, and the stored data's say nothing of rows edited by other means.
-- They end at the functions that make the replies. That each handler passes those its own inputs,
-  and the JSON that's sent, are only tested. So are the members' names in `GET /cases/:id`, and the
-  stored reply to a retried write.
+- They end before the replies are sent. That each handler passes on its own inputs, that a report
+  is made from the case's stored answers and witnesses, and the JSON that's sent, are only tested.
+  So are the members' names in `GET /cases/:id`, and the stored reply to a retried write.
 - src/privacy.stet lists its routes by hand, so a new one isn't proved until it's added there.
 
 ### Only checked as it runs

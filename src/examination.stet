@@ -61,6 +61,12 @@ pub fn finish_reply(
   witness: Id,
   leave_unasked: [Id],
 ) -> Response {
+  // She's told that the witness has left just when they have.
+  claim if succeeds {
+    (old state).in_the_box(id) == witness
+      and result.status == if state.in_the_box(id) == witness { 409 } else { 200 }
+  }
+
   seat = state.seat_to(tx, id, :lead)
   Finishing { is_finished, unasked } = state.finish_witness(seat, witness, leave_unasked)
   if is_finished { return http.json_of(200, Finished { unasked }) }
@@ -86,6 +92,17 @@ fn mark(caller: SignedIn<Text>, request: Request, id: Str, new: NewAnswer) -> Re
 }
 
 pub fn mark_reply(edit state: State, tx: Tx, id: Str, new: NewAnswer) -> Response {
+  // The answer is stored as it was marked, under the next number.
+  claim if succeeds {
+    state.answer(id, (old state).answer_count(id) + 1) is some(stored)
+      and stored.witness == new.witness
+      and stored.topic == new.topic
+      and stored.mark == new.mark
+      and stored.reference == new.reference
+      and stored.words == new.words
+      and not stored.is_struck
+  }
+
   seat = state.seat_to(tx, id, :mark)
   topic = state.topic(seat, new.topic)
     else fail error.with_field(error.bad_request("isn't in the outline"), "topic")
@@ -133,6 +150,14 @@ fn strike(caller: SignedIn<Text>, request: Request, id: Str, number: Int) -> Res
 }
 
 pub fn strike_reply(edit state: State, tx: Tx, id: Str, number: Int) -> Response {
+  claim if succeeds {
+    state.answer(id, number) is some(stored) and stored.is_struck
+  }
+
+  claim every other: Int {
+    other == number or state.answer(id, other) == (old state).answer(id, other)
+  }
+
   reopened = state.strike_answer(state.seat_to(tx, id, :mark), number)
   http.json_of(200, Struck { number, reopened })
 }

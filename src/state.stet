@@ -340,6 +340,14 @@ pub fn State.set_outline(edit self, seat: Seat, take outline: Outline) {
 
 // ## Witnesses and their answers
 
+// What's stored, for the claims on the routes.
+pub spec fn State.in_the_box(self, case_id: Str) -> Id? { @hearings.row(case_id)?.in_the_box }
+pub spec fn State.answer_count(self, case_id: Str) -> Int { @answers.count_in(:under(case_id)) }
+
+pub spec fn State.answer(self, case_id: Str, number: Int) -> Answer? {
+  @answers.row((case_id, number))
+}
+
 pub fn State.hearing(self, seat: Seat) -> Hearing {
   claim identical(result, @hearings.row(seat.case_id) else Hearing())
 
