@@ -1,6 +1,20 @@
 # Notes
 
 ## Open questions about the spec
+- **Who may join?** For now anyone who can reach the server. All cases share its memory, and an
+  outline of 2 MB can take 17 MB there, so one stranger can fill a server of 1 GB in seconds. Other
+  teams' answers are then refused with 507. They can also put their cases in anyone's list. No
+  quota stops that while accounts are free. Invitations would, or a private network.
+- **When a witness's later answer is struck out, should their earlier one stand again?** For now it
+  does, so striking a denial can establish a claim, and the strike's reply doesn't say so. That's
+  wrong if the earlier one was only a slip in marking. The alternative is to leave the topic open.
+- **Should an exhibit that was refused before its preliminaries be offered again after them?** For
+  now it isn't, unless the refusal is struck out. Its line is blocked, so its preliminaries may not
+  be prompted either, and finishing doesn't warn of the exhibit.
+- **Can a topic wait for a later witness who has no time for it?** For now it can, even if they're
+  allowed 0 minutes. The alternative is to make it a last chance once their time is spoken for.
+- **May a topic be reworded once it has an answer?** For now it may, so that a typo can be mended.
+  The closing then cites the answer under the new words, even if they say something else.
 - **Must an exhibit's preliminaries come from the witness who is shown it?** For now any witness's
   admission counts. To insist on one witness, list a preliminary that only they know.
 - **Does one witness's denial undo another's admission?** For now it doesn't, since that's for the
@@ -25,8 +39,9 @@
 10. A case's answers are numbered from 1 with no gaps, and each is from a witness who was called.
 
 ## Other rules
-- A witness's last unstruck answer on a topic is the one that stands, so marking it again corrects
-  it. A strike can't be undone, but the answer can be marked again.
+- A witness's last unstruck answer on a topic is the one that stands. Each marking is an answer of
+  its own, so to correct a slip, strike it out before marking it again. A strike can't be undone,
+  but the answer can be marked again.
 - A denied or uncertain answer counts as asked, and isn't prompted again for that witness unless
   it's struck out. That holds even for an exhibit that was tried before its preliminaries.
 - An answer is taken from any witness who has been called, even one who has finished or isn't listed
@@ -43,4 +58,5 @@
   removal of a junior or a case still gets its 204.
 - A barrister has at most 100 cases. A case has at most 20 juniors and 10,000 answers, and an outline
   of 2 MB with 100 witnesses, 2,000 topics and 500 claims. A claim has at most 10 lines, and any
-  list of ids in an outline at most 100.
+  list of ids in an outline at most 100. The 2 MB is as it's sent. Reading an outline fills in its
+  defaults, so one that's within 7% of the limit may be too large to send back as it is.

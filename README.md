@@ -8,7 +8,8 @@ the references for her closing speech.
 ## Running it
 
 `stet build` writes the server to `tmp/main`. It listens on `HOST` and `PORT` (127.0.0.1:8080), and
-keeps its data in the folder `DATA` (`data`). Anyone who can reach it can join.
+keeps its data in the folder `DATA` (`data`). Anyone who can reach it can join, and can use up the
+memory that all cases share, so keep it on a network that you trust.
 
 ```sh
 api=http://127.0.0.1:8080
