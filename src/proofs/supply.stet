@@ -318,7 +318,6 @@ proof fn has_first_question(future: Future, id: Id, goal: Id) {
   }
 
   topic = future.evidence.outline.topics[position(future.evidence.outline.topics, id)]
-  reached_after_preliminaries(future, topic, 0)
   if topic.preliminaries.first_where(each => not future.evidence.established.has(each))
       is some(needed) {
     has_first_question(future, needed, goal)
@@ -337,9 +336,7 @@ pub proof fn fallback_can_wait(future: Future, asserted: Claim, main: Int, line:
   claim future.without_first().can_reach(line)
 
   rest = future.without_first()
-  at = asserted.lines.find(line) else return
   if not future.reaches_all(asserted.lines[main], 0) {
-    prove future.is_open_fallback(asserted, at)
     prove every id in line { future.is_fallback_goal(asserted.is_required, id) }
     prove every id in line { rest.reaches(id, rest.upcoming.size) } by {
       all_can_wait(future, id, future.upcoming.size)
