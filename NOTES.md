@@ -56,7 +56,7 @@
   deletes the cases that it's the barrister of.
 - Retrying a write to a case gets 404 once the caller is off it, or it's deleted. But a retried
   removal of a junior or a case still gets its 204.
-- A barrister has at most 100 cases. A case has at most 20 juniors and 10,000 answers, and an outline
-  of 2 MB with 100 witnesses, 2,000 topics and 500 claims. A claim has at most 10 lines, and any
-  list of ids in an outline at most 100. The 2 MB is as it's sent. Reading an outline fills in its
-  defaults, so one that's within 5% of the limit may be too large to send back as it is.
+- A barrister has at most 100 cases. A case has at most 20 juniors and 10,000 answers, and an
+  outline of 2 MB with 100 witnesses, 2,000 topics and 500 claims. A claim has at most 10 lines, and
+  any list of ids in an outline at most 100. The 2 MB is as it's sent. Reading an outline fills in
+  its defaults, so one that's within 5% of the limit may be too large to send back as it is.
