@@ -11,17 +11,8 @@
 - **Should an exhibit that was refused before its preliminaries be offered again after them?** For
   now it isn't, unless the refusal is struck out. Its line is blocked, so its preliminaries may not
   be prompted either, and finishing doesn't warn of the exhibit.
-- **Can a topic wait for a later witness who has no time for it?** For now it can, even if they're
-  allowed 0 minutes. The alternative is to make it a last chance once their time is spoken for.
 - **May a topic be reworded once it has an answer?** For now it may, so that a typo can be mended.
   The closing then cites the answer under the new words, even if they say something else.
-- **Must an exhibit's preliminaries come from the witness who is shown it?** For now any witness's
-  admission counts. To insist on one witness, list a preliminary that only they know.
-- **Does one witness's denial undo another's admission?** For now it doesn't, since that's for the
-  court to weigh. The fact stays established, and the closing references show both answers.
-- **Which points are "required"?** For now, every topic on any line of a required claim that isn't
-  established yet, with its preliminaries. That includes fallback lines and blocked ones, so the
-  warning can name a topic that was never prompted. One warning too many seemed the lesser harm.
 
 ## Rules that must always hold
 1. An exhibit is never prompted before its listed preliminaries are established.
@@ -46,9 +37,18 @@
   it's struck out. That holds even for an exhibit that was tried before its preliminaries.
 - An answer is taken from any witness who has been called, even one who has finished or isn't listed
   for that topic. One that's admitted before its preliminaries counts once they're established.
+- Any witness's admission counts for a preliminary. To insist on the witness who is shown the
+  exhibit, list a preliminary that only they know.
+- One witness's denial doesn't undo another's admission, since that's for the court to weigh. The
+  fact stays established, and the closing references show both answers.
+- The required points are every topic on any line of a required claim that isn't established yet,
+  with its preliminaries. That includes fallback lines and blocked ones, so the warning can name a
+  topic that was never prompted.
 - A topic that no open claim leads to is never prompted, even if it's an exhibit.
 - The plan supposes that the waiting witnesses come in the outline's order, and that nobody is
   recalled. With nobody in the box, the prompt is for the next of them.
+- A later witness's minutes don't change a prompt's reason, so a topic can wait for one who is
+  allowed 0 minutes.
 - Court time is the sum of a witness's answers' minutes, struck ones included, and not the clock's,
   so an adjournment uses none. Running out is reported, and hides no topic.
 - The outline can be replaced during the trial, as long as it keeps rule 9.
