@@ -9,7 +9,7 @@ import server/two_worlds
 import ./evidence { Answer }
 import ./model { Model, Step }
 import ./outline { Draft }
-import ./samples { answer_of, sale_json }
+import ./samples { answer_of, contract_json, sale_json }
 import ./trials
 
 fn with_server(scenario: fn()) { scenarios.run(main, scenario) }
@@ -124,11 +124,11 @@ test "the barrister saves an outline, and her junior can only read it" with scen
 data Court { barrister: TestClient, junior: TestClient, case: Text }
 
 // The sale is being tried, and the clerk is in the box.
-fn open_court() -> Court {
+fn open_court(outline: Str = sale_json) -> Court {
   (barrister, junior) = (sign_up("ann"), sign_up("jo"))
   case = open_case(barrister)
   _ = add_junior(barrister, case, "jo")
-  expect barrister.put("{case}/outline", sale_json).status() == 204
+  expect barrister.put("{case}/outline", outline).status() == 204
   court = Court { barrister, junior, case }
   expect court.call("clerk").status() == 204
   court
@@ -419,6 +419,79 @@ test "a retry gets its first reply just while its caller is on that case" with s
     if parting != :account_deleted {
       expect_retries(court.barristers_replies(), barristers, is_on_team: parting != :case_deleted)
     }
+  })
+}
+
+// ## Exhibits that are refused
+
+// The topics in one of a reply's lists.
+fn topics_at(reply: Reply, list: Str) -> Text {
+  List.filled_by(reply.int_at("{list}.size"), at => reply.text_at("{list}.{at}.topic")).join(" ")
+}
+
+fn Court.prompted(self) -> Text { topics_at(@get("prompt"), "topics") }
+
+fn Court.sale_status(self) -> Text { @get("progress").text_at("claims.0.status") }
+
+test "an exhibit that's refused before its preliminaries is offered again after them"
+    with scenarios {
+  with_server(() => {
+    court = open_court(contract_json)
+    _ = court.mark("clerk denied contract")
+    expect court.sale_status() == "open"
+    prompt = court.get("prompt")
+    expect prompt.text_at("next.topic") == "signature"
+    expect prompt.text_at("next.reason") == "required_last_chance"
+    expect prompt.int_at("minutes.left") == 9
+    expect court.get("closing").int_at("topics.1.answers.denied.0.answer") == 1
+
+    warned = court.finish("clerk")
+    expect warned.status() == 409 and topics_at(warned, "unasked") == "signature contract"
+    expect warned.json_at("unasked.1.missing_preliminaries") == `["signature"]`
+
+    _ = court.mark("clerk admitted signature")
+    expect court.get("prompt").text_at("next.topic") == "contract"
+    warned_again = court.finish("clerk")
+    expect warned_again.status() == 409 and topics_at(warned_again, "unasked") == "contract"
+
+    _ = court.mark("clerk admitted contract")
+    expect court.sale_status() == "established"
+    expect court.get("closing").int_at("topics.1.answers.superseded.0.answer") == 1
+  })
+}
+
+test "an exhibit's refusal stops counting when the preliminary before it is struck out"
+    with scenarios {
+  with_server(() => {
+    court = open_court(contract_json)
+    for line in ["clerk admitted signature", "clerk denied contract"] { _ = court.mark(line) }
+    expect court.prompted() == "" and court.sale_status() == "blocked"
+
+    _ = court.strike(1)
+    expect court.prompted() == "signature" and court.sale_status() == "open"
+    _ = court.mark("clerk admitted signature")
+    expect court.prompted() == "contract"
+  })
+}
+
+test "an exhibit is only revisited if she was uncertain after its preliminaries" with scenarios {
+  with_server(() => {
+    court = open_court(contract_json)
+    for line in ["clerk uncertain contract", "clerk admitted signature"] { _ = court.mark(line) }
+    expect court.prompted() == "contract" and topics_at(court.get("prompt"), "revisit") == ""
+    expect court.get("progress").json_at("exhibits.0.witnesses_left") == `["clerk"]`
+
+    _ = court.mark("clerk uncertain contract")
+    expect court.prompted() == "" and topics_at(court.get("prompt"), "revisit") == "contract"
+    expect court.finish("clerk").status() == 200
+  })
+}
+
+test "a fact that's denied before its preliminaries has still been asked" with scenarios {
+  with_server(() => {
+    court = open_court(contract_json.replace(`"exhibit"`, `"fact"`))
+    for line in ["clerk denied contract", "clerk admitted signature"] { _ = court.mark(line) }
+    expect court.prompted() == "" and court.sale_status() == "blocked"
   })
 }
 

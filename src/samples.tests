@@ -1,4 +1,4 @@
-// An outline that many tests share.
+// Outlines that many tests share.
 import json
 import ./evidence { Answer, Evidence, Mark }
 import ./hearing { Hearing }
@@ -27,6 +27,19 @@ pub const sale_json = `
       {"id": "delivery", "text": "It was delivered", "lines": [["delivered"]]},
       {"id": "delay", "text": "It was late", "is_required": false, "lines": [["late"]]}
     ]
+  }
+  `
+
+// The clerk is the only witness, and the contract is the only way to show the sale.
+pub const contract_json = `
+  {
+    "witnesses": [{"id": "clerk", "name": "Cara Clerk", "minutes": 10}],
+    "topics": [
+      {"id": "signature", "text": "She knows the signature", "witnesses": ["clerk"]},
+      {"id": "contract", "kind": "exhibit", "text": "The contract", "witnesses": ["clerk"],
+        "preliminaries": ["signature"]}
+    ],
+    "claims": [{"id": "sale", "text": "There was a sale", "lines": [["contract"]]}]
   }
   `
 
