@@ -1,7 +1,7 @@
 // What the answers so far establish. Nothing here is stored: it's all worked out afresh from the
 // answers, so no conclusion can outlive the answers that it came from.
 import json { Json }
-import ./outline { Claim, Id, Minutes, Outline, Topic }
+import ./outline { Claim, Id, Minutes, Outline, position, Topic }
 
 // For an exhibit, `admitted` means that it was received in evidence.
 pub type Mark = admitted | denied | uncertain
@@ -41,6 +41,36 @@ pub spec fn was_asked(answers: [Answer], witness: Str, topic: Str) -> Bool {
 pub spec fn was_admitted(answers: [Answer], topic: Str) -> Bool {
   any at, answer in answers {
     answer.topic == topic and answer.mark == :admitted and stands(answers, at)
+  }
+}
+
+// Whether this topic is established by admissions that still stand, and that came before the answer
+// at `end`.
+pub spec fn is_established_before(outline: Outline, answers: [Answer], id: Id, end: Int) -> Bool {
+  decreases position(outline.topics, id)
+
+  topic = outline.topics.get(position(outline.topics, id)) else return false
+  is_admitted_before(answers, id, end)
+    and every needed in topic.preliminaries { is_established_before(outline, answers, needed, end) }
+}
+
+pub spec fn is_admitted_before(answers: [Answer], topic: Str, end: Int) -> Bool {
+  any at, answer in answers {
+    at < end and answer.topic == topic and answer.mark == :admitted and stands(answers, at)
+  }
+}
+
+// A witness has been asked about a topic if an answer of theirs stands. But an exhibit that they
+// denied or were uncertain of only counts if its preliminaries had been established by then.
+pub spec fn Evidence.counts_as_asked(self, witness: Str, topic: Topic) -> Bool {
+  opaque
+  any at, answer in @answers {
+    answer.witness == witness
+      and answer.topic == topic.id
+      and stands(@answers, at)
+      and (topic.kind == :fact
+        or answer.mark == :admitted
+        or every id in topic.preliminaries { is_established_before(@outline, @answers, id, at) })
   }
 }
 

@@ -25,10 +25,14 @@ fn Model.topic(self, id: Id) -> Topic {
   @draft.topics.first_where(topic => topic.id == id) else panic("the outline is valid")
 }
 
-fn Model.last_word(self, witness: Id, topic: Id) -> Mark? {
-  @answers.last_where(
+fn Model.last_place(self, witness: Id, topic: Id) -> Int? {
+  @answers.find_last_where(
     each => each.witness == witness and each.topic == topic and not each.is_struck
-  )?.mark
+  )
+}
+
+fn Model.last_word(self, witness: Id, topic: Id) -> Mark? {
+  @answers[try @last_place(witness, topic)].mark
 }
 
 fn Model.is_admitted(self, topic: Id) -> Bool {
@@ -37,6 +41,22 @@ fn Model.is_admitted(self, topic: Id) -> Bool {
 
 fn Model.has_all(self, topics: [Id]) -> Bool {
   topics.all(id => @is_admitted(id) and @has_all(@topic(id).preliminaries))
+}
+
+// The trial if it had ended before this answer, with only the answers that still stand.
+fn Model.standing_before(self, end: Int) -> Model {
+  var answers = List<Answer>()
+  for at, answer in @answers[..end] {
+    if @last_place(answer.witness, answer.topic) == at { answers.push(answer) }
+  }
+
+  Model { draft: @draft, answers }
+}
+
+fn Model.has_asked(self, witness: Id, topic: Topic) -> Bool {
+  at = @last_place(witness, topic.id) else return false
+  is_refused_exhibit = topic.kind == :exhibit and @answers[at].mark is :denied | :uncertain
+  not is_refused_exhibit or @standing_before(at).has_all(topic.preliminaries)
 }
 
 pub fn Model.has_claim(self, asserted: Claim) -> Bool { asserted.lines.any(line => @has_all(line)) }
@@ -65,9 +85,7 @@ pub fn Model.upcoming(self) -> List<Id> {
 }
 
 fn Model.is_unasked(self, witness: Id, topic: Topic) -> Bool {
-  topic.witnesses.has(witness)
-    and @last_word(witness, topic.id) is none
-    and not @is_admitted(topic.id)
+  topic.witnesses.has(witness) and not @has_asked(witness, topic) and not @is_admitted(topic.id)
 }
 
 // The trial once these witnesses have admitted all that they can be asked, if the first of them
@@ -153,7 +171,7 @@ pub fn Model.prompt(self) -> Prompt {
     topics,
     revisit: @draft.topics
       .filter(topic => @last_word(id, topic.id) == :uncertain and @has_all(topic.preliminaries))
-      .filter(topic => @is_needed(topic.id, @draft.claims))
+      .filter(topic => @has_asked(id, topic) and @is_needed(topic.id, @draft.claims))
       .map(topic => Doubt { topic: topic.id, kind: topic.kind, text: topic.text }),
   }
 }

@@ -67,6 +67,10 @@ pub spec fn is_in_order(topics: [Topic]) -> Bool {
   }
 }
 
+pub spec fn position(topics: [Topic], id: Id) -> Int {
+  topics.find_where(topic => topic.id == id) else topics.size
+}
+
 fn first_misplaced(topics: [Topic]) -> Int? {
   claim (result is none) == is_in_order(topics)
 

@@ -2,8 +2,8 @@
 // forecast.stet and planner.stet are proved against, so it mustn't share their code.
 part proofs/supply
 
-import ./evidence { Evidence, was_admitted, was_asked }
-import ./outline { Claim, Id, Line, Outline, Topic }
+import ./evidence { Evidence, was_admitted }
+import ./outline { Claim, Id, Line, Outline, position, Topic }
 
 // The rest of a trial, in which the `upcoming` witnesses each take one turn, counted from 0, and
 // admit all that they're asked. The first of them isn't asked about `skipped`.
@@ -19,17 +19,13 @@ pub spec fn Future.without_first(self) -> Future {
 pub spec fn Future.may_ask(self, topic: Topic, turn: Int) -> Bool {
   0 <= turn < @upcoming.size
     and topic.witnesses.has(@upcoming[turn])
-    and not was_asked(@evidence.answers, @upcoming[turn], topic.id)
+    and not @evidence.counts_as_asked(@upcoming[turn], topic)
     and not was_admitted(@evidence.answers, topic.id)
     and not (turn == 0 and @skipped == topic.id)
 }
 
 pub spec fn Future.can_ask_now(self, topic: Topic) -> Bool {
   @may_ask(topic, turn: 0) and every id in topic.preliminaries { @evidence.established.has(id) }
-}
-
-spec fn position(topics: [Topic], id: Id) -> Int {
-  topics.find_where(topic => topic.id == id) else topics.size
 }
 
 // Whether this topic is established by the end of that turn.

@@ -10,6 +10,7 @@ import ./outline {
 }
 import ./progress { Progress }
 import ./prompts { Prompt }
+import ./samples { hearing_after }
 import ./striking
 import ./warnings
 
@@ -178,4 +179,36 @@ test "with time only for last chances, willing witnesses establish every claim t
   best = Model { draft }.at_best(witnesses)
   ended = Model { draft, answers }
   expect draft.claims.all(each => ended.has_claim(each) == best.has_claim(each))
+}
+
+// After these answers, each exhibit that has a preliminary which nobody has admitted is refused by
+// each witness who hasn't yet been shown it. That takes no time.
+fn early_refusals(draft: Draft, answers: [Answer], mark: Mark) -> List<Answer> {
+  admitted = answers.filter(each => each.mark == :admitted).map(each => each.topic)
+  draft.topics
+    .filter(topic => topic.kind == :exhibit and topic.preliminaries.any(id => not admitted.has(id)))
+    .flat_map(
+      topic => topic.witnesses
+        .filter(id => not answers.any(each => each.witness == id and each.topic == topic.id))
+        .map(witness => Answer { witness, topic: topic.id, mark, minutes: 0 })
+    )
+}
+
+// The harm of counting a refusal too soon.
+test "an exhibit's early refusal changes no later prompt, progress report or warning" (seed: u64) {
+  var rng = random.new(seed), model = Model { draft: random_draft(edit rng) }
+  for _ in 0..30 {
+    model = model.after(random_step(edit rng, model))
+    at = rng.below(model.answers.size + 1)
+    refusals = early_refusals(model.draft, model.answers[..at], [Mark.denied, :uncertain][at % 2])
+    plain = Evidence(Outline(model.draft), model.answers)
+    refused = Evidence(plain.outline, model.answers[..at] + refusals + model.answers[at..])
+
+    hearing = hearing_after(plain, model.called)
+    expect Prompt(refused, hearing) == Prompt(plain, hearing)
+    expect Progress(refused, hearing) == Progress(plain, hearing)
+    for witness in model.draft.witnesses {
+      expect warnings.unasked(refused, witness.id) == warnings.unasked(plain, witness.id)
+    }
+  }
 }

@@ -1,6 +1,6 @@
 // The required points that a witness hasn't been asked.
 import json { Json }
-import ./evidence { Evidence, was_admitted, was_asked }
+import ./evidence { Evidence, was_admitted }
 import ./needs
 import ./outline { Id, Kind, Topic }
 
@@ -9,7 +9,7 @@ pub data Unasked is Json { topic: Id, kind: Kind, text: Text, missing_preliminar
 
 pub spec fn is_unasked(evidence: Evidence, witness: Id, topic: Topic) -> Bool {
   topic.witnesses.has(witness)
-    and not was_asked(evidence.answers, witness, topic.id)
+    and not evidence.counts_as_asked(witness, topic)
     and not was_admitted(evidence.answers, topic.id)
 }
 
@@ -32,4 +32,25 @@ pub fn unasked(evidence: Evidence, witness: Id) -> List<Unasked> {
       text: topic.text,
       missing_preliminaries: evidence.missing(topic.preliminaries),
     })
+}
+
+// The harm of counting a refusal too soon. However often a witness has refused a required exhibit
+// before anyone admitted one of its preliminaries, it's warned of until it's admitted.
+pub proof fn early_refusal_is_still_warned_of(
+  evidence: Evidence,
+  witness: Id,
+  exhibit: Topic,
+  needed: Id,
+) {
+  require evidence.outline.topics.has(exhibit) and exhibit.kind == :exhibit
+  require exhibit.witnesses.has(witness) and exhibit.preliminaries.has(needed)
+  require needs.required_topics(evidence).has(exhibit.id)
+  require not was_admitted(evidence.answers, exhibit.id)
+  require every at, answer in evidence.answers {
+    answer.witness != witness or answer.topic != exhibit.id or every earlier in 0..at {
+      evidence.answers[earlier].topic != needed or evidence.answers[earlier].mark != :admitted
+    }
+  }
+
+  claim any point in unasked(evidence, witness) { point.topic == exhibit.id }
 }
