@@ -8,9 +8,6 @@
 - **When a witness's later answer is struck out, should their earlier one stand again?** For now it
   does, so striking a denial can establish a claim, and the strike's reply doesn't say so. That's
   wrong if the earlier one was only a slip in marking. The alternative is to leave the topic open.
-- **Should an exhibit that was refused before its preliminaries be offered again after them?** For
-  now it isn't, unless the refusal is struck out. Its line is blocked, so its preliminaries may not
-  be prompted either, and finishing doesn't warn of the exhibit.
 - **May a topic be reworded once it has an answer?** For now it may, so that a typo can be mended.
   The closing then cites the answer under the new words, even if they say something else.
 
@@ -28,13 +25,17 @@
 8. A witness leaves the box only by being finished with, and never goes back to waiting.
 9. The outline keeps each witness who has been called and each topic that has an answer.
 10. A case's answers are numbered from 1 with no gaps, and each is from a witness who was called.
+11. An exhibit that was refused before its preliminaries never drops out of my prompts or warnings
+    because of that refusal.
 
 ## Other rules
 - A witness's last unstruck answer on a topic is the one that stands. Each marking is an answer of
   its own, so to correct a slip, strike it out before marking it again. A strike can't be undone,
   but the answer can be marked again.
 - A denied or uncertain answer counts as asked, and isn't prompted again for that witness unless
-  it's struck out. That holds even for an exhibit that was tried before its preliminaries.
+  it's struck out. README.md gives the exception, for an exhibit that's refused too early.
+- Only admissions that still stand lay an exhibit's foundation. So if a witness repeats the only
+  admission of a preliminary after the exhibit was refused, the exhibit is offered again.
 - An answer is taken from any witness who has been called, even one who has finished or isn't listed
   for that topic. One that's admitted before its preliminaries counts once they're established.
 - Any witness's admission counts for a preliminary. To insist on the witness who is shown the

@@ -86,6 +86,11 @@ Prompts are in the order of their `reason`, and then of the outline:
 | `optional_last_chance`, `optional_precaution` | The same, for an optional claim |
 | `required`, `optional` | On a claim's first line that isn't blocked, but a later witness could supply it |
 
+An exhibit that's marked denied or uncertain only counts as asked if earlier admissions that still
+stand establish all of its preliminaries in the current outline. Otherwise the prompt, the progress
+report and the warning on finishing treat it as not yet put to that witness, and it isn't listed to
+`revisit`. The answer still uses its minutes, and the closing still cites it.
+
 ## What's proved, and what's tested
 
 ### Proved, for any outline and any list of answers
@@ -93,6 +98,8 @@ Prompts are in the order of their `reason`, and then of the outline:
 What's established:
 - A topic is established exactly when some witness's last unstruck answer admits it and its
   preliminaries are established. A claim is established exactly when all of one of its lines is.
+- A witness counts as asked about a topic exactly when an answer of theirs on it stands, and isn't
+  an exhibit's refusal that came too early, as above. All that follows uses that rule.
 - The progress report calls a claim or a topic established exactly when it is, and blocked exactly
   when the remaining witnesses can't establish it.
 - It lists each fact and each exhibit once, under its own kind. One is needed exactly when it isn't
@@ -109,9 +116,11 @@ The prompt, which supposes that those witnesses come in order and admit all that
   be established still can be. One that's still open keeps all of its lines that weren't blocked.
 
 Finishing with a witness:
-- It lists exactly the required points that they know and haven't answered, and that nobody has
+- It lists exactly the required points that they know and haven't been asked, and that nobody has
   admitted. They leave the box exactly when the barrister has named them all. Calling another
   witness doesn't replace them, and no other route can finish with one.
+- That includes a required exhibit that they only refused before anyone had admitted one of its
+  preliminaries.
 - Calling a witness or finishing with one changes nobody else's stage, so nobody is put down as
   finished without that warning.
 
@@ -174,4 +183,6 @@ numbers, is checked on every call.
   the witnesses left, the progress report's lines, and the reports' wording.
   Random trials compare every report in full with a slow model, both directly and through the
   server. They have up to 5 witnesses and 9 topics, replace the outline and mark answers late.
+- That slipping an exhibit's early refusal into such a trial changes no prompt, progress report or
+  warning, apart from its minutes.
 - That answers survive crashes and races, and the largest case.

@@ -122,7 +122,7 @@ pub fn Closing.new(evidence: Evidence) -> Closing {
   }
 
   citations = citations_by_topic(evidence)
-  prove every id in evidence.established {
+  prove every id, _ in evidence.established {
     any at, answer in evidence.answers {
       answer.topic == id and answer.mark == :admitted and stands(evidence.answers, at)
     }

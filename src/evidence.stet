@@ -32,12 +32,6 @@ pub spec fn stands(answers: [Answer], at: Int) -> Bool {
   }
 }
 
-pub spec fn was_asked(answers: [Answer], witness: Str, topic: Str) -> Bool {
-  any answer in answers {
-    answer.witness == witness and answer.topic == topic and not answer.is_struck
-  }
-}
-
 pub spec fn was_admitted(answers: [Answer], topic: Str) -> Bool {
   any at, answer in answers {
     answer.topic == topic and answer.mark == :admitted and stands(answers, at)
@@ -86,15 +80,33 @@ spec fn are_last_words(last_words: LastWords, answers: [Answer]) -> Bool {
     }
 }
 
+// For each topic that's admitted, or established, the position of the first answer by which it was.
+// That only counts the admissions that still stand.
+type Since = Map<Text, Int>
+
+spec fn is_before(since: Since, id: Str, end: Int) -> Bool {
+  since.get(id) is some(at) and at < end
+}
+
+spec fn are_established_since(established: Since, outline: Outline, answers: [Answer]) -> Bool {
+  every topic in outline.topics {
+    every end in 0..answers.size {
+      is_before(established, topic.id, end)
+        == is_established_before(outline, answers, topic.id, end)
+    }
+  }
+}
+
 pub type Evidence {
   pub readonly outline: Outline,
   pub readonly answers: List<Answer>,
   last_words: LastWords,
-  admitted: Set<Text>,
-  pub readonly established: Set<Text>,
+  admitted: Since,
+  pub readonly established: Since,
 }
   claim are_last_words(@last_words, @answers)
   claim every id: Text { @admitted.has(id) == was_admitted(@answers, id) }
+  claim are_established_since(@established, @outline, @answers)
 
   // A topic is established just when an admission of it stands and its preliminaries are
   // established.
@@ -103,12 +115,12 @@ pub type Evidence {
       == (was_admitted(@answers, topic.id) and topic.preliminaries.all(id => @established.has(id)))
   }
 
-  claim every id in @established {
+  claim every id, _ in @established {
     any topic in @outline.topics { topic.id == id }
   }
 
   // Nothing is established without an admission that hasn't been struck out.
-  claim every id in @established {
+  claim every id, _ in @established {
     any answer in @answers {
       answer.topic == id and answer.mark == :admitted and not answer.is_struck
     }
@@ -121,7 +133,41 @@ pub fn Evidence.new(take outline: Outline, take answers: List<Answer>) -> Eviden
   last_words = find_last_words(answers)
   admitted = find_admitted(answers, last_words)
   established = find_established(outline.topics, admitted)
+  prove every topic in outline.topics {
+    every end in 0..answers.size {
+      is_before(established, topic.id, end)
+        == is_established_before(outline, answers, topic.id, end)
+    }
+  } by {
+    since_is_exact(outline, answers, admitted, established, topic.id, end)
+  }
+
   Evidence { outline, answers, last_words, admitted, established }
+}
+
+proof fn since_is_exact(
+  outline: Outline,
+  answers: [Answer],
+  admitted: Since,
+  established: Since,
+  id: Id,
+  end: Int,
+) {
+  decreases position(outline.topics, id)
+  require any topic in outline.topics { topic.id == id }
+  require every each: Text {
+    is_before(admitted, each, end) == is_admitted_before(answers, each, end)
+  }
+
+  require every topic in outline.topics { follows_from(established, admitted, topic) }
+  claim is_before(established, id, end) == is_established_before(outline, answers, id, end)
+
+  topic = outline.topics[position(outline.topics, id)]
+  prove every needed in topic.preliminaries {
+    is_before(established, needed, end) == is_established_before(outline, answers, needed, end)
+  } by {
+    since_is_exact(outline, answers, admitted, established, needed, end)
+  }
 }
 
 fn find_last_words(answers: [Answer]) -> LastWords {
@@ -135,11 +181,16 @@ fn find_last_words(answers: [Answer]) -> LastWords {
   last_words
 }
 
-fn find_admitted(answers: [Answer], last_words: LastWords) -> Set<Text> {
+fn find_admitted(answers: [Answer], last_words: LastWords) -> Since {
   proved require are_last_words(last_words, answers)
   claim every id: Text { result.has(id) == was_admitted(answers, id) }
+  claim every id: Text {
+    every end in 0..answers.size {
+      is_before(result, id, end) == is_admitted_before(answers, id, end)
+    }
+  }
 
-  var admitted = Set<Text>()
+  var admitted = Since()
   for at, answer in answers {
     invariant every id: Text {
       admitted.has(id) == any i in 0..at {
@@ -148,16 +199,25 @@ fn find_admitted(answers: [Answer], last_words: LastWords) -> Set<Text> {
     }
 
     if answer.mark == :admitted and last_words.get((answer.witness, answer.topic)) == at {
-      admitted.add(answer.topic)
+      _ = admitted.get_or_insert(answer.topic, at)
     }
   }
 
   admitted
 }
 
-fn find_established(topics: [Topic], admitted: Set<Text>) -> Set<Text> {
+// The topic is established from the time that it's admitted and its preliminaries are established.
+spec fn follows_from(established: Since, admitted: Since, topic: Topic) -> Bool {
+  every end: Int {
+    is_before(established, topic.id, end)
+      == (is_before(admitted, topic.id, end)
+        and every id in topic.preliminaries { is_before(established, id, end) })
+  }
+}
+
+fn find_established(topics: [Topic], admitted: Since) -> Since {
   proved require outline.is_in_order(topics)
-  claim every id in result {
+  claim every id, _ in result {
     admitted.has(id) and any topic in topics { topic.id == id }
   }
 
@@ -166,9 +226,11 @@ fn find_established(topics: [Topic], admitted: Set<Text>) -> Set<Text> {
       == (admitted.has(topic.id) and topic.preliminaries.all(id => result.has(id)))
   }
 
-  var established = Set<Text>()
+  claim every topic in topics { follows_from(result, admitted, topic) }
+
+  var established = Since()
   for at, topic in topics {
-    invariant every id in established {
+    invariant every id, _ in established {
       any i in 0..at { topics[i].id == id }
     }
 
@@ -177,19 +239,40 @@ fn find_established(topics: [Topic], admitted: Set<Text>) -> Set<Text> {
         == (admitted.has(done.id) and done.preliminaries.all(id => established.has(id)))
     }
 
-    if admitted.has(topic.id) and topic.preliminaries.all(id => established.has(id)) {
-      established.add(topic.id)
-    }
+    invariant every done in topics[..at] { follows_from(established, admitted, done) }
+
+    admission = admitted.get(topic.id) else continue
+    established[topic.id] = latest_of(established, topic.preliminaries, admission) else continue
   }
 
   established
 }
 
-// The mark of the witness's answer on this topic, if one stands.
-pub fn Evidence.mark(self, witness: Str, topic: Str) -> Mark? {
-  claim (result is not none) == was_asked(@answers, witness, topic)
+// The position of the first answer from `start` on by which all of these topics were established.
+fn latest_of(established: Since, topics: [Id], start: Int) -> Int? {
+  claim (result is not none) == every id in topics { established.has(id) }
+  claim every end: Int {
+    (result is some(at) and at < end)
+      == (start < end and every id in topics { is_before(established, id, end) })
+  }
 
-  @answers[try @last_words.get((witness, topic))].mark
+  var latest = start
+  for id in topics { latest = max(latest, try established.get(id)) }
+
+  latest
+}
+
+// The mark of the witness's answer on this topic, if they count as having been asked. An exhibit
+// that was refused before its preliminaries is still to be put to them.
+pub fn Evidence.mark(self, witness: Str, topic: Topic) -> Mark? {
+  claim (result is not none) == @counts_as_asked(witness, topic)
+
+  at = try @last_words.get((witness, topic.id))
+  mark = @answers[at].mark
+  is_early_refusal = topic.kind == :exhibit
+    and mark != :admitted
+    and not topic.preliminaries.all(id => @established.get(id) is some(since) and since < at)
+  if is_early_refusal { none } else { mark }
 }
 
 pub fn Evidence.is_standing(self, at: Int) -> Bool {
@@ -208,7 +291,7 @@ pub fn Evidence.is_admitted(self, topic: Str) -> Bool {
 
 // Whether there's anything to gain by putting this topic to this witness, now or later.
 pub fn Evidence.can_ask(self, witness: Id, topic: Topic) -> Bool {
-  topic.witnesses.has(witness) and @mark(witness, topic.id) is none and not @is_admitted(topic.id)
+  topic.witnesses.has(witness) and @mark(witness, topic) is none and not @is_admitted(topic.id)
 }
 
 pub fn Evidence.has_preliminaries(self, topic: Topic) -> Bool {

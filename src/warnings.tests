@@ -23,3 +23,12 @@ test "an established claim needs nothing more, but a blocked line is still warne
   expect unasked_ids("clerk", ["driver admitted handshake"]) == "delivered"
   expect unasked_ids("clerk", ["clerk denied signature"]) == "delivered contract price"
 }
+
+test "an exhibit's refusal counts if any witness's earlier admission of its preliminary stands" {
+  refused = ["clerk admitted delivered", "driver admitted signature", "clerk denied contract"]
+  expect unasked_ids("clerk", refused) == "price"
+  expect unasked_ids("clerk", refused + ["clerk admitted signature"]) == "price"
+
+  // The admission that stands is now the later one.
+  expect unasked_ids("clerk", refused + ["driver admitted signature"]) == "contract price"
+}
