@@ -495,6 +495,59 @@ test "a fact that's denied before its preliminaries has still been asked" with s
   })
 }
 
+// ## Rewording a topic
+
+fn Court.save(self, outline: Str) -> Reply { @barrister.put("{@case}/outline", outline) }
+
+fn Court.expect_topic_in_use(self, outline: Str, id: Str) {
+  stored = @get("outline").body
+  refused = @save(outline)
+  expect refused.status() == 409 and refused.text_at("error") == "topic_in_use"
+  expect refused.text_at("message").contains(id)
+  expect @get("outline").body == stored
+}
+
+test "a topic keeps its words and its kind until its answer is struck out" with scenarios {
+  with_server(() => {
+    court = open_court(contract_json)
+    _ = court.mark("clerk denied signature")
+    reworded = contract_json.replace("She knows", "She forged")
+    court.expect_topic_in_use(reworded, "signature")
+    as_exhibit = contract_json.replace(`"text": "She`, `"kind": "exhibit", "text": "She`)
+    court.expect_topic_in_use(as_exhibit, "signature")
+
+    slower = contract_json.replace(`"text": "She`, `"minutes": 5, "text": "She`)
+    expect court.save(slower.replace("The contract", "The deed")).status() == 204
+
+    _ = court.strike(1)
+    expect court.save(reworded).status() == 204
+    expect court.save(reworded.replace(`"signature"`, `"other"`)).text_at("error") == "topic_in_use"
+  })
+}
+
+test "an answered topic can move in the outline, but can't swap its id" with scenarios {
+  with_server(() => {
+    court = open_court()
+    _ = court.mark("clerk admitted late")
+    var draft = json.decode<Draft>(sale_json)
+    draft.topics.swap(0, 1)
+    expect court.save(json.encode(draft)).status() == 204
+
+    (draft.topics[0].id, draft.topics[1].id) = ("delivered", "late")
+    court.expect_topic_in_use(json.encode(draft), "late")
+  })
+}
+
+test "a topic keeps its words while any one of its answers is unstruck" with scenarios {
+  struck = each(1, 2)
+  with_server(() => {
+    court = open_court()
+    for line in ["clerk admitted late", "clerk denied late"] { _ = court.mark(line) }
+    _ = court.strike(struck)
+    court.expect_topic_in_use(sale_json.replace("arrived late", "arrived early"), "late")
+  })
+}
+
 // ## Random trials
 
 fn Court.play(self, step: Step) -> Reply {
