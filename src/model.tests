@@ -293,10 +293,17 @@ pub type Step =
   | mark(Answer)
   | strike(number: Int)
 
+// Whether a new outline's topic can take the place of this answer's.
+fn Model.can_be_cited_for(self, answer: Answer, topic: Topic) -> Bool {
+  asked = @topic(answer.topic)
+  topic.id == asked.id
+    and (answer.is_struck or (topic.text == asked.text and topic.kind == asked.kind))
+}
+
 pub fn Model.allows(self, step: Step) -> Bool {
   match step {
     :replace_outline(draft) => @called.all(id => draft.witnesses.any(each => each.id == id))
-      and @answers.all(answer => draft.topics.any(topic => topic.id == answer.topic))
+      and @answers.all(answer => draft.topics.any(topic => @can_be_cited_for(answer, topic)))
     :call(witness) => @draft.witnesses.any(each => each.id == witness)
       and (@in_the_box is none or @in_the_box == witness)
     :finish(witness, leave_unasked) =>

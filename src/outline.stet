@@ -145,3 +145,29 @@ pub fn Outline.witness(self, id: Str) -> read Witness? {
 }
 
 pub fn Outline.topic(self, id: Str) -> read Topic? { @topics.first_where(topic => topic.id == id) }
+
+// Both outlines have this topic, and they differ in its text or its kind.
+pub spec fn is_reworded(was: Outline, now: Outline, id: Str) -> Bool {
+  opaque
+  any earlier in was.topics {
+    any later in now.topics {
+      earlier.id == id
+        and later.id == id
+        and (earlier.text != later.text or earlier.kind != later.kind)
+    }
+  }
+}
+
+pub fn reworded_topics(was: Outline, now: Outline) -> Set<Text> {
+  claim every id: Text { result.has(id) == is_reworded(was, now, id) }
+
+  meanings = Map.of(was.topics, topic => (topic.id, (topic.kind, topic.text)))
+  var reworded = Set<Text>()
+  for topic in now.topics {
+    if meanings.get(topic.id) is some(meaning) and meaning != (topic.kind, topic.text) {
+      reworded.add(topic.id)
+    }
+  }
+
+  reworded
+}

@@ -9,7 +9,7 @@ import server/saved_state { Tx }
 import server/store
 import ./evidence { Answer, Evidence }
 import ./hearing { Finishing, Hearing }
-import ./outline { Id, Outline, Topic }
+import ./outline { Id, is_reworded, Outline, reworded_topics, Topic }
 import ./striking { Reopened }
 import ./warnings
 
@@ -157,6 +157,17 @@ pub State is saved_state.Stored {
       tx.keeps_rule("a topic that has an answer stays in the outline", topics_are_kept)
     proved require kept_topics_are_kept
 
+    words_are_kept = outlines.all_changes(before.outlines, (id, old_outline, new_outline) => {
+      (some(was), some(now)) = (old_outline, new_outline) else return true
+      after.first_misquoted_answer(id, was, now) is none
+    })
+
+    kept_words_are_kept = tx.keeps_rule(
+      "a topic that has an unstruck answer keeps its words and its kind",
+      words_are_kept,
+    )
+    proved require kept_words_are_kept
+
     tx.guard_rule(
       "a barrister has at most 100 cases",
       cases.count_by(it => it.barrister, tx.user_id) <= max_cases,
@@ -206,6 +217,32 @@ fn State.first_stray_answer(self, case_id: Str, outline: Outline) -> Int? {
   topic_ids = Set.of(outline.topics.map(topic => topic.id))
   for row in @answers.all().under(case_id) {
     if not topic_ids.has(row.value().topic) { return row.key().1 }
+  }
+
+  none
+}
+
+spec fn State.is_misquoted(self, case_id: Str, number: Int, was: Outline, now: Outline) -> Bool {
+  @answers.row((case_id, number)) is some(answer)
+    and not answer.is_struck
+    and is_reworded(was, now, answer.topic)
+}
+
+// The number of the first of the case's unstruck answers whose topic the new outline rewords.
+fn State.first_misquoted_answer(self, case_id: Str, was: Outline, now: Outline) -> Int? {
+  claim if result is some(number) {
+    @is_misquoted(case_id, number, was, now) and every earlier: Int {
+      earlier >= number or not @is_misquoted(case_id, earlier, was, now)
+    }
+  } else {
+    every number: Int { not @is_misquoted(case_id, number, was, now) }
+  }
+
+  reworded = reworded_topics(was, now)
+  if reworded.is_empty() { return none }
+  for row in @answers.all().under(case_id) {
+    answer = row.value()
+    if not answer.is_struck and reworded.has(answer.topic) { return row.key().1 }
   }
 
   none
@@ -315,7 +352,9 @@ pub fn State.set_outline(edit self, seat: Seat, take outline: Outline) {
     })
       and every number: Int {
         if (old @answers).row((seat.case_id, number)) is some(answer) {
-          any topic in outline.topics { topic.id == answer.topic }
+          (any topic in outline.topics { topic.id == answer.topic })
+            and (answer.is_struck
+              or not is_reworded((old self).outline(seat), outline, answer.topic))
         }
       })
 

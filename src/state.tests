@@ -143,6 +143,20 @@ test "a topic that has an answer stays in the outline, even if the answer is str
     .contains("stays in the outline")
 }
 
+test "a topic keeps its words and its kind, unless its answers are struck out" {
+  edited = outline_of(
+    sale_json.replace(
+      `"text": "They arrived late"`,
+      each(`"text": "They arrived early"`, `"kind": "exhibit", "text": "They arrived late"`),
+    )
+  )
+  expect refusal(state => state.outlines.put("c", edited)).contains("keeps its words")
+
+  var struck = sample_state()
+  struck.answers.put(("c", 1), answer_of("clerk admitted late struck"))
+  expect broken_rule(struck, "ann", state => state.outlines.put("c", edited)) == ""
+}
+
 test "a deleted case leaves nothing behind" {
   expect refusal(state => {
     state.remove_case("c")

@@ -101,6 +101,29 @@ fn random_answer(edit rng: random.Rng, model: Model) -> Answer {
   }
 }
 
+// A new outline with all of the witnesses and topics that are on the record. Half of the time, one
+// of those topics has other words or is of the other kind.
+fn random_revision(edit rng: random.Rng, model: Model) -> Draft {
+  answered = model.answers.map(each => each.topic)
+  changed = if rng.below(2) == 0 { rng.choice(answered) } else { none }
+  var draft = random_draft(edit rng, model.called, answered)
+  for at in 0..draft.topics.size {
+    was = model.draft.topics.first_where(each => each.id == draft.topics[at].id) else continue
+    if not answered.has(was.id) { continue }
+
+    var topic = Topic { ..draft.topics[at], kind: was.kind, text: was.text }
+    if changed == was.id and rng.below(2) == 0 {
+      topic.text = Wording("{was.text}, reworded")
+    } else if changed == was.id {
+      topic.kind = if was.kind == :fact { :exhibit } else { :fact }
+    }
+
+    draft.topics[at] = topic
+  }
+
+  draft
+}
+
 // Most steps are allowed, and some aren't.
 pub fn random_step(edit rng: random.Rng, model: Model) -> Step {
   cast = model.draft.witnesses.map(witness => witness.id)
@@ -108,15 +131,13 @@ pub fn random_step(edit rng: random.Rng, model: Model) -> Step {
     return :call(one_of(edit rng, cast, witness_ids))
   }
 
-  match rng.below(20) {
+  match rng.below(21) {
     0 => :replace_outline(random_draft(edit rng))
-    1 => :replace_outline(
-      random_draft(edit rng, model.called, model.answers.map(each => each.topic))
-    )
-    2 => :call(one_of(edit rng, cast, witness_ids))
-    3 => :finish(one_of(edit rng, model.called, witness_ids), some_of(edit rng, topic_ids, 9))
-    4 | 5 => :finish(model.in_the_box else "v", topic_ids)
-    6..=8 => :strike(rng.below(model.answers.size + 2))
+    1 | 2 => :replace_outline(random_revision(edit rng, model))
+    3 => :call(one_of(edit rng, cast, witness_ids))
+    4 => :finish(one_of(edit rng, model.called, witness_ids), some_of(edit rng, topic_ids, 9))
+    5 | 6 => :finish(model.in_the_box else "v", topic_ids)
+    7..=9 => :strike(rng.below(model.answers.size + 2))
     else => :mark(random_answer(edit rng, model))
   }
 }
