@@ -8,8 +8,9 @@
 - **When a witness's later answer is struck out, should their earlier one stand again?** For now it
   does, so striking a denial can establish a claim, and the strike's reply doesn't say so. That's
   wrong if the earlier one was only a slip in marking. The alternative is to leave the topic open.
-- **May a topic be reworded once it has an answer?** For now it may, so that a typo can be mended.
-  The closing then cites the answer under the new words, even if they say something else.
+- **May a witness be renamed once they've answered?** For now they may, so that a typo can be
+  mended. An answer only names its witness's id, so swapping two witnesses' ids puts it down to the
+  other person. The alternative is to refuse that, as a topic's rewording is.
 
 ## Rules that must always hold
 1. An exhibit is never prompted before its listed preliminaries are established.
@@ -27,6 +28,7 @@
 10. A case's answers are numbered from 1 with no gaps, and each is from a witness who was called.
 11. An exhibit that was refused before its preliminaries never drops out of my prompts or warnings
     because of that refusal.
+12. While an answer is unstruck, its topic keeps its words and its kind.
 
 ## Other rules
 - A witness's last unstruck answer on a topic is the one that stands. Each marking is an answer of
@@ -52,7 +54,7 @@
   allowed 0 minutes.
 - Court time is the sum of a witness's answers' minutes, struck ones included, and not the clock's,
   so an adjournment uses none. Running out is reported, and hides no topic.
-- The outline can be replaced during the trial, as long as it keeps rule 9.
+- The outline can be replaced during the trial, as long as it keeps rules 9 and 12.
 - Any member can be made a junior by name, without being asked, and can leave. Deleting an account
   deletes the cases that it's the barrister of.
 - Retrying a write to a case gets 404 once the caller is off it, or it's deleted. But a retried

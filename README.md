@@ -50,6 +50,11 @@ ann -X POST $case/answers/1/strike            # reopens the signature, the contr
 - **Claims** have `lines`, each a list of topics that together establish the claim. The first is
   preferred, and the rest are fallbacks. A claim is required unless `is_required` is false.
 
+The outline can be replaced during the trial. But a topic that has an unstruck answer has to keep
+its `text` and its `kind`, even to mend a typo. An outline that changes either gets 409
+`topic_in_use`, with a message that names the topic's id, and nothing is saved. The topic's other
+fields and its place in the list may change, and so may its words once its answers are struck out.
+
 ## Routes
 
 `POST /join` and `POST /login` take `{name, password}` and return a bearer token. `POST /logout`
@@ -146,6 +151,7 @@ These are checked on every write too.
   and each is from a witness who has been called.
 - A witness leaves the box only by being finished with, and never goes back to waiting. Called
   witnesses and answered topics stay in the outline.
+- A topic keeps its text and its kind while it has an answer that isn't struck out.
 
 An answer is stored with the witness, topic, mark, reference and words that its route was given, and
 a strike falls on the number that it was given. Finishing gets 200 just when the witness has left.

@@ -4,7 +4,9 @@ import random
 import tasks
 import server/access_test { Customer }
 import server/request_search
-import server/scenarios { Reply, TestClient, anonymous, as_user, day, kill, start, wait }
+import server/scenarios {
+  Reply, TestClient, anonymous, as_user, checkpoint, day, kill, start, wait,
+}
 import server/two_worlds
 import ./evidence { Answer }
 import ./model { Model, Step }
@@ -501,9 +503,10 @@ fn Court.save(self, outline: Str) -> Reply { @barrister.put("{@case}/outline", o
 
 fn Court.expect_topic_in_use(self, outline: Str, id: Str) {
   stored = @get("outline").body
+  since = checkpoint()
   refused = @save(outline)
   expect refused.status() == 409 and refused.text_at("error") == "topic_in_use"
-  expect refused.text_at("message").contains(id)
+  expect refused.text_at("message").contains(id) and not since.was_logged(id)
   expect @get("outline").body == stored
 }
 

@@ -367,6 +367,19 @@ pub fn State.set_outline(edit self, seat: Seat, take outline: Outline) {
     )
   }
 
+  misquoted =
+    @outlines.read(seat.case_id, was => @first_misquoted_answer(seat.case_id, was, outline))
+  if misquoted is some(some(number)) {
+    answer = @answers.get((seat.case_id, number)) else panic("that answer was just found")
+
+    // An id has only letters, digits, hyphens and underscores, so it's safe to send back.
+    message = error.any_text(
+      "The topic '{answer.topic}' keeps its text and its kind while answer {number} is unstruck."
+    )
+
+    fail error.conflict(message, code: "topic_in_use")
+  }
+
   if @first_stray_answer(seat.case_id, outline) is some(number) {
     fail error.conflict(
       "The topic of answer {number} has to stay in the outline.",

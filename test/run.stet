@@ -53,6 +53,11 @@ fn send(api: web.Client, method: Str, path: Url, body: Str = "") -> List<u8> {
   api.request(path, web.Request { method, body: sent, max_body: 100 << 20 }).body
 }
 
+fn is_conflict(api: web.Client, method: Str, path: Url, body: Str) -> Bool {
+  api.send(path, web.Request { method, body: :bytes("application/json", body) })
+    is :response(web.Response { status: 409, .. })
+}
+
 fn size_at(reply: [u8], name: Str) -> Int { json.parse(reply).at(name).items().count() }
 
 // Every answer is as long as it may be. All but the first are on the other topics, in rotation.
@@ -94,14 +99,13 @@ fn main() {
   _ = send(api, "POST", "/cases/{case}/witnesses/w0/call")
 
   mark_answers(api, case)
-  one_more = web.Request {
-    method: "POST",
-    body: :bytes("application/json", `{"witness":"w0","topic":"t0","mark":"denied"}`),
+  one_more = `{"witness":"w0","topic":"t0","mark":"denied"}`
+  if not is_conflict(api, "POST", "/cases/{case}/answers", one_more) {
+    panic("an answer was taken past the limit")
   }
 
-  if api.send("/cases/{case}/answers", one_more)
-      is not :response(web.Response { status: 409, .. }) {
-    panic("an answer was taken past the limit")
+  if not is_conflict(api, "PUT", "/cases/{case}/outline", outline.replace("A topic", "Another")) {
+    panic("an answered topic was reworded")
   }
 
   // The answers are really on the disk.
