@@ -226,6 +226,26 @@ test "striking out an answer reopens all that depended solely on it" with scenar
   })
 }
 
+test "striking out a denial lists what the earlier admission establishes again" with scenarios {
+  with_server(() => {
+    court = open_court(contract_json)
+    for line in ["clerk admitted signature", "clerk admitted contract", "clerk denied signature"] {
+      _ = court.mark(line)
+    }
+
+    everything = `{"topics":["signature","contract"],"claims":["sale"]}`
+    nothing = `{"topics":[],"claims":[]}`
+    for (number, reopened, restored) in [
+      (3, nothing, everything),
+      (3, nothing, nothing),
+      (1, everything, nothing),
+    ] {
+      reply = court.strike(number)
+      expect reply.json_at("reopened") == reopened and reply.json_at("restored") == restored
+    }
+  })
+}
+
 test "of two admissions that are struck out at once, only the later reopens the fact"
     with scenarios {
   with_server(() => {
