@@ -594,6 +594,7 @@ fn Court.expect_step(self, model: Model, step: Step) {
   next = model.after(step)
   if step is :strike(_) and model.allows(step) {
     expect reply.json_at("reopened") == json.encode(model.lost_in(next))
+    expect reply.json_at("restored") == json.encode(next.lost_in(model))
   }
 
   expect @get("outline").body == json.encode(next.draft)
@@ -619,6 +620,46 @@ test "the server agrees with the model throughout a trial" (seed: u64) with scen
 
     saved = json.parse(court.get("answers").body).at("answers").decode<List<Answer>>()
     expect saved == model.answers
+  })
+}
+
+// The ids that the progress report shows as established.
+fn Court.established(self) -> Set<Text> {
+  progress = json.parse(@get("progress").body)
+  var ids = Set<Text>()
+  for list in ["facts", "exhibits", "claims"] {
+    for item in progress.at(list).items() {
+      if item.at("status").text() == "established" { ids.add(item.at("id").text()) }
+    }
+  }
+
+  ids
+}
+
+fn ids_at(reply: Reply, name: Str) -> Set<Text> {
+  lists = json.parse(reply.json_at(name))
+  Set.of(lists.at("topics").decode<List<Text>>() + lists.at("claims").decode<List<Text>>())
+}
+
+// With just two topics, a strike often lets an earlier answer stand again.
+test "a strike's reply tells of every change in what's established" (seed: u64) with scenarios {
+  set_time_limit(2m)
+  with_server(() => {
+    court = open_court(contract_json)
+    var rng = random.new(seed), numbers = List.filled_by(8, at => at + 1)
+    for _ in numbers {
+      mark = ["admitted", "admitted", "denied", "uncertain"][rng.below(4)]
+      _ = court.mark("clerk {mark} {["signature", "contract"][rng.below(2)]}")
+    }
+
+    rng.shuffle(edit numbers)
+    for number in numbers {
+      before = court.established()
+      reply = court.strike(number)
+      after = court.established()
+      expect ids_at(reply, "reopened") == before.difference(after)
+      expect ids_at(reply, "restored") == after.difference(before)
+    }
   })
 }
 
