@@ -5,9 +5,6 @@
   outline of 2 MB can take 17 MB there, so one stranger can fill a server of 1 GB in seconds. Other
   teams' answers are then refused with 507. They can also put their cases in anyone's list. No
   quota stops that while accounts are free. Invitations would, or a private network.
-- **When a witness's later answer is struck out, should their earlier one stand again?** For now it
-  does, so striking a denial can establish a claim, and the strike's reply doesn't say so. That's
-  wrong if the earlier one was only a slip in marking. The alternative is to leave the topic open.
 - **May a witness be renamed once they've answered?** For now they may, so that a typo can be
   mended. An answer only names its witness's id, so swapping two witnesses' ids puts it down to the
   other person. The alternative is to refuse that, as a topic's rewording is.
@@ -31,9 +28,9 @@
 12. While an answer is unstruck, its topic keeps its words and its kind.
 
 ## Other rules
-- A witness's last unstruck answer on a topic is the one that stands. Each marking is an answer of
-  its own, so to correct a slip, strike it out before marking it again. A strike can't be undone,
-  but the answer can be marked again.
+- A witness's last unstruck answer on a topic is the one that stands, so striking it out lets their
+  earlier one stand again. Each marking is an answer of its own, so to correct a slip, strike it out
+  before marking it again. A strike can't be undone, but the answer can be marked again.
 - A denied or uncertain answer counts as asked, and isn't prompted again for that witness unless
   it's struck out. README.md gives the exception, for an exhibit that's refused too early.
 - Only admissions that still stand lay an exhibit's foundation. So if a witness repeats the only

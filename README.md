@@ -73,7 +73,7 @@ caller that case's barrister, and `GET /cases` lists the cases that they're on.
 | `POST /witnesses/:witness/finish` | barrister | Lists the required points still `unasked`. It's a 409, and the witness stays, unless `{leave_unasked}` has the id of each |
 | `POST /answers` | team | Marks `{witness, topic, mark}`, with an optional `reference`, `words` and `minutes` |
 | `GET /answers` | team | Lists the answers by number |
-| `POST /answers/:number/strike` | team | Strikes one out, and lists what's `reopened` |
+| `POST /answers/:number/strike` | team | Strikes one out, and lists the `topics` and `claims` that are `reopened`, and those that are `restored` because an earlier answer stands again |
 | `GET /prompt` | team | The `next` topic, all the `topics` worth asking now, uncertain answers to `revisit`, and the `minutes` left and planned |
 | `GET /progress` | team | Whether each claim, fact and exhibit is `established`, `open` or `blocked`, and which are still needed |
 | `GET /closing` | team | Each claim's best line, and the answers for and against each topic |
@@ -131,7 +131,8 @@ Finishing with a witness:
 
 Striking out:
 - The answer with that number is struck, and nothing else that's stored changes. What's reported as
-  reopened is exactly the topics and claims that were established and no longer are.
+  reopened is exactly the topics and claims that were established and no longer are, and what's
+  reported as restored is exactly those that weren't and now are.
 - The same topics and claims are established as if the answer had never been given.
 - If it was its topic's only admission, no topic that rests on that one is established. Topics that
   don't rest on it are untouched, and nothing is reopened while another admission of it stands.
@@ -185,8 +186,8 @@ numbers, is checked on every call.
 
 ### Only tested
 
-- The minutes, which answers are to be revisited, the order of prompts that have the same reason,
-  the witnesses left, the progress report's lines, and the reports' wording.
+- The minutes, which answers are to be revisited, the order of prompts that have the same reason and
+  of a strike's lists, the witnesses left, the progress report's lines, and the reports' wording.
   Random trials compare every report in full with a slow model, both directly and through the
   server. They have up to 5 witnesses and 9 topics, replace the outline and mark answers late.
 - That slipping an exhibit's early refusal into such a trial changes no prompt, progress report or

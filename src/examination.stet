@@ -11,7 +11,7 @@ import ./evidence { Answer, Mark, Reference, Words }
 import ./hearing { Finishing }
 import ./outline { Id, Minutes }
 import ./state { database, State }
-import ./striking { Reopened }
+import ./striking { Changes }
 import ./warnings { Unasked }
 
 pub fn add_routes(edit router: http.Router<Text>) {
@@ -143,7 +143,7 @@ pub fn answers_reply(
   AnswerList { answers, next: page.next }
 }
 
-data Struck is Json { number: Int, reopened: Reopened }
+data Struck is Json { number: Int, changes: format.Flat<Changes> }
 
 fn strike(caller: SignedIn<Text>, request: Request, id: Str, number: Int) -> Response {
   write_to_case(request, caller, id, (state, tx) => strike_reply(edit state, tx, id, number))
@@ -158,6 +158,6 @@ pub fn strike_reply(edit state: State, tx: Tx, id: Str, number: Int) -> Response
     other == number or state.answer(id, other) == (old state).answer(id, other)
   }
 
-  reopened = state.strike_answer(state.seat_to(tx, id, :mark), number)
-  http.json_of(200, Struck { number, reopened })
+  changes = state.strike_answer(state.seat_to(tx, id, :mark), number)
+  http.json_of(200, Struck { number, changes: format.Flat(changes) })
 }

@@ -8,7 +8,7 @@ import ./outline { Claim, Draft, Id, Kind, Topic, Witness }
 import ./planner { Reason }
 import ./progress { ClaimProgress, Progress, Status, TopicProgress, WitnessProgress }
 import ./prompts { Cue, CurrentWitness, Doubt, Prompt, Time }
-import ./striking { Reopened }
+import ./striking { Conclusions }
 import ./warnings { Unasked }
 
 // `called` has everyone who has ever been in the box.
@@ -272,14 +272,14 @@ pub fn Model.closing(self) -> Closing {
   }
 }
 
-// What this trial has established and a later one hasn't.
-pub fn Model.lost_in(self, later: Model) -> Reopened {
-  Reopened {
+// What this trial has established and another hasn't.
+pub fn Model.lost_in(self, other: Model) -> Conclusions {
+  Conclusions {
     topics: @draft.topics
-      .filter(topic => @has_all([topic.id]) and not later.has_all([topic.id]))
+      .filter(topic => @has_all([topic.id]) and not other.has_all([topic.id]))
       .map(topic => topic.id),
     claims: @draft.claims
-      .filter(each => @has_claim(each) and not later.has_claim(each))
+      .filter(each => @has_claim(each) and not other.has_claim(each))
       .map(each => each.id),
   }
 }

@@ -10,7 +10,7 @@ import server/store
 import ./evidence { Answer, Evidence }
 import ./hearing { Finishing, Hearing }
 import ./outline { Id, is_reworded, Outline, reworded_topics, Topic }
-import ./striking { Reopened }
+import ./striking { Changes }
 import ./warnings
 
 pub const max_cases = 100       // for each barrister
@@ -460,7 +460,7 @@ pub fn State.add_answer(edit self, seat: Seat, take answer: Answer) -> Int {
   number
 }
 
-pub fn State.strike_answer(edit self, seat: Seat, number: Int) -> Reopened {
+pub fn State.strike_answer(edit self, seat: Seat, number: Int) -> Changes {
   // The answer that was asked for is struck out, and nothing else changes.
   claim succeeds == ((old @answers).row((seat.case_id, number)) is not none)
   claim if (old @answers).row((seat.case_id, number)) is some(was) {
@@ -473,7 +473,7 @@ pub fn State.strike_answer(edit self, seat: Seat, number: Int) -> Reopened {
   claim if succeeds {
     identical(
       result,
-      striking.reopened(
+      striking.changes(
         (old self).evidence(seat),
         striking.strike((old self).evidence(seat), number - 1),
       ),
@@ -485,7 +485,7 @@ pub fn State.strike_answer(edit self, seat: Seat, number: Int) -> Reopened {
     fail error.not_found()
   }
 
-  striking.reopened(before, striking.strike(before, number - 1))
+  striking.changes(before, striking.strike(before, number - 1))
 }
 
 pub fn State.evidence(self, seat: Seat) -> Evidence {

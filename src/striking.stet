@@ -1,27 +1,41 @@
-// What's lost when an answer is struck out.
+// What's lost when an answer is struck out, and what's regained if an earlier one stands again.
 import json { Json }
 import ./evidence { Answer, Evidence, stands, was_admitted }
 import ./outline { Id }
 import ./supply { leads_to }
 
-// The ids of what was established, and no longer is.
-pub data Reopened is Json { topics: List<Text>, claims: List<Text> }
+// The ids of some topics and claims, in the outline's order.
+pub data Conclusions is Json { topics: List<Text>, claims: List<Text> }
 
-pub fn reopened(before: Evidence, after: Evidence) -> Reopened {
-  claim every id: Text {
-    result.topics.has(id) == (before.established.has(id) and not after.established.has(id))
-  }
+// What was established and no longer is, and what wasn't and now is.
+pub data Changes is Json { reopened: Conclusions, restored: Conclusions }
 
-  claim every id: Text {
-    result.claims.has(id) == any each in before.outline.claims {
-      each.id == id and before.establishes(each) and not after.establishes(each)
+// These are just what `one` establishes and `other` doesn't.
+pub spec fn Conclusions.are_only_in(self, one: Evidence, other: Evidence) -> Bool {
+  (every id: Text {
+    @topics.has(id) == (one.established.has(id) and not other.established.has(id))
+  })
+    and every id: Text {
+      @claims.has(id) == any each in one.outline.claims {
+        each.id == id and one.establishes(each) and not other.establishes(each)
+      }
     }
-  }
+}
 
-  Reopened {
-    topics: before.established.keys().filter(id => not after.established.has(id)),
-    claims: before.outline.claims
-      .filter(each => before.establishes(each) and not after.establishes(each))
+pub fn changes(before: Evidence, after: Evidence) -> Changes {
+  claim result.reopened.are_only_in(before, after)
+  claim result.restored.are_only_in(after, before)
+
+  Changes { reopened: only_in(before, after), restored: only_in(after, before) }
+}
+
+fn only_in(one: Evidence, other: Evidence) -> Conclusions {
+  claim result.are_only_in(one, other)
+
+  Conclusions {
+    topics: one.established.keys().filter(id => not other.established.has(id)),
+    claims: one.outline.claims
+      .filter(each => one.establishes(each) and not other.establishes(each))
       .map(each => each.id),
   }
 }

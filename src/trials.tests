@@ -11,7 +11,7 @@ import ./outline {
 import ./progress { Progress }
 import ./prompts { Prompt }
 import ./samples { hearing_after }
-import ./striking
+import ./striking { Changes }
 import ./warnings
 
 // ## Random outlines
@@ -167,8 +167,8 @@ test "the reports agree with the model throughout a trial" (seed: u64) {
       :finish(witness, leave_unasked) => if model.in_the_box == witness {
         expect hearing.finish(found, witness, leave_unasked).is_finished == model.allows(step)
       }
-      :strike(_) => expect striking.reopened(found, Evidence(found.outline, next.answers))
-        == model.lost_in(next)
+      :strike(_) => expect striking.changes(found, Evidence(found.outline, next.answers))
+        == Changes { reopened: model.lost_in(next), restored: next.lost_in(model) }
       :replace_outline(_) | :mark(_) => {}
     }
 

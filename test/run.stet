@@ -60,12 +60,16 @@ fn is_conflict(api: web.Client, method: Str, path: Url, body: Str) -> Bool {
 
 fn size_at(reply: [u8], name: Str) -> Int { json.parse(reply).at(name).items().count() }
 
-// Every answer is as long as it may be. All but the first are on the other topics, in rotation.
+// Every answer is as long as it may be. The first topic is admitted and then denied, and the other
+// topics are admitted in rotation.
 fn mark_answers(api: web.Client, case: Str) {
   words = "\u{1F4DC}".repeat(1_000)
-  _ = send(api, "POST", "/cases/{case}/answers", json.encode(Answer { topic: "t0", words }))
+  for mark in ["admitted", "denied"] {
+    _ = send(api, "POST", "/cases/{case}/answers", json.encode(Answer { topic: "t0", mark, words }))
+  }
+
   _ = tasks.map_index(10, task => {
-    for i in 1 + task..answer_count by 10 {
+    for i in 2 + task..answer_count by 10 {
       answer = Answer { topic: "t{1 + i % (topic_count - 1)}", words }
       _ = send(api, "POST", "/cases/{case}/answers", json.encode(answer))
     }
@@ -106,6 +110,11 @@ fn main() {
 
   if not is_conflict(api, "PUT", "/cases/{case}/outline", outline.replace("A topic", "Another")) {
     panic("an answered topic was reworded")
+  }
+
+  revived = json.parse(send(api, "POST", "/cases/{case}/answers/2/strike"))
+  if revived.at("restored").at("claims").items().count() != claim_count {
+    panic("a claim was restored in silence")
   }
 
   // The answers are really on the disk.
