@@ -5,7 +5,7 @@ import tasks
 import server/access_test { Customer }
 import server/request_search
 import server/scenarios {
-  Reply, TestClient, anonymous, as_user, checkpoint, day, kill, start, wait,
+  Reply, TestClient, anonymous, as_user, checkpoint, day, kill, start, start_command, wait,
 }
 import server/two_worlds
 import ./evidence { Answer }
@@ -102,6 +102,50 @@ test "an old session needs the password to delete the account" with scenarios {
     expect ann.delete("/me").status() == 403
     expect ann.call("DELETE", "/me", `{"password":"ann password"}`).status() == 204
   })
+}
+
+// ## The join code
+
+const join_code = "chambers-door-2027"
+
+fn post_name(client: TestClient, path: Str, name: Str) -> Reply {
+  client.post(path, "name={name}&password={name}+password", :form)
+}
+
+fn with_code(code: Str) -> TestClient { anonymous().with_header("Join-Code", code) }
+
+fn is_bad_join_code(reply: Reply) -> Bool {
+  reply.status() == 403 and reply.text_at("error") == "bad_join_code"
+}
+
+test "once there's a join code, joining needs it and logging in doesn't" with scenarios {
+  with_server(() => {
+    _ = sign_up("ann")
+    start(["JOIN_CODE={join_code}"])
+    expect post_name(anonymous(), "/login", "ann").status() == 200
+    expect is_bad_join_code(post_name(anonymous(), "/join", "eve"))
+    expect is_bad_join_code(post_name(with_code("chambers-door-2028"), "/join", "eve"))
+    expect is_bad_join_code(post_name(anonymous(), "/join", "ann"))
+
+    eve = as_user("eve").with_login(post_name(with_code(join_code), "/join", "eve"))
+    expect eve.get("/cases").status() == 200
+  })
+}
+
+test "a join code of fewer than 16 characters stops the server from starting" with scenarios {
+  code = each("", "short", "fifteen-letters", "ééééééééééééééé")
+  scenarios.run(
+    main,
+    autostart: false,
+    settings: ["PORT=8090", "DATA=data", "JOIN_CODE={code}"],
+    () => {
+      server = start_command("")
+      expect server.wait_for_exit(10s) == 2
+      expect server.stdout() == ""  // It would say "ready" once it listened.
+      expect server.stderr().contains("JOIN_CODE") and server.stderr().contains("16 characters")
+      expect code.is_empty() or not server.stderr().contains(code)
+    },
+  )
 }
 
 // ## Outlines
