@@ -5,7 +5,8 @@ import tasks
 import server/access_test { Customer }
 import server/request_search
 import server/scenarios {
-  Reply, TestClient, anonymous, as_user, checkpoint, day, kill, start, start_command, wait,
+  Reply, TestClient, anonymous, as_user, checkpoint, count_writes_containing, day, kill,
+  served_routes, start, start_command, stored_rows, wait,
 }
 import server/two_worlds
 import ./evidence { Answer }
@@ -129,6 +130,33 @@ test "once there's a join code, joining needs it and logging in doesn't" with sc
 
     eve = as_user("eve").with_login(post_name(with_code(join_code), "/join", "eve"))
     expect eve.get("/cases").status() == 200
+  })
+}
+
+// Each of these is nearly right, and goes wrong at this place.
+fn near_misses(at: Int) -> List<Text> {
+  (head, tail) = (join_code[..at], join_code[at + 1..])
+  [head, tail, "{head}{tail}", "{head}?{tail}", "{join_code}{head}x", join_code.upper_ascii()]
+}
+
+test "no route gives an account, or tells of a name, without the exact join code" with scenarios {
+  at = each(0..join_code.size)
+  scenarios.run(main, settings: ["JOIN_CODE={join_code}"], () => {
+    since = checkpoint()
+    expect post_name(with_code(join_code), "/join", "ann").status() == 200
+    for stranger in [anonymous()] + near_misses(at).map(code => with_code(code)) {
+      refused = post_name(stranger, "/join", "eve")
+      expect is_bad_join_code(refused) and not refused.contains(join_code)
+      expect post_name(stranger, "/join", "ann").body == refused.body
+      expect stranger.post("/join", "not JSON").body == refused.body
+    }
+
+    for (method, path) in served_routes() {
+      _ = anonymous().call(method, path, "name=eve&password=eve+password", :form)
+    }
+
+    expect stored_rows("kit_people").size == 1
+    expect since.places_reached(join_code).is_empty() and count_writes_containing(join_code) == 0
   })
 }
 
