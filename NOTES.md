@@ -1,10 +1,6 @@
 # Notes
 
 ## Open questions about the spec
-- **Who may join?** For now anyone who can reach the server. All cases share its memory, and an
-  outline of 2 MB can take 17 MB there, so one stranger can fill a server of 1 GB in seconds. Other
-  teams' answers are then refused with 507. They can also put their cases in anyone's list. No
-  quota stops that while accounts are free. Invitations would, or a private network.
 - **May a witness be renamed once they've answered?** For now they may, so that a typo can be
   mended. An answer only names its witness's id, so swapping two witnesses' ids puts it down to the
   other person. The alternative is to refuse that, as a topic's rewording is.
@@ -26,6 +22,7 @@
 11. An exhibit that was refused before its preliminaries never drops out of my prompts or warnings
     because of that refusal.
 12. While an answer is unstruck, its topic keeps its words and its kind.
+13. When a join code is set, nobody gets an account without it.
 
 ## Other rules
 - A witness's last unstruck answer on a topic is the one that stands, so striking it out lets their
@@ -52,6 +49,10 @@
 - Court time is the sum of a witness's answers' minutes, struck ones included, and not the clock's,
   so an adjournment uses none. Running out is reported, and hides no topic.
 - The outline can be replaced during the trial, as long as it keeps rules 9 and 12.
+- Members are trusted, so there's no quota on the memory that their cases share. An outline of 2 MB
+  can take 17 MB there.
+- Wrong join codes aren't counted or slowed down. A code that begins or ends with whitespace can't be
+  sent in a header, so nobody can join with it.
 - Any member can be made a junior by name, without being asked, and can leave. Deleting an account
   deletes the cases that it's the barrister of.
 - Retrying a write to a case gets 404 once the caller is off it, or it's deleted. But a retried

@@ -8,8 +8,11 @@ the references for her closing speech.
 ## Running it
 
 `stet build` writes the server to `tmp/main`. It listens on `HOST` and `PORT` (127.0.0.1:8080), and
-keeps its data in the folder `DATA` (`data`). Anyone who can reach it can join, and can use up the
-memory that all cases share, so keep it on a network that you trust.
+keeps its data in the folder `DATA` (`data`).
+
+Any member can use up the memory that all cases share. So set `JOIN_CODE` to a secret that's hard to
+guess, and give it only to people you trust. It needs at least 16 characters, and a shorter or empty
+one stops the server from starting. If it isn't set, anyone who can reach the server may join.
 
 ```sh
 api=http://127.0.0.1:8080
@@ -60,6 +63,9 @@ fields and its place in the list may change, and so may its words once its answe
 `POST /join` and `POST /login` take `{name, password}` and return a bearer token. `POST /logout`
 ends the session, and `DELETE /me` deletes the account. `POST /cases` takes `{title}` and makes the
 caller that case's barrister, and `GET /cases` lists the cases that they're on.
+
+When `JOIN_CODE` is set, `POST /join` needs a `Join-Code` header with exactly that value. Without
+it, the reply is 403 `bad_join_code`, whether or not the name is taken. Logging in needs no code.
 
 | Under `/cases/:id` | Who | What it does |
 |-|-|-|
@@ -168,6 +174,9 @@ the stored data exactly when they should be, so those rules aren't kept by refus
   and ids give nothing away is only tested.
 - The access check passes for the barrister, and for her juniors in all but her own actions, and
   refuses everyone else.
+- Only `POST /join` signs anyone up with a password, and only after the join code's check has passed.
+  That passes exactly when the server has no code, or the check is given the same bytes. Reading the
+  setting and the header is only tested, and so is that no route makes an account in another way.
 
 ### Where the proofs stop
 
@@ -192,4 +201,6 @@ numbers, is checked on every call.
   server. They have up to 5 witnesses and 9 topics, replace the outline and mark answers late.
 - That slipping an exhibit's early refusal into such a trial changes no prompt, progress report or
   warning, apart from its minutes.
+- That a short join code stops the server, that a refused join tells nothing of the name, and that
+  the code reaches no reply, log or file.
 - That answers survive crashes and races, and the largest case.

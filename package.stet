@@ -6,5 +6,6 @@ limits src/main.stet
   may read $BACKUP_SENT
   // `including` lets an operator link a subfolder to another disk, which they name in MORE_DATA.
   may edit ($DATA or data) including $MORE_DATA
+  only src/join_code may use settings.Secret.expose
   // So the rules in src/state.stet are proved of every change.
   nobody may use saved_state.Tx.skip_proof

@@ -1,8 +1,11 @@
 // Signing up, logging in and leaving.
+import error
+import settings
 import server/account
 import server/http { Anyone, NoLimit, Request, Response, SignedIn }
 import server/members
 import server/verbs { Verbs }
+import ./join_code { JoinCode }
 import ./state { database, State }
 
 pub fn add_routes(edit router: http.Router<Text>) {
@@ -21,8 +24,17 @@ pub fn add_routes(edit router: http.Router<Text>) {
   })
 }
 
-// server/members limits these two itself.
+// server/members limits sign-ups and logins itself.
 fn join(_: Anyone<NoLimit>, request: Request) -> Response {
+  claim before members.sign_up_by_name(_, _) { JoinCode.admits returned true }
+
+  // This comes before the body is read, so that a stranger can't learn which names are taken. A
+  // header that's sent twice is no code.
+  sent = (request.header_bytes("join-code") catch error.Error { status: 400, .. } { none }) else []
+  if not settings.Given<JoinCode>.get().admits(sent) {
+    fail error.forbidden("Joining needs the right Join-Code header.", code: "bad_join_code")
+  }
+
   members.sign_up_by_name(request, database)
 }
 

@@ -107,7 +107,7 @@ test "an old session needs the password to delete the account" with scenarios {
 
 // ## The join code
 
-const join_code = "chambers-door-2027"
+const right_code = "chambers-door-2027"
 
 fn post_name(client: TestClient, path: Str, name: Str) -> Reply {
   client.post(path, "name={name}&password={name}+password", :form)
@@ -122,31 +122,31 @@ fn is_bad_join_code(reply: Reply) -> Bool {
 test "once there's a join code, joining needs it and logging in doesn't" with scenarios {
   with_server(() => {
     _ = sign_up("ann")
-    start(["JOIN_CODE={join_code}"])
+    start(["JOIN_CODE={right_code}"])
     expect post_name(anonymous(), "/login", "ann").status() == 200
     expect is_bad_join_code(post_name(anonymous(), "/join", "eve"))
     expect is_bad_join_code(post_name(with_code("chambers-door-2028"), "/join", "eve"))
     expect is_bad_join_code(post_name(anonymous(), "/join", "ann"))
 
-    eve = as_user("eve").with_login(post_name(with_code(join_code), "/join", "eve"))
+    eve = as_user("eve").with_login(post_name(with_code(right_code), "/join", "eve"))
     expect eve.get("/cases").status() == 200
   })
 }
 
 // Each of these is nearly right, and goes wrong at this place.
 fn near_misses(at: Int) -> List<Text> {
-  (head, tail) = (join_code[..at], join_code[at + 1..])
-  [head, tail, "{head}{tail}", "{head}?{tail}", "{join_code}{head}x", join_code.upper_ascii()]
+  (head, tail) = (right_code[..at], right_code[at + 1..])
+  [head, tail, "{head}{tail}", "{head}?{tail}", "{right_code}{head}x", right_code.upper_ascii()]
 }
 
 test "no route gives an account, or tells of a name, without the exact join code" with scenarios {
-  at = each(0..join_code.size)
-  scenarios.run(main, settings: ["JOIN_CODE={join_code}"], () => {
+  at = each(0..right_code.size)
+  scenarios.run(main, settings: ["JOIN_CODE={right_code}"], () => {
     since = checkpoint()
-    expect post_name(with_code(join_code), "/join", "ann").status() == 200
+    expect post_name(with_code(right_code), "/join", "ann").status() == 200
     for stranger in [anonymous()] + near_misses(at).map(code => with_code(code)) {
       refused = post_name(stranger, "/join", "eve")
-      expect is_bad_join_code(refused) and not refused.contains(join_code)
+      expect is_bad_join_code(refused) and not refused.contains(right_code)
       expect post_name(stranger, "/join", "ann").body == refused.body
       expect stranger.post("/join", "not JSON").body == refused.body
     }
@@ -156,12 +156,28 @@ test "no route gives an account, or tells of a name, without the exact join code
     }
 
     expect stored_rows("kit_people").size == 1
-    expect since.places_reached(join_code).is_empty() and count_writes_containing(join_code) == 0
+    expect since.places_reached(right_code).is_empty() and count_writes_containing(right_code) == 0
   })
 }
 
+test "any 16 characters will do as a join code" with scenarios {
+  code = each("sixteen--letters", "éééééééééééééééé", "with a space & + %20")
+  scenarios.run(main, settings: ["JOIN_CODE={code}"], () => {
+    twice = with_code("wrong").with_header("Join-Code", "also wrong")
+    expect is_bad_join_code(post_name(twice, "/join", "eve"))
+    expect post_name(with_code(code), "/join", "eve").status() == 200
+  })
+}
+
+test "with no join code, anyone may join, whatever header they send" with scenarios {
+  with_server(() => {
+    expect post_name(with_code("wrong"), "/join", "eve").status() == 200
+  })
+}
+
+// test/empty_join_code.stet tries an empty one.
 test "a join code of fewer than 16 characters stops the server from starting" with scenarios {
-  code = each("", "short", "fifteen-letters", "ééééééééééééééé")
+  code = each("short", "fifteen-letters", "ééééééééééééééé")
   scenarios.run(
     main,
     autostart: false,
@@ -171,7 +187,7 @@ test "a join code of fewer than 16 characters stops the server from starting" wi
       expect server.wait_for_exit(10s) == 2
       expect server.stdout() == ""  // It would say "ready" once it listened.
       expect server.stderr().contains("JOIN_CODE") and server.stderr().contains("16 characters")
-      expect code.is_empty() or not server.stderr().contains(code)
+      expect not server.stderr().contains(code)
     },
   )
 }
