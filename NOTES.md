@@ -51,8 +51,8 @@
 - The outline can be replaced during the trial, as long as it keeps rules 9 and 12.
 - Members are trusted, so there's no quota on the memory that their cases share. An outline of 2 MB
   can take 17 MB there.
-- Wrong join codes aren't counted or slowed down. A code that begins or ends with whitespace can't be
-  sent in a header, so nobody can join with it.
+- Wrong join codes aren't counted or slowed down. A code that begins or ends with whitespace can't
+  be sent in a header, so nobody can join with it.
 - Any member can be made a junior by name, without being asked, and can leave. Deleting an account
   deletes the cases that it's the barrister of.
 - Retrying a write to a case gets 404 once the caller is off it, or it's deleted. But a retried

@@ -174,8 +174,8 @@ the stored data exactly when they should be, so those rules aren't kept by refus
   and ids give nothing away is only tested.
 - The access check passes for the barrister, and for her juniors in all but her own actions, and
   refuses everyone else.
-- Only `POST /join` signs anyone up with a password, and only after the join code's check has passed.
-  That passes exactly when the server has no code, or the check is given the same bytes. Reading the
+- Only `POST /join` signs anyone up with a password, and only after the join code's check passes.
+  It passes exactly when the server has no code, or the check is given the same bytes. Reading the
   setting and the header is only tested, and so is that no route makes an account in another way.
 
 ### Where the proofs stop
