@@ -1,9 +1,7 @@
 # Notes
 
 ## Open questions about the spec
-- **May a witness be renamed once they've answered?** For now they may, so that a typo can be
-  mended. An answer only names its witness's id, so swapping two witnesses' ids puts it down to the
-  other person. The alternative is to refuse that, as a topic's rewording is.
+None.
 
 ## Rules that must always hold
 1. An exhibit is never prompted before its listed preliminaries are established.
@@ -11,8 +9,9 @@
 3. When an answer is struck out, every conclusion that depended solely on it is open again, and
    whatever has other support stays established.
 4. My closing speech never cites an answer that was struck out.
-5. What no later witness can supply is prompted before what can wait, and I'm never told that a line
-   can wait if that would cost me its fallback.
+5. Among the prompts that there's time for, and again among those that there isn't, what no later
+   witness can supply comes before what can wait. I'm never told that a line can wait if that would
+   cost me its fallback.
 6. An answer that was marked is never lost or rewritten while its case exists. It can only be
    struck out.
 7. Nobody outside my team can see or change my case, or tell from any reply that it exists.
@@ -23,6 +22,10 @@
     because of that refusal.
 12. While an answer is unstruck, its topic keeps its words and its kind.
 13. When a join code is set, nobody gets an account without it.
+14. If the plan's topics are admitted in its order and at their minutes, every planned claim is
+    established, nothing comes before its preliminaries, and no witness needs more than their time.
+15. Lack of time never hides a prompt or a warning.
+16. Optional claims never lessen how many required ones are planned.
 
 ## Other rules
 - A witness's last unstruck answer on a topic is the one that stands, so striking it out lets their
@@ -44,8 +47,11 @@
 - A topic that no open claim leads to is never prompted, even if it's an exhibit.
 - The plan supposes that the waiting witnesses come in the outline's order, and that nobody is
   recalled. With nobody in the box, the prompt is for the next of them.
-- A later witness's minutes don't change a prompt's reason, so a topic can wait for one who is
-  allowed 0 minutes.
+- Minutes decide a prompt's `fit`, and whether a `time_fallback` is added, but no other reason. So
+  a topic that a later witness knows isn't a last chance, even if they're allowed 0 minutes.
+- In the plan, a topic still rests on the preliminaries of a preliminary that was admitted early.
+- The second plan ranks a line by the minutes of all its work, including any that it shares with
+  the lines chosen so far.
 - Court time is the sum of a witness's answers' minutes, struck ones included, and not the clock's,
   so an adjournment uses none. Running out is reported, and hides no topic.
 - The outline can be replaced during the trial, as long as it keeps rules 9 and 12.
