@@ -58,6 +58,9 @@ its `text` and its `kind`, even to mend a typo. An outline that changes either g
 `topic_in_use`, with a message that names the topic's id, and nothing is saved. The topic's other
 fields and its place in the list may change, and so may its words once its answers are struck out.
 
+A witness may be renamed at any time, but **answers follow the id**, and not the name. If you swap
+two witnesses' ids, or give one's id to someone else, their answers are put down to that person.
+
 ## Routes
 
 `POST /join` and `POST /login` take `{name, password}` and return a bearer token. `POST /logout`
