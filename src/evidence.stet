@@ -1,7 +1,7 @@
 // What the answers so far establish. Nothing here is stored: it's all worked out afresh from the
 // answers, so no conclusion can outlive the answers that it came from.
 import json { Json }
-import ./outline { Claim, Id, Minutes, Outline, position, Topic }
+import ./outline { Claim, Id, Minutes, Outline, position, Topic, Witness }
 
 // For an exhibit, `admitted` means that it was received in evidence.
 pub type Mark = admitted | denied | uncertain
@@ -292,6 +292,12 @@ pub fn Evidence.is_admitted(self, topic: Str) -> Bool {
 // Whether there's anything to gain by putting this topic to this witness, now or later.
 pub fn Evidence.can_ask(self, witness: Id, topic: Topic) -> Bool {
   topic.witnesses.has(witness) and @mark(witness, topic) is none and not @is_admitted(topic.id)
+}
+
+// This is negative once the witness has overrun. An answer that's struck out still took its time.
+pub fn Evidence.minutes_left(self, witness: Witness) -> Int {
+  used = @answers.sum(answer => if answer.witness == witness.id { Int(answer.minutes) } else { 0 })
+  witness.minutes - used
 }
 
 pub fn Evidence.has_preliminaries(self, topic: Topic) -> Bool {

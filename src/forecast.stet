@@ -42,9 +42,9 @@ spec fn has_no_repeats(witnesses: [Id]) -> Bool {
 
 pub type Forecast {
   pub readonly future: ProofOnly<Future>,
-  upcoming: List<Id>,  // the witness for each turn
-  turns: Turns,        // the turns in which each topic can be asked, in order
-  soonest: Soonest,    // This leaves out the topics that can't be established.
+  pub readonly upcoming: List<Id>,  // the witness for each turn
+  pub readonly turns: Turns,        // the turns in which each topic can be asked, in order
+  soonest: Soonest,                 // This leaves out the topics that can't be established.
 }
   claim @future.upcoming == @upcoming and @future.skipped is none and has_no_repeats(@upcoming)
   claim are_turns(@future, @turns)

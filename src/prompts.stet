@@ -140,15 +140,7 @@ fn doubts(evidence: Evidence, witness: Id) -> List<Doubt> {
 fn time_for(evidence: Evidence, forecast: Forecast, plan: Plan, witness: Witness) -> Time {
   proved require identical(plan.future.evidence, evidence)
 
-  // An answer that's struck out still took its time.
-  used = evidence.answers.sum(answer => if answer.witness == witness.id {
-    Int(answer.minutes)
-  } else {
-    0
-  })
-
-  left = witness.minutes - used
-
+  left = evidence.minutes_left(witness)
   var planned = 0, last_chances = 0
   for topic in evidence.outline.topics {
     if not evidence.can_ask(witness.id, topic) or forecast.soonest_for([topic.id]) != 0 { continue }

@@ -2,7 +2,9 @@
 import json
 import ./evidence { Answer, Evidence, Mark }
 import ./hearing { Hearing }
-import ./outline { Draft, Id, Outline }
+import ./outline {
+  Claim, Claims, Draft, Id, Ids, Minutes, Outline, Topic, Topics, Witness, Witnesses, Wording,
+}
 
 // The sale can be shown by the contract, which the clerk has to recognize first, or else by a
 // handshake that only the driver saw. Two witnesses know of the delivery.
@@ -44,6 +46,19 @@ pub const contract_json = `
   `
 
 pub fn outline_of(text: Str) -> Outline { Outline(json.decode<Draft>(text)) }
+
+// The witnesses are a, b and so on, and are allowed these minutes.
+pub fn draft_of(minutes: [Int], topics: [Topic], claims: [Claim]) -> Draft {
+  witnesses = List.filled_by(minutes.size, at => {
+    Witness { id: Id("abc"[at..at + 1]), name: "A witness", minutes: Minutes(minutes[at]) }
+  })
+
+  Draft { witnesses: Witnesses(witnesses), topics: Topics(topics), claims: Claims(claims) }
+}
+
+pub fn fact(id: Id, minutes: Minutes, witnesses: Ids, after: Ids = []) -> Topic {
+  Topic { id, text: "A topic", witnesses, preliminaries: after, minutes }
+}
 
 // Reads an answer such as "clerk admitted signature", which may end in " struck".
 pub fn answer_of(line: Str) -> Answer {
