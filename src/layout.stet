@@ -12,10 +12,16 @@ pub type Work { due: List<u8> }
 
 // The more that rests on a topic, the sooner it's due. So in two pieces of work together, it's due
 // at the sooner of its turns in each, and there's no need to go through the preliminaries again.
-pub simd fn Work.add(edit self, other: Work) {
+simd fn Work.add(edit self, other: Work) {
   require other.due.size == @due.size
 
   for at in 0..@due.size { @due[at] = min(@due[at], other.due[at]) }
+}
+
+pub fn Work.plus(self, other: Work) -> Work {
+  var both = copy self
+  both.add(other)
+  both
 }
 
 // The soonest due first, and then in the outline's order. That puts a topic after all it rests on.

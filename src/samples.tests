@@ -3,7 +3,8 @@ import json
 import ./evidence { Answer, Evidence, Mark }
 import ./hearing { Hearing }
 import ./outline {
-  Claim, Claims, Draft, Id, Ids, Minutes, Outline, Topic, Topics, Witness, Witnesses, Wording,
+  Claim, Claims, Draft, Id, Ids, Lines, Minutes, Outline, Topic, Topics, Witness, Witnesses,
+  Wording,
 }
 
 // The sale can be shown by the contract, which the clerk has to recognize first, or else by a
@@ -58,6 +59,12 @@ pub fn draft_of(minutes: [Int], topics: [Topic], claims: [Claim]) -> Draft {
 
 pub fn fact(id: Id, minutes: Minutes, witnesses: Ids, after: Ids = []) -> Topic {
   Topic { id, text: "A topic", witnesses, preliminaries: after, minutes }
+}
+
+pub fn required(id: Id, lines: Lines) -> Claim { Claim { id, text: "A claim", lines } }
+
+pub fn optional(id: Id, lines: Lines) -> Claim {
+  Claim { ..required(id, lines), is_required: false }
 }
 
 // Reads an answer such as "clerk admitted signature", which may end in " struck".

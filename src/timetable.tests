@@ -1,0 +1,58 @@
+import ./outline { Minutes, Outline, Topic }
+import ./samples { draft_of, fact, optional, required }
+
+// Each claim's status and line, before anyone is called. There's one witness.
+fn summary(minutes: Int, topics: [Topic], claims: [Claim]) -> Text {
+  Timetable(Evidence(Outline(draft_of([minutes], topics, claims)), []), Hearing()).claims
+    .map(each => copy "{each.status.name} {each.line.join("")}".trim())
+    .join(", ")
+}
+
+// Her topics are p, q and so on, and take these minutes.
+fn facts(minutes: [Minutes]) -> List<Topic> {
+  List.filled_by(minutes.size, at => fact(Id("pqrs"[at..at + 1]), minutes[at], ["a"]))
+}
+
+test "required claims get the time first, and then those that come first in the outline" {
+  claims = [optional("one", [["p"]]), required("two", [["q"]]), required("three", [["r"]])]
+  expect summary(2, facts([2, 2, 2]), claims) == "no_time, planned q, no_time"
+}
+
+test "a claim gets a fallback if the line ahead of it doesn't fit, and a shared topic is free" {
+  claims = [required("one", [["p"]]), required("two", [["q"], ["p", "r"]])]
+  expect summary(4, facts([3, 2, 1]), claims) == "planned p, planned pr"
+}
+
+test "the shortest lines are only used if they get more claims" {
+  for other in [required("two", [["r"]]), optional("two", [["r"]])] {
+    claims = [required("one", [["p"], ["q"]]), other]
+    expect summary(6, facts([4, 1, 2]), claims) == "planned p, planned r"
+    expect summary(5, facts([4, 1, 2]), claims) == "planned q, planned r"
+  }
+}
+
+test "the shortest lines aren't used to get optional claims at the cost of a required one" {
+  claims = [
+    required("one", [["p"], ["q"]]),
+    required("two", [["p"]]),
+    optional("three", [["q"]]),
+    optional("four", [["r"]]),
+  ]
+
+  expect summary(3, facts([3, 1, 1]), claims) == "planned p, planned p, no_time, no_time"
+}
+
+test "lines are ranked by all of their own work, with ties in their order" {
+  claims = [
+    required("one", [["p"]]),
+    required("two", [["s"], ["p", "q"], ["r"], ["q"]]),
+    required("three", [["q", "r"]]),
+  ]
+
+  expect summary(6, facts([2, 1, 1, 4]), claims) == "planned p, planned r, planned qr"
+}
+
+test "an empty outline has an empty plan" {
+  expect Timetable(Evidence(Outline.empty(), []), Hearing())
+    == Timetable { witnesses: [], claims: [] }
+}
