@@ -4,11 +4,12 @@
 import ./closing { Citation, Citations, CitedTopic, Closing, Submission }
 import ./evidence { Answer, Mark }
 import ./hearing { Stage }
-import ./outline { Claim, Draft, Id, Kind, Topic, Witness }
+import ./outline { Claim, Draft, Id, Kind, Line, Topic, Witness }
 import ./planner { Reason }
 import ./progress { ClaimProgress, Progress, Status, TopicProgress, WitnessProgress }
 import ./prompts { Cue, CurrentWitness, Doubt, Prompt, Time }
 import ./striking { Conclusions }
+import ./timetable { ClaimPlan, Slot, Timetable }
 import ./warnings { Unasked }
 
 // `called` has everyone who has ever been in the box.
@@ -21,7 +22,7 @@ pub data Model {
 
 // ## What's established
 
-fn Model.topic(self, id: Id) -> Topic {
+pub fn Model.topic(self, id: Id) -> Topic {
   @draft.topics.first_where(topic => topic.id == id) else panic("the outline is valid")
 }
 
@@ -39,7 +40,7 @@ fn Model.is_admitted(self, topic: Id) -> Bool {
   @draft.witnesses.any(witness => @last_word(witness.id, topic) == :admitted)
 }
 
-fn Model.has_all(self, topics: [Id]) -> Bool {
+pub fn Model.has_all(self, topics: [Id]) -> Bool {
   topics.all(id => @is_admitted(id) and @has_all(@topic(id).preliminaries))
 }
 
@@ -104,6 +105,98 @@ pub fn Model.at_best(self, witnesses: [Id], skipped: Id? = none) -> Model {
   future
 }
 
+// ## The plan
+
+pub fn Model.minutes_left(self, id: Id) -> Int {
+  witness = @draft.witnesses.first_where(each => each.id == id) else panic("they're in the outline")
+  var left = Int(witness.minutes)
+  for answer in @answers.filter(answer => answer.witness == id) { left -= answer.minutes }
+  left
+}
+
+fn Model.work(self, goals: [Id]) -> List<Topic> {
+  @draft.topics.filter(topic => @leads_to(topic.id, goals) and not @is_admitted(topic.id))
+}
+
+fn Model.rests_on(self, topic: Topic, other: Id) -> Bool { @leads_to(other, topic.preliminaries) }
+
+fn Model.can_take(self, witness: Id, topic: Topic) -> Bool {
+  @is_unasked(witness, topic) and max(@minutes_left(witness), 0) >= topic.minutes
+}
+
+// Who gets each topic of these goals' work, or none if it doesn't fit.
+fn Model.lay_out(self, goals: [Id]) -> List<Slot>? {
+  (work, witnesses) = (@work(goals), @upcoming())
+  var due = Map<Id, Int>()
+  for topic in reverse work {
+    limits = work.filter(later => @rests_on(later, topic.id)).map(later => due[later.id])
+    due[topic.id] = try List
+      .filled_by(witnesses.size, turn => turn)
+      .last_where(turn => @can_take(witnesses[turn], topic) and limits.all(limit => turn <= limit))
+  }
+
+  var slots = witnesses.map(id => Slot { id, topics: [], spare: max(@minutes_left(id), 0) })
+  for topic in work.sorted_by(each => due[each.id]) {
+    earliest = slots.find_last_where(slot => slot.topics.any(id => @rests_on(topic, id))) else 0
+    turn = earliest + try slots[earliest..].find_where(
+      slot => @can_take(slot.id, topic) and slot.spare >= topic.minutes
+    )
+    slots[turn].topics.push(topic.id)
+    slots[turn].spare -= topic.minutes
+  }
+
+  slots
+}
+
+fn Model.open_claims(self) -> List<Claim> {
+  best = @at_best(@upcoming())
+  @draft.claims.filter(each => best.has_claim(each) and not @has_claim(each))
+}
+
+data Pick { asserted: Claim, line: Line }
+
+fn goals_of(picks: [Pick]) -> List<Id> { picks.flat_map(pick => pick.line) }
+
+fn Model.choose(self, is_shortest_first: Bool) -> List<Pick> {
+  open = @open_claims()
+  var picks = List<Pick>()
+  for asserted in open.filter(each => each.is_required)
+      + open.filter(each => not each.is_required) {
+    var lines: List<Line> = copy asserted.lines
+    if is_shortest_first {
+      lines.sort_by(line => @work(line).sum(topic => Int(topic.minutes)))
+    }
+
+    line = lines.first_where(each => @lay_out(goals_of(picks) + each) is not none) else continue
+    picks.push(Pick { asserted, line })
+  }
+
+  picks
+}
+
+fn Model.picks(self) -> List<Pick> {
+  (first, second) = (@choose(is_shortest_first: false), @choose(is_shortest_first: true))
+  gain =
+    second.count(pick => pick.asserted.is_required) - first.count(pick => pick.asserted.is_required)
+  if gain > 0 or (gain == 0 and second.size > first.size) { second } else { first }
+}
+
+pub fn Model.plan(self) -> Timetable {
+  (picks, open) = (@picks(), @open_claims())
+  Timetable {
+    witnesses: @lay_out(goals_of(picks)) else panic("what was chosen fits"),
+    claims: @draft.claims.map(each => {
+      if picks.first_where(pick => pick.asserted == each) is some(pick) {
+        ClaimPlan { id: each.id, status: :planned, line: pick.line }
+      } else if open.has(each) {
+        ClaimPlan { id: each.id, status: :no_time }
+      } else {
+        ClaimPlan { id: each.id, status: if @has_claim(each) { :established } else { :blocked } }
+      }
+    }),
+  }
+}
+
 // ## The reports
 
 fn Model.reasons(self, topic: Id) -> List<Reason> {
@@ -152,8 +245,7 @@ fn Model.cues(self, witness: Id) -> List<Cue> {
 }
 
 fn Model.time(self, witness: Witness, cues: [Cue]) -> Time {
-  var left = Int(witness.minutes)
-  for answer in @answers.filter(answer => answer.witness == witness.id) { left -= answer.minutes }
+  left = @minutes_left(witness.id)
   planned = cues.sum(cue => cue.minutes)
   can_wait = cues.filter(cue => cue.reason is :required | :optional).sum(cue => cue.minutes)
   Time { left, planned, last_chances: planned - can_wait, is_short: planned > 0 and planned > left }

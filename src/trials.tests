@@ -12,6 +12,7 @@ import ./progress { Progress }
 import ./prompts { Prompt }
 import ./samples { hearing_after }
 import ./striking { Changes }
+import ./timetable { Timetable }
 import ./warnings
 
 // ## Random outlines
@@ -146,6 +147,7 @@ pub fn random_step(edit rng: random.Rng, model: Model) -> Step {
 
 fn expect_agreement(model: Model, found: Evidence, hearing: Hearing) {
   expect Prompt(found, hearing) == model.prompt()
+  expect Timetable(found, hearing) == model.plan()
   expect Progress(found, hearing) == model.progress()
   expect Closing(found) == model.closing()
   for witness in model.draft.witnesses {
@@ -231,5 +233,79 @@ test "an exhibit's early refusal changes no later prompt, progress report or war
     for witness in model.draft.witnesses {
       expect warnings.unasked(refused, witness.id) == warnings.unasked(plain, witness.id)
     }
+  }
+}
+
+// ## Trials that are short of time
+
+// A trial that's some way in, where up to nine claims compete for the witnesses' few minutes.
+fn crowded_trial(edit rng: random.Rng) -> Model {
+  var draft = random_draft(edit rng, witness_ids[..2], topic_ids), claims = List<Claim>()
+  for at in 0..draft.witnesses.size { draft.witnesses[at].minutes = Minutes(rng.below(9)) }
+  for id in random_ids(edit rng, topic_ids, []) {
+    claims.push(random_claim(edit rng, id, topic_ids))
+  }
+
+  draft.claims = Claims(claims)
+
+  var model = Model { draft }.after(:call(draft.witnesses[rng.below(2)].id))
+  for _ in 0..rng.below(4) { model = model.after(:mark(random_answer(edit rng, model))) }
+  model
+}
+
+fn evidence_of(model: Model) -> Evidence { Evidence(Outline(model.draft), model.answers) }
+
+fn plan_of(model: Model) -> Timetable {
+  found = evidence_of(model)
+  Timetable(found, hearing_after(found, model.called))
+}
+
+test "the reports agree with the model when time is short" (seed: u64) {
+  var rng = random.new(seed)
+  for _ in 0..10 {
+    model = crowded_trial(edit rng)
+    found = evidence_of(model)
+    expect_agreement(model, found, hearing_after(found, model.called))
+  }
+}
+
+test "following the plan establishes each planned claim, in order and in time" (seed: u64) {
+  var rng = random.new(seed)
+  for _ in 0..10 {
+    var model = crowded_trial(edit rng)
+    plan = plan_of(model)
+    for slot in plan.witnesses {
+      time = max(model.minutes_left(slot.id), 0)
+      topics = slot.topics.map(id => model.topic(id))
+      expect topics.sum(topic => Int(topic.minutes)) <= time
+      for topic in topics {
+        expect topic.witnesses.has(slot.id) and model.has_all(topic.preliminaries)
+        model.answers.push(Answer {
+          witness: slot.id,
+          topic: topic.id,
+          mark: :admitted,
+          minutes: topic.minutes,
+        })
+      }
+    }
+
+    for at, each in plan.claims {
+      expect each.status != :planned or model.has_claim(model.draft.claims[at])
+    }
+  }
+}
+
+fn required_planned(model: Model) -> Int {
+  required = model.draft.claims.filter(each => each.is_required).map(each => each.id)
+  plan_of(model).claims.count(each => each.status == :planned and required.has(each.id))
+}
+
+test "as many required claims are planned with the optional ones as without" (seed: u64) {
+  var rng = random.new(seed)
+  for _ in 0..10 {
+    model = crowded_trial(edit rng)
+    var without = copy model
+    without.draft.claims = Claims(model.draft.claims.filter(each => each.is_required))
+    expect required_planned(model) == required_planned(without)
   }
 }
