@@ -84,6 +84,7 @@ it, the reply is 403 `bad_join_code`, whether or not the name is taken. Logging 
 | `GET /answers` | team | Lists the answers by number |
 | `POST /answers/:number/strike` | team | Strikes one out, and lists the `topics` and `claims` that are `reopened`, and those that are `restored` because an earlier answer stands again |
 | `GET /prompt` | team | The `next` topic, all the `topics` worth asking now, uncertain answers to `revisit`, and the `minutes` left and planned |
+| `GET /plan` | team | The `topics` that fit each remaining witness's time, and the claims that those would establish |
 | `GET /progress` | team | Whether each claim, fact and exhibit is `established`, `open` or `blocked`, and which are still needed |
 | `GET /closing` | team | Each claim's best line, and the answers for and against each topic |
 
@@ -104,6 +105,28 @@ An exhibit that's marked denied or uncertain only counts as asked if earlier adm
 stand establish all of its preliminaries in the current outline. Otherwise the prompt, the progress
 report and the warning on finishing treat it as not yet put to that witness, and it isn't listed to
 `revisit`. The answer still uses its minutes, and the closing still cites it.
+
+## The plan
+
+`GET /plan` fits the open claims into the time that the witnesses have left. It's worked out afresh
+each time, and **it isn't always the best possible**: another choice of lines or of witnesses may
+fit more. When time is short the earlier claims win, so **list claims in order of importance**.
+
+- `witnesses` has the one in the box and then those waiting, as `{id, topics, spare}`. `topics` is
+  in the order to ask them, and `spare` is the minutes that they'd have over.
+- `claims` has each claim as `{id, status, line}`. The status is `established`, `planned`, `no_time`
+  if it's open but left out, or `blocked`. Only a planned claim has a `line`.
+
+A line's *work* is its topics and every preliminary that they rest on, less what's admitted. A
+witness can take a topic if they're among its `witnesses_left` and their minutes left cover it,
+counting an overrun as 0. It's *due* at the last who can, and no later than the work that rests on
+it. Topics are given out soonest due first, and then in the outline's order. Each goes to the first
+witness who can take it, still has the minutes, and comes no earlier than the work that it rests on.
+The work *fits* if every topic gets a witness.
+
+The required claims, and then the optional ones, each get their first line whose work fits with all
+that's been chosen. A second plan tries each claim's lines from the fewest minutes of work to the
+most. It's used only if it has more required claims, or as many and more optional ones.
 
 ## What's proved, and what's tested
 

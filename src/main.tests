@@ -11,8 +11,9 @@ import server/scenarios {
 import server/two_worlds
 import ./evidence { Answer }
 import ./model { Model, Step }
-import ./outline { Draft }
-import ./samples { answer_of, contract_json, sale_json }
+import ./outline { Draft, Minutes, Topic }
+import ./samples { answer_of, contract_json, draft_of, fact, optional, required, sale_json }
+import ./timetable { Timetable }
 import ./trials
 
 fn with_server(scenario: fn()) { scenarios.run(main, scenario) }
@@ -214,13 +215,13 @@ test "the barrister saves an outline, and her junior can only read it" with scen
 data Court { barrister: TestClient, junior: TestClient, case: Text }
 
 // The sale is being tried, and the clerk is in the box.
-fn open_court(outline: Str = sale_json) -> Court {
+fn open_court(outline: Str = sale_json, first: Str = "clerk") -> Court {
   (barrister, junior) = (sign_up("ann"), sign_up("jo"))
   case = open_case(barrister)
   _ = add_junior(barrister, case, "jo")
   expect barrister.put("{case}/outline", outline).status() == 204
   court = Court { barrister, junior, case }
-  expect court.call("clerk").status() == 204
+  expect court.call(first).status() == 204
   court
 }
 
@@ -659,6 +660,178 @@ test "a topic keeps its words while any one of its answers is unstruck" with sce
   })
 }
 
+// ## The court's time
+
+fn court_for(draft: Draft) -> Court { open_court(json.encode(draft), "a") }
+
+fn Court.allow(self, witness: Int, minutes: Minutes) {
+  var draft = json.decode<Draft>(@get("outline").body)
+  draft.witnesses[witness].minutes = minutes
+  expect @save(json.encode(draft)).status() == 204
+}
+
+fn Court.mark_taking(self, line: Str, minutes: Int) {
+  body = answer_json(line).replace("}", ",\"minutes\":{minutes}}")
+  expect @junior.post("{@case}/answers", body).status() == 201
+}
+
+fn Court.plan(self) -> Timetable { json.decode<Timetable>(@get("plan").body) }
+
+// Each witness's topics and spare minutes.
+fn Court.slots(self) -> Text {
+  @plan().witnesses.map(slot => "{slot.id} [{slot.topics.join(" ")}] {slot.spare}").join(", ")
+}
+
+fn Court.statuses(self) -> Text {
+  @plan().claims.map(each => "{each.status.name} [{each.line.join(" ")}]").join(", ")
+}
+
+fn exhibit(take topic: Topic) -> Topic { Topic { ..topic, kind: :exhibit } }
+
+test "a line that's too long gives way to two short ones, for all the team to see" with scenarios {
+  with_server(() => {
+    court = court_for(
+      draft_of(
+        [5],
+        [fact("p", 3, ["a"]), fact("q", 3, ["a"]), fact("r", 2, ["a"]), fact("s", 2, ["a"])],
+        [required("big", [["p", "q"]]), required("one", [["r"]]), required("two", [["s"]])],
+      )
+    )
+
+    expect court.get("plan").body
+      == `{"witnesses":[{"id":"a","topics":["r","s"],"spare":1}],`
+        + `"claims":[{"id":"big","status":"no_time","line":[]},`
+        + `{"id":"one","status":"planned","line":["r"]},{"id":"two","status":"planned","line":["s"]}]}`
+    warned = court.barrister.post("{court.case}/witnesses/a/finish", `{}`)
+    expect warned.status() == 409 and topics_at(warned, "unasked") == "p q r s"
+
+    court.allow(0, 8)
+    expect court.slots() == "a [p q r] 0"
+    expect court.statuses() == "planned [p q], planned [r], no_time []"
+    expect court.junior.get("{court.case}/plan").body == court.get("plan").body
+    expect sign_up("bo").get("{court.case}/plan").status() == 404
+  })
+}
+
+test "a required point isn't left to a witness who has no time" with scenarios {
+  with_server(() => {
+    court = court_for(
+      draft_of(
+        [5, 0],
+        [fact("p", 5, ["a"]), fact("q", 3, ["a", "b"])],
+        [optional("extra", [["p"]]), required("main", [["q"]])],
+      )
+    )
+
+    expect court.slots() == "a [q] 2, b [] 0" and court.statuses() == "no_time [], planned [q]"
+
+    court.allow(1, 3)
+    expect court.slots() == "a [p] 0, b [q] 0" and court.statuses() == "planned [p], planned [q]"
+  })
+}
+
+test "a shorter fallback is used if it makes room for another claim" with scenarios {
+  with_server(() => {
+    court = court_for(
+      draft_of(
+        [5],
+        [fact("p", 4, ["a"]), fact("q", 1, ["a"]), fact("r", 2, ["a"])],
+        [required("one", [["p"], ["q"]]), required("two", [["r"]])],
+      )
+    )
+
+    expect court.slots() == "a [q r] 2" and court.statuses() == "planned [q], planned [r]"
+
+    court.allow(0, 6)
+    expect court.statuses() == "planned [p], planned [r]"
+  })
+}
+
+test "there's time for a precaution if a later witness can take over the plan" with scenarios {
+  with_server(() => {
+    court = court_for(
+      draft_of(
+        [2, 10],
+        [fact("p", 2, ["a", "b"]), fact("q", 2, ["b"]), fact("r", 2, ["a"])],
+        [required("one", [["p"]]), required("two", [["q"], ["r"]])],
+      )
+    )
+
+    expect court.slots() == "a [p] 0, b [q] 8"
+
+    _ = court.mark("a denied r")
+    expect court.slots() == "a [] 0, b [p q] 6"
+  })
+}
+
+test "a preliminary gets the time before its exhibit, and a strike doesn't give that back"
+    with scenarios {
+  with_server(() => {
+    court = court_for(
+      draft_of(
+        [2, 3, 2],
+        [fact("p", 2, ["a", "c"]), fact("s", 2, ["a", "c"]), exhibit(fact("x", 3, ["b"], ["s"]))],
+        [required("one", [["p"]]), required("two", [["x"]])],
+      )
+    )
+
+    expect court.slots() == "a [s] 0, b [x] 0, c [p] 0"
+
+    _ = court.mark("a admitted s")
+    _ = court.strike(1)
+    expect court.slots() == "a [] 0, b [] 3, c [p] 0"
+    expect court.statuses() == "planned [p], no_time []"
+    expect court.get("progress").text_at("claims.1.status") == "open"
+  })
+}
+
+test "an exhibit that's refused early stays in the plan, and one that's admitted early leaves it"
+    with scenarios {
+  with_server(() => {
+    court = court_for(
+      draft_of(
+        [4],
+        [fact("s", 1, ["a"]), exhibit(fact("x", 2, ["a"], ["s"])), fact("f", 1, ["a"], ["x"])],
+        [required("one", [["f"]])],
+      )
+    )
+
+    expect court.slots() == "a [s x f] 0" and court.prompted() == "s"
+    before = court.plan()
+    court.mark_taking("a denied x", 0)
+    expect court.plan() == before
+
+    _ = court.mark("a admitted x")
+    expect court.slots() == "a [s f] 0" and court.prompted() == "s"
+  })
+}
+
+test "a witness who has overrun only gets what takes no time" with scenarios {
+  with_server(() => {
+    court = court_for(
+      draft_of(
+        [2],
+        [fact("p", 1, ["a"]), fact("q", 1, ["a"]), fact("r", 0, ["a"]), fact("s", 1, ["a"])],
+        [
+          required("one", [["p"]]),
+          required("two", [["q"]]),
+          required("three", [["r"]]),
+          required("four", [["s"]]),
+        ],
+      )
+    )
+
+    court.mark_taking("a admitted p", 5)
+    _ = court.mark("a denied s")
+    expect court.get("prompt").int_at("minutes.left") == -4 and court.slots() == "a [r] 0"
+    expect court.statuses() == "established [], no_time [], planned [r], blocked []"
+
+    expect court.finish("a", ["q", "r"]).status() == 200
+    expect court.get("plan").json_at("witnesses") == "[]"
+    expect court.statuses() == "established [], blocked [], blocked [], blocked []"
+  })
+}
+
 // ## Random trials
 
 fn Court.play(self, step: Step) -> Reply {
@@ -687,6 +860,7 @@ fn Court.expect_step(self, model: Model, step: Step) {
 
   expect @get("outline").body == json.encode(next.draft)
   expect @get("prompt").body == json.encode(next.prompt())
+  expect @get("plan").body == json.encode(next.plan())
   expect @get("progress").body == json.encode(next.progress())
   expect @get("closing").body == json.encode(next.closing())
 }
@@ -758,7 +932,10 @@ fn set_up_chambers(name: Str) -> Customer {
   (barrister, junior, spare) = (sign_up(name), sign_up("{name}-junior"), sign_up("{name}-spare"))
   case = open_case(barrister)
   _ = add_junior(barrister, case, "{name}-junior")
-  outline = sale_json.replace("Cara", name).replace(`["price"]`, `["price", "delivered"]`)
+  outline = sale_json
+    .replace("Cara", name)
+    .replace("delay", "{name}-delay")  // The plan shows nothing but ids.
+    .replace(`["price"]`, `["price", "delivered"]`)
   expect barrister.put("{case}/outline", outline).status() == 204
   court = Court { barrister, junior, case }
   expect court.call("clerk").status() == 204

@@ -15,7 +15,7 @@ type Outcome<T, E> = replied(T) | refused(E)
 
 // Every route that reads a case. Add a case for each new one. `GET /cases` isn't here, since a
 // proof can't tell which rows an index puts on a page: see the claim on `State.cases_of`.
-pub type Read = case | outline | answers(WantedPage) | prompt | progress | closing
+pub type Read = case | outline | answers(WantedPage) | prompt | plan | progress | closing
 
 fn outcome<T, E>(reply: fn() -> T fails E) -> Outcome<T, E> {
   :replied(reply() catch refusal { return :refused(refusal) })
@@ -43,6 +43,7 @@ pub fn read_reveals_no_other_case(
     :answers(wanted) =>
       reads_agree(a, b, state => examination.answers_reply(state, caller, id, wanted))
     :prompt => reads_agree(a, b, state => reports.prompt_reply(state, caller, id))
+    :plan => reads_agree(a, b, state => reports.plan_reply(state, caller, id))
     :progress => reads_agree(a, b, state => reports.progress_reply(state, caller, id))
     :closing => reads_agree(a, b, state => reports.closing_reply(state, caller, id))
   }

@@ -6,9 +6,11 @@ import ./closing { Closing }
 import ./progress { Progress }
 import ./prompts { Prompt }
 import ./state { database, State }
+import ./timetable { Timetable }
 
 pub fn add_routes(edit router: http.Router<Text>) {
   router.read("GET /cases/:id/prompt", show_prompt)
+  router.read("GET /cases/:id/plan", show_plan)
   router.read("GET /cases/:id/progress", show_progress)
   router.read("GET /cases/:id/closing", show_closing)
 }
@@ -20,6 +22,15 @@ fn show_prompt(caller: SignedIn<Text>, request: Request, id: Str) -> Prompt {
 pub fn prompt_reply(state: State, caller: SignedIn<Text>, id: Str) -> Prompt {
   seat = state.seat(caller, id)
   Prompt(state.evidence(seat), state.hearing(seat))
+}
+
+fn show_plan(caller: SignedIn<Text>, request: Request, id: Str) -> Timetable {
+  database.read(request, state => plan_reply(state, caller, id))
+}
+
+pub fn plan_reply(state: State, caller: SignedIn<Text>, id: Str) -> Timetable {
+  seat = state.seat(caller, id)
+  Timetable(state.evidence(seat), state.hearing(seat))
 }
 
 fn show_progress(caller: SignedIn<Text>, request: Request, id: Str) -> Progress {
