@@ -92,13 +92,17 @@ The two lists come in pages: pass a reply's `next` as `?from=`. A write that's r
 `Idempotency-Key` header is done once, and gets its first reply while the caller is still on the
 case. An error is `{error, message}`, with the `field` at fault.
 
-Prompts are in the order of their `reason`, and then of the outline:
+Each prompt has a `fit`. It's `planned` if [the plan](#the-plan) gives the topic to this witness,
+`spare` if it would with some one line of an open claim added, and otherwise `no_time`. Those with
+`no_time` go last, even if they're last chances. Within each of the two groups, prompts are in the
+order of their `reason`, and then of the outline:
 
 | `reason` | The topic is |
 |-|-|
 | `required_last_chance` | On a required claim's first line that isn't blocked, and no later witness can supply it in time |
 | `required_precaution` | Guarding against the loss of a required claim's fallback, which would leave with this witness. It's on the line ahead of that if they can settle it, and otherwise it's a last chance on the fallback |
 | `optional_last_chance`, `optional_precaution` | The same, for an optional claim |
+| `time_fallback` | Planned for this witness, though it has none of the other reasons. The prompt's `minutes` leave it out |
 | `required`, `optional` | On a claim's first line that isn't blocked, but a later witness could supply it |
 
 An exhibit that's marked denied or uncertain only counts as asked if earlier admissions that still

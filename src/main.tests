@@ -12,6 +12,7 @@ import server/two_worlds
 import ./evidence { Answer }
 import ./model { Model, Step }
 import ./outline { Draft, Minutes, Topic }
+import ./prompts { Prompt }
 import ./samples { answer_of, contract_json, draft_of, fact, optional, required, sale_json }
 import ./timetable { Timetable }
 import ./trials
@@ -686,6 +687,13 @@ fn Court.statuses(self) -> Text {
   @plan().claims.map(each => "{each.status.name} [{each.line.join(" ")}]").join(", ")
 }
 
+// Each prompt's topic, reason and fit.
+fn Court.cues(self) -> List<Text> {
+  prompt = json.decode<Prompt>(@get("prompt").body)
+  expect prompt.next == prompt.topics.first()
+  prompt.topics.map(cue => "{cue.topic} {cue.reason.name} {cue.fit.name}")
+}
+
 fn exhibit(take topic: Topic) -> Topic { Topic { ..topic, kind: :exhibit } }
 
 test "a line that's too long gives way to two short ones, for all the team to see" with scenarios {
@@ -701,7 +709,14 @@ test "a line that's too long gives way to two short ones, for all the team to se
     expect court.get("plan").body
       == `{"witnesses":[{"id":"a","topics":["r","s"],"spare":1}],`
         + `"claims":[{"id":"big","status":"no_time","line":[]},`
-        + `{"id":"one","status":"planned","line":["r"]},{"id":"two","status":"planned","line":["s"]}]}`
+        + `{"id":"one","status":"planned","line":["r"]},`
+        + `{"id":"two","status":"planned","line":["s"]}]}`
+    expect court.cues() == [
+      "r required_last_chance planned",
+      "s required_last_chance planned",
+      "p required_last_chance no_time",
+      "q required_last_chance no_time",
+    ]
     warned = court.barrister.post("{court.case}/witnesses/a/finish", `{}`)
     expect warned.status() == 409 and topics_at(warned, "unasked") == "p q r s"
 
@@ -724,9 +739,11 @@ test "a required point isn't left to a witness who has no time" with scenarios {
     )
 
     expect court.slots() == "a [q] 2, b [] 0" and court.statuses() == "no_time [], planned [q]"
+    expect court.cues() == ["q required planned", "p optional_last_chance no_time"]
 
     court.allow(1, 3)
     expect court.slots() == "a [p] 0, b [q] 0" and court.statuses() == "planned [p], planned [q]"
+    expect court.cues() == ["p optional_last_chance planned", "q required no_time"]
   })
 }
 
@@ -741,9 +758,16 @@ test "a shorter fallback is used if it makes room for another claim" with scenar
     )
 
     expect court.slots() == "a [q r] 2" and court.statuses() == "planned [q], planned [r]"
+    expect court.cues() == [
+      "r required_last_chance planned",
+      "q time_fallback planned",
+      "p required_last_chance no_time",
+    ]
+    expect court.get("prompt").int_at("minutes.planned") == 6
 
     court.allow(0, 6)
     expect court.statuses() == "planned [p], planned [r]"
+    expect court.cues() == ["p required_last_chance planned", "r required_last_chance planned"]
   })
 }
 
@@ -758,9 +782,11 @@ test "there's time for a precaution if a later witness can take over the plan" w
     )
 
     expect court.slots() == "a [p] 0, b [q] 8"
+    expect court.cues() == ["r required_precaution spare", "p required planned"]
 
     _ = court.mark("a denied r")
     expect court.slots() == "a [] 0, b [p q] 6"
+    expect court.cues() == ["p required no_time"]
   })
 }
 
@@ -782,6 +808,7 @@ test "a preliminary gets the time before its exhibit, and a strike doesn't give 
     expect court.slots() == "a [] 0, b [] 3, c [p] 0"
     expect court.statuses() == "planned [p], no_time []"
     expect court.get("progress").text_at("claims.1.status") == "open"
+    expect court.cues() == ["s required_last_chance no_time", "p required no_time"]
   })
 }
 

@@ -7,7 +7,7 @@ import ./hearing { Stage }
 import ./outline { Claim, Draft, Id, Kind, Line, Topic, Witness }
 import ./planner { Reason }
 import ./progress { ClaimProgress, Progress, Status, TopicProgress, WitnessProgress }
-import ./prompts { Cue, CurrentWitness, Doubt, Prompt, Time }
+import ./prompts { Cue, CurrentWitness, Doubt, Fit, Prompt, Time }
 import ./striking { Conclusions }
 import ./timetable { ClaimPlan, Slot, Timetable }
 import ./warnings { Unasked }
@@ -229,19 +229,32 @@ fn Model.reasons(self, topic: Id) -> List<Reason> {
   reasons
 }
 
+fn Model.fit(self, topic: Id, planned: [Id]) -> Fit {
+  if @goes_first(topic, planned) { return :planned }
+  lines = @open_claims().flat_map(each => each.lines)
+  if lines.any(line => @goes_first(topic, planned + line)) { :spare } else { :no_time }
+}
+
+fn Model.goes_first(self, topic: Id, goals: [Id]) -> Bool {
+  @lay_out(goals) is some(slots) and slots[0].topics.has(topic)
+}
+
+fn Model.cue(self, topic: Topic, planned: [Id]) -> Cue? {
+  fit = @fit(topic.id, planned)
+  var reasons = @reasons(topic.id)
+  if reasons.is_empty() and fit == :planned { reasons.push(:time_fallback) }
+  reason = try reasons.min_by(each => Int(each))
+  Cue { topic: topic.id, kind: topic.kind, text: topic.text, minutes: topic.minutes, reason, fit }
+}
+
 // All that's worth asking this witness, if they go on to admit the preliminaries.
 fn Model.cues(self, witness: Id) -> List<Cue> {
-  with_this_witness = @at_best([witness])
-  @draft.topics
+  (with_this_witness, planned) = (@at_best([witness]), goals_of(@picks()))
+  cues = @draft.topics
     .filter(topic => @is_unasked(witness, topic) and with_this_witness.has_all([topic.id]))
-    .filter_map(topic => Cue {
-      topic: topic.id,
-      kind: topic.kind,
-      text: topic.text,
-      minutes: topic.minutes,
-      reason: try @reasons(topic.id).min_by(reason => Int(reason)),
-    })
+    .filter_map(topic => @cue(topic, planned))
     .sorted_by(cue => Int(cue.reason))
+  cues.filter(cue => cue.fit != :no_time) + cues.filter(cue => cue.fit == :no_time)
 }
 
 fn Model.time(self, witness: Witness, cues: [Cue]) -> Time {
@@ -258,7 +271,7 @@ pub fn Model.prompt(self) -> Prompt {
   topics = cues.filter(cue => @has_all(@topic(cue.topic).preliminaries))
   Prompt {
     witness: CurrentWitness { id, name: witness.name, stage: @stage(id) },
-    minutes: @time(witness, cues),
+    minutes: @time(witness, cues.filter(cue => cue.reason != :time_fallback)),
     next: topics.first(),
     topics,
     revisit: @draft.topics

@@ -7,12 +7,15 @@ import ./supply { Future }
 // Why a topic is worth asking, with the most pressing first. A last chance is a topic that no later
 // witness can supply in time. A precaution is taken when a fallback would leave with this witness,
 // since a later one may let down the line ahead of it. If this witness can settle that line,
-// they're asked to, and otherwise they're asked the fallback.
+// they're asked to, and otherwise they're asked the fallback. A time fallback has none of the
+// other reasons, but is in the timetable for this witness. The prompt adds those, since nothing
+// here looks at minutes.
 pub table Reason       | is_last_chance: Bool {
   required_last_chance | true
   required_precaution  | true
   optional_last_chance | true
   optional_precaution  | true
+  time_fallback        | false
   required             | false
   optional             | false
 }
@@ -181,6 +184,7 @@ pub fn Plan.reason(self, topic: Id) -> Reason? {
     :required_precaution => @required.is_precaution(topic)
     :optional_last_chance => @optional.main.get(topic) == 0
     :optional_precaution => @optional.is_precaution(topic)
+    :time_fallback => false
     :required => @required.main.has(topic)
     :optional => @optional.main.has(topic)
   })

@@ -6,9 +6,15 @@ import ./hearing { Hearing, Stage }
 import ./needs
 import ./outline { Claim, Id, Kind, Line, Topic, Witness }
 import ./planner { Plan, Reason, reason_for }
+import ./schedule { Schedule }
 import ./supply { Future }
+import ./timetable { Timetable }
 
-pub data Cue { topic: Id, kind: Kind, text: Text, minutes: Int, reason: Reason }
+// A topic is `planned` if the timetable gives it to this witness, and `spare` if it would with one
+// more line of an open claim.
+pub type Fit = planned | spare | no_time
+
+pub data Cue { topic: Id, kind: Kind, text: Text, minutes: Int, reason: Reason, fit: Fit }
 pub data Doubt { topic: Id, kind: Kind, text: Text }
 pub data CurrentWitness { id: Id, name: Text, stage: Stage }
 
@@ -38,16 +44,22 @@ pub spec fn is_ready(evidence: Evidence, id: Id) -> Bool {
     }
 }
 
-// The topic can be put to the first witness now, and there's a reason to.
-pub spec fn is_worth_asking(future: Future, topic: Topic) -> Bool {
-  future.can_ask_now(topic) and reason_for(future, topic.id) is not none
+// The topic can be put to the first witness now, and there's a reason to or it's `planned` for
+// them.
+pub spec fn is_worth_asking(future: Future, planned: [Id], topic: Topic) -> Bool {
+  future.can_ask_now(topic) and (reason_for(future, topic.id) is not none or planned.has(topic.id))
+}
+
+pub spec fn is_labeled(future: Future, planned: [Id], cue: Cue) -> Bool {
+  cue.reason == (reason_for(future, cue.topic) else :time_fallback)
+    and (cue.fit == :planned) == planned.has(cue.topic)
 }
 
 // There's a cue for each topic that's worth asking, with its reason, and for nothing else.
-pub spec fn are_the_cues(future: Future, cues: [Cue]) -> Bool {
+pub spec fn are_the_cues(future: Future, planned: [Id], cues: [Cue]) -> Bool {
   (every topic in future.evidence.outline.topics {
-    is_worth_asking(future, topic) == any cue in cues { cue.topic == topic.id }
-  }) and every cue in cues { cue.reason == reason_for(future, cue.topic) }
+    is_worth_asking(future, planned, topic) == any cue in cues { cue.topic == topic.id }
+  }) and every cue in cues { is_labeled(future, planned, cue) }
 }
 
 pub fn Prompt.new(evidence: Evidence, hearing: Hearing) -> Prompt {
@@ -59,26 +71,45 @@ pub fn Prompt.new(evidence: Evidence, hearing: Hearing) -> Prompt {
   // All that's worth asking the first witness is prompted, each for the right reason.
   spec future = Future { evidence, upcoming: hearing.upcoming(evidence.outline) }
   claim result.witness?.id == future.upcoming.first()
-  claim are_the_cues(future, result.topics)
+  claim are_the_cues(future, Timetable(evidence, hearing).first_topics(), result.topics)
+
+  // Lack of time hides nothing, since `reason_for` doesn't look at anyone's minutes.
+  claim every topic in evidence.outline.topics {
+    if future.can_ask_now(topic) and reason_for(future, topic.id) is some(reason) {
+      any cue in result.topics { cue.topic == topic.id and cue.reason == reason }
+    }
+  }
 
   // No time is spent on what's been admitted.
   claim every cue in result.topics { not evidence.is_admitted(cue.topic) }
 
-  // A last chance never comes after a topic that can wait.
+  // A last chance only comes after a topic that can wait if there's time for that and not for it.
   claim every at, cue in result.topics {
-    not cue.reason.is_last_chance
-      or every earlier in 0..at { result.topics[earlier].reason.is_last_chance }
+    not cue.reason.is_last_chance or every earlier in 0..at {
+      result.topics[earlier].reason.is_last_chance
+        or (cue.fit == :no_time and result.topics[earlier].fit != :no_time)
+    }
   }
 
+  // What there's no time for comes last, and each of the two groups is in the order of its reasons.
   claim every at, cue in result.topics {
-    every earlier in 0..at { Int(result.topics[earlier].reason) <= Int(cue.reason) }
+    every earlier in 0..at {
+      if (result.topics[earlier].fit == :no_time) == (cue.fit == :no_time) {
+        Int(result.topics[earlier].reason) <= Int(cue.reason)
+      } else {
+        cue.fit == :no_time
+      }
+    }
   }
 
   id = hearing.upcoming(evidence.outline).first() else return Prompt {}
   witness = evidence.outline.witness(id) else panic("a witness who is called stays in the outline")
   forecast = Forecast(evidence, hearing)
   plan = Plan(evidence, forecast)
-  topics = ready_cues(evidence, plan, id).sorted_by(cue => Int(cue.reason))
+  schedule = Schedule(evidence, forecast)
+  planned = Timetable.of(evidence, forecast, schedule).first_topics()
+  topics = ready_cues(evidence, plan, id, planned, schedule.spare_topics())
+    .sorted_by(cue => (cue.fit == :no_time, Int(cue.reason)))
   Prompt {
     witness: CurrentWitness { id, name: witness.name, stage: hearing.stage(id) },
     minutes: time_for(evidence, forecast, plan, witness),
@@ -88,10 +119,23 @@ pub fn Prompt.new(evidence: Evidence, hearing: Hearing) -> Prompt {
   }
 }
 
-fn ready_cues(evidence: Evidence, plan: Plan, witness: Id) -> List<Cue> {
+table fit_of(is_planned: Bool, is_spare: Bool) -> Fit {
+  true  | _     => :planned
+  false | true  => :spare
+  false | false => :no_time
+}
+
+// `spare` has topics by their places in the outline.
+fn ready_cues(
+  evidence: Evidence,
+  plan: Plan,
+  witness: Id,
+  planned: [Id],
+  spare: Set<Int>,
+) -> List<Cue> {
   proved require identical(plan.future.evidence, evidence)
   proved require plan.future.upcoming.first() == witness and plan.future.skipped is none
-  claim are_the_cues(plan.future, result)
+  claim are_the_cues(plan.future, planned, result)
   claim every cue in result {
     is_ready(evidence, cue.topic) and not evidence.is_admitted(cue.topic)
   }
@@ -99,24 +143,27 @@ fn ready_cues(evidence: Evidence, plan: Plan, witness: Id) -> List<Cue> {
   var cues = List<Cue>()
   for at, topic in evidence.outline.topics {
     invariant every cue in cues {
-      cue.reason == reason_for(plan.future, cue.topic)
-        and any done in evidence.outline.topics[..at] {
-          done.id == cue.topic and is_worth_asking(plan.future, done)
-        }
+      is_labeled(plan.future, planned, cue) and any done in evidence.outline.topics[..at] {
+        done.id == cue.topic and is_worth_asking(plan.future, planned, done)
+      }
     }
 
     invariant every done in evidence.outline.topics[..at] {
-      not is_worth_asking(plan.future, done) or any cue in cues { cue.topic == done.id }
+      not is_worth_asking(plan.future, planned, done) or any cue in cues { cue.topic == done.id }
     }
 
     if not (evidence.can_ask(witness, topic) and evidence.has_preliminaries(topic)) { continue }
-    reason = plan.reason(topic.id) else continue
+    fit = fit_of(planned.has(topic.id), spare.has(at))
+    reason = plan.reason(topic.id)
+    if reason is none and fit != :planned { continue }
+
     cues.push(Cue {
       topic: topic.id,
       kind: topic.kind,
       text: topic.text,
       minutes: topic.minutes,
-      reason,
+      reason: reason else :time_fallback,
+      fit,
     })
   }
 

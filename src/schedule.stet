@@ -40,7 +40,12 @@ fn choose(workload: Workload, goals: [Goal], rank: fn(Candidate) -> Int) -> Choi
   choice
 }
 
-pub type Schedule { choice: Choice, pub readonly layout: Layout }
+pub type Schedule {
+  workload: Workload,
+  goals: List<Goal>,
+  choice: Choice,
+  pub readonly layout: Layout,
+}
 
 pub fn Schedule.new(evidence: Evidence, forecast: Forecast) -> Schedule {
   workload = Workload(evidence, forecast)
@@ -58,7 +63,21 @@ pub fn Schedule.new(evidence: Evidence, forecast: Forecast) -> Schedule {
     (shortest.required, shortest.optional) > (preferred.required, preferred.optional)
   choice = if is_shortest_better { shortest } else { preferred }
   laid_out = workload.lay_out(choice.work) else panic("a line is only chosen if it all fits")
-  Schedule { choice, layout: laid_out }
+  Schedule { workload, goals, choice, layout: laid_out }
 }
 
 pub fn Schedule.line_for(self, asserted: Claim) -> read Line? { @choice.lines.get(asserted.id) }
+
+// The places of the topics that the first witness could get, if some one line of an open claim were
+// added to the plan. That may be a topic from another line, which the new work displaces.
+pub fn Schedule.spare_topics(self) -> Set<Int> {
+  var places = Set<Int>()
+  for goal in @goals {
+    for candidate in goal.candidates {
+      laid_out = @workload.lay_out(@choice.work.plus(candidate.work)) else continue
+      places.extend(laid_out.given_to(0))
+    }
+  }
+
+  places
+}

@@ -33,6 +33,11 @@ pub fn Timetable.of(evidence: Evidence, forecast: Forecast, schedule: Schedule) 
   }
 }
 
+// The topics for the witness in the box, or else for the next to be called.
+pub fn Timetable.first_topics(self) -> List<Id> {
+  if @witnesses.first() is some(slot) { slot.topics } else { [] }
+}
+
 fn claim_plan(
   evidence: Evidence,
   forecast: Forecast,

@@ -187,8 +187,9 @@ test "with time only for last chances, willing witnesses establish every claim t
   witnesses = draft.witnesses.map(witness => witness.id)
   for witness in witnesses {
     hearing.call(Outline(draft), witness)
-    while Prompt(Evidence(Outline(draft), answers), hearing).next is some(cue)
-        and cue.reason.is_last_chance {
+    loop {
+      prompt = Prompt(Evidence(Outline(draft), answers), hearing)
+      cue = prompt.topics.first_where(each => each.reason.is_last_chance) else break
       answers.push(Answer { witness, topic: cue.topic, mark: :admitted, minutes: 1 })
     }
 
@@ -307,5 +308,27 @@ test "as many required claims are planned with the optional ones as without" (se
     var without = copy model
     without.draft.claims = Claims(model.draft.claims.filter(each => each.is_required))
     expect required_planned(model) == required_planned(without)
+  }
+}
+
+// Each prompt's topic and reason, other than those that are only there for lack of time.
+fn reasons_of(model: Model) -> Map<Id, Text> {
+  found = evidence_of(model)
+  cues = Prompt(found, hearing_after(found, model.called)).topics
+  Map.of(cues.filter(cue => cue.reason != :time_fallback), cue => (cue.topic, "{cue.reason.name}"))
+}
+
+test "lack of time hides no prompt or warning" (seed: u64) {
+  var rng = random.new(seed)
+  for _ in 0..10 {
+    model = crowded_trial(edit rng)
+    var unhurried = copy model
+    for at in 0..model.draft.witnesses.size { unhurried.draft.witnesses[at].minutes = 100_000 }
+
+    expect reasons_of(model) == reasons_of(unhurried)
+    for witness in model.draft.witnesses {
+      expect warnings.unasked(evidence_of(model), witness.id)
+        == warnings.unasked(evidence_of(unhurried), witness.id)
+    }
   }
 }
