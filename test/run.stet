@@ -78,6 +78,10 @@ fn mark_answers(api: web.Client, case: Str) {
 
 fn read_reports(api: web.Client, case: Str) {
   _ = send(api, "GET", "/cases/{case}/prompt")
+  if size_at(send(api, "GET", "/cases/{case}/plan"), "claims") != claim_count {
+    panic("the plan lacks a claim")
+  }
+
   if size_at(send(api, "GET", "/cases/{case}/progress"), "facts") != topic_count {
     panic("the progress lacks a fact")
   }
