@@ -1,5 +1,7 @@
 // What the answers so far establish. Nothing here is stored: it's all worked out afresh from the
 // answers, so no conclusion can outlive the answers that it came from.
+part rehearsal
+
 import json { Json }
 import ./outline { Claim, Id, Minutes, Outline, position, Topic, Witness }
 

@@ -56,3 +56,30 @@ test "an empty outline has an empty plan" {
   expect Timetable(Evidence(Outline.empty(), []), Hearing())
     == Timetable { witnesses: [], claims: [] }
 }
+
+// a has 3 minutes and b has 2. The one claim needs x, which rests on s.
+fn passes_check(for_a: List<Id>, for_b: List<Id>, spare: [Int], line: List<Id> = ["x"]) -> Bool {
+  topics = [fact("s", 2, ["a", "b"]), fact("x", 1, ["a", "b"], after: ["s"]), fact("p", 1, ["a"])]
+  found = Evidence(Outline(draft_of([3, 2], topics, [required("one", [["x"]])])), [])
+  Timetable {
+    witnesses: [
+      Slot { id: "a", topics: for_a, spare: spare[0] },
+      Slot { id: "b", topics: for_b, spare: spare[1] },
+    ],
+    claims: [ClaimPlan { id: "one", status: :planned, line }],
+  }.is_sound(found)
+}
+
+test "the check refuses a plan that can't be followed" {
+  expect passes_check(["s", "x"], [], [0, 2]) and passes_check(["s"], ["x"], [1, 1])
+
+  // Out of order.
+  expect not passes_check(["x", "s"], [], [0, 2]) and not passes_check(["x"], ["s"], [2, 0])
+
+  // The claim isn't established.
+  expect not passes_check(["s"], [], [1, 2]) and not passes_check(["s"], [], [1, 2], line: ["s"])
+
+  // Over time, with the wrong time to spare, and to a witness who doesn't know it.
+  expect not passes_check([], ["s", "x"], [3, -1]) and not passes_check(["s", "x"], [], [0, 1])
+  expect not passes_check(["s", "x"], ["p"], [0, 1])
+}
