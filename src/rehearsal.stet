@@ -117,7 +117,6 @@ pub proof fn rehearsal_comes_true(
     prove stands(after.answers, start + at)
   }
 
-  prove was_admitted(after.answers, id)
   topic = before.outline.topics[position(before.outline.topics, id)]
   prove every needed in topic.preliminaries { after.established.has(needed) } by {
     rehearsal_comes_true(before, after, asked, end, needed)
