@@ -1,6 +1,8 @@
 import ./evidence { Answer }
 import ./outline { Minutes, Outline }
-import ./samples { answer_of, hearing_after, outline_of, sale_after, sale_json }
+import ./samples {
+  answer_of, draft_of, fact, hearing_after, outline_of, required, sale_after, sale_json,
+}
 
 fn summary(found: Evidence, called: [Id]) -> Text {
   Prompt(found, hearing_after(found, called)).topics
@@ -104,6 +106,15 @@ test "a struck answer still uses up its witness's time, and running out hides no
     expect prompt.minutes == Time { left: 10 - minutes, planned: 7, last_chances: 6, is_short }
     expect prompt.topics.size == 3
   }
+}
+
+test "a topic is spare if a line that it isn't on would bring it to this witness" {
+  topics = [fact("p", 3, ["a", "b"]), fact("q", 2, ["a", "b"]), fact("r", 1, ["a"])]
+  claims = [required("one", [["p"]]), required("two", [["q"], ["r"]])]
+  prompt = Prompt(Evidence(Outline(draft_of([3, 10], topics, claims)), []), Hearing())
+
+  // With r, she'd have no room for p, but she would for q.
+  expect prompt.topics.map(cue => "{cue.topic} {cue.fit.name}").join(", ") == "q spare, p planned"
 }
 
 fn to_revisit(answers: [Str]) -> Text {

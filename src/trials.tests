@@ -332,3 +332,18 @@ test "lack of time hides no prompt or warning" (seed: u64) {
     }
   }
 }
+
+// The layout works on 32 topics at a time, and the other trials have only nine.
+test "topics that no claim needs change no plan or prompt, wherever they're listed" (seed: u64) {
+  var rng = random.new(seed)
+  model = crowded_trial(edit rng)
+  var topics: List<Topic> = copy model.draft.topics
+  for number in 0..rng.below(200) {
+    topics.insert(rng.below(topics.size + 1), samples.fact(Id("idle{number}"), 1, ["v", "w"]))
+  }
+
+  padded = Model { ..model, draft: Draft { ..model.draft, topics: Topics(topics) } }
+  found = evidence_of(padded)
+  expect plan_of(padded) == model.plan()
+  expect Prompt(found, hearing_after(found, model.called)) == model.prompt()
+}
