@@ -1,7 +1,10 @@
 # Notes
 
 ## Open questions about the spec
-None.
+- **May a `time_fallback` go when there's no longer time for it?** For now it does, since it's only
+  prompted while it's planned. That's so whatever used the minutes, even an early refusal. So rules
+  11 and 15 are taken to cover the prompts that have any other reason. The alternative is to keep
+  prompting it as `no_time`, which would mean storing that it had been planned.
 
 ## Rules that must always hold
 1. An exhibit is never prompted before its listed preliminaries are established.

@@ -2,8 +2,8 @@
 
 An HTTP service that prompts a barrister's next topic from the answers just given. She saves an
 outline, and her junior marks each answer as admitted, denied or uncertain. The service drops
-needless questions, opens fallback lines, favors what no later witness can supply, and assembles
-the references for her closing speech.
+needless questions, opens fallback lines, favors what no later witness can supply, fits it all to
+the court's time, and assembles the references for her closing speech.
 
 ## Running it
 
@@ -51,7 +51,8 @@ ann -X POST $case/answers/1/strike            # reopens the signature, the contr
   and any `preliminaries`, which are topics that come earlier in the list. A fact that's drawn from
   a document has that exhibit as a preliminary. A topic takes 1 minute unless `minutes` says more.
 - **Claims** have `lines`, each a list of topics that together establish the claim. The first is
-  preferred, and the rest are fallbacks. A claim is required unless `is_required` is false.
+  preferred, and the rest are fallbacks. A claim is required unless `is_required` is false. List
+  them in order of importance.
 
 The outline can be replaced during the trial. But a topic that has an unstruck answer has to keep
 its `text` and its `kind`, even to mend a typo. An outline that changes either gets 409
@@ -99,16 +100,16 @@ order of their `reason`, and then of the outline:
 
 | `reason` | The topic is |
 |-|-|
-| `required_last_chance` | On a required claim's first line that isn't blocked, and no later witness can supply it in time |
+| `required_last_chance` | On a required claim's first line that isn't blocked, and no later witness can supply it soon enough, whatever their minutes |
 | `required_precaution` | Guarding against the loss of a required claim's fallback, which would leave with this witness. It's on the line ahead of that if they can settle it, and otherwise it's a last chance on the fallback |
 | `optional_last_chance`, `optional_precaution` | The same, for an optional claim |
 | `time_fallback` | Planned for this witness, though it has none of the other reasons. The prompt's `minutes` leave it out |
 | `required`, `optional` | On a claim's first line that isn't blocked, but a later witness could supply it |
 
 An exhibit that's marked denied or uncertain only counts as asked if earlier admissions that still
-stand establish all of its preliminaries in the current outline. Otherwise the prompt, the progress
-report and the warning on finishing treat it as not yet put to that witness, and it isn't listed to
-`revisit`. The answer still uses its minutes, and the closing still cites it.
+stand establish all of its preliminaries in the current outline. Otherwise the prompt, the plan, the
+progress report and the warning on finishing treat it as not yet put to that witness, and it isn't
+listed to `revisit`. The answer still uses its minutes, and the closing still cites it.
 
 ## The plan
 
@@ -150,11 +151,19 @@ The prompt, which supposes that those witnesses come in order and admit all that
 - No exhibit or fact is prompted, or offered for revisiting, before its preliminaries are
   established. A topic that's been admitted isn't prompted.
 - It has every topic that can be put to this witness now and has a `reason`, and no other. Each has
-  the first reason in the table above that fits, and they're in that order. A topic is a last
-  chance exactly when an open claim's first line that isn't blocked would be lost if this witness
-  weren't asked about it.
+  the first reason in the table above that fits. A topic is a last chance exactly when an open
+  claim's first line that isn't blocked would be lost if this witness weren't asked about it.
+- Only `time_fallback` depends on anyone's minutes, so lack of time hides no other prompt.
+- A prompt is `planned` exactly when the plan gives it to this witness. Those with `no_time` come
+  last, and each of the two groups is in the order of its reasons. Telling `spare` from `no_time`
+  is only tested.
 - Once no last chance or precaution is prompted, the witness can leave, and every claim that could
   be established still can be. One that's still open keeps all of its lines that weren't blocked.
+
+The plan:
+- It lists the remaining witnesses and the claims, in order. A claim is `established` exactly when
+  it is, and `blocked` exactly when the remaining witnesses can't establish it. Which of the others
+  are planned, on which lines and with which witnesses, is only tested.
 
 Finishing with a witness:
 - It lists exactly the required points that they know and haven't been asked, and that nobody has
@@ -223,14 +232,24 @@ The limits on a barrister's cases, on a case's juniors and on an outline's size,
 outline's ids fit together. That a report has read all of its case's answers, in the order of their
 numbers, is checked on every call.
 
+Every plan is checked before it's shown or prompted from, and the request fails if it's wrong. Each
+topic has to be one to put to its witness, and their minutes have to fit that witness's time and
+leave just what's `spare`. It's proved that if a plan passes, and its topics are admitted in order,
+then nothing comes before its preliminaries and every planned claim is established. That plans do
+pass, and the count of the minutes that a witness has used, are only tested.
+
 ### Only tested
 
 - The minutes, which answers are to be revisited, the order of prompts that have the same reason and
   of a strike's lists, the witnesses left, the progress report's lines, and the reports' wording.
   Random trials compare every report in full with a slow model, both directly and through the
   server. They have up to 5 witnesses and 9 topics, replace the outline and mark answers late.
+- That the plan and each prompt's `fit` follow the rules above, in those trials and in others where
+  time is short. So is that optional claims never lessen how many required ones are planned.
 - That slipping an exhibit's early refusal into such a trial changes no prompt, progress report or
-  warning, apart from its minutes.
+  warning, if it takes no minutes.
 - That a short join code stops the server, that a refused join tells nothing of the name, and that
   the code reaches no reply, log or file.
 - That answers survive crashes and races, and the largest case.
+- That a prompt or a plan takes under 0.1 seconds with 20 witnesses, 300 topics and 100 claims, and
+  under ten at the limits. slow/plan_speed.stet times that, and is run by hand.
