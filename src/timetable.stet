@@ -59,6 +59,8 @@ pub fn Timetable.of(evidence: Evidence, forecast: Forecast, schedule: Schedule) 
 
 // The topics for the witness in the box, or else for the next to be called.
 pub fn Timetable.first_topics(self) -> List<Id> {
+  claim @witnesses.is_empty() or result == @witnesses[0].topics
+
   if @witnesses.first() is some(slot) { slot.topics } else { [] }
 }
 
