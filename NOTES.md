@@ -1,39 +1,46 @@
 # Notes
 
 ## Open questions about the spec
-- **May a `time_fallback` go when there's no longer time for it?** For now it does, since it's only
-  prompted while it's planned. That's so whatever used the minutes, even an early refusal. So rules
-  11 and 15 are taken to cover the prompts that have any other reason. The alternative is to keep
-  prompting it as `no_time`, which would mean storing that it had been planned.
+- **May an answer be reinstated if its topic was reworded while it was struck out?** For now it gets
+  409 `topic_reworded`, until the topic's text and kind are put back. The ticket makes no exception,
+  but the closing would cite the answer for something that the witness never said, against rule 12.
+- **What about a topic that was reworded before reinstating was added?** Its old words weren't kept,
+  so that can't be told from a topic that never changed. For now such an answer is reinstated, under
+  the words that its topic had at the upgrade. The alternative is to refuse every older strike.
 
 ## Rules that must always hold
 1. An exhibit is never prompted before its listed preliminaries are established.
 2. Finishing with a witness always warns me of the required points that I haven't asked them.
 3. When an answer is struck out, every conclusion that depended solely on it is open again, and
    whatever has other support stays established.
-4. My closing speech never cites an answer that was struck out.
+4. My closing speech never cites an answer while it's struck out.
 5. Among the prompts that there's time for, and again among those that there isn't, what no later
    witness can supply comes before what can wait. I'm never told that a line can wait if that would
    cost me its fallback.
-6. An answer that was marked is never lost or rewritten while its case exists. It can only be
-   struck out.
+6. An answer that was marked is never lost while its case exists, and nothing about it ever changes,
+   except whether it's struck out.
 7. Nobody outside my team can see or change my case, or tell from any reply that it exists.
 8. A witness leaves the box only by being finished with, and never goes back to waiting.
 9. The outline keeps each witness who has been called and each topic that has an answer.
 10. A case's answers are numbered from 1 with no gaps, and each is from a witness who was called.
 11. An exhibit that was refused before its preliminaries never drops out of my prompts or warnings
-    because of that refusal.
-12. While an answer is unstruck, its topic keeps its words and its kind.
+    because of that refusal. But a `time_fallback` may go once it's no longer planned, even if the
+    refusal used the minutes.
+12. While an answer is unstruck, its topic keeps its words and its kind. So it's only reinstated
+    under the ones that it was given for.
 13. When a join code is set, nobody gets an account without it.
 14. If the plan's topics are admitted in its order and at their minutes, every planned claim is
     established, nothing comes before its preliminaries, and no witness needs more than their time.
-15. Lack of time never hides a prompt or a warning.
+15. Lack of time never hides a prompt or a warning. But a `time_fallback` may go once it's no longer
+    planned, whatever used the minutes.
 16. Optional claims never lessen how many required ones are planned.
+17. If I strike out an unstruck answer and reinstate it straight away, my answers, prompt, plan,
+    progress report, warnings and closing are all as they were before the strike.
 
 ## Other rules
 - A witness's last unstruck answer on a topic is the one that stands, so striking it out lets their
   earlier one stand again. Each marking is an answer of its own, so to correct a slip, strike it out
-  before marking it again. A strike can't be undone, but the answer can be marked again.
+  before marking it again. A reinstated answer keeps its place, so a later one still stands over it.
 - A denied or uncertain answer counts as asked, and isn't prompted again for that witness unless
   it's struck out. README.md gives the exception, for an exhibit that's refused too early.
 - Only admissions that still stand lay an exhibit's foundation. So if a witness repeats the only
