@@ -98,5 +98,6 @@ pub spec fn State.has_same_case(self, other: State, id: Str) -> Bool {
     and @answers.count_in(:under(id)) == other.answers.count_in(:under(id))
     and every number: Int {
       identical(@answers.row((id, number)), other.answers.row((id, number)))
+        and identical(@first_meanings.row((id, number)), other.first_meanings.row((id, number)))
     }
 }

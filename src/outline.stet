@@ -146,6 +146,14 @@ pub fn Outline.witness(self, id: Str) -> read Witness? {
 
 pub fn Outline.topic(self, id: Str) -> read Topic? { @topics.first_where(topic => topic.id == id) }
 
+// What an answer on a topic is taken to be about.
+pub data Meaning { kind: Kind, text: Wording }
+
+pub fn Outline.meaning(self, id: Str) -> Meaning? {
+  topic = try @topic(id)
+  Meaning { kind: topic.kind, text: topic.text }
+}
+
 // Both outlines have this topic, and they differ in its text or its kind.
 pub spec fn is_reworded(was: Outline, now: Outline, id: Str) -> Bool {
   opaque
@@ -170,4 +178,21 @@ pub fn reworded_topics(was: Outline, now: Outline) -> Set<Text> {
   }
 
   reworded
+}
+
+// What each reworded topic used to mean.
+pub fn replaced_meanings(was: Outline, now: Outline) -> Map<Text, Meaning> {
+  claim every id: Text {
+    result.get(id) == if is_reworded(was, now, id) { was.meaning(id) } else { none }
+  }
+
+  reworded = reworded_topics(was, now)
+  var meanings = Map<Text, Meaning>()
+  for topic in was.topics {
+    if reworded.has(topic.id) {
+      meanings[topic.id] = Meaning { kind: topic.kind, text: topic.text }
+    }
+  }
+
+  meanings
 }

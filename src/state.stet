@@ -9,7 +9,7 @@ import server/saved_state { Tx }
 import server/store
 import ./evidence { Answer, Evidence }
 import ./hearing { Finishing, Hearing }
-import ./outline { Id, is_reworded, Outline, reworded_topics, Topic }
+import ./outline { Id, is_reworded, Meaning, Outline, replaced_meanings, reworded_topics, Topic }
 import ./striking { Changes }
 import ./warnings
 
@@ -39,6 +39,9 @@ pub type State {
   outlines: store.Table<Text, Outline> = store.Table(),
   hearings: store.Table<Text, Hearing> = store.Table(),
   answers: store.Table<(Text, Int), Answer> = store.Table(),  // numbered from 1, with no gaps
+
+  // What an answer's topic meant when it was given, if that topic has ever been reworded since.
+  first_meanings: store.Table<(Text, Int), Meaning> = store.Table(),
 }
 
 pub State is store.Tables
@@ -51,7 +54,7 @@ pub State is saved_state.Stored {
   // This runs after every change, whichever route made it. If a rule is broken, nothing is saved.
   fn rules(before: State, after: State, edit tx: Tx) {
     // A new table won't compile until it's listed here.
-    State { cases, outlines, hearings, answers } = after
+    State { cases, outlines, hearings, answers, first_meanings } = after
 
     only_own_cases = cases.all_changes(before.cases, (_, old_case, new_case) => {
       is_allowed_change(old_case, new_case, tx.user_id)
@@ -91,7 +94,11 @@ pub State is saved_state.Stored {
     proved require kept_answers_are_kept
 
     nothing_is_left = cases.all_changes(before.cases, (id, _, _) => {
-      cases.has(id) or not (outlines.has(id) or hearings.has(id) or answers.count_under(id) > 0)
+      cases.has(id)
+        or not (outlines.has(id)
+          or hearings.has(id)
+          or answers.count_under(id) > 0
+          or first_meanings.count_under(id) > 0)
     })
 
     kept_nothing_is_left = tx.keeps_rule("a deleted case leaves nothing behind", nothing_is_left)
@@ -167,6 +174,16 @@ pub State is saved_state.Stored {
       words_are_kept,
     )
     proved require kept_words_are_kept
+
+    meanings_are_fixed = first_meanings.all_changes(before.first_meanings, ((id, _), was, _) => {
+      before.allows(tx.user_id, id, :lead) and (was is none or not cases.has(id))
+    })
+
+    kept_meanings_are_fixed = tx.keeps_rule(
+      "only its barrister records what a case's answer meant, and that never changes",
+      meanings_are_fixed,
+    )
+    proved require kept_meanings_are_fixed
 
     tx.guard_rule(
       "a barrister has at most 100 cases",
@@ -304,13 +321,16 @@ fn State.remove_case(edit self, id: Str) {
   claim @cases.row(id) is none and @outlines.row(id) is none and @hearings.row(id) is none
   claim @answers.count_in(:under(id)) == 0
     and every number: Int { @answers.row((id, number)) is none }
+  claim @first_meanings.count_in(:under(id)) == 0
+    and every number: Int { @first_meanings.row((id, number)) is none }
 
   // A new table won't compile until it's listed here.
-  State { cases: _, outlines: _, hearings: _, answers: _ } = self
+  State { cases: _, outlines: _, hearings: _, answers: _, first_meanings: _ } = self
   @cases.remove(id)
   @outlines.remove(id)
   @hearings.remove(id)
   _ = @answers.remove_range(:under(id))
+  _ = @first_meanings.remove_range(:under(id))
 }
 
 // Takes a removed member off one case, and deletes the case if it's theirs. The library calls this
@@ -387,7 +407,21 @@ pub fn State.set_outline(edit self, seat: Seat, take outline: Outline) {
     )
   }
 
+  replaced = @outlines.read(seat.case_id, was => replaced_meanings(was, outline))
+  if replaced is some(meanings) { @keep_first_meanings(seat.case_id, meanings) }
   @outlines.put(seat.case_id, outline)
+}
+
+// Records what each answer on these topics meant, unless an earlier rewording already has.
+fn State.keep_first_meanings(edit self, case_id: Str, meanings: Map<Text, Meaning>) {
+  if meanings.is_empty() { return }
+  for number in 1..@answers.count_under(case_id) + 1 {
+    answer = @answers.get((case_id, number)) else panic("a case's answers have no gaps")
+    meaning = meanings.get(answer.topic) else continue
+    if not @first_meanings.has((case_id, number)) {
+      @first_meanings.insert((case_id, number), meaning)
+    }
+  }
 }
 
 // ## Witnesses and their answers

@@ -157,7 +157,49 @@ test "a topic keeps its words and its kind, unless its answers are struck out" {
   expect broken_rule(struck, "ann", state => state.outlines.put("c", edited)) == ""
 }
 
+const lateness = Meaning { kind: :fact, text: "They arrived late" }
+
+// The sample's answer is struck out, and then its topic is reworded.
+fn reworded_state() -> State {
+  var state = sample_state()
+  state.answers.put(("c", 1), answer_of("clerk admitted late struck"))
+  state.reword("arrived early")
+  state
+}
+
+fn State.reword(edit self, words: Str) {
+  seat = Seat { case_id: "c", role: :barrister }
+  @set_outline(seat, outline_of(sale_json.replace("arrived late", words)))
+}
+
+test "each answer keeps the first meaning of its topic, however often that's reworded" {
+  var state = reworded_state()
+  state.answers.put(("c", 2), answer_of("clerk admitted price struck"))
+  state.answers.put(("c", 3), answer_of("clerk denied late struck"))
+  for words in ["arrived at noon", "arrived late"] { state.reword(words) }
+  expect state.first_meanings.all().to_list()
+    == [(("c", 1), lateness), (("c", 3), Meaning { ..lateness, text: "They arrived early" })]
+}
+
+test "only its barrister records what a case's answer meant, and that never changes" {
+  expect is_allowed("ann", state => state.first_meanings.put(("c", 1), lateness))
+  expect not is_allowed("jo", state => state.first_meanings.put(("c", 1), lateness))
+
+  reworded = reworded_state()
+  other = Meaning { ..lateness, kind: :exhibit }
+  expect broken_rule(reworded, "ann", state => state.first_meanings.put(("c", 1), other))
+    .contains("never changes")
+  expect broken_rule(reworded, "ann", state => state.first_meanings.remove(("c", 1)))
+    .contains("never changes")
+  expect broken_rule(reworded, "ann", state => state.remove_case("c")) == ""
+}
+
 test "a deleted case leaves nothing behind" {
+  expect refusal(state => {
+    state.remove_case("c")
+    state.first_meanings.put(("c", 1), lateness)
+  }).contains("nothing behind")
+
   expect refusal(state => {
     state.remove_case("c")
     state.answers.put(("c", 1), answer_of("clerk admitted late"))
