@@ -4,8 +4,8 @@ part of state
 
 pub type Role = barrister | junior
 
-// `follow` is reading anything about the case, and `mark` is marking an answer or striking it out.
-// `lead` is everything else.
+// `follow` is reading anything about the case, and `mark` is marking an answer, striking it out or
+// reinstating it. `lead` is everything else.
 pub type Action = follow | mark | lead
 
 table may(role: Role, action: Action) -> Bool {

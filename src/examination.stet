@@ -19,6 +19,7 @@ pub fn add_routes(edit router: http.Router<Text>) {
   router.write("POST /cases/:id/answers", mark)
   router.read("GET /cases/:id/answers", list_answers)
   router.write("POST /cases/:id/answers/:number/strike", strike)
+  router.write("POST /cases/:id/answers/:number/reinstate", reinstate)
 
   // The body may name every topic in the outline.
   router.with(http.Options { max_body: 200_000 }, group => {
@@ -143,7 +144,7 @@ pub fn answers_reply(
   AnswerList { answers, next: page.next }
 }
 
-data Struck is Json { number: Int, changes: format.Flat<Changes> }
+data Ruling is Json { number: Int, changes: format.Flat<Changes> }
 
 fn strike(caller: SignedIn<Text>, request: Request, id: Str, number: Int) -> Response {
   write_to_case(request, caller, id, (state, tx) => strike_reply(edit state, tx, id, number))
@@ -159,5 +160,14 @@ pub fn strike_reply(edit state: State, tx: Tx, id: Str, number: Int) -> Response
   }
 
   changes = state.strike_answer(state.seat_to(tx, id, :mark), number)
-  http.json_of(200, Struck { number, changes: format.Flat(changes) })
+  http.json_of(200, Ruling { number, changes: format.Flat(changes) })
+}
+
+fn reinstate(caller: SignedIn<Text>, request: Request, id: Str, number: Int) -> Response {
+  write_to_case(request, caller, id, (state, tx) => reinstate_reply(edit state, tx, id, number))
+}
+
+pub fn reinstate_reply(edit state: State, tx: Tx, id: Str, number: Int) -> Response {
+  changes = state.reinstate_answer(state.seat_to(tx, id, :mark), number)
+  http.json_of(200, Ruling { number, changes: format.Flat(changes) })
 }

@@ -9,11 +9,13 @@ import server/scenarios {
   served_routes, start, start_command, stored_rows, wait,
 }
 import server/two_worlds
+import ./closing { Closing }
 import ./evidence { Answer }
 import ./model { Model, Step }
 import ./outline { Draft, Minutes, Topic }
 import ./prompts { Prompt }
 import ./samples { answer_of, contract_json, draft_of, fact, optional, required, sale_json }
+import ./striking { Changes }
 import ./timetable { Timetable }
 import ./trials
 
@@ -241,6 +243,10 @@ fn Court.finish(self, witness: Str, take leave_unasked: List<Text> = []) -> Repl
 fn Court.mark(self, line: Str) -> Reply { @junior.post("{@case}/answers", answer_json(line)) }
 
 fn Court.strike(self, number: Int) -> Reply { @junior.post("{@case}/answers/{number}/strike", "") }
+
+fn Court.reinstate(self, number: Int) -> Reply {
+  @junior.post("{@case}/answers/{number}/reinstate", "")
+}
 
 fn answer_json(line: Str) -> Text {
   Answer { witness, topic, mark, .. } = answer_of(line)
@@ -859,6 +865,187 @@ test "a witness who has overrun only gets what takes no time" with scenarios {
   })
 }
 
+// ## Reinstating an answer
+
+// The fact `s` is the preliminary of the exhibit `x`, and each establishes a claim.
+fn exhibit_court() -> Court {
+  court_for(
+    draft_of(
+      [10],
+      [fact("s", 2, ["a"]), exhibit(fact("x", 3, ["a"], ["s"]))],
+      [required("one", [["x"]]), required("two", [["s"]])],
+    )
+  )
+}
+
+// The topics and then the claims that a reply lists.
+fn changes_in(reply: Reply) -> Text {
+  expect reply.status() == 200
+  Changes { reopened, restored } = json.decode<Changes>(reply.body)
+  (lost, regained) = (reopened.topics + reopened.claims, restored.topics + restored.claims)
+  "reopened [{lost.join(" ")}], restored [{regained.join(" ")}]"
+}
+
+fn Court.answers(self) -> List<Answer> {
+  json.parse(@get("answers").body).at("answers").decode<List<Answer>>()
+}
+
+// How the closing cites the answers on the first topic.
+fn Court.citations(self) -> List<Text> {
+  cited = json.decode<Closing>(@get("closing").body).topics[0].answers
+  cited.admitted.map(each => "{each.answer} admitted")
+    + cited.denied.map(each => "{each.answer} denied")
+    + cited.uncertain.map(each => "{each.answer} uncertain")
+    + cited.superseded.map(each => "{each.answer} superseded")
+}
+
+test "a reinstated answer is cited as it was marked, and uses no more minutes" with scenarios {
+  with_server(() => {
+    court = exhibit_court()
+    answer = `{"witness":"a","topic":"s","mark":"admitted","reference":"p. 4","words":"Yes"}`
+    expect court.junior.post("{court.case}/answers", answer).status() == 201
+    _ = court.mark("a admitted x")
+    _ = court.strike(1)
+    expect court.reinstate(1).body
+      == `{"number":1,"reopened":{"topics":[],"claims":[]},`
+        + `"restored":{"topics":["s","x"],"claims":["one","two"]}}`
+    expect court.answers().map(each => each.is_struck) == [false, false]
+    expect court.get("closing").json_at("topics.0.answers.admitted")
+      == `[{"answer":1,"witness":"a","reference":"p. 4","words":"Yes"}]`
+    expect court.get("prompt").int_at("minutes.left") == 5
+  })
+}
+
+test "a reinstated denial reopens what the admission before it established" with scenarios {
+  with_server(() => {
+    court = exhibit_court()
+    for line in ["a admitted s", "a denied s"] { _ = court.mark(line) }
+    _ = court.strike(2)
+    expect changes_in(court.reinstate(2)) == "reopened [s two], restored []"
+    expect court.citations() == ["2 denied", "1 superseded"]
+  })
+}
+
+test "a later answer still stands over one that's reinstated" with scenarios {
+  with_server(() => {
+    court = exhibit_court()
+    _ = court.mark("a admitted s")
+    _ = court.strike(1)
+    _ = court.mark("a denied s")
+    expect changes_in(court.reinstate(1)) == "reopened [], restored []"
+    expect court.citations() == ["2 denied", "1 superseded"]
+    expect changes_in(court.strike(2)) == "reopened [], restored [s two]"
+  })
+}
+
+test "a reinstated preliminary still comes before its exhibit's refusal" with scenarios {
+  with_server(() => {
+    court = exhibit_court()
+    for line in ["a admitted s", "a denied x"] { _ = court.mark(line) }
+    _ = court.strike(1)
+    expect changes_in(court.reinstate(1)) == "reopened [], restored [s two]"
+    expect court.prompted() == "" and court.statuses() == "blocked [], established []"
+    expect court.get("progress").text_at("claims.0.status") == "blocked"
+    expect court.barrister.post("{court.case}/witnesses/a/finish", `{}`).status() == 200
+  })
+}
+
+test "a finished witness's answer can be reinstated, and struck out again" with scenarios {
+  with_server(() => {
+    court = exhibit_court()
+    for line in ["a admitted s", "a admitted x"] { _ = court.mark(line) }
+    _ = court.strike(2)
+    expect court.finish("a", ["x"]).status() == 200
+    expect changes_in(court.reinstate(2)) == "reopened [], restored [x one]"
+    expect court.get("progress").text_at("witnesses.0.stage") == "finished"
+
+    kill()
+    start([])
+    expect court.established() == Set.of<Text>(["s", "x", "one", "two"])
+    expect changes_in(court.strike(2)) == "reopened [x one], restored []"
+  })
+}
+
+test "reinstating needs an answer and a place on the team, but not a strike" with scenarios {
+  with_server(() => {
+    court = exhibit_court()
+    _ = court.mark("a admitted s")
+    expect changes_in(court.reinstate(1)) == "reopened [], restored []"
+    for number in [0, 2, Int.min_value(), Int.max_value()] {
+      expect court.reinstate(number).status() == 404
+    }
+
+    _ = court.strike(1)
+    path = "{court.case}/answers/1/reinstate"
+    expect sign_up("bo").post(path, "").status() == 404
+    expect anonymous().post(path, "").status() == 401
+    expect court.answers()[0].is_struck
+    expect changes_in(court.barrister.post(path, "")) == "reopened [], restored [s two]"
+  })
+}
+
+test "a reinstated preliminary needs no time in the plan" with scenarios {
+  with_server(() => {
+    court = court_for(
+      draft_of(
+        [2, 3],
+        [fact("s", 2, ["a"]), exhibit(fact("x", 3, ["b"], ["s"]))],
+        [required("one", [["x"]])],
+      )
+    )
+
+    _ = court.mark("a admitted s")
+    _ = court.strike(1)
+    expect court.statuses() == "no_time []"
+    expect changes_in(court.reinstate(1)) == "reopened [], restored [s]"
+    expect court.slots() == "a [] 0, b [x] 0" and court.statuses() == "planned [x]"
+  })
+}
+
+test "an answer isn't reinstated for something that the witness never said" with scenarios {
+  reworded = each(
+    contract_json.replace("She knows", "She forged"),
+    contract_json.replace(`"text": "She`, `"kind": "exhibit", "text": "She`),
+  )
+
+  with_server(() => {
+    court = open_court(contract_json)
+    _ = court.mark("clerk admitted signature")
+    _ = court.strike(1)
+    expect court.save(reworded).status() == 204
+
+    kill()
+    start([])
+    since = checkpoint()
+    refused = court.reinstate(1)
+    expect refused.status() == 409 and refused.text_at("error") == "topic_reworded"
+    expect refused.text_at("message").contains("signature") and not since.was_logged("signature")
+    expect court.answers()[0].is_struck and court.citations().is_empty()
+
+    // An answer to the new words can be reinstated, until the old ones are put back.
+    _ = court.mark("clerk denied signature")
+    _ = court.strike(2)
+    expect court.reinstate(2).status() == 200
+    _ = court.strike(2)
+    expect court.save(contract_json).status() == 204
+    expect court.reinstate(2).status() == 409
+    expect changes_in(court.reinstate(1)) == "reopened [], restored [signature]"
+    court.expect_topic_in_use(reworded, "signature")
+  })
+}
+
+test "no other change to the outline stops an answer from being reinstated" with scenarios {
+  with_server(() => {
+    court = open_court(contract_json)
+    _ = court.mark("clerk admitted signature")
+    _ = court.strike(1)
+    slower = contract_json.replace(`"text": "She`, `"minutes": 5, "text": "She`)
+    expect court.save(slower.replace("The contract", "The deed").replace("Cara", "Clara")).status()
+      == 204
+    expect changes_in(court.reinstate(1)) == "reopened [], restored [signature]"
+  })
+}
+
 // ## Random trials
 
 fn Court.play(self, step: Step) -> Reply {
@@ -907,8 +1094,7 @@ test "the server agrees with the model throughout a trial" (seed: u64) with scen
       model = model.after(step)
     }
 
-    saved = json.parse(court.get("answers").body).at("answers").decode<List<Answer>>()
-    expect saved == model.answers
+    expect court.answers() == model.answers
   })
 }
 

@@ -86,11 +86,14 @@ pub State is saved_state.Stored {
 
     answers_are_kept = answers.all_changes(before.answers, ((id, _), old_answer, new_answer) => {
       was = old_answer else return true
-      new_answer == Answer { ..was, is_struck: true } or not cases.has(id)
+      (new_answer is some(now) and now == Answer { ..was, is_struck: now.is_struck })
+        or not cases.has(id)
     })
 
-    kept_answers_are_kept =
-      tx.keeps_rule("an answer is never lost or rewritten, only struck out", answers_are_kept)
+    kept_answers_are_kept = tx.keeps_rule(
+      "an answer is never lost or rewritten, only struck out or reinstated",
+      answers_are_kept,
+    )
     proved require kept_answers_are_kept
 
     nothing_is_left = cases.all_changes(before.cases, (id, _, _) => {
@@ -185,6 +188,17 @@ pub State is saved_state.Stored {
     )
     proved require kept_meanings_are_fixed
 
+    reinstated_as_meant = answers.all_changes(before.answers, ((id, number), was, now) => {
+      is_reinstated = was?.is_struck == true and now?.is_struck == false
+      not is_reinstated or not after.has_changed_meaning(id, number)
+    })
+
+    kept_reinstated_as_meant = tx.keeps_rule(
+      "an answer is only reinstated under the words and the kind that it was given for",
+      reinstated_as_meant,
+    )
+    proved require kept_reinstated_as_meant
+
     tx.guard_rule(
       "a barrister has at most 100 cases",
       cases.count_by(it => it.barrister, tx.user_id) <= max_cases,
@@ -263,6 +277,13 @@ fn State.first_misquoted_answer(self, case_id: Str, was: Outline, now: Outline) 
   }
 
   none
+}
+
+// Whether the answer's topic has another text or kind than when it was given.
+fn State.has_changed_meaning(self, case_id: Str, number: Int) -> Bool {
+  first = @first_meanings.get((case_id, number)) else return false
+  answer = @answers.get((case_id, number)) else return false
+  @outlines.read(case_id, outline => outline.meaning(answer.topic) == first) != true
 }
 
 fn is_allowed_change(old_case: Case?, new_case: Case?, member_id: Str) -> Bool {
@@ -520,6 +541,22 @@ pub fn State.strike_answer(edit self, seat: Seat, number: Int) -> Changes {
   }
 
   striking.changes(before, striking.strike(before, number - 1))
+}
+
+pub fn State.reinstate_answer(edit self, seat: Seat, number: Int) -> Changes {
+  answer = error.found(@answers.get((seat.case_id, number)))
+  if answer.is_struck and @has_changed_meaning(seat.case_id, number) {
+    // An id has only letters, digits, hyphens and underscores, so it's safe to send back.
+    message = error.any_text(
+      "The topic '{answer.topic}' has another text or kind than when answer {number} was given."
+    )
+
+    fail error.conflict(message, code: "topic_reworded")
+  }
+
+  before = @evidence(seat)
+  @answers.put((seat.case_id, number), Answer { ..answer, is_struck: false })
+  striking.changes(before, striking.reinstate(before, number - 1))
 }
 
 pub fn State.evidence(self, seat: Seat) -> Evidence {

@@ -81,14 +81,17 @@ test "an answer is never lost or rewritten, only struck out" {
   expect not is_allowed("ann", state => state.answers.put(("c", 1), answer_of("clerk denied late")))
 }
 
-test "a strike can't be undone" {
+test "its team can undo a strike, but not rewrite the answer as they do" {
   var struck = sample_state()
   struck.answers.put(("c", 1), answer_of("clerk admitted late struck"))
-  expect broken_rule(
-    struck,
-    "ann",
-    state => state.answers.put(("c", 1), answer_of("clerk admitted late")),
-  ).contains("never lost")
+  reinstated = answer_of("clerk admitted late")
+  expect broken_rule(struck, "jo", state => state.answers.put(("c", 1), reinstated)) == ""
+  expect broken_rule(struck, "bo", state => state.answers.put(("c", 1), reinstated))
+    .contains("only its team")
+
+  rewritten = Answer { ..reinstated, minutes: 0 }
+  expect broken_rule(struck, "ann", state => state.answers.put(("c", 1), rewritten))
+    .contains("never lost")
 }
 
 test "a case's answers are numbered from 1, with no gaps" {
@@ -192,6 +195,16 @@ test "only its barrister records what a case's answer meant, and that never chan
   expect broken_rule(reworded, "ann", state => state.first_meanings.remove(("c", 1)))
     .contains("never changes")
   expect broken_rule(reworded, "ann", state => state.remove_case("c")) == ""
+}
+
+test "an answer is only reinstated under the words that it was given for" {
+  var reworded = reworded_state()
+  reinstated = answer_of("clerk admitted late")
+  expect broken_rule(reworded, "ann", state => state.answers.put(("c", 1), reinstated))
+    .contains("only reinstated under")
+
+  reworded.reword("arrived late")
+  expect broken_rule(reworded, "ann", state => state.answers.put(("c", 1), reinstated)) == ""
 }
 
 test "a deleted case leaves nothing behind" {

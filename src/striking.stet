@@ -1,4 +1,4 @@
-// What's lost when an answer is struck out, and what's regained if an earlier one stands again.
+// What's lost and what's regained when an answer is struck out or reinstated.
 import json { Json }
 import ./evidence { Answer, Evidence, stands, was_admitted }
 import ./outline { Id }
@@ -76,6 +76,17 @@ pub fn strike(before: Evidence, at: Int) -> Evidence {
 
   var answers = copy before.answers
   answers[at].is_struck = true
+  Evidence(before.outline, answers)
+}
+
+pub fn reinstate(before: Evidence, at: Int) -> Evidence {
+  require 0 <= at < before.answers.size
+  claim result.outline == before.outline
+  claim result.answers
+    == before.answers.with_item_at(at, Answer { ..before.answers[at], is_struck: false })
+
+  var answers = copy before.answers
+  answers[at].is_struck = false
   Evidence(before.outline, answers)
 }
 
