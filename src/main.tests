@@ -9,7 +9,7 @@ import server/scenarios {
   served_routes, start, start_command, stored_rows, wait,
 }
 import server/two_worlds
-import ./closing { Closing }
+import ./closing { Citations, Closing }
 import ./evidence { Answer }
 import ./model { Model, Step }
 import ./outline { Draft, Minutes, Topic }
@@ -490,7 +490,11 @@ fn Court.barristers_replies(self) -> List<Reply> {
 }
 
 fn Court.juniors_replies(self) -> List<Reply> {
-  [@with_key("mark").mark("clerk admitted late"), @with_key("strike").strike(1)]
+  [
+    @with_key("mark").mark("clerk admitted late"),
+    @with_key("strike").strike(1),
+    @with_key("reinstate").reinstate(1),
+  ]
 }
 
 fn expect_retries(retries: [Reply], first: [Reply], is_on_team: Bool) {
@@ -1046,6 +1050,47 @@ test "no other change to the outline stops an answer from being reinstated" with
   })
 }
 
+test "of two who reinstate an answer at once, only one is told that it's restored" with scenarios {
+  with_server(() => {
+    court = exhibit_court()
+    _ = court.mark("a admitted s")
+    _ = court.strike(1)
+    replies = simulate(only: [], () => tasks.map_index(2, _ => court.reinstate(1)))
+    expect replies.map(reply => reply.json_at("restored.claims")).sorted() == [`["two"]`, "[]"]
+  })
+}
+
+test "of a rewording and a reinstatement at once, just one gets through" with scenarios {
+  with_server(() => {
+    court = open_court(contract_json)
+    _ = court.mark("clerk admitted signature")
+    _ = court.strike(1)
+    steps: List<Step> = [
+      :reinstate(1),
+      :replace_outline(json.decode<Draft>(contract_json.replace("knows", "forged"))),
+    ]
+    replies = simulate(only: [], () => tasks.map_index(2, at => court.play(steps[at])))
+    outcome = (replies[0].status(), replies[1].status(), court.get("outline").contains("forged"))
+    expect outcome
+      == if court.answers()[0].is_struck { (409, 204, true) } else { (200, 409, false) }
+  })
+}
+
+test "a late retry doesn't undo the ruling that came after it" with scenarios {
+  with_server(() => {
+    court = exhibit_court()
+    _ = court.mark("a admitted s")
+    struck = court.with_key("strike").strike(1)
+    reinstated = court.with_key("reinstate").reinstate(1)
+    expect court.with_key("strike").strike(1).body == struck.body
+    expect not court.answers()[0].is_struck
+
+    _ = court.strike(1)
+    expect court.with_key("reinstate").reinstate(1).body == reinstated.body
+    expect court.answers()[0].is_struck
+  })
+}
+
 // ## Random trials
 
 fn Court.play(self, step: Step) -> Reply {
@@ -1056,6 +1101,7 @@ fn Court.play(self, step: Step) -> Reply {
     :mark(answer) =>
       @junior.post("{@case}/answers", json.encode(answer).replace(`,"is_struck":false`, ""))
     :strike(number) => @strike(number)
+    :reinstate(number) => @reinstate(number)
   }
 }
 
@@ -1067,7 +1113,7 @@ fn Court.expect_step(self, model: Model, step: Step) {
   }
 
   next = model.after(step)
-  if step is :strike(_) and model.allows(step) {
+  if step is :strike(_) | :reinstate(_) and model.allows(step) {
     expect reply.json_at("reopened") == json.encode(model.lost_in(next))
     expect reply.json_at("restored") == json.encode(next.lost_in(model))
   }
@@ -1092,6 +1138,65 @@ test "the server agrees with the model throughout a trial" (seed: u64) with scen
       step = trials.random_step(edit rng, model)
       court.expect_step(model, step)
       model = model.after(step)
+    }
+
+    expect court.answers() == model.answers
+  })
+}
+
+// All that the team can read. Finishing would move the witness, so the warning is only read if it
+// keeps them in the box.
+fn Court.reports(self, model: Model) -> List<Text> {
+  var reports = ["answers", "prompt", "plan", "progress", "closing"].map(path => @get(path).body)
+  if model.in_the_box is some(witness) and not model.warnings(witness).is_empty() {
+    reports.push(@finish(witness).body)
+  }
+
+  reports
+}
+
+// With just two topics that have three meanings each, one is often reworded, and often put back.
+fn random_ruling(edit rng: random.Rng, model: Model) -> Step {
+  number = 1 + rng.below(max(model.answers.size, 1))
+  var draft = copy model.draft
+  at = rng.below(2)
+  match rng.below(8) {
+    0 => :mark(answer_of("clerk {["admitted", "denied"][rng.below(2)]} {draft.topics[at].id}"))
+    1..=3 => :strike(number)
+    4 | 5 => :reinstate(number)
+    else => {
+      meaning = rng.below(3)
+      draft.topics[at].kind = if meaning == 0 { :exhibit } else { :fact }
+      draft.topics[at].text = if meaning == 1 { "It was red" } else { "It was green" }
+      :replace_outline(draft)
+    }
+  }
+}
+
+test "whatever is reworded, a strike can be undone at once and no answer is misquoted" (seed: u64)
+    with scenarios {
+  set_time_limit(2m)
+  with_server(() => {
+    court = open_court(contract_json)
+    var rng = random.new(seed)
+    var model = Model { draft: json.decode<Draft>(contract_json) }.after(:call("clerk"))
+    for _ in 0..30 {
+      step = random_ruling(edit rng, model)
+      if step is :strike(number) and model.answers.get(number - 1)?.is_struck == false {
+        before = court.reports(model)
+        expect court.strike(number).status() == 200 and court.reinstate(number).status() == 200
+        expect court.reports(model) == before
+      }
+
+      court.expect_step(model, step)
+      model = model.after(step)
+      for topic in json.decode<Closing>(court.get("closing").body).topics {
+        Citations { admitted, denied, uncertain, superseded } = topic.answers
+        for cited in admitted + denied + uncertain + superseded {
+          asked = model.questions[cited.answer - 1]
+          expect asked.text == topic.text and asked.kind == topic.kind
+        }
+      }
     }
 
     expect court.answers() == model.answers
@@ -1185,6 +1290,7 @@ test "no outsider can tell what happens in my case" with scenarios {
       :mark(answer_of("clerk admitted signature")),
       :mark(answer_of("clerk denied late")),
       :strike(1),
+      :reinstate(1),
       :finish("clerk", ["delivered", "signature", "contract", "price"]),
       :replace_outline(json.decode<Draft>(sale_json.replace("Cara", "Secret"))),
     ]

@@ -12,10 +12,12 @@ import ./striking { Conclusions }
 import ./timetable { ClaimPlan, Slot, Timetable }
 import ./warnings { Unasked }
 
-// `called` has everyone who has ever been in the box.
+// `called` has everyone who has ever been in the box, and `questions` has each answer's topic as it
+// was when the answer was marked.
 pub data Model {
   draft: Draft,
   answers: List<Answer> = [],
+  questions: List<Topic> = [],
   in_the_box: Id? = none,
   called: List<Id> = [],
 }
@@ -397,6 +399,7 @@ pub type Step =
   | finish(witness: Id, leave_unasked: List<Id>)
   | mark(Answer)
   | strike(number: Int)
+  | reinstate(number: Int)
 
 // Whether a new outline's topic can take the place of this answer's.
 fn Model.can_be_cited_for(self, answer: Answer, topic: Topic) -> Bool {
@@ -416,6 +419,9 @@ pub fn Model.allows(self, step: Step) -> Bool {
     :mark(answer) =>
       @called.has(answer.witness) and @draft.topics.any(topic => topic.id == answer.topic)
     :strike(number) => 1 <= number <= @answers.size
+    :reinstate(number) => @questions.get(number - 1) is some(asked)
+      and @topic(asked.id).text == asked.text
+      and @topic(asked.id).kind == asked.kind
   }
 }
 
@@ -431,8 +437,12 @@ pub fn Model.after(self, step: Step) -> Model {
       next.called.push_unique(witness)
     }
     :finish(_, _) => next.in_the_box = none
-    :mark(answer) => next.answers.push(answer)
+    :mark(answer) => {
+      next.answers.push(answer)
+      next.questions.push(@topic(answer.topic))
+    }
     :strike(number) => next.answers[number - 1].is_struck = true
+    :reinstate(number) => next.answers[number - 1].is_struck = false
   }
 
   next

@@ -125,6 +125,13 @@ fn random_revision(edit rng: random.Rng, model: Model) -> Draft {
   draft
 }
 
+// It's more often that of an answer which is struck out, and may be no answer's.
+fn random_number(edit rng: random.Rng, model: Model) -> Int {
+  number = rng.below(model.answers.size + 2)
+  struck = model.answers.find_last_where(each => each.is_struck) else return number
+  if rng.below(2) == 0 { struck + 1 } else { number }
+}
+
 // Most steps are allowed, and some aren't.
 pub fn random_step(edit rng: random.Rng, model: Model) -> Step {
   cast = model.draft.witnesses.map(witness => witness.id)
@@ -132,13 +139,14 @@ pub fn random_step(edit rng: random.Rng, model: Model) -> Step {
     return :call(one_of(edit rng, cast, witness_ids))
   }
 
-  match rng.below(21) {
+  match rng.below(23) {
     0 => :replace_outline(random_draft(edit rng))
     1 | 2 => :replace_outline(random_revision(edit rng, model))
     3 => :call(one_of(edit rng, cast, witness_ids))
     4 => :finish(one_of(edit rng, model.called, witness_ids), some_of(edit rng, topic_ids, 9))
     5 | 6 => :finish(model.in_the_box else "v", topic_ids)
     7..=9 => :strike(rng.below(model.answers.size + 2))
+    10 | 11 => :reinstate(random_number(edit rng, model))
     else => :mark(random_answer(edit rng, model))
   }
 }
@@ -169,8 +177,10 @@ test "the reports agree with the model throughout a trial" (seed: u64) {
       :finish(witness, leave_unasked) => if model.in_the_box == witness {
         expect hearing.finish(found, witness, leave_unasked).is_finished == model.allows(step)
       }
-      :strike(_) => expect striking.changes(found, Evidence(found.outline, next.answers))
-        == Changes { reopened: model.lost_in(next), restored: next.lost_in(model) }
+      :strike(_) | :reinstate(_) => expect striking.changes(
+        found,
+        Evidence(found.outline, next.answers),
+      ) == Changes { reopened: model.lost_in(next), restored: next.lost_in(model) }
       :replace_outline(_) | :mark(_) => {}
     }
 
