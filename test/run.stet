@@ -131,6 +131,19 @@ fn main() {
     panic("a claim outlived its evidence")
   }
 
+  // Only the first topic's answers are struck out, so only it can be reworded.
+  reworded = outline.replace(`"t0","text":"A topic"`, `"t0","text":"Another"`)
+  _ = send(api, "PUT", "/cases/{case}/outline", reworded)
+  if not is_conflict(api, "POST", "/cases/{case}/answers/1/reinstate", "") {
+    panic("an answer was reinstated under other words")
+  }
+
+  _ = send(api, "PUT", "/cases/{case}/outline", outline)
+  reinstated = json.parse(send(api, "POST", "/cases/{case}/answers/1/reinstate"))
+  if reinstated.at("restored").at("claims").items().count() != claim_count {
+    panic("a claim didn't come back with its evidence")
+  }
+
   _ = send(api, "POST", "/cases/{case}/witnesses/w0/finish", release)
   _ = send(api, "DELETE", "/cases/{case}")
 
