@@ -168,6 +168,14 @@ fn reinstate(caller: SignedIn<Text>, request: Request, id: Str, number: Int) -> 
 }
 
 pub fn reinstate_reply(edit state: State, tx: Tx, id: Str, number: Int) -> Response {
+  claim if succeeds {
+    state.answer(id, number) is some(stored) and not stored.is_struck
+  }
+
+  claim every other: Int {
+    other == number or state.answer(id, other) == (old state).answer(id, other)
+  }
+
   changes = state.reinstate_answer(state.seat_to(tx, id, :mark), number)
   http.json_of(200, Ruling { number, changes: format.Flat(changes) })
 }

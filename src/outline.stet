@@ -186,6 +186,12 @@ pub fn replaced_meanings(was: Outline, now: Outline) -> Map<Text, Meaning> {
     result.get(id) == if is_reworded(was, now, id) { was.meaning(id) } else { none }
   }
 
+  claim every id: Text {
+    if was.meaning(id) is some(earlier) and now.meaning(id) is some(later) {
+      (result.get(id) else later) == earlier
+    }
+  }
+
   reworded = reworded_topics(was, now)
   var meanings = Map<Text, Meaning>()
   for topic in was.topics {

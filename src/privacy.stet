@@ -180,3 +180,16 @@ pub fn strike_reveals_no_other_case(
 
   writes_agree(edit a, edit b, tx, state => examination.strike_reply(edit state, tx, id, number))
 }
+
+pub fn reinstate_reveals_no_other_case(
+  edit a: State,
+  edit b: State,
+  tx: Tx,
+  id: Str,
+  number: Int,
+) -> ProofOnly<Bool> fails nothing {
+  proved require a.looks_the_same_to(b, tx.user_id)
+  claim result
+
+  writes_agree(edit a, edit b, tx, state => examination.reinstate_reply(edit state, tx, id, number))
+}

@@ -3,7 +3,10 @@
 part of state
 
 spec fn State.is_valid(self) -> Bool {
-  @called_witnesses_are_listed() and @answered_topics_are_listed() and @answers_have_no_gaps()
+  @called_witnesses_are_listed()
+    and @answered_topics_are_listed()
+    and @answers_have_no_gaps()
+    and @no_answer_is_misquoted()
 }
 
 // The prompt would panic without this.
@@ -37,6 +40,52 @@ spec fn State.answers_have_no_gaps(self) -> Bool {
     every number: Int {
       (@answers.row((case_id, number)) is not none)
         == (1 <= number <= @answers.count_in(:under(case_id)))
+    }
+  }
+}
+
+// The text and the kind that the outline now gives an answer's topic.
+spec fn State.current_meaning(self, case_id: Str, number: Int) -> Meaning? {
+  answer = try @answers.row((case_id, number))
+  outline = try @outlines.row(case_id)
+  topic = try outline.topics.first_where(each => each.id == answer.topic)
+  Meaning { kind: topic.kind, text: topic.text }
+}
+
+// The ones that it had when the answer was given, as `keeps_given_meanings` shows.
+spec fn State.given_meaning(self, case_id: Str, number: Int) -> Meaning? {
+  @first_meanings.row((case_id, number)) else @current_meaning(case_id, number)
+}
+
+spec fn State.is_as_given(self, case_id: Str, number: Int) -> Bool {
+  @given_meaning(case_id, number) == @current_meaning(case_id, number)
+}
+
+// A new answer takes its topic's meaning as it is, and has that for as long as it's stored.
+spec fn State.keeps_given_meanings(self, before: State) -> Bool {
+  every case_id: Text {
+    every number: Int {
+      if @answers.row((case_id, number)) is not none {
+        @given_meaning(case_id, number)
+          == if before.answers.row((case_id, number)) is none {
+            @current_meaning(case_id, number)
+          } else {
+            before.given_meaning(case_id, number)
+          }
+      }
+    }
+  }
+}
+
+// The closing would cite an answer for something that the witness never said without this.
+spec fn State.no_answer_is_misquoted(self) -> Bool {
+  every case_id: Text {
+    every number: Int {
+      if @answers.row((case_id, number)) is some(answer) {
+        answer.is_struck or @is_as_given(case_id, number)
+      } else {
+        @first_meanings.row((case_id, number)) is none
+      }
     }
   }
 }

@@ -208,6 +208,7 @@ pub State is saved_state.Stored {
     // Only the tests that break a rule on purpose skip the proof.
     if not tx.skips_proof {
       proved require if before.is_valid() { after.is_valid() }
+      proved require if before.is_valid() { after.keeps_given_meanings(before) }
     }
   }
 }
@@ -400,6 +401,7 @@ pub fn State.set_outline(edit self, seat: Seat, take outline: Outline) {
       })
 
   claim if succeeds { @outlines.row(seat.case_id) == outline }
+  claim if succeeds and (old self).is_valid() { @keeps_given_meanings(old self) }
 
   if @hearing(seat).called().any(id => outline.witness(id) is none) {
     fail error.conflict(
@@ -433,10 +435,49 @@ pub fn State.set_outline(edit self, seat: Seat, take outline: Outline) {
   @outlines.put(seat.case_id, outline)
 }
 
+spec fn State.meaning_to_keep(
+  self,
+  case_id: Str,
+  number: Int,
+  meanings: Map<Text, Meaning>,
+) -> Meaning? {
+  @first_meanings.row((case_id, number))
+    else meanings.get(try @answers.row((case_id, number))?.topic)
+}
+
 // Records what each answer on these topics meant, unless an earlier rewording already has.
 fn State.keep_first_meanings(edit self, case_id: Str, meanings: Map<Text, Meaning>) {
+  spec count = (old @answers).count_in(:under(case_id))
+  claim identical(self, State { ..old self, first_meanings: @first_meanings })
+  claim every id: Text {
+    every number: Int {
+      identical(
+        @first_meanings.row((id, number)),
+        if id == case_id and 1 <= number <= count {
+          (old self).meaning_to_keep(id, number, meanings)
+        } else {
+          (old @first_meanings).row((id, number))
+        },
+      )
+    }
+  }
+
   if meanings.is_empty() { return }
   for number in 1..@answers.count_under(case_id) + 1 {
+    invariant identical(self, State { ..old self, first_meanings: @first_meanings })
+    invariant every id: Text {
+      every each: Int {
+        identical(
+          @first_meanings.row((id, each)),
+          if id == case_id and 1 <= each < number {
+            (old self).meaning_to_keep(id, each, meanings)
+          } else {
+            (old @first_meanings).row((id, each))
+          },
+        )
+      }
+    }
+
     answer = @answers.get((case_id, number)) else panic("a case's answers have no gaps")
     meaning = meanings.get(answer.topic) else continue
     if not @first_meanings.has((case_id, number)) {
@@ -544,6 +585,32 @@ pub fn State.strike_answer(edit self, seat: Seat, number: Int) -> Changes {
 }
 
 pub fn State.reinstate_answer(edit self, seat: Seat, number: Int) -> Changes {
+  // It's only refused if there's no such answer, or if that would change what the answer means.
+  claim succeeds
+    == ((old @answers).row((seat.case_id, number)) is some(was)
+      and (not was.is_struck or (old self).is_as_given(seat.case_id, number)))
+
+  // The answer that was asked for is no longer struck out, and nothing else changes.
+  claim if succeeds {
+    (old @answers).row((seat.case_id, number)) is some(was)
+      and @answers.row((seat.case_id, number)) == Answer { ..was, is_struck: false }
+      and @answers.differs_only_at(old @answers, (seat.case_id, number))
+      and identical(self, State { ..old self, answers: @answers })
+  } else {
+    identical(self, old self)
+  }
+
+  // What's reported is from reinstating that same answer, in the evidence as it was stored.
+  claim if succeeds {
+    identical(
+      result,
+      striking.changes(
+        (old self).evidence(seat),
+        striking.reinstate((old self).evidence(seat), number - 1),
+      ),
+    )
+  }
+
   answer = error.found(@answers.get((seat.case_id, number)))
   if answer.is_struck and @has_changed_meaning(seat.case_id, number) {
     // An id has only letters, digits, hyphens and underscores, so it's safe to send back.
