@@ -91,3 +91,18 @@ spec fn State.no_answer_is_misquoted(self) -> Bool {
 }
 
 pub proof fn new_state_is_valid() { claim State {}.is_valid() }
+
+// A strike can always be undone straight away. That leaves every row as it was, and so too the
+// outline, the answers and the hearing, which are all that a report or a warning is made from.
+// Nothing calls this.
+pub fn State.strike_and_reinstate(edit self, seat: Seat, number: Int) -> ProofOnly<Bool> {
+  proved require @is_valid() and @answer(seat.case_id, number)?.is_struck == false
+  claim succeeds and result
+  claim every id: Text { @has_same_case(old self, id) }
+
+  before = (@outline(seat), @answers_of(seat.case_id), @hearing(seat))
+  _ = @strike_answer(seat, number)
+  _ = @reinstate_answer(seat, number)
+  after = (@outline(seat), @answers_of(seat.case_id), @hearing(seat))
+  proof_only(identical(before, after))
+}
