@@ -42,6 +42,7 @@ ann $case/answers --json '{"witness": "clerk", "topic": "contract", "mark": "adm
   "reference": "Day 1, p. 14", "words": "That is the one"}'
 ann $case/closing                             # the sale is established
 ann -X POST $case/answers/1/strike            # reopens the signature, the contract and the sale
+ann -X POST $case/answers/1/reinstate         # restores them
 ```
 
 ## The outline
@@ -58,6 +59,11 @@ The outline can be replaced during the trial. But a topic that has an unstruck a
 its `text` and its `kind`, even to mend a typo. An outline that changes either gets 409
 `topic_in_use`, with a message that names the topic's id, and nothing is saved. The topic's other
 fields and its place in the list may change, and so may its words once its answers are struck out.
+
+An answer can't be reinstated while its topic has another `text` or `kind` than when it was given.
+That gets 409 `topic_reworded`, and it stays struck out. Put both back exactly, or mark the answer
+again. **A rewording from before reinstating was added isn't known of**, so check the topic's words
+before you reinstate an answer that was struck out then.
 
 A witness may be renamed at any time, but **answers follow the id**, and not the name. If you swap
 two witnesses' ids, or give one's id to someone else, their answers are put down to that person.
@@ -84,6 +90,7 @@ it, the reply is 403 `bad_join_code`, whether or not the name is taken. Logging 
 | `POST /answers` | team | Marks `{witness, topic, mark}`, with an optional `reference`, `words` and `minutes` |
 | `GET /answers` | team | Lists the answers by number |
 | `POST /answers/:number/strike` | team | Strikes one out, and lists the `topics` and `claims` that are `reopened`, and those that are `restored` because an earlier answer stands again |
+| `POST /answers/:number/reinstate` | team | Undoes a strike, and replies as one does. The answer keeps its number, its place and all that was marked, and uses no more minutes. If it isn't struck out, nothing changes |
 | `GET /prompt` | team | The `next` topic, all the `topics` worth asking now, uncertain answers to `revisit`, and the `minutes` left and planned |
 | `GET /plan` | team | The `topics` that fit each remaining witness's time, and the claims that those would establish |
 | `GET /progress` | team | Whether each claim, fact and exhibit is `established`, `open` or `blocked`, and which are still needed |
@@ -182,6 +189,13 @@ Striking out:
 - If it was its topic's only admission, no topic that rests on that one is established. Topics that
   don't rest on it are untouched, and nothing is reopened while another admission of it stands.
 
+Reinstating:
+- It's accepted exactly when the answer exists, and either isn't struck out or has a topic with the
+  text and kind that it was given for. It's then unstruck, and nothing else that's stored changes.
+  What's reported as reopened and as restored is exact, as for a strike.
+- An unstruck answer that's struck out can always be reinstated straight away. All that's stored is
+  then as it was, including all that the reports and warnings are made from.
+
 The closing:
 - It cites every unstruck answer on the outline's topics once, as it was marked, and no struck one.
   One that stands is listed under its own mark, and any other as superseded.
@@ -190,17 +204,21 @@ The closing:
 
 ### Proved of the stored data, for every route and job
 
-These are checked on every write too.
+These are checked on every write too, except for the last.
 - Only a case's barrister changes its team, its outline or who is in the box, though a junior can
-  leave. Only its team marks or strikes its answers. A deleted case leaves no rows behind.
-- An answer is never lost or rewritten, except to strike it out. Answers are numbered with no gaps,
-  and each is from a witness who has been called.
+  leave. Only its team marks, strikes or reinstates its answers. A deleted case leaves no rows.
+- An answer is never lost, and nothing about it changes except whether it's struck out. Answers are
+  numbered with no gaps, and each is from a witness who has been called.
 - A witness leaves the box only by being finished with, and never goes back to waiting. Called
   witnesses and answered topics stay in the outline.
 - A topic keeps its text and its kind while it has an answer that isn't struck out.
+- An unstruck answer's topic has the text and kind that it had when the answer was marked, whatever
+  was struck, reworded or reinstated in between. For an answer that was struck out before
+  reinstating was added, that's the text and kind that it had at the upgrade.
 
 An answer is stored with the witness, topic, mark, reference and words that its route was given, and
-a strike falls on the number that it was given. Finishing gets 200 just when the witness has left.
+a strike or a reinstatement falls on the number that it was given. Finishing gets 200 just when the
+witness has left.
 
 It's also proved that a new outline, a call, a finish, an answer and a strike are each accepted by
 the stored data exactly when they should be, so those rules aren't kept by refusing everything.
@@ -241,9 +259,10 @@ pass, and the count of the minutes that a witness has used, are only tested.
 ### Only tested
 
 - The minutes, which answers are to be revisited, the order of prompts that have the same reason and
-  of a strike's lists, the witnesses left, the progress report's lines, and the reports' wording.
-  Random trials compare every report in full with a slow model, both directly and through the
-  server. They have up to 5 witnesses and 9 topics, replace the outline and mark answers late.
+  of a strike's or a reinstatement's lists, the witnesses left, the progress report's lines, and the
+  reports' wording. Random trials compare every report in full with a slow model, both directly and
+  through the server. They have up to 5 witnesses and 9 topics, replace the outline, mark answers
+  late, and strike and reinstate them.
 - That the plan and each prompt's `fit` follow the rules above, in those trials and in others where
   time is short. So is that optional claims never lessen how many required ones are planned.
 - That slipping an exhibit's early refusal into such a trial changes no prompt, progress report or
