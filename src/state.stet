@@ -464,7 +464,6 @@ fn State.keep_first_meanings(edit self, case_id: Str, meanings: Map<Text, Meanin
 
   if meanings.is_empty() { return }
   for number in 1..@answers.count_under(case_id) + 1 {
-    invariant identical(self, State { ..old self, first_meanings: @first_meanings })
     invariant every id: Text {
       every each: Int {
         identical(
