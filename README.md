@@ -144,28 +144,35 @@ most. It's used only if it has more required claims, or as many and more optiona
 
 ### Proved, for any outline and any list of answers
 
+An answer *stands* if it's that witness's last unstruck one on the topic. To say what's blocked or a
+last chance, the service supposes that the remaining witnesses come in order, and admit each topic
+that they're listed for and haven't been asked. **That ignores their minutes**, so a claim can be
+open with no time left for it.
+
 What's established:
-- A topic is established exactly when some witness's last unstruck answer admits it and its
-  preliminaries are established. A claim is established exactly when all of one of its lines is.
-- A witness counts as asked about a topic exactly when an answer of theirs on it stands, and isn't
-  an exhibit's refusal that came too early, as above. All that follows uses that rule.
+- A topic is established exactly when an admission of it stands and its preliminaries are
+  established. A claim is established exactly when every topic on one of its lines is.
+- A witness counts as asked about a topic exactly when an answer of theirs on it stands, unless it
+  refuses an exhibit too early, as above. That goes by the answers' numbers. So once a preliminary
+  is reinstated, **a refusal that came while it was struck out can count as asked**, and that
+  exhibit is then no longer prompted or warned of for that witness.
 - The progress report calls a claim or a topic established exactly when it is, and blocked exactly
   when the remaining witnesses can't establish it.
 - It lists each fact and each exhibit once, under its own kind. One is needed exactly when it isn't
   established, and is on a line of a claim that isn't, or is a preliminary that such a line rests on.
 
-The prompt, which supposes that those witnesses come in order and admit all that they're asked:
+The prompt:
 - No exhibit or fact is prompted, or offered for revisiting, before its preliminaries are
   established. A topic that's been admitted isn't prompted.
 - It has every topic that can be put to this witness now and has a `reason`, and no other. Each has
   the first reason in the table above that fits. A topic is a last chance exactly when an open
   claim's first line that isn't blocked would be lost if this witness weren't asked about it.
-- Only `time_fallback` depends on anyone's minutes, so lack of time hides no other prompt.
+- No reason but `time_fallback` depends on anyone's minutes, so lack of time hides no other prompt.
 - A prompt is `planned` exactly when the plan gives it to this witness. Those with `no_time` come
   last, and each of the two groups is in the order of its reasons. Telling `spare` from `no_time`
   is only tested.
-- Once no last chance or precaution is prompted, the witness can leave, and every claim that could
-  be established still can be. One that's still open keeps all of its lines that weren't blocked.
+- If the witness leaves when no last chance or precaution is prompted, that blocks no claim, and no
+  line of an open claim. The later witnesses may still lack the time for it.
 
 The plan:
 - It lists the remaining witnesses and the claims, in order. A claim is `established` exactly when
@@ -173,11 +180,13 @@ The plan:
   are planned, on which lines and with which witnesses, is only tested.
 
 Finishing with a witness:
-- It lists exactly the required points that they know and haven't been asked, and that nobody has
-  admitted. They leave the box exactly when the barrister has named them all. Calling another
-  witness doesn't replace them, and no other route can finish with one.
+- The warning lists exactly the required points that they know and haven't been asked, and that
+  nobody has admitted. A *required point* is a topic on any line of a required claim that isn't
+  established, or a preliminary that such a line rests on.
 - That includes a required exhibit that they only refused before anyone had admitted one of its
   preliminaries.
+- They leave the box exactly when the barrister has named every point in the warning. Calling
+  another witness doesn't replace them, and no other route can finish with one.
 - Calling a witness or finishing with one changes nobody else's stage, so nobody is put down as
   finished without that warning.
 
@@ -190,25 +199,25 @@ Striking out:
   don't rest on it are untouched, and nothing is reopened while another admission of it stands.
 
 Reinstating:
-- It's accepted exactly when the answer exists, and either isn't struck out or has a topic with the
-  text and kind that it was given for. It's then unstruck, and nothing else that's stored changes.
-  What's reported as reopened and as restored is exact, as for a strike.
-- An unstruck answer that's struck out can always be reinstated straight away. All that's stored is
-  then as it was, including all that the reports and warnings are made from.
+- It's refused exactly when there's no such answer, or the answer is struck out and its topic has
+  another text or kind than it was given for. Otherwise the answer is unstruck, and nothing else
+  that's stored changes. What's reported as reopened and as restored is exact, as for a strike.
+- An answer that's only just been struck out can always be reinstated. The outline, the answers and
+  the witnesses are then as they were, and those are all that reports and warnings are made from.
 
 The closing:
 - It cites every unstruck answer on the outline's topics once, as it was marked, and no struck one.
   One that stands is listed under its own mark, and any other as superseded.
-- Each claim is shown as established exactly when it is, on the first of its lines with the fewest
-  topics missing, and with just those topics. Each of the line's others has an admission to cite.
+- Each claim is shown as established exactly when it is. Its `line` is the first with the fewest
+  topics missing, and `missing` lists just those. The rest of the line has admissions to cite.
 
 ### Proved of the stored data, for every route and job
 
 These are checked on every write too, except for the last.
 - Only a case's barrister changes its team, its outline or who is in the box, though a junior can
   leave. Only its team marks, strikes or reinstates its answers. A deleted case leaves no rows.
-- An answer is never lost, and nothing about it changes except whether it's struck out. Answers are
-  numbered with no gaps, and each is from a witness who has been called.
+- While its case exists, an answer is never removed, and nothing about it changes except whether
+  it's struck out. Answers are numbered with no gaps, and each is from a witness who was called.
 - A witness leaves the box only by being finished with, and never goes back to waiting. Called
   witnesses and answered topics stay in the outline.
 - A topic keeps its text and its kind while it has an answer that isn't struck out.
@@ -220,8 +229,8 @@ An answer is stored with the witness, topic, mark, reference and words that its 
 a strike or a reinstatement falls on the number that it was given. Finishing gets 200 just when the
 witness has left.
 
-It's also proved that a new outline, a call, a finish, an answer and a strike are each accepted by
-the stored data exactly when they should be, so those rules aren't kept by refusing everything.
+Those rules aren't kept by refusing everything: the stored data is proved to take every outline,
+call, finish, answer and strike that it should. That the routes refuse no more is only tested.
 
 ### Proved of outsiders
 
@@ -229,19 +238,23 @@ the stored data exactly when they should be, so those rules aren't kept by refus
   or on whether it exists. No such route copies anything from one to where they could see it.
 - `GET /cases` lists only the caller's cases, and `POST /cases` touches no other. That their pages
   and ids give nothing away is only tested.
-- The access check passes for the barrister, and for her juniors in all but her own actions, and
-  refuses everyone else.
+- The access check lets the barrister do anything, lets her juniors do all that isn't reserved for
+  her, and refuses everyone else.
 - Only `POST /join` signs anyone up with a password, and only after the join code's check passes.
   It passes exactly when the server has no code, or the check is given the same bytes. Reading the
   setting and the header is only tested, and so is that no route makes an account in another way.
 
 ### Where the proofs stop
 
-- They take the store's word for its tables, and sign-in's for who is calling. They say nothing of
-  timing or of a call that panics, and the stored data's say nothing of rows edited by other means.
-- They end before the replies are sent. That each handler passes on its own inputs, that a report
-  is made from the case's stored answers and witnesses, and the JSON that's sent, are only tested.
-  So are the members' names in `GET /cases/:id`, and the stored reply to a retried write.
+- They trust the store to keep its tables, and sign-in to say who is calling. They say nothing of
+  timing, of a request that panics, or of data that's edited outside the server.
+- They start once a request is read. That the outline is saved just as it was sent, with all of its
+  preliminaries and lines, is only tested. So is that each route passes on what it was sent.
+- They end before the reply is sent. That a report is made from the case's stored answers and
+  witnesses, and the JSON that's sent, are only tested. So are the members' names in
+  `GET /cases/:id`, and the stored reply to a retried write.
+- They're about the tables, and not the files. **A deleted case's words can stay in the `DATA`
+  folder** for a day, or for two if they're in a reply that was stored for retries.
 - src/privacy.stet lists its routes by hand, so a new one isn't proved until it's added there.
 
 ### Only checked as it runs
@@ -256,13 +269,16 @@ leave just what's `spare`. It's proved that if a plan passes, and its topics are
 then nothing comes before its preliminaries and every planned claim is established. That plans do
 pass, and the count of the minutes that a witness has used, are only tested.
 
+That proof is about one plan, followed to its end. The plan is made again after each answer, so **a
+planned claim can become `no_time` even when every prompt is followed and admitted on time**.
+
 ### Only tested
 
 - The minutes, which answers are to be revisited, the order of prompts that have the same reason and
   of a strike's or a reinstatement's lists, the witnesses left, the progress report's lines, and the
-  reports' wording. Random trials compare every report in full with a slow model, both directly and
-  through the server. They have up to 5 witnesses and 9 topics, replace the outline, mark answers
-  late, and strike and reinstate them.
+  reports' wording, such as a topic's text in the closing. Random trials compare every report in
+  full with a slow model, both directly and through the server. They have up to 5 witnesses and 9
+  topics, replace the outline, mark answers late, and strike and reinstate them.
 - That the plan and each prompt's `fit` follow the rules above, in those trials and in others where
   time is short. So is that optional claims never lessen how many required ones are planned.
 - That slipping an exhibit's early refusal into such a trial changes no prompt, progress report or
