@@ -46,3 +46,51 @@ Each of these was seen, and could hurt. All but the last follow from the rules a
    back. And a finish whose reply is over 1 MiB, as with 2,000 unasked topics of 900 characters,
    gets 409 `already_done` when it's retried, where README.md promises the first reply. That's the
    server library's limit, and the witness is finished with just once.
+
+## 2027-01-09, a second look, at 0968034
+
+**No bug found.** This read the code again, and tried what the first review doesn't list, over HTTP:
+- Rewording a topic that has 10,000 struck answers, all of the greatest length, and then restarting,
+  putting it back and reinstating. Deleting that barrister's account, with a kill straight after.
+- 30 kills and SIGTERMs among writes, six of them while the journal was being rewritten, and a
+  journal that can't grow. No answer that got 201 was lost, and no retried one was stored twice.
+- 1,240 races: rewording against reinstating, an empty outline against a call, deleting a case
+  against marking, and deleting an account against being made a junior. Also many callers at the
+  limits on cases and juniors, and 16 with one `Idempotency-Key`.
+- Misspelled, null and repeated fields, names in another case, a key that's used for another route
+  or case, a finish with an out-of-date list, and paging while a case is deleted.
+- Five more shapes of outline that are built to be slow. A prompt took at most 0.05 seconds with 300
+  topics, and 2.2 at the limits. With slow/plan_speed.stet's largest, it took 5 among 16 busy
+  callers, and a team of 21 who all asked at once waited 10. Another case was still served promptly.
+
+### For the owner to decide
+Each of these was seen, and is how README.md, NOTES.md or the server library says it works. The
+numbers go on from the list above. Except in 10, the outline is the ticket's: `a` has 10 minutes,
+and knows the fact `s` and the exhibit `x`, which needs `s`. `one` needs `x`, and `two` needs `s`.
+
+9. **Removing a preliminary can silently drop an exhibit that was refused too early.** Mark `x`
+   denied, and it's still planned. Save the outline without its preliminary, as when the other side
+   agrees the foundation. That gets 204, but `x` isn't prompted and `one` is `blocked`. Once `s` is
+   admitted, finishing with `{}` gets 200 with no warning. README.md does say "in the current
+   outline", but like 1, this is the harm that rule 11 is there to prevent. Should a refusal be
+   judged by the preliminaries that the exhibit had at the time too?
+10. **Calling the wrong witness can't be undone, and it empties the right one's prompt.** `a` knows
+    `s`, and `b` knows `x`. The only claim is `one`, and `s` is a last chance. Call `b` by mistake.
+    The only way on is to finish with him, leaving `x`, and call `a`. Now nothing is prompted and
+    `one` is `blocked`, since the plan recalls nobody. Only the warning on finishing names `s`.
+    Striking `s` after `a` has finished blocks `one` too, and nothing suggests recalling her.
+    Should the barrister be able to say that a finished witness will be back (rule 8)?
+11. **If an answer is marked twice, the closing still quotes it after the strike.** Mark `s`
+    admitted twice with the same reference and words, as two juniors might, and strike 2. Nothing is
+    reopened, `x` is still prompted, and the closing cites the same words as answer 1. The reply's
+    empty lists are the only sign. Should a strike name the answers that have the same reference?
+12. **A slip in an answer's minutes can't be corrected.** Mark `s` with 20 minutes in place of 2,
+    strike it, and mark it again. `minutes.left` is -12, and `one` is `no_time`. The only cure is
+    for the barrister to give the witness more minutes in the outline.
+13. **When memory is short, a large case gets no prompt.** With `STET_MEMORY=512M`, one member saved
+    25 outlines of 2 MB. A prompt for one of them then got 500 `over_cpu`, and 503 after a restart,
+    though a small case still worked. With 256M, eight prompts at once for a case at the limits had
+    two such 500s. README.md doesn't say how much memory to give the server.
+14. **A write that was refused runs again when it's retried,** where README.md says that it gets its
+    first reply. A finish that got 409 got 200 under the same key, once the points had been asked.
+    That's the server library's way, and nothing is done twice.
