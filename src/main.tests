@@ -1091,6 +1091,72 @@ test "a late retry doesn't undo the ruling that came after it" with scenarios {
   })
 }
 
+// ## Refusals that come too early
+
+// The topics that keep `a` in the box when the barrister leaves none unasked.
+fn Court.warning(self) -> Text {
+  warned = @barrister.post("{@case}/witnesses/a/finish", `{}`)
+  expect warned.status() == 409
+  topics_at(warned, "unasked")
+}
+
+test "an exhibit that's refused while its preliminary is struck out is next once that's reinstated"
+    with scenarios {
+  restarts = each(false, true)
+  with_server(() => {
+    court = exhibit_court()
+    _ = court.mark("a admitted s")
+    _ = court.strike(1)
+    _ = court.mark("a denied x")
+    expect changes_in(court.reinstate(1)) == "reopened [], restored [s two]"
+    if restarts {
+      kill()
+      start([])
+    }
+
+    expect court.cues() == ["x required_last_chance planned"]
+    expect court.get("prompt").int_at("minutes.left") == 5
+    expect court.statuses() == "planned [x], established []" and court.warning() == "x"
+
+    _ = court.mark("a denied x")
+    expect court.prompted() == "" and court.statuses() == "blocked [], established []"
+    expect court.finish("a").status() == 200
+  })
+}
+
+test "an exhibit that's doubted while its preliminary is denied is next once that's struck out"
+    with scenarios {
+  with_server(() => {
+    court = exhibit_court()
+    for line in ["a admitted s", "a denied s", "a uncertain x"] { _ = court.mark(line) }
+    _ = court.strike(2)
+    prompt = court.get("prompt")
+    expect prompt.text_at("next.topic") == "x" and topics_at(prompt, "revisit") == ""
+    expect prompt.int_at("minutes.left") == 3 and court.warning() == "x"
+  })
+}
+
+test "an exhibit that's refused too early is still prompted once it needs no preliminary"
+    with scenarios {
+  with_server(() => {
+    court = exhibit_court()
+    _ = court.mark("a denied x")
+    var draft = json.decode<Draft>(court.get("outline").body)
+    draft.topics[1].preliminaries = []
+    expect court.save(json.encode(draft)).status() == 204
+    expect court.cues() == ["s required_last_chance planned", "x required_last_chance planned"]
+
+    _ = court.mark("a admitted s")
+    expect court.warning() == "x"
+    _ = court.mark("a denied x")
+    expect court.prompted() == ""
+
+    _ = court.strike(3)
+    expect court.cues() == ["x required_last_chance no_time"]
+    expect court.get("prompt").int_at("minutes.left") == 2
+  })
+}
+
 // ## Random trials
 
 fn Court.play(self, step: Step) -> Reply {
