@@ -12,7 +12,7 @@ import server/two_worlds
 import ./closing { Citations, Closing }
 import ./evidence { Answer }
 import ./model { Model, Step }
-import ./outline { Draft, Minutes, Topic }
+import ./outline { Draft, Ids, Minutes, Topic }
 import ./prompts { Prompt }
 import ./samples { answer_of, contract_json, draft_of, fact, optional, required, sale_json }
 import ./striking { Changes }
@@ -1266,6 +1266,77 @@ test "whatever is reworded, a strike can be undone at once and no answer is misq
     }
 
     expect court.answers() == model.answers
+  })
+}
+
+// With just three topics, a preliminary is often struck out, reinstated, dropped or put back.
+fn random_foundation(edit rng: random.Rng, model: Model) -> Step {
+  number = 1 + rng.below(max(model.answers.size, 1))
+  var draft = copy model.draft
+  at = rng.below(3)
+  match rng.below(8) {
+    0..=2 => {
+      mark = ["admitted", "admitted", "denied"][rng.below(3)]
+      :mark(answer_of("a {mark} {draft.topics[min(at, rng.below(3))].id}"))
+    }
+    3 | 4 => :strike(number)
+    5 => :reinstate(number)
+    else => {
+      var earlier = draft.topics[..at].map(topic => topic.id)
+      rng.shuffle(edit earlier)
+      draft.topics[at].preliminaries = Ids(earlier[..rng.below(at + 1)])
+      :replace_outline(draft)
+    }
+  }
+}
+
+// All that tells the barrister what to ask. The witness is recalled, in case there's no warning.
+fn Court.guidance(self) -> List<Text> {
+  reports = ["prompt", "plan", "progress"].map(path => @get(path).body) + [@finish("a").body]
+  expect @call("a").status() == 204
+  reports
+}
+
+// The harm of counting a refusal too soon. Two cases take the same steps, but in one of them the
+// witness also refuses, in no time, topics that she hasn't been asked and that aren't ready.
+test "whatever is struck, reinstated or saved later, it's as if an early refusal was never given" (
+  seed: u64,
+) with scenarios {
+  set_time_limit(2m)
+  with_server(() => {
+    draft = draft_of(
+      [60],
+      [fact("s", 1, ["a"]), exhibit(fact("x", 1, ["a"], ["s"])), fact("d", 1, ["a"], ["x"])],
+      [required("one", [["d"]]), required("two", [["x"]])],
+    )
+
+    plain = court_for(draft)
+    hasty = Court { ..plain, case: open_case(plain.barrister) }
+    _ = add_junior(hasty.barrister, hasty.case, "jo")
+    expect hasty.save(json.encode(draft)).status() == 204 and hasty.call("a").status() == 204
+
+    var rng = random.new(seed), model = Model { draft }.after(:call("a"))
+    var hasty_numbers = List<Int>()  // for each of the plain case's answers
+    for _ in 0..20 {
+      topic = model.draft.topics[1 + rng.below(2)]
+      is_unasked = model.answers.all(each => each.topic != topic.id)
+      if topic.kind == :exhibit and is_unasked and not model.has_all(topic.preliminaries) {
+        hasty.mark_taking("a {["denied", "uncertain"][rng.below(2)]} {topic.id}", 0)
+      }
+
+      step = random_foundation(edit rng, model)
+      if not model.allows(step) { continue }
+      reply = match step {
+        :strike(number) => hasty.strike(hasty_numbers[number - 1])
+        :reinstate(number) => hasty.reinstate(hasty_numbers[number - 1])
+        else => hasty.play(step)
+      }
+
+      expect reply.status() < 300 and plain.play(step).status() < 300
+      if step is :mark(_) { hasty_numbers.push(reply.int_at("number")) }
+      model = model.after(step)
+      expect hasty.guidance() == plain.guidance()
+    }
   })
 }
 
