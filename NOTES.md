@@ -24,8 +24,8 @@
 9. The outline keeps each witness who has been called and each topic that has an answer.
 10. A case's answers are numbered from 1 with no gaps, and each is from a witness who was called.
 11. An exhibit that was refused before its preliminaries never drops out of my prompts or warnings
-    because of that refusal. But a `time_fallback` may go once it's no longer planned, even if the
-    refusal used the minutes.
+    because of that refusal, whatever is later struck, reinstated or saved. But a `time_fallback`
+    may go once it's no longer planned, even if the refusal used the minutes.
 12. While an answer is unstruck, its topic keeps its words and its kind. So it's only reinstated
     under the ones that it was given for.
 13. When a join code is set, nobody gets an account without it.

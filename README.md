@@ -113,10 +113,15 @@ order of their `reason`, and then of the outline:
 | `time_fallback` | Planned for this witness, though it has none of the other reasons. The prompt's `minutes` leave it out |
 | `required`, `optional` | On a claim's first line that isn't blocked, but a later witness could supply it |
 
-An exhibit that's marked denied or uncertain only counts as asked if earlier admissions that still
-stand establish all of its preliminaries in the current outline. Otherwise the prompt, the plan, the
-progress report and the warning on finishing treat it as not yet put to that witness, and it isn't
-listed to `revisit`. The answer still uses its minutes, and the closing still cites it.
+An exhibit that's marked denied or uncertain only counts as asked if both of these are true:
+1. Just before it was marked, all the preliminaries that its topic then had were established. No
+   later strike, reinstatement or outline changes whether that was so.
+2. Earlier admissions that still stand establish all of its preliminaries in the current outline.
+
+Otherwise the prompt, the plan, the progress report and the warning on finishing treat it as not yet
+put to that witness, and it isn't listed to `revisit`. The answer still uses its minutes, and the
+closing still cites it. **An answer that was saved before the first test was added is judged by the
+second alone**, so a reinstatement or a new outline can still make it count as asked.
 
 ## The plan
 
@@ -153,9 +158,7 @@ What's established:
 - A topic is established exactly when an admission of it stands and its preliminaries are
   established. A claim is established exactly when every topic on one of its lines is.
 - A witness counts as asked about a topic exactly when an answer of theirs on it stands, unless it
-  refuses an exhibit too early, as above. That goes by the answers' numbers. So once a preliminary
-  is reinstated, **a refusal that came while it was struck out can count as asked**, and that
-  exhibit is then no longer prompted or warned of for that witness.
+  refuses an exhibit too early, by either test above.
 - The progress report calls a claim or a topic established exactly when it is, and blocked exactly
   when the remaining witnesses can't establish it.
 - It lists each fact and each exhibit once, under its own kind. One is needed exactly when it isn't

@@ -3,6 +3,7 @@
 part rehearsal
 
 import json { Json }
+import server/store
 import ./outline { Claim, Id, Minutes, Outline, position, Topic, Witness }
 
 // For an exhibit, `admitted` means that it was received in evidence.
@@ -12,7 +13,8 @@ pub type Reference = Text where it.char_count() <= 100, "must be at most 100 cha
 pub type Words = Text where it.char_count() <= 1_000, "must be at most 1000 characters"
 
 // `reference` is the answer's place in the transcript, and `minutes` is the court time that it
-// took.
+// took. `is_early` is for a denied or uncertain answer that was marked before its topic's
+// preliminaries were established. That's stored, since later rulings and outlines would hide it.
 pub data Answer {
   witness: Id,
   topic: Id,
@@ -21,9 +23,11 @@ pub data Answer {
   words: Words = "",
   minutes: Minutes,
   is_struck: Bool = false,
+  is_early: Bool = false,
 }
 
-pub Answer is Json  // The team may see all of it.
+pub Answer is store.Row
+pub Answer is Json { skip is_early }  // The team is shown what they marked and struck.
 
 // An answer stands if it's a witness's last word on a topic, leaving out what's been struck.
 pub spec fn stands(answers: [Answer], at: Int) -> Bool {
@@ -57,7 +61,8 @@ pub spec fn is_admitted_before(answers: [Answer], topic: Str, end: Int) -> Bool 
 }
 
 // A witness has been asked about a topic if an answer of theirs stands. But an exhibit that they
-// denied or were uncertain of only counts if its preliminaries had been established by then.
+// denied or were uncertain of only counts if its preliminaries had been established by then, both
+// as things stood at the time and as they stand now.
 pub spec fn Evidence.counts_as_asked(self, witness: Str, topic: Topic) -> Bool {
   opaque
   any at, answer in @answers {
@@ -66,7 +71,9 @@ pub spec fn Evidence.counts_as_asked(self, witness: Str, topic: Topic) -> Bool {
       and stands(@answers, at)
       and (topic.kind == :fact
         or answer.mark == :admitted
-        or every id in topic.preliminaries { is_established_before(@outline, @answers, id, at) })
+        or (not answer.is_early and every id in topic.preliminaries {
+          is_established_before(@outline, @answers, id, at)
+        }))
   }
 }
 
@@ -270,11 +277,12 @@ pub fn Evidence.mark(self, witness: Str, topic: Topic) -> Mark? {
   claim (result is not none) == @counts_as_asked(witness, topic)
 
   at = try @last_words.get((witness, topic.id))
-  mark = @answers[at].mark
-  is_early_refusal = topic.kind == :exhibit
-    and mark != :admitted
-    and not topic.preliminaries.all(id => @established.get(id) is some(since) and since < at)
-  if is_early_refusal { none } else { mark }
+  Answer { mark, is_early, .. } = @answers[at]
+  counts = topic.kind == :fact
+    or mark == :admitted
+    or (not is_early
+      and topic.preliminaries.all(id => @established.get(id) is some(since) and since < at))
+  if counts { mark } else { none }
 }
 
 pub fn Evidence.is_standing(self, at: Int) -> Bool {

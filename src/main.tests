@@ -1157,6 +1157,19 @@ test "an exhibit that's refused too early is still prompted once it needs no pre
   })
 }
 
+test "an early refusal is listed like any other, and can't be marked as one" with scenarios {
+  with_server(() => {
+    court = exhibit_court()
+    listed = `{"number":1,"witness":"a","topic":"x","mark":"denied","reference":"","words":"",`
+      + `"minutes":3,"is_struck":false}`
+    expect court.mark("a denied x").body == listed
+    expect court.get("answers").json_at("answers") == "[{listed}]"
+
+    flagged = answer_json("a denied s").replace("}", `,"is_early":true}`)
+    expect court.junior.post("{court.case}/answers", flagged).status() == 400
+  })
+}
+
 // ## Random trials
 
 fn Court.play(self, step: Step) -> Reply {
@@ -1206,7 +1219,7 @@ test "the server agrees with the model throughout a trial" (seed: u64) with scen
       model = model.after(step)
     }
 
-    expect court.answers() == model.answers
+    expect json.encode(court.answers()) == json.encode(model.answers)
   })
 }
 
@@ -1265,7 +1278,7 @@ test "whatever is reworded, a strike can be undone at once and no answer is misq
       }
     }
 
-    expect court.answers() == model.answers
+    expect json.encode(court.answers()) == json.encode(model.answers)
   })
 }
 

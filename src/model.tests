@@ -59,7 +59,8 @@ fn Model.standing_before(self, end: Int) -> Model {
 fn Model.has_asked(self, witness: Id, topic: Topic) -> Bool {
   at = @last_place(witness, topic.id) else return false
   is_refused_exhibit = topic.kind == :exhibit and @answers[at].mark is :denied | :uncertain
-  not is_refused_exhibit or @standing_before(at).has_all(topic.preliminaries)
+  not is_refused_exhibit
+    or (not @answers[at].is_early and @standing_before(at).has_all(topic.preliminaries))
 }
 
 pub fn Model.has_claim(self, asserted: Claim) -> Bool { asserted.lines.any(line => @has_all(line)) }
@@ -438,8 +439,10 @@ pub fn Model.after(self, step: Step) -> Model {
     }
     :finish(_, _) => next.in_the_box = none
     :mark(answer) => {
-      next.answers.push(answer)
-      next.questions.push(@topic(answer.topic))
+      asked = @topic(answer.topic)
+      is_early = answer.mark is :denied | :uncertain and not @has_all(asked.preliminaries)
+      next.answers.push(Answer { ..answer, is_early })
+      next.questions.push(asked)
     }
     :strike(number) => next.answers[number - 1].is_struck = true
     :reinstate(number) => next.answers[number - 1].is_struck = false

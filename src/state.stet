@@ -529,13 +529,28 @@ pub fn State.finish_witness(edit self, seat: Seat, witness: Id, leave_unasked: [
   finishing
 }
 
-// Returns the answer's number.
+// Whether this answer would deny or doubt a topic whose preliminaries aren't established yet.
+fn State.is_too_early(self, seat: Seat, answer: Answer) -> Bool {
+  claim result
+    == (answer.mark != :admitted and any topic in @outline(seat).topics {
+      topic.id == answer.topic
+        and any id in topic.preliminaries { not @evidence(seat).established.has(id) }
+    })
+
+  // Other writes wait while the evidence is worked out, so that's only done if it's needed.
+  if answer.mark == :admitted { return false }
+  topic = @topic(seat, answer.topic) else panic("an answer's topic is in the outline")
+  not (topic.preliminaries.is_empty() or @evidence(seat).has_preliminaries(topic))
+}
+
+// Stores the answer with whether it's early, and returns its number.
 pub fn State.add_answer(edit self, seat: Seat, take answer: Answer) -> Int {
   spec count = (old @answers).count_in(:under(seat.case_id))
   claim succeeds == (@hearing(seat).called().has(answer.witness) and count < 10_000)
   claim if succeeds {
     result == count + 1
-      and @answers.row((seat.case_id, result)) == answer
+      and @answers.row((seat.case_id, result))
+        == Answer { ..answer, is_early: (old self).is_too_early(seat, answer) }
       and @answers.differs_only_at(old @answers, (seat.case_id, result))
       and identical(self, State { ..old self, answers: @answers })
   } else {
@@ -551,7 +566,8 @@ pub fn State.add_answer(edit self, seat: Seat, take answer: Answer) -> Int {
     fail error.conflict("A case has at most {max_answers} answers.", code: "too_many_answers")
   }
 
-  @answers.insert((seat.case_id, number), answer)
+  is_early = @is_too_early(seat, answer)
+  @answers.insert((seat.case_id, number), Answer { ..answer, is_early })
   number
 }
 

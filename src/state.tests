@@ -89,7 +89,7 @@ test "its team can undo a strike, but not rewrite the answer as they do" {
   expect broken_rule(struck, "bo", state => state.answers.put(("c", 1), reinstated))
     .contains("only its team")
 
-  rewritten = Answer { ..reinstated, minutes: 0 }
+  rewritten = each(Answer { ..reinstated, minutes: 0 }, Answer { ..reinstated, is_early: true })
   expect broken_rule(struck, "ann", state => state.answers.put(("c", 1), rewritten))
     .contains("never lost")
 }
