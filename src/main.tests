@@ -1157,6 +1157,32 @@ test "an exhibit that's refused too early is still prompted once it needs no pre
   })
 }
 
+test "a fact that she doubts before she's seen its exhibit is next once that's admitted"
+    with scenarios {
+  with_server(() => {
+    court = court_for(
+      draft_of(
+        [10],
+        [fact("s", 2, ["a"]), exhibit(fact("x", 3, ["a"], ["s"])), fact("d", 1, ["a"], ["x"])],
+        [required("one", [["d"]]), required("two", [["s"]])],
+      )
+    )
+
+    for line in ["a admitted s", "a uncertain d"] { _ = court.mark(line) }
+    expect court.prompted() == "x" and court.statuses() == "planned [d], established []"
+
+    _ = court.mark("a admitted x")
+    prompt = court.get("prompt")
+    expect prompt.text_at("next.topic") == "d" and topics_at(prompt, "revisit") == ""
+    expect court.warning() == "d"
+    expect court.get("closing").int_at("topics.2.answers.uncertain.0.answer") == 2
+
+    _ = court.mark("a uncertain d")
+    expect court.prompted() == "" and topics_at(court.get("prompt"), "revisit") == "d"
+    expect court.finish("a").status() == 200
+  })
+}
+
 test "an early refusal is listed like any other, and can't be marked as one" with scenarios {
   with_server(() => {
     court = exhibit_court()
