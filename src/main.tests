@@ -1359,7 +1359,7 @@ test "whatever is struck, reinstated or saved later, it's as if an early refusal
     for _ in 0..20 {
       topic = model.draft.topics[1 + rng.below(2)]
       is_unasked = model.answers.all(each => each.topic != topic.id)
-      if topic.kind == :exhibit and is_unasked and not model.has_all(topic.preliminaries) {
+      if is_unasked and not model.has_all(topic.preliminaries) {
         hasty.mark_taking("a {["denied", "uncertain"][rng.below(2)]} {topic.id}", 0)
       }
 

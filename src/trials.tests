@@ -215,12 +215,12 @@ test "with time only for last chances, willing witnesses establish every claim t
   expect draft.claims.all(each => ended.has_claim(each) == best.has_claim(each))
 }
 
-// After these answers, each exhibit that has a preliminary which nobody has admitted is refused by
-// each witness who hasn't yet been shown it. That takes no time.
+// After these answers, each topic that has a preliminary which nobody has admitted is refused by
+// each witness who hasn't yet been asked it. That takes no time.
 fn early_refusals(draft: Draft, answers: [Answer], mark: Mark) -> List<Answer> {
   admitted = answers.filter(each => each.mark == :admitted).map(each => each.topic)
   draft.topics
-    .filter(topic => topic.kind == :exhibit and topic.preliminaries.any(id => not admitted.has(id)))
+    .filter(topic => topic.preliminaries.any(id => not admitted.has(id)))
     .flat_map(
       topic => topic.witnesses
         .filter(id => not answers.any(each => each.witness == id and each.topic == topic.id))
@@ -229,7 +229,7 @@ fn early_refusals(draft: Draft, answers: [Answer], mark: Mark) -> List<Answer> {
 }
 
 // The harm of counting a refusal too soon.
-test "an exhibit's early refusal changes no later prompt, progress report or warning" (seed: u64) {
+test "an early refusal changes no later prompt, progress report or warning" (seed: u64) {
   var rng = random.new(seed), model = Model { draft: random_draft(edit rng) }
   for _ in 0..30 {
     model = model.after(random_step(edit rng, model))

@@ -34,23 +34,23 @@ pub fn unasked(evidence: Evidence, witness: Id) -> List<Unasked> {
     })
 }
 
-// The harm of counting a refusal too soon. However often a witness has refused a required exhibit
+// The harm of counting a refusal too soon. However often a witness has refused a required topic
 // before anyone admitted one of its preliminaries, it's warned of until it's admitted.
 pub proof fn early_refusal_is_still_warned_of(
   evidence: Evidence,
   witness: Id,
-  exhibit: Topic,
+  topic: Topic,
   needed: Id,
 ) {
-  require evidence.outline.topics.has(exhibit) and exhibit.kind == :exhibit
-  require exhibit.witnesses.has(witness) and exhibit.preliminaries.has(needed)
-  require needs.required_topics(evidence).has(exhibit.id)
-  require not was_admitted(evidence.answers, exhibit.id)
+  require evidence.outline.topics.has(topic)
+  require topic.witnesses.has(witness) and topic.preliminaries.has(needed)
+  require needs.required_topics(evidence).has(topic.id)
+  require not was_admitted(evidence.answers, topic.id)
   require every at, answer in evidence.answers {
-    answer.witness != witness or answer.topic != exhibit.id or every earlier in 0..at {
+    answer.witness != witness or answer.topic != topic.id or every earlier in 0..at {
       evidence.answers[earlier].topic != needed or evidence.answers[earlier].mark != :admitted
     }
   }
 
-  claim any point in unasked(evidence, witness) { point.topic == exhibit.id }
+  claim any point in unasked(evidence, witness) { point.topic == topic.id }
 }
