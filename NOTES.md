@@ -23,9 +23,9 @@
 8. A witness leaves the box only by being finished with, and never goes back to waiting.
 9. The outline keeps each witness who has been called and each topic that has an answer.
 10. A case's answers are numbered from 1 with no gaps, and each is from a witness who was called.
-11. An exhibit that was refused before its preliminaries never drops out of my prompts or warnings
-    because of that refusal, whatever is later struck, reinstated or saved. But a `time_fallback`
-    may go once it's no longer planned, even if the refusal used the minutes.
+11. A topic that was denied or uncertain before its preliminaries never drops out of my prompts or
+    warnings because of that answer, whatever is later struck, reinstated or saved. But a
+    `time_fallback` may go once it's no longer planned, even if that answer used the minutes.
 12. While an answer is unstruck, its topic keeps its words and its kind. So it's only reinstated
     under the ones that it was given for.
 13. When a join code is set, nobody gets an account without it.
@@ -42,9 +42,11 @@
   earlier one stand again. Each marking is an answer of its own, so to correct a slip, strike it out
   before marking it again. A reinstated answer keeps its place, so a later one still stands over it.
 - A denied or uncertain answer counts as asked, and isn't prompted again for that witness unless
-  it's struck out. README.md gives the exception, for an exhibit that's refused too early.
-- Only admissions that still stand lay an exhibit's foundation. So if a witness repeats the only
-  admission of a preliminary after the exhibit was refused, the exhibit is offered again.
+  it's struck out. README.md gives the exception, for one that comes too early.
+- Only admissions that still stand lay a topic's foundation. So if a witness repeats the only
+  admission of a preliminary after the topic was denied or uncertain, the topic is offered again.
+- Only the answer that stands is judged. So one that's too early has its topic offered again, even
+  if the same witness had already refused it in good time.
 - An answer is taken from any witness who has been called, even one who has finished or isn't listed
   for that topic. One that's admitted before its preliminaries counts once they're established.
 - Any witness's admission counts for a preliminary. To insist on the witness who is shown the

@@ -113,15 +113,15 @@ order of their `reason`, and then of the outline:
 | `time_fallback` | Planned for this witness, though it has none of the other reasons. The prompt's `minutes` leave it out |
 | `required`, `optional` | On a claim's first line that isn't blocked, but a later witness could supply it |
 
-An exhibit that's marked denied or uncertain only counts as asked if both of these are true:
+A denied or uncertain answer, on a fact or an exhibit, only counts as asked if both are true:
 1. Just before it was marked, all the preliminaries that its topic then had were established. No
    later strike, reinstatement or outline changes whether that was so.
 2. Earlier admissions that still stand establish all of its preliminaries in the current outline.
 
-Otherwise the prompt, the plan, the progress report and the warning on finishing treat it as not yet
-put to that witness, and it isn't listed to `revisit`. The answer still uses its minutes, and the
-closing still cites it. **An answer that was saved before the first test was added is judged by the
-second alone**, so a reinstatement or a new outline can still make it count as asked.
+Otherwise the prompt, the plan, the progress report and the warning on finishing treat the topic as
+not yet put to that witness, and it isn't listed to `revisit`. The answer still uses its minutes,
+and the closing still cites it. **An answer that was saved before the first test was added is judged
+by the second alone**, so a reinstatement or a new outline can still make it count as asked.
 
 ## The plan
 
@@ -157,8 +157,8 @@ open with no time left for it.
 What's established:
 - A topic is established exactly when an admission of it stands and its preliminaries are
   established. A claim is established exactly when every topic on one of its lines is.
-- A witness counts as asked about a topic exactly when an answer of theirs on it stands, unless it
-  refuses an exhibit too early, by either test above.
+- A witness counts as asked about a topic exactly when an answer of theirs on it stands, unless it's
+  denied or uncertain and fails either of the two tests above.
 - The progress report calls a claim or a topic established exactly when it is, and blocked exactly
   when the remaining witnesses can't establish it.
 - It lists each fact and each exhibit once, under its own kind. One is needed exactly when it isn't
@@ -186,8 +186,8 @@ Finishing with a witness:
 - The warning lists exactly the required points that they know and haven't been asked, and that
   nobody has admitted. A *required point* is a topic on any line of a required claim that isn't
   established, or a preliminary that such a line rests on.
-- That includes a required exhibit that they only refused before anyone had admitted one of its
-  preliminaries.
+- That includes a required topic that they only denied or were uncertain of before anyone had
+  admitted one of its preliminaries.
 - They leave the box exactly when the barrister has named every point in the warning. Calling
   another witness doesn't replace them, and no other route can finish with one.
 - Calling a witness or finishing with one changes nobody else's stage, so nobody is put down as
@@ -284,8 +284,9 @@ planned claim can become `no_time` even when every prompt is followed and admitt
   topics, replace the outline, mark answers late, and strike and reinstate them.
 - That the plan and each prompt's `fit` follow the rules above, in those trials and in others where
   time is short. So is that optional claims never lessen how many required ones are planned.
-- That slipping an exhibit's early refusal into such a trial changes no prompt, progress report or
-  warning, if it takes no minutes.
+- That slipping an early denial or doubt into a trial changes no prompt, plan, progress report or
+  warning, whatever is later struck, reinstated or saved. That's if it takes no minutes, and is the
+  witness's first answer on the topic.
 - That a short join code stops the server, that a refused join tells nothing of the name, and that
   the code reaches no reply, log or file.
 - That answers survive crashes and races, and the largest case.

@@ -60,17 +60,16 @@ pub spec fn is_admitted_before(answers: [Answer], topic: Str, end: Int) -> Bool 
   }
 }
 
-// A witness has been asked about a topic if an answer of theirs stands. But an exhibit that they
-// denied or were uncertain of only counts if its preliminaries had been established by then, both
-// as things stood at the time and as they stand now.
+// A witness has been asked about a topic if an answer of theirs stands. But one that's denied or
+// uncertain only counts if the topic's preliminaries had been established by then, both as things
+// stood at the time and as they stand now.
 pub spec fn Evidence.counts_as_asked(self, witness: Str, topic: Topic) -> Bool {
   opaque
   any at, answer in @answers {
     answer.witness == witness
       and answer.topic == topic.id
       and stands(@answers, at)
-      and (topic.kind == :fact
-        or answer.mark == :admitted
+      and (answer.mark == :admitted
         or (not answer.is_early and every id in topic.preliminaries {
           is_established_before(@outline, @answers, id, at)
         }))
@@ -271,15 +270,14 @@ fn latest_of(established: Since, topics: [Id], start: Int) -> Int? {
   latest
 }
 
-// The mark of the witness's answer on this topic, if they count as having been asked. An exhibit
+// The mark of the witness's answer on this topic, if they count as having been asked. A topic
 // that was refused before its preliminaries is still to be put to them.
 pub fn Evidence.mark(self, witness: Str, topic: Topic) -> Mark? {
   claim (result is not none) == @counts_as_asked(witness, topic)
 
   at = try @last_words.get((witness, topic.id))
   Answer { mark, is_early, .. } = @answers[at]
-  counts = topic.kind == :fact
-    or mark == :admitted
+  counts = mark == :admitted
     or (not is_early
       and topic.preliminaries.all(id => @established.get(id) is some(since) and since < at))
   if counts { mark } else { none }

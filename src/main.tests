@@ -609,11 +609,11 @@ test "an exhibit is only revisited if she was uncertain after its preliminaries"
   })
 }
 
-test "a fact that's denied before its preliminaries has still been asked" with scenarios {
+test "a fact that's denied before its preliminaries is asked again after them" with scenarios {
   with_server(() => {
     court = open_court(contract_json.replace(`"exhibit"`, `"fact"`))
     for line in ["clerk denied contract", "clerk admitted signature"] { _ = court.mark(line) }
-    expect court.prompted() == "" and court.sale_status() == "blocked"
+    expect court.prompted() == "contract" and court.sale_status() == "open"
   })
 }
 

@@ -58,8 +58,7 @@ fn Model.standing_before(self, end: Int) -> Model {
 
 fn Model.has_asked(self, witness: Id, topic: Topic) -> Bool {
   at = @last_place(witness, topic.id) else return false
-  is_refused_exhibit = topic.kind == :exhibit and @answers[at].mark is :denied | :uncertain
-  not is_refused_exhibit
+  @answers[at].mark is not :denied | :uncertain
     or (not @answers[at].is_early and @standing_before(at).has_all(topic.preliminaries))
 }
 

@@ -32,3 +32,10 @@ test "an exhibit's refusal counts if any witness's earlier admission of its prel
   // The admission that stands is now the later one.
   expect unasked_ids("clerk", refused + ["driver admitted signature"]) == "contract price"
 }
+
+// The answer isn't flagged as early, as none is that was saved before the flag was.
+test "an older answer on a fact only counts if it came after its preliminaries" {
+  laid = ["clerk admitted delivered", "clerk admitted signature", "clerk admitted contract"]
+  expect unasked_ids("clerk", ["clerk uncertain price"] + laid) == "price"
+  expect unasked_ids("clerk", laid + ["clerk uncertain price"]) == ""
+}
