@@ -1196,6 +1196,34 @@ test "an early refusal is listed like any other, and can't be marked as one" wit
   })
 }
 
+// ## Answers that are marked twice
+
+fn Court.mark_at(self, line: Str, reference: Str) {
+  body = answer_json(line).replace("}", ",\"reference\":{json.quote(reference)}}")
+  expect @junior.post("{@case}/answers", body).status() == 201
+}
+
+test "a strike and a reinstatement name the unstruck answers with the same reference"
+    with scenarios {
+  with_server(() => {
+    court = exhibit_court()
+    for (topic, reference) in [("s", "p. 4"), ("s", "p. 4"), ("x", "p. 4"), ("x", "P. 4")] {
+      court.mark_at("a admitted {topic}", reference)
+    }
+
+    for _ in 0..2 { _ = court.mark("a admitted s") }
+
+    struck = court.strike(2)
+    expect struck.json_at("same_reference") == "[1,3]"
+    expect changes_in(struck) == "reopened [], restored []"
+    expect court.strike(2).json_at("same_reference") == "[1,3]"
+    expect court.strike(1).json_at("same_reference") == "[3]"
+    expect court.reinstate(2).json_at("same_reference") == "[3]"
+    expect court.strike(5).json_at("same_reference") == "[]"
+    expect court.answers().map(each => each.is_struck) == [true, false, false, false, true, false]
+  })
+}
+
 // ## Random trials
 
 fn Court.play(self, step: Step) -> Reply {
