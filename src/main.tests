@@ -1238,6 +1238,17 @@ fn Court.play(self, step: Step) -> Reply {
   }
 }
 
+// The numbers under which the closing quotes this answer's place in the transcript.
+fn quoted_as(closing: Closing, answer: Answer) -> List<Int> {
+  closing.topics
+    .map(topic => topic.answers)
+    .flat_map(cited => cited.admitted + cited.denied + cited.uncertain + cited.superseded)
+    .filter(each => each.reference != "")
+    .filter(each => each.witness == answer.witness and each.reference == answer.reference)
+    .map(each => each.answer)
+    .sorted()
+}
+
 fn Court.expect_step(self, model: Model, step: Step) {
   reply = @play(step)
   expect if model.allows(step) { reply.status() < 300 } else { 400 <= reply.status() < 500 }
@@ -1246,9 +1257,13 @@ fn Court.expect_step(self, model: Model, step: Step) {
   }
 
   next = model.after(step)
-  if step is :strike(_) | :reinstate(_) and model.allows(step) {
+  if step is :strike(number) | :reinstate(number) and model.allows(step) {
     expect reply.json_at("reopened") == json.encode(model.lost_in(next))
     expect reply.json_at("restored") == json.encode(next.lost_in(model))
+
+    // The team is told of every other way in which the closing quotes the same place.
+    others = quoted_as(next.closing(), model.answers[number - 1]).filter(each => each != number)
+    expect reply.json_at("same_reference") == json.encode(others)
   }
 
   expect @get("outline").body == json.encode(next.draft)

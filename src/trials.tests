@@ -84,6 +84,9 @@ fn one_of(edit rng: random.Rng, likely: [Id], all: [Id]) -> Id {
   ids[rng.below(ids.size)]
 }
 
+// Answers often share one, or nearly do.
+const references: List<Reference> = ["p. 4", "p. 4", "p. 4", "P. 4", "p. 4 ", "p. 41", "", ""]
+
 // It may be marked late, for a witness who has finished.
 fn random_answer(edit rng: random.Rng, model: Model) -> Answer {
   speakers: List<Id> = if model.in_the_box is some(id) and rng.below(4) > 0 {
@@ -96,7 +99,7 @@ fn random_answer(edit rng: random.Rng, model: Model) -> Answer {
     witness: one_of(edit rng, speakers, witness_ids),
     topic: one_of(edit rng, model.draft.topics.map(topic => topic.id), topic_ids),
     mark: [Mark.admitted, :admitted, :admitted, :denied, :uncertain][rng.below(5)],
-    reference: Reference("p. {model.answers.size}"),
+    reference: references[rng.below(references.size)],
     words: Words("Answer {model.answers.size}"),
     minutes: Minutes(rng.below(4)),
   }
