@@ -89,7 +89,7 @@ it, the reply is 403 `bad_join_code`, whether or not the name is taken. Logging 
 | `POST /witnesses/:witness/finish` | barrister | Lists the required points still `unasked`. It's a 409, and the witness stays, unless `{leave_unasked}` has the id of each |
 | `POST /answers` | team | Marks `{witness, topic, mark}`, with an optional `reference`, `words` and `minutes` |
 | `GET /answers` | team | Lists the answers by number |
-| `POST /answers/:number/strike` | team | Strikes one out, and lists the `topics` and `claims` that are `reopened`, and those that are `restored` because an earlier answer stands again |
+| `POST /answers/:number/strike` | team | Strikes one out, and lists the `topics` and `claims` that are `reopened`, and those that are `restored` because an earlier answer stands again. `same_reference` lists the answers that may be copies of it |
 | `POST /answers/:number/reinstate` | team | Undoes a strike, and replies as one does. The answer keeps its number, its place and all that was marked, and uses no more minutes. If it isn't struck out, nothing changes |
 | `GET /prompt` | team | The `next` topic, all the `topics` worth asking now, uncertain answers to `revisit`, and the `minutes` left and planned |
 | `GET /plan` | team | The `topics` that fit each remaining witness's time, and the claims that those would establish |
@@ -99,6 +99,12 @@ it, the reply is 403 `bad_join_code`, whether or not the name is taken. Logging 
 The two lists come in pages: pass a reply's `next` as `?from=`. A write that's retried with the same
 `Idempotency-Key` header is done once, and gets its first reply while the caller is still on the
 case. An error is `{error, message}`, with the `field` at fault.
+
+An answer may be marked twice, and striking out one copy leaves the other in the closing. So the
+reply to a strike or a reinstatement has `same_reference`, even if nothing changed. It lists, in
+ascending order, the numbers of that witness's other unstruck answers, on any topic, whose
+`reference` is exactly this one's. It's empty if the reference is. Nothing else is struck. **A copy
+with no reference, or a differently typed one, isn't found.**
 
 Each prompt has a `fit`. It's `planned` if [the plan](#the-plan) gives the topic to this witness,
 `spare` if it would with some one line of an open claim added, and otherwise `no_time`. Those with

@@ -11,7 +11,6 @@ import ./evidence { Answer, Mark, Reference, Words }
 import ./hearing { Finishing }
 import ./outline { Id, Minutes }
 import ./state { database, State }
-import ./striking { Changes }
 import ./warnings { Unasked }
 
 pub fn add_routes(edit router: http.Router<Text>) {
@@ -144,8 +143,6 @@ pub fn answers_reply(
   AnswerList { answers, next: page.next }
 }
 
-data Ruling is Json { number: Int, changes: format.Flat<Changes> }
-
 fn strike(caller: SignedIn<Text>, request: Request, id: Str, number: Int) -> Response {
   write_to_case(request, caller, id, (state, tx) => strike_reply(edit state, tx, id, number))
 }
@@ -159,8 +156,8 @@ pub fn strike_reply(edit state: State, tx: Tx, id: Str, number: Int) -> Response
     other == number or state.answer(id, other) == (old state).answer(id, other)
   }
 
-  changes = state.strike_answer(state.seat_to(tx, id, :mark), number)
-  http.json_of(200, Ruling { number, changes: format.Flat(changes) })
+  ruling = state.strike_answer(state.seat_to(tx, id, :mark), number)
+  http.json_of(200, ruling)
 }
 
 fn reinstate(caller: SignedIn<Text>, request: Request, id: Str, number: Int) -> Response {
@@ -176,6 +173,6 @@ pub fn reinstate_reply(edit state: State, tx: Tx, id: Str, number: Int) -> Respo
     other == number or state.answer(id, other) == (old state).answer(id, other)
   }
 
-  changes = state.reinstate_answer(state.seat_to(tx, id, :mark), number)
-  http.json_of(200, Ruling { number, changes: format.Flat(changes) })
+  ruling = state.reinstate_answer(state.seat_to(tx, id, :mark), number)
+  http.json_of(200, ruling)
 }

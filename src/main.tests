@@ -912,7 +912,7 @@ test "a reinstated answer is cited as it was marked, and uses no more minutes" w
     _ = court.strike(1)
     expect court.reinstate(1).body
       == `{"number":1,"reopened":{"topics":[],"claims":[]},`
-        + `"restored":{"topics":["s","x"],"claims":["one","two"]}}`
+        + `"restored":{"topics":["s","x"],"claims":["one","two"]},"same_reference":[]}`
     expect court.answers().map(each => each.is_struck) == [false, false]
     expect court.get("closing").json_at("topics.0.answers.admitted")
       == `[{"answer":1,"witness":"a","reference":"p. 4","words":"Yes"}]`

@@ -10,7 +10,7 @@ import server/store
 import ./evidence { Answer, Evidence }
 import ./hearing { Finishing, Hearing }
 import ./outline { Id, is_reworded, Meaning, Outline, replaced_meanings, reworded_topics, Topic }
-import ./striking { Changes }
+import ./striking { Ruling }
 import ./warnings
 
 pub const max_cases = 100       // for each barrister
@@ -571,7 +571,7 @@ pub fn State.add_answer(edit self, seat: Seat, take answer: Answer) -> Int {
   number
 }
 
-pub fn State.strike_answer(edit self, seat: Seat, number: Int) -> Changes {
+pub fn State.strike_answer(edit self, seat: Seat, number: Int) -> Ruling {
   // The answer that was asked for is struck out, and nothing else changes.
   claim succeeds == ((old @answers).row((seat.case_id, number)) is not none)
   claim if (old @answers).row((seat.case_id, number)) is some(was) {
@@ -584,9 +584,10 @@ pub fn State.strike_answer(edit self, seat: Seat, number: Int) -> Changes {
   claim if succeeds {
     identical(
       result,
-      striking.changes(
+      Ruling(
         (old self).evidence(seat),
         striking.strike((old self).evidence(seat), number - 1),
+        number - 1,
       ),
     )
   }
@@ -596,10 +597,10 @@ pub fn State.strike_answer(edit self, seat: Seat, number: Int) -> Changes {
     fail error.not_found()
   }
 
-  striking.changes(before, striking.strike(before, number - 1))
+  Ruling(before, striking.strike(before, number - 1), number - 1)
 }
 
-pub fn State.reinstate_answer(edit self, seat: Seat, number: Int) -> Changes {
+pub fn State.reinstate_answer(edit self, seat: Seat, number: Int) -> Ruling {
   // It's only refused if there's no such answer, or if that would change what the answer means.
   claim succeeds
     == ((old @answers).row((seat.case_id, number)) is some(was)
@@ -619,9 +620,10 @@ pub fn State.reinstate_answer(edit self, seat: Seat, number: Int) -> Changes {
   claim if succeeds {
     identical(
       result,
-      striking.changes(
+      Ruling(
         (old self).evidence(seat),
         striking.reinstate((old self).evidence(seat), number - 1),
+        number - 1,
       ),
     )
   }
@@ -638,7 +640,7 @@ pub fn State.reinstate_answer(edit self, seat: Seat, number: Int) -> Changes {
 
   before = @evidence(seat)
   @answers.put((seat.case_id, number), Answer { ..answer, is_struck: false })
-  striking.changes(before, striking.reinstate(before, number - 1))
+  Ruling(before, striking.reinstate(before, number - 1), number - 1)
 }
 
 pub fn State.evidence(self, seat: Seat) -> Evidence {

@@ -1,4 +1,5 @@
 // What's lost and what's regained when an answer is struck out or reinstated.
+import format
 import json { Json }
 import ./evidence { Answer, Evidence, stands, was_admitted }
 import ./outline { Id }
@@ -38,6 +39,36 @@ fn only_in(one: Evidence, other: Evidence) -> Conclusions {
       .filter(each => one.establishes(each) and not other.establishes(each))
       .map(each => each.id),
   }
+}
+
+// What the team is told of a strike or a reinstatement. `same_reference` has the numbers of the
+// answers that may be copies of this one, which the closing still quotes.
+pub data Ruling is Json { number: Int, changes: format.Flat<Changes>, same_reference: List<Int> }
+
+// `at` is the position of the answer that was ruled on.
+pub fn Ruling.new(before: Evidence, after: Evidence, at: Int) -> Ruling {
+  require 0 <= at < after.answers.size
+
+  Ruling {
+    number: at + 1,
+    changes: format.Flat(changes(before, after)),
+    same_reference: same_reference(after.answers, at),
+  }
+}
+
+fn same_reference(answers: [Answer], at: Int) -> List<Int> {
+  require 0 <= at < answers.size
+
+  Answer { witness, reference, .. } = answers[at]
+  if reference.is_empty() { return [] }
+
+  var numbers = List<Int>()
+  for other, answer in answers {
+    is_copy = other != at and answer.witness == witness and answer.reference == reference
+    if is_copy and not answer.is_struck { numbers.push(other + 1) }
+  }
+
+  numbers
 }
 
 // A struck answer counts for nothing: the same topics and claims are established as if it had
