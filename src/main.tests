@@ -234,6 +234,10 @@ fn Court.call(self, witness: Str) -> Reply {
   @barrister.post("{@case}/witnesses/{witness}/call", "")
 }
 
+fn Court.uncall(self, witness: Str) -> Reply {
+  @barrister.post("{@case}/witnesses/{witness}/uncall", "")
+}
+
 fn Court.finish(self, witness: Str, take leave_unasked: List<Text> = []) -> Reply {
   body = json.object().put("leave_unasked", leave_unasked).finish()
   @barrister.post("{@case}/witnesses/{witness}/finish", body)
@@ -1221,6 +1225,76 @@ test "a strike and a reinstatement name the unstruck answers with the same refer
     expect court.reinstate(2).json_at("same_reference") == "[3]"
     expect court.strike(5).json_at("same_reference") == "[]"
     expect court.answers().map(each => each.is_struck) == [true, false, false, false, true, false]
+  })
+}
+
+// ## Calling the wrong witness
+
+// Only `a` knows the preliminary of the exhibit that `b` knows, but `b` has been called first.
+fn mistaken_court() -> Court {
+  draft = draft_of(
+    [10, 10],
+    [fact("s", 2, ["a"]), exhibit(fact("x", 3, ["b"], ["s"]))],
+    [required("one", [["x"]])],
+  )
+
+  open_court(json.encode(draft), "b")
+}
+
+fn Court.stages(self) -> Text {
+  progress = @get("progress")
+  [0, 1].map(at => progress.text_at("witnesses.{at}.stage")).join(" ")
+}
+
+fn is_conflict(reply: Reply, code: Str) -> Bool {
+  reply.status() == 409 and reply.text_at("error") == code
+}
+
+test "only the barrister can uncall a witness, and only the one in the box" with scenarios {
+  with_server(() => {
+    court = mistaken_court()
+    for id in ["a", "nobody", "not%20an%20id", "b".repeat(41)] {
+      expect is_conflict(court.uncall(id), "not_in_the_box")
+    }
+
+    path = "{court.case}/witnesses/b/uncall"
+    expect court.junior.post(path, "").status() == 403
+    expect sign_up("bo").post(path, "").status() == 404
+    expect anonymous().post(path, "").status() == 401
+    expect court.stages() == "waiting in_the_box"
+  })
+}
+
+test "a witness who is uncalled is waiting again, but one who has an answer stays" with scenarios {
+  with_server(() => {
+    court = mistaken_court()
+    expect court.uncall("b").status() == 204 and court.stages() == "waiting waiting"
+
+    kill()
+    start([])
+    expect court.stages() == "waiting waiting" and court.slots() == "a [s] 8, b [x] 7"
+    expect is_conflict(court.mark("b admitted x"), "not_called")
+
+    expect court.call("a").status() == 204 and court.prompted() == "s"
+    _ = court.mark("a admitted s")
+    _ = court.strike(1)
+    expect is_conflict(court.uncall("a"), "has_answers")
+    expect court.stages() == "in_the_box waiting"
+  })
+}
+
+test "a witness who was finished with and recalled is uncalled as if he'd never come"
+    with scenarios {
+  with_server(() => {
+    court = mistaken_court()
+    expect court.finish("b", ["x"]).status() == 200 and court.statuses() == "blocked []"
+    expect is_conflict(court.uncall("b"), "not_in_the_box")
+
+    expect court.call("b").status() == 204 and court.uncall("b").status() == 204
+    expect court.stages() == "waiting waiting" and court.statuses() == "planned [x]"
+
+    without_b = draft_of([10], [fact("s", 2, ["a"])], [required("one", [["s"]])])
+    expect court.save(json.encode(without_b)).status() == 204
   })
 }
 
