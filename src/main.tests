@@ -1304,6 +1304,7 @@ fn Court.play(self, step: Step) -> Reply {
   match step {
     :replace_outline(draft) => @barrister.put("{@case}/outline", json.encode(draft))
     :call(witness) => @call(witness)
+    :uncall(witness) => @uncall(witness)
     :finish(witness, leave_unasked) => @finish(witness, leave_unasked.map(id => "{id}"))
     :mark(answer) =>
       @junior.post("{@case}/answers", json.encode(answer).replace(`,"is_struck":false`, ""))

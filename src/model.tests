@@ -12,8 +12,8 @@ import ./striking { Conclusions }
 import ./timetable { ClaimPlan, Slot, Timetable }
 import ./warnings { Unasked }
 
-// `called` has everyone who has ever been in the box, and `questions` has each answer's topic as it
-// was when the answer was marked.
+// `called` has everyone who has been in the box and hasn't been uncalled since, and `questions` has
+// each answer's topic as it was when the answer was marked.
 pub data Model {
   draft: Draft,
   answers: List<Answer> = [],
@@ -396,6 +396,7 @@ pub fn Model.lost_in(self, other: Model) -> Conclusions {
 pub type Step =
   | replace_outline(Draft)
   | call(Id)
+  | uncall(Id)
   | finish(witness: Id, leave_unasked: List<Id>)
   | mark(Answer)
   | strike(number: Int)
@@ -414,6 +415,7 @@ pub fn Model.allows(self, step: Step) -> Bool {
       and @answers.all(answer => draft.topics.any(topic => @can_be_cited_for(answer, topic)))
     :call(witness) => @draft.witnesses.any(each => each.id == witness)
       and (@in_the_box is none or @in_the_box == witness)
+    :uncall(witness) => @in_the_box == witness and @answers.all(each => each.witness != witness)
     :finish(witness, leave_unasked) =>
       @in_the_box == witness and @warnings(witness).all(point => leave_unasked.has(point.topic))
     :mark(answer) =>
@@ -435,6 +437,10 @@ pub fn Model.after(self, step: Step) -> Model {
     :call(witness) => {
       next.in_the_box = witness
       next.called.push_unique(witness)
+    }
+    :uncall(witness) => {
+      next.in_the_box = none
+      next.called.retain(id => id != witness)
     }
     :finish(_, _) => next.in_the_box = none
     :mark(answer) => {

@@ -142,7 +142,7 @@ pub fn random_step(edit rng: random.Rng, model: Model) -> Step {
     return :call(one_of(edit rng, cast, witness_ids))
   }
 
-  match rng.below(23) {
+  match rng.below(25) {
     0 => :replace_outline(random_draft(edit rng))
     1 | 2 => :replace_outline(random_revision(edit rng, model))
     3 => :call(one_of(edit rng, cast, witness_ids))
@@ -150,6 +150,7 @@ pub fn random_step(edit rng: random.Rng, model: Model) -> Step {
     5 | 6 => :finish(model.in_the_box else "v", topic_ids)
     7..=9 => :strike(rng.below(model.answers.size + 2))
     10 | 11 => :reinstate(random_number(edit rng, model))
+    12 | 13 => :uncall(one_of(edit rng, model.upcoming().first_items(1), witness_ids))
     else => :mark(random_answer(edit rng, model))
   }
 }
@@ -184,7 +185,7 @@ test "the reports agree with the model throughout a trial" (seed: u64) {
         found,
         Evidence(found.outline, next.answers),
       ) == Changes { reopened: model.lost_in(next), restored: next.lost_in(model) }
-      :replace_outline(_) | :mark(_) => {}
+      :replace_outline(_) | :uncall(_) | :mark(_) => {}
     }
 
     model = next
