@@ -20,8 +20,10 @@
 6. An answer that was marked is never lost while its case exists, and nothing about it ever changes,
    except whether it's struck out.
 7. Nobody outside my team can see or change my case, or tell from any reply that it exists.
-8. A witness leaves the box only by being finished with, and never goes back to waiting.
-9. The outline keeps each witness who has been called and each topic that has an answer.
+8. Nobody is put down as finished without the warning. A witness leaves the box only by being
+   finished with or uncalled, and only uncalling makes them wait again. One who has an answer, even
+   a struck one, never goes back to waiting.
+9. The outline keeps each witness who is in the box or finished, and each topic that has an answer.
 10. A case's answers are numbered from 1 with no gaps, and each is from a witness who was called.
 11. A topic that was denied or uncertain before its preliminaries never drops out of my prompts or
     warnings because of that answer, whatever is later struck, reinstated or saved. But a

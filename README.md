@@ -86,6 +86,7 @@ it, the reply is 403 `bad_join_code`, whether or not the name is taken. Logging 
 | `PUT /outline` | barrister | Saves the outline |
 | `GET /outline` | team | Shows it |
 | `POST /witnesses/:witness/call` | barrister | Calls or recalls a witness |
+| `POST /witnesses/:witness/uncall` | barrister | Empties the box, with no warning. The witness is waiting again as if they'd never been called, even if they'd been finished with and recalled. Any other id gets 409 `not_in_the_box`, and a witness who has an answer, struck or not, gets 409 `has_answers` |
 | `POST /witnesses/:witness/finish` | barrister | Lists the required points still `unasked`. It's a 409, and the witness stays, unless `{leave_unasked}` has the id of each |
 | `POST /answers` | team | Marks `{witness, topic, mark}`, with an optional `reference`, `words` and `minutes` |
 | `GET /answers` | team | Lists the answers by number |
@@ -194,7 +195,7 @@ Finishing with a witness:
   established, or a preliminary that such a line rests on.
 - That includes a required topic that they only denied or were uncertain of before anyone had
   admitted one of its preliminaries.
-- They leave the box exactly when the barrister has named every point in the warning. Calling
+- They're finished with exactly when the barrister has named every point in the warning. Calling
   another witness doesn't replace them, and no other route can finish with one.
 - Calling a witness or finishing with one changes nobody else's stage, so nobody is put down as
   finished without that warning.
@@ -227,8 +228,9 @@ These are checked on every write too, except for the last.
   leave. Only its team marks, strikes or reinstates its answers. A deleted case leaves no rows.
 - While its case exists, an answer is never removed, and nothing about it changes except whether
   it's struck out. Answers are numbered with no gaps, and each is from a witness who was called.
-- A witness leaves the box only by being finished with, and never goes back to waiting. Called
-  witnesses and answered topics stay in the outline.
+- A witness leaves the box only by being finished with, or by being uncalled while they have no
+  answer. Nobody else goes back to waiting. Answered topics, and witnesses who are in the box or
+  finished, stay in the outline.
 - A topic keeps its text and its kind while it has an answer that isn't struck out.
 - An unstruck answer's topic has the text and kind that it had when the answer was marked, whatever
   was struck, reworded or reinstated in between. For an answer that was struck out before

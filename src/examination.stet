@@ -15,6 +15,7 @@ import ./warnings { Unasked }
 
 pub fn add_routes(edit router: http.Router<Text>) {
   router.write("POST /cases/:id/witnesses/:witness/call", call)
+  router.write("POST /cases/:id/witnesses/:witness/uncall", uncall)
   router.write("POST /cases/:id/answers", mark)
   router.read("GET /cases/:id/answers", list_answers)
   router.write("POST /cases/:id/answers/:number/strike", strike)
@@ -32,6 +33,15 @@ fn call(caller: SignedIn<Text>, request: Request, id: Str, witness: Str) -> Resp
 
 pub fn call_reply(edit state: State, tx: Tx, id: Str, witness: Str) -> Response {
   state.call_witness(state.seat_to(tx, id, :lead), witness)
+  http.empty(204)
+}
+
+fn uncall(caller: SignedIn<Text>, request: Request, id: Str, witness: Str) -> Response {
+  write_to_case(request, caller, id, (state, tx) => uncall_reply(edit state, tx, id, witness))
+}
+
+pub fn uncall_reply(edit state: State, tx: Tx, id: Str, witness: Str) -> Response {
+  state.uncall_witness(state.seat_to(tx, id, :lead), witness)
   http.empty(204)
 }
 

@@ -8,7 +8,9 @@ import ./warnings { Unasked }
 pub type Stage = waiting | in_the_box | finished
 
 pub type Hearing { pub readonly in_the_box: Id? = none, pub readonly finished: List<Id> = [] }
-  claim every method except [finish] { old @in_the_box is none or @in_the_box == old @in_the_box }
+  claim every method except [finish, uncall] {
+    old @in_the_box is none or @in_the_box == old @in_the_box
+  }
 
   // Nobody is put down as finished except by `finish`, which gives the warning.
   claim every method except [finish] {
@@ -29,7 +31,7 @@ pub fn Hearing.stage(self, witness: Id) -> Stage {
   }
 }
 
-// Everyone who has been in the box.
+// Everyone who is in the box or has been finished with.
 pub fn Hearing.called(self) -> List<Id> {
   claim every id: Id { result.has(id) == (@in_the_box == id or @finished.has(id)) }
 
@@ -85,10 +87,24 @@ pub fn Hearing.call(edit self, outline: Outline, witness: Str) {
   @finished.retain(id => id != called.id)
 }
 
+// Undoes a call. That took the witness off the list of those who've finished, so they're waiting.
+pub fn Hearing.uncall(edit self, witness: Str) {
+  claim succeeds == (old @in_the_box is some(current) and current == witness)
+  claim @in_the_box == if succeeds { none } else { old @in_the_box }
+  claim @finished == old @finished
+
+  if not (@in_the_box is some(current) and current == witness) { fail not_in_the_box() }
+  @in_the_box = none
+}
+
+fn not_in_the_box() -> error.Error {
+  error.conflict("That witness isn't in the box.", code: "not_in_the_box")
+}
+
 pub data Finishing { is_finished: Bool, unasked: List<Unasked> }
 
-// This is the only way out of the box. A warning that came afterward would be too late, so the
-// witness stays until the barrister has named each unasked point as one that she's leaving.
+// This is the only way to be put down as finished. A warning that came afterward would be too late,
+// so the witness stays until the barrister has named each unasked point as one that she's leaving.
 pub fn Hearing.finish(
   edit self,
   evidence: Evidence,
@@ -109,9 +125,7 @@ pub fn Hearing.finish(
 
   claim every id: Id { id == witness or @stage(id) == (old self).stage(id) }
 
-  if @in_the_box != witness {
-    fail error.conflict("That witness isn't in the box.", code: "not_in_the_box")
-  }
+  if @in_the_box != witness { fail not_in_the_box() }
 
   unasked = warnings.unasked(evidence, witness)
   left = Set.of(leave_unasked)

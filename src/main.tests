@@ -490,6 +490,7 @@ fn Court.barristers_replies(self) -> List<Reply> {
     @with_key("junior").barrister.post("{@case}/juniors", `{"name":"bo"}`),
     @with_key("finish").finish("clerk", ["delivered", "signature", "contract", "price"]),
     @with_key("call").call("driver"),
+    @with_key("uncall").uncall("driver"),
   ]
 }
 
@@ -1298,6 +1299,29 @@ test "a witness who was finished with and recalled is uncalled as if he'd never 
   })
 }
 
+test "of an answer and an uncall at once, just one gets through" with scenarios {
+  with_server(() => {
+    court = mistaken_court()
+    steps: List<Step> = [:mark(answer_of("b admitted x")), :uncall("b")]
+    replies = simulate(only: [], () => tasks.map_index(2, at => court.play(steps[at])))
+    expect (replies[0].status(), replies[1].status(), court.stages())
+      == if court.answers().is_empty() {
+        (409, 204, "waiting waiting")
+      } else {
+        (201, 409, "waiting in_the_box")
+      }
+  })
+}
+
+test "a late retry of an uncall doesn't undo the call that came after it" with scenarios {
+  with_server(() => {
+    court = mistaken_court()
+    expect court.with_key("uncall").uncall("b").status() == 204 and court.call("b").status() == 204
+    expect court.with_key("uncall").uncall("b").status() == 204
+    expect court.stages() == "waiting in_the_box"
+  })
+}
+
 // ## Random trials
 
 fn Court.play(self, step: Step) -> Reply {
@@ -1553,6 +1577,7 @@ fn set_up_chambers(name: Str) -> Customer {
   expect court.call("clerk").status() == 204
   expect court.mark("clerk admitted signature").status() == 201
   expect court.finish("clerk", ["delivered", "contract", "price"]).status() == 200
+  expect court.call("driver").status() == 204 and court.uncall("driver").status() == 204
   expect court.call("clerk").status() == 204
   spares_place = add_junior(barrister, case, "{name}-spare")
   Customer {
@@ -1586,6 +1611,8 @@ test "no outsider can tell what happens in my case" with scenarios {
       :strike(1),
       :reinstate(1),
       :finish("clerk", ["delivered", "signature", "contract", "price"]),
+      :call("driver"),
+      :uncall("driver"),
       :replace_outline(json.decode<Draft>(sale_json.replace("Cara", "Secret"))),
     ]
 
@@ -1610,6 +1637,7 @@ test "no outsider can tell that my case exists" with scenarios {
     intruder = Court { barrister: bo, junior: bo, case: "/cases/{opened.text_at("id")}" }
     expect bo.put("{intruder.case}/outline", sale_json).status() == 404
     expect intruder.mark("clerk admitted late").status() == 404
+    expect intruder.uncall("clerk").status() == 404
     expect intruder.finish("clerk").status() == 404
     worlds.also_get(["/cases?limit=1"])
   })

@@ -136,6 +136,19 @@ pub fn call_reveals_no_other_case(
   writes_agree(edit a, edit b, tx, state => examination.call_reply(edit state, tx, id, witness))
 }
 
+pub fn uncall_reveals_no_other_case(
+  edit a: State,
+  edit b: State,
+  tx: Tx,
+  id: Str,
+  witness: Str,
+) -> ProofOnly<Bool> fails nothing {
+  proved require a.looks_the_same_to(b, tx.user_id)
+  claim result
+
+  writes_agree(edit a, edit b, tx, state => examination.uncall_reply(edit state, tx, id, witness))
+}
+
 pub fn finish_reveals_no_other_case(
   edit a: State,
   edit b: State,

@@ -73,7 +73,7 @@ pub State is saved_state.Stored {
     only_own_hearings =
       hearings.all_changes(before.hearings, (id, _, _) => before.allows(tx.user_id, id, :lead))
     kept_only_own_hearings = tx.keeps_rule(
-      "only its barrister can call or finish with a case's witness",
+      "only its barrister can call, uncall or finish with a case's witness",
       only_own_hearings,
     )
     proved require kept_only_own_hearings
@@ -117,12 +117,17 @@ pub State is saved_state.Stored {
 
     leaves_by_finishing = hearings.all_changes(before.hearings, (id, old_hearing, new_hearing) => {
       witness = old_hearing?.in_the_box else return true
-      not cases.has(id)
-        or (new_hearing is some(now) and (now.in_the_box == witness or now.finished.has(witness)))
+      if not cases.has(id) { return true }
+      now = new_hearing else return false
+      now.in_the_box == witness
+        or now.finished.has(witness)
+        or (now.in_the_box is none and not after.has_answer_from(id, witness))
     })
 
-    kept_leaves_by_finishing =
-      tx.keeps_rule("a witness leaves the box only by being finished with", leaves_by_finishing)
+    kept_leaves_by_finishing = tx.keeps_rule(
+      "a witness leaves the box only by being finished with, or uncalled before they have an answer",
+      leaves_by_finishing,
+    )
     proved require kept_leaves_by_finishing
 
     stays_called = hearings.all_changes(before.hearings, (id, old_hearing, _) => {
@@ -131,7 +136,7 @@ pub State is saved_state.Stored {
     })
 
     kept_stays_called =
-      tx.keeps_rule("a witness who has finished never goes back to waiting", stays_called)
+      tx.keeps_rule("a witness who has finished can't go straight back to waiting", stays_called)
     proved require kept_stays_called
 
     witnesses_are_listed = hearings.all_changes(before.hearings, (id, _, new_hearing) => {
@@ -215,6 +220,19 @@ pub State is saved_state.Stored {
 
 fn State.has_called(self, case_id: Str, witness: Id) -> Bool {
   @hearings.get(case_id) is some(hearing) and hearing.stage(witness) != :waiting
+}
+
+// An answer that's struck out counts too.
+fn State.has_answer_from(self, case_id: Str, witness: Str) -> Bool {
+  claim result == any number: Int {
+    @answers.row((case_id, number)) is some(answer) and answer.witness == witness
+  }
+
+  for row in @answers.all().under(case_id) {
+    if row.value().witness == witness { return true }
+  }
+
+  false
 }
 
 fn State.lists_witness(self, case_id: Str, witness: Id) -> Bool {
@@ -511,6 +529,16 @@ pub fn State.call_witness(edit self, seat: Seat, witness: Str) {
 
   var hearing = @hearing(seat)
   hearing.call(@outline(seat), witness)
+  @hearings.put(seat.case_id, hearing)
+}
+
+pub fn State.uncall_witness(edit self, seat: Seat, witness: Str) {
+  var hearing = @hearing(seat)
+  hearing.uncall(witness)
+  if @has_answer_from(seat.case_id, witness) {
+    fail error.conflict("That witness has an answer, so finish with them.", code: "has_answers")
+  }
+
   @hearings.put(seat.case_id, hearing)
 }
 

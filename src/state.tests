@@ -101,14 +101,29 @@ test "a case's answers are numbered from 1, with no gaps" {
   }
 }
 
-test "a witness leaves the box only by being finished with" {
+test "a witness who has an answer leaves the box only by being finished with" {
   expect refusal(state => state.hearings.remove("c")).contains("leaves the box")
   expect refusal(state => state.hearings.put("c", Hearing())).contains("leaves the box")
   expect refusal(state => state.hearings.put("c", hearing_of(["driver"])))
     .contains("leaves the box")
 }
 
-test "a witness who has finished can be recalled, but never goes back to waiting" {
+test "its barrister can uncall a witness, unless they have an answer that's struck out" {
+  var later = sample_state(), uncalled = hearing_of(["clerk", "driver"])
+  later.hearings.put("c", uncalled)
+  uncalled.uncall("driver")
+  expect broken_rule(later, "ann", state => state.hearings.put("c", uncalled)) == ""
+  expect broken_rule(later, "jo", state => state.hearings.put("c", uncalled))
+    .contains("only its barrister")
+  expect broken_rule(later, "ann", state => state.hearings.put("c", hearing_of(["clerk"])))
+    .contains("leaves the box")
+
+  later.answers.put(("c", 2), answer_of("driver denied late struck"))
+  expect broken_rule(later, "ann", state => state.hearings.put("c", uncalled))
+    .contains("leaves the box")
+}
+
+test "a witness who has finished can be recalled, but can't go straight back to waiting" {
   var later = sample_state()
   later.hearings.put("c", hearing_of(["driver", "clerk"]))
   expect broken_rule(later, "ann", state => state.hearings.put("c", hearing_of([

@@ -178,6 +178,7 @@ test "the reports agree with the model throughout a trial" (seed: u64) {
     next = model.after(step)
     match step {
       :call(witness) => expect (hearing.call(found.outline, witness) succeeds) == model.allows(step)
+      :uncall(witness) => if model.allows(step) { hearing.uncall(witness) }
       :finish(witness, leave_unasked) => if model.in_the_box == witness {
         expect hearing.finish(found, witness, leave_unasked).is_finished == model.allows(step)
       }
@@ -185,7 +186,7 @@ test "the reports agree with the model throughout a trial" (seed: u64) {
         found,
         Evidence(found.outline, next.answers),
       ) == Changes { reopened: model.lost_in(next), restored: next.lost_in(model) }
-      :replace_outline(_) | :uncall(_) | :mark(_) => {}
+      :replace_outline(_) | :mark(_) => {}
     }
 
     model = next

@@ -144,7 +144,13 @@ fn main() {
     panic("a claim didn't come back with its evidence")
   }
 
+  if not is_conflict(api, "POST", "/cases/{case}/witnesses/w0/uncall", "") {
+    panic("a witness who has answers was uncalled")
+  }
+
   _ = send(api, "POST", "/cases/{case}/witnesses/w0/finish", release)
+  _ = send(api, "POST", "/cases/{case}/witnesses/w1/call")
+  _ = send(api, "POST", "/cases/{case}/witnesses/w1/uncall")
   _ = send(api, "DELETE", "/cases/{case}")
 
   // On Windows, :term is a kill.
