@@ -165,7 +165,8 @@ What's established:
 - A topic is established exactly when an admission of it stands and its preliminaries are
   established. A claim is established exactly when every topic on one of its lines is.
 - A witness counts as asked about a topic exactly when an answer of theirs on it stands, unless it's
-  denied or uncertain and fails either of the two tests above.
+  denied or uncertain and fails either of the two tests above. The first test's result is worked out
+  from the stored outline and answers as the answer is marked, and is stored with it.
 - The progress report calls a claim or a topic established exactly when it is, and blocked exactly
   when the remaining witnesses can't establish it.
 - It lists each fact and each exhibit once, under its own kind. One is needed exactly when it isn't
@@ -194,16 +195,22 @@ Finishing with a witness:
   nobody has admitted. A *required point* is a topic on any line of a required claim that isn't
   established, or a preliminary that such a line rests on.
 - That includes a required topic that they only denied or were uncertain of before anyone had
-  admitted one of its preliminaries.
+  admitted one of its preliminaries. It also includes one whose answers from them all failed the
+  first test, under any later outline and whatever is struck out by then.
 - They're finished with exactly when the barrister has named every point in the warning. Calling
   another witness doesn't replace them, and no other route can finish with one.
 - Calling a witness or finishing with one changes nobody else's stage, so nobody is put down as
   finished without that warning.
 
+Uncalling:
+- It's refused exactly when the witness isn't in the box, or has an answer. Otherwise they're
+  waiting, and nobody else's stage changes. Nor do the outline and the answers.
+
 Striking out:
 - The answer with that number is struck, and nothing else that's stored changes. What's reported as
   reopened is exactly the topics and claims that were established and no longer are, and what's
   reported as restored is exactly those that weren't and now are.
+- `same_reference` has exactly the numbers that it should, in ascending order.
 - The same topics and claims are established as if the answer had never been given.
 - If it was its topic's only admission, no topic that rests on that one is established. Topics that
   don't rest on it are untouched, and nothing is reopened while another admission of it stands.
@@ -211,7 +218,7 @@ Striking out:
 Reinstating:
 - It's refused exactly when there's no such answer, or the answer is struck out and its topic has
   another text or kind than it was given for. Otherwise the answer is unstruck, and nothing else
-  that's stored changes. What's reported as reopened and as restored is exact, as for a strike.
+  that's stored changes. What's reopened and restored, and `same_reference`, are exact too.
 - An answer that's only just been struck out can always be reinstated. The outline, the answers and
   the witnesses are then as they were, and those are all that reports and warnings are made from.
 
@@ -241,7 +248,8 @@ a strike or a reinstatement falls on the number that it was given. Finishing get
 witness has left.
 
 Those rules aren't kept by refusing everything: the stored data is proved to take every outline,
-call, finish, answer and strike that it should. That the routes refuse no more is only tested.
+call, uncall, finish, answer and strike that it should. That the routes refuse no more is only
+tested.
 
 ### Proved of outsiders
 
@@ -286,10 +294,10 @@ planned claim can become `no_time` even when every prompt is followed and admitt
 ### Only tested
 
 - The minutes, which answers are to be revisited, the order of prompts that have the same reason and
-  of a strike's or a reinstatement's lists, the witnesses left, the progress report's lines, and the
+  of what's reopened and restored, the witnesses left, the progress report's lines, and the
   reports' wording, such as a topic's text in the closing. Random trials compare every report in
   full with a slow model, both directly and through the server. They have up to 5 witnesses and 9
-  topics, replace the outline, mark answers late, and strike and reinstate them.
+  topics, replace the outline, undo calls, mark answers late, and strike and reinstate them.
 - That the plan and each prompt's `fit` follow the rules above, in those trials and in others where
   time is short. So is that optional claims never lessen how many required ones are planned.
 - That slipping an early denial or doubt into a trial changes no prompt, plan, progress report or

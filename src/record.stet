@@ -4,6 +4,8 @@ part of state
 
 spec fn State.is_valid(self) -> Bool {
   @called_witnesses_are_listed()
+    and @nobody_is_in_two_places()
+    and @nobody_waits_with_an_answer()
     and @answered_topics_are_listed()
     and @answers_have_no_gaps()
     and @no_answer_is_misquoted()
@@ -17,6 +19,27 @@ spec fn State.called_witnesses_are_listed(self) -> Bool {
           and (hearing.in_the_box == id or hearing.finished.has(id)) {
         @outlines.row(case_id) is some(outline)
           and any witness in outline.witnesses { witness.id == id }
+      }
+    }
+  }
+}
+
+// Uncalling would put a witness down as finished without this.
+spec fn State.nobody_is_in_two_places(self) -> Bool {
+  every case_id: Text {
+    if @hearings.row(case_id) is some(hearing) and hearing.in_the_box is some(id) {
+      not hearing.finished.has(id)
+    }
+  }
+}
+
+// An outline could drop a witness who is cited without this.
+spec fn State.nobody_waits_with_an_answer(self) -> Bool {
+  every case_id: Text {
+    every number: Int {
+      if @answers.row((case_id, number)) is some(answer) {
+        @hearings.row(case_id) is some(hearing)
+          and (hearing.in_the_box == answer.witness or hearing.finished.has(answer.witness))
       }
     }
   }

@@ -229,7 +229,10 @@ fn State.has_answer_from(self, case_id: Str, witness: Str) -> Bool {
   }
 
   for row in @answers.all().under(case_id) {
-    if row.value().witness == witness { return true }
+    if row.value().witness == witness {
+      prove @answers.row((case_id, row.key().1)) is some(answer) and answer.witness == witness
+      return true
+    }
   }
 
   false
@@ -533,6 +536,21 @@ pub fn State.call_witness(edit self, seat: Seat, witness: Str) {
 }
 
 pub fn State.uncall_witness(edit self, seat: Seat, witness: Str) {
+  claim succeeds
+    == ((old self).hearing(seat).in_the_box is some(current)
+      and current == witness
+      and every number: Int { (old self).answer(seat.case_id, number)?.witness != current })
+
+  // The witness is waiting, and nobody else has moved.
+  claim if succeeds and (old self).is_valid() {
+    every id: Id {
+      @hearing(seat).stage(id)
+        == if id == witness { :waiting } else { (old self).hearing(seat).stage(id) }
+    }
+  }
+
+  claim identical(self, State { ..old self, hearings: @hearings })
+
   var hearing = @hearing(seat)
   hearing.uncall(witness)
   if @has_answer_from(seat.case_id, witness) {

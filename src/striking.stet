@@ -48,6 +48,8 @@ pub data Ruling is Json { number: Int, changes: format.Flat<Changes>, same_refer
 // `at` is the position of the answer that was ruled on.
 pub fn Ruling.new(before: Evidence, after: Evidence, at: Int) -> Ruling {
   require 0 <= at < after.answers.size
+  claim result.number == at + 1 and identical(result.changes.value, changes(before, after))
+  claim are_the_copies(result.same_reference, after.answers, at)
 
   Ruling {
     number: at + 1,
@@ -56,14 +58,37 @@ pub fn Ruling.new(before: Evidence, after: Evidence, at: Int) -> Ruling {
   }
 }
 
+// The answer with this number is another of the same witness's, is unstruck, and has the reference
+// of the one at `at`.
+spec fn may_be_a_copy(answers: [Answer], number: Int, at: Int) -> Bool {
+  number != at + 1
+    and answers.get(at) is some(ruled)
+    and answers.get(number - 1) is some(other)
+    and not other.is_struck
+    and other.witness == ruled.witness
+    and other.reference == ruled.reference
+    and not ruled.reference.is_empty()
+}
+
+pub spec fn are_the_copies(numbers: [Int], answers: [Answer], at: Int) -> Bool {
+  (every i in 1..numbers.size { numbers[i - 1] < numbers[i] })
+    and every number: Int { numbers.has(number) == may_be_a_copy(answers, number, at) }
+}
+
 fn same_reference(answers: [Answer], at: Int) -> List<Int> {
   require 0 <= at < answers.size
+  claim are_the_copies(result, answers, at)
 
   Answer { witness, reference, .. } = answers[at]
   if reference.is_empty() { return [] }
 
   var numbers = List<Int>()
   for other, answer in answers {
+    invariant every i in 1..numbers.size { numbers[i - 1] < numbers[i] }
+    invariant every number: Int {
+      numbers.has(number) == (number <= other and may_be_a_copy(answers, number, at))
+    }
+
     is_copy = other != at and answer.witness == witness and answer.reference == reference
     if is_copy and not answer.is_struck { numbers.push(other + 1) }
   }

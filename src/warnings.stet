@@ -54,3 +54,16 @@ pub proof fn early_refusal_is_still_warned_of(
 
   claim any point in unasked(evidence, witness) { point.topic == topic.id }
 }
+
+// The same goes for refusals that were early when they were marked, under any later outline and
+// whichever answers are struck out by then.
+pub proof fn once_early_is_always_warned_of(evidence: Evidence, witness: Id, topic: Topic) {
+  require evidence.outline.topics.has(topic) and topic.witnesses.has(witness)
+  require needs.required_topics(evidence).has(topic.id)
+  require not was_admitted(evidence.answers, topic.id)
+  require every answer in evidence.answers {
+    answer.witness != witness or answer.topic != topic.id or answer.is_early or answer.is_struck
+  }
+
+  claim any point in unasked(evidence, witness) { point.topic == topic.id }
+}
