@@ -16,7 +16,15 @@ data Witness { id: Text, name: Text = "A witness", minutes: Int = 60 }
 data Topic { id: Text, text: Text = "A topic", witnesses: List<Text>, preliminaries: List<Text> }
 data Claim { id: Text, text: Text = "A claim", lines: List<List<Text>> }
 data Outline is Json { witnesses: List<Witness>, topics: List<Topic>, claims: List<Claim> }
-data Answer is Json { witness: Text = "w0", topic: Text, mark: Text = "admitted", words: Text }
+
+data Answer is Json {
+  witness: Text = "w0",
+  topic: Text,
+  mark: Text = "admitted",
+  reference: Text,
+  words: Text,
+}
+
 data Release is Json { leave_unasked: List<Text> }
 
 // Starts the server, and waits until it says that it's ready.
@@ -60,20 +68,24 @@ fn is_conflict(api: web.Client, method: Str, path: Url, body: Str) -> Bool {
 
 fn size_at(reply: [u8], name: Str) -> Int { json.parse(reply).at(name).items().count() }
 
-// Every answer is as long as it may be. The first topic is admitted and then denied, and the other
-// topics are admitted in rotation.
+// Every answer is as long as it may be, and has the same reference. The first topic is admitted and
+// then denied, and the other topics are admitted in rotation. The last answer denies a topic that
+// has preliminaries, so all the rest are read to see if it's early.
 fn mark_answers(api: web.Client, case: Str) {
-  words = "\u{1F4DC}".repeat(1_000)
-  for mark in ["admitted", "denied"] {
-    _ = send(api, "POST", "/cases/{case}/answers", json.encode(Answer { topic: "t0", mark, words }))
+  first = Answer { topic: "t0", reference: "p".repeat(100), words: "\u{1F4DC}".repeat(1_000) }
+  for answer in [first, Answer { ..first, mark: "denied" }] {
+    _ = send(api, "POST", "/cases/{case}/answers", json.encode(answer))
   }
 
   _ = tasks.map_index(10, task => {
-    for i in 2 + task..answer_count by 10 {
-      answer = Answer { topic: "t{1 + i % (topic_count - 1)}", words }
+    for i in 2 + task..answer_count - 1 by 10 {
+      answer = Answer { ..first, topic: "t{1 + i % (topic_count - 1)}" }
       _ = send(api, "POST", "/cases/{case}/answers", json.encode(answer))
     }
   })
+
+  last = Answer { ..first, topic: "t{topic_count - 1}", mark: "denied" }
+  _ = send(api, "POST", "/cases/{case}/answers", json.encode(last))
 }
 
 fn read_reports(api: web.Client, case: Str) {
@@ -119,6 +131,10 @@ fn main() {
   revived = json.parse(send(api, "POST", "/cases/{case}/answers/2/strike"))
   if revived.at("restored").at("claims").items().count() != claim_count {
     panic("a claim was restored in silence")
+  }
+
+  if revived.at("same_reference").items().count() != answer_count - 1 {
+    panic("a copy of a struck answer wasn't named")
   }
 
   // The answers are really on the disk.
