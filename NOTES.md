@@ -1,12 +1,7 @@
 # Notes
 
 ## Open questions about the spec
-- **May an answer be reinstated if its topic was reworded while it was struck out?** For now it gets
-  409 `topic_reworded`, until the topic's text and kind are put back. The ticket makes no exception,
-  but the closing would cite the answer for something that the witness never said, against rule 12.
-- **What about a topic that was reworded before reinstating was added?** Its old words weren't kept,
-  so that can't be told from a topic that never changed. For now such an answer is reinstated, under
-  the words that its topic had at the upgrade. The alternative is to refuse every older strike.
+None.
 
 ## Rules that must always hold
 1. An exhibit is never prompted before its listed preliminaries are established.
