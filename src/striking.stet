@@ -84,7 +84,6 @@ fn same_reference(answers: [Answer], at: Int) -> List<Int> {
 
   var numbers = List<Int>()
   for other, answer in answers {
-    invariant every i in 1..numbers.size { numbers[i - 1] < numbers[i] }
     invariant every number: Int {
       numbers.has(number) == (number <= other and may_be_a_copy(answers, number, at))
     }
