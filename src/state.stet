@@ -125,7 +125,7 @@ pub State is saved_state.Stored {
     })
 
     kept_leaves_by_finishing = tx.keeps_rule(
-      "a witness leaves the box only by being finished with, or uncalled before they have an answer",
+      "a witness leaves the box only by being finished with, or uncalled if they have no answer",
       leaves_by_finishing,
     )
     proved require kept_leaves_by_finishing
