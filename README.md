@@ -68,11 +68,26 @@ before you reinstate an answer that was struck out then.
 A witness may be renamed at any time, but **answers follow the id**, and not the name. If you swap
 two witnesses' ids, or give one's id to someone else, their answers are put down to that person.
 
+## Answers
+
+Each marking is an answer of its own, and a witness's last unstruck answer on a topic is the one that
+*stands*. Striking it out lets their earlier one stand again, so to correct a slip, strike it out
+before you mark it again. A reinstated answer keeps its place, so a later one still stands over it.
+
+A topic is *established* when an admission of it stands and its preliminaries are established, in
+whichever order they were marked. One witness's denial doesn't undo another's admission, since
+that's for the court to weigh, and the closing shows both. A denied or uncertain answer counts as
+asked, so its topic isn't prompted again for that witness, unless it came too early.
+
+A witness's time is used up by the minutes of their answers, struck ones included. The clock plays no
+part, so an adjournment uses none.
+
 ## Routes
 
 `POST /join` and `POST /login` take `{name, password}` and return a bearer token. `POST /logout`
-ends the session, and `DELETE /me` deletes the account. `POST /cases` takes `{title}` and makes the
-caller that case's barrister, and `GET /cases` lists the cases that they're on.
+ends the session, and `DELETE /me` deletes the account, along with the cases that it's the barrister
+of. `POST /cases` takes `{title}` and makes the caller that case's barrister, and `GET /cases` lists
+the cases that they're on.
 
 When `JOIN_CODE` is set, `POST /join` needs a `Join-Code` header with exactly that value. Without
 it, the reply is 403 `bad_join_code`, whether or not the name is taken. Logging in needs no code.
@@ -99,7 +114,8 @@ it, the reply is 403 `bad_join_code`, whether or not the name is taken. Logging 
 
 The two lists come in pages: pass a reply's `next` as `?from=`. A write that's retried with the same
 `Idempotency-Key` header is done once, and gets its first reply while the caller is still on the
-case. An error is `{error, message}`, with the `field` at fault.
+case. After that it gets 404, except that a retried removal of a junior or a case still gets its
+204. An error is `{error, message}`, with the `field` at fault.
 
 An answer may be marked twice, and striking out one copy leaves the other in the closing. So the
 reply to a strike or a reinstatement has `same_reference`, even if nothing changed. It lists, in
@@ -152,14 +168,24 @@ The required claims, and then the optional ones, each get their first line whose
 that's been chosen. A second plan tries each claim's lines from the fewest minutes of work to the
 most. It's used only if it has more required claims, or as many and more optional ones.
 
+## Limits
+
+- A barrister has at most 100 cases, and a case has at most 20 juniors and 10,000 answers.
+- An outline has at most 100 witnesses, 2,000 topics and 500 claims. A claim has at most 10 lines,
+  and any list of ids in an outline has at most 100.
+- An outline is at most 2 MB as it's sent. Reading one fills in its defaults, so one that's within
+  5% of the limit may be too large to send back as it is.
+- Members are trusted, so there's no quota on the memory that their cases share. An outline of 2 MB
+  can take 17 MB there.
+
 ## What's proved, and what's tested
 
 ### Proved, for any outline and any list of answers
 
-An answer *stands* if it's that witness's last unstruck one on the topic. To say what's blocked or a
-last chance, the service supposes that the remaining witnesses come in order, and admit each topic
-that they're listed for and haven't been asked. **That ignores their minutes**, so a claim can be
-open with no time left for it.
+To say what's blocked or a last chance, the service supposes that the remaining witnesses come in
+order, that nobody is recalled, and that each admits every topic that they're listed for and haven't
+been asked. **That ignores their minutes**, so a claim can be open with no time left for it. With
+nobody in the box, the prompt is for the next of them.
 
 What's established:
 - A topic is established exactly when an admission of it stands and its preliminaries are
