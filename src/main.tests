@@ -13,28 +13,16 @@ import ./closing { Citations, Closing }
 import ./evidence { Answer }
 import ./model { Model, Step }
 import ./outline { Draft, Ids, Minutes, Topic }
-import ./prompts { Prompt }
-import ./samples { answer_of, contract_json, draft_of, fact, optional, required, sale_json }
-import ./striking { Changes }
-import ./timetable { Timetable }
+import ./samples {
+  answer_of, contract_json, draft_of, exhibit, fact, optional, required, sale_json,
+}
+import ./scenes/court {
+  Court, add_junior, changes_in, court_for, exhibit_court, is_conflict, open_case, open_court,
+  post_name, restart, sign_up, topics_at, warning_in,
+}
 import ./trials
 
 fn with_server(scenario: fn()) { scenarios.run(main, scenario) }
-
-fn sign_up(name: Str) -> TestClient {
-  as_user(name).with_login(anonymous().post("/join", "name={name}&password={name}+password", :form))
-}
-
-// Opens a case, and returns its path.
-fn open_case(barrister: TestClient) -> Text {
-  "/cases/{barrister.post("/cases", `{"title":"Hale v Marsh"}`).text_at("id")}"
-}
-
-// Returns the path by which the junior can be removed.
-fn add_junior(barrister: TestClient, case: Str, name: Str) -> Text {
-  added = barrister.post("{case}/juniors", json.object().put("name", name).finish())
-  "{case}/juniors/{added.text_at("id")}"
-}
 
 // ## Accounts and cases
 
@@ -113,10 +101,6 @@ test "an old session needs the password to delete the account" with scenarios {
 
 const right_code = "chambers-door-2027"
 
-fn post_name(client: TestClient, path: Str, name: Str) -> Reply {
-  client.post(path, "name={name}&password={name}+password", :form)
-}
-
 fn with_code(code: Str) -> TestClient { anonymous().with_header("Join-Code", code) }
 
 fn is_bad_join_code(reply: Reply) -> Bool {
@@ -132,7 +116,7 @@ test "once there's a join code, joining needs it and logging in doesn't" with sc
     expect is_bad_join_code(post_name(with_code("chambers-door-2028"), "/join", "eve"))
     expect is_bad_join_code(post_name(anonymous(), "/join", "ann"))
 
-    eve = as_user("eve").with_login(post_name(with_code(right_code), "/join", "eve"))
+    eve = sign_up("eve", through: with_code(right_code))
     expect eve.get("/cases").status() == 200
   })
 }
@@ -215,55 +199,13 @@ test "the barrister saves an outline, and her junior can only read it" with scen
 
 // ## In court
 
-data Court { barrister: TestClient, junior: TestClient, case: Text }
-
-// The sale is being tried, and the clerk is in the box.
-fn open_court(outline: Str = sale_json, first: Str = "clerk") -> Court {
-  (barrister, junior) = (sign_up("ann"), sign_up("jo"))
-  case = open_case(barrister)
-  _ = add_junior(barrister, case, "jo")
-  expect barrister.put("{case}/outline", outline).status() == 204
-  court = Court { barrister, junior, case }
-  expect court.call(first).status() == 204
-  court
-}
-
-fn Court.get(self, path: Str) -> Reply { @barrister.get("{@case}/{path}") }
-
-fn Court.call(self, witness: Str) -> Reply {
-  @barrister.post("{@case}/witnesses/{witness}/call", "")
-}
-
-fn Court.uncall(self, witness: Str) -> Reply {
-  @barrister.post("{@case}/witnesses/{witness}/uncall", "")
-}
-
-fn Court.finish(self, witness: Str, take leave_unasked: List<Text> = []) -> Reply {
-  body = json.object().put("leave_unasked", leave_unasked).finish()
-  @barrister.post("{@case}/witnesses/{witness}/finish", body)
-}
-
-// The junior marks an answer such as "clerk admitted signature".
-fn Court.mark(self, line: Str) -> Reply { @junior.post("{@case}/answers", answer_json(line)) }
-
-fn Court.strike(self, number: Int) -> Reply { @junior.post("{@case}/answers/{number}/strike", "") }
-
-fn Court.reinstate(self, number: Int) -> Reply {
-  @junior.post("{@case}/answers/{number}/reinstate", "")
-}
-
-fn answer_json(line: Str) -> Text {
-  Answer { witness, topic, mark, .. } = answer_of(line)
-  json.object().put("witness", witness).put("topic", topic).put("mark", mark.name).finish()
-}
-
 test "only the barrister calls a witness, and only one at a time" with scenarios {
   with_server(() => {
     court = open_court()
     expect court.call("clerk").status() == 204
     expect court.call("driver").text_at("error") == "box_occupied"
     expect court.call("nobody").status() == 404
-    expect court.junior.post("{court.case}/witnesses/clerk/call", "").status() == 403
+    expect court.sent_by(court.junior).call("clerk").status() == 403
   })
 }
 
@@ -275,8 +217,7 @@ test "answers are numbered, and are only taken from a witness who has been calle
     expect court.mark("clerk admitted nothing").text_at("field") == "topic"
     expect court.mark("clerk denied contract").int_at("minutes") == 3
 
-    kill()
-    start([])
+    restart()
     first = court.get("answers?limit=1")
     expect first.text_at("answers.0.topic") == "signature"
     expect court.get("answers?from={first.text_at("next")}").int_at("answers.0.number") == 2
@@ -306,7 +247,7 @@ test "a new outline has to keep the witnesses and topics that are on the record"
     _ = court.mark("clerk admitted signature")
     for (id, status) in [("clerk", 409), ("signature", 409), ("driver", 204), ("price", 204)] {
       renamed = sale_json.replace("\"{id}\"", `"other"`)
-      expect court.barrister.put("{court.case}/outline", renamed).status() == status
+      expect court.save(renamed).status() == status
     }
   })
 }
@@ -362,6 +303,7 @@ test "a witness stays in the box until each unasked point is knowingly left" wit
     for topic in ["signature", "contract"] { _ = court.mark("clerk admitted {topic}") }
     warned = court.finish("clerk")
     expect warned.status() == 409 and warned.int_at("unasked.size") == 2
+    expect court.finish("clerk", []).body == warned.body
     expect court.finish("clerk", ["delivered"]).status() == 409
 
     // The warning has changed since she read it.
@@ -383,7 +325,7 @@ test "a finished witness's answer can be marked late, and they can be recalled" 
       _ = court.mark("clerk admitted {topic}")
     }
 
-    expect court.junior.post("{court.case}/witnesses/clerk/finish", `{}`).status() == 403
+    expect court.sent_by(court.junior).finish("clerk").status() == 403
     expect court.finish("clerk").body == `{"unasked":[]}`
     expect court.mark("clerk admitted late").status() == 201
 
@@ -414,8 +356,7 @@ test "a barrister who follows the prompts is left with nothing unasked" with sce
 test "the closing references quote an answer until it's struck out" with scenarios {
   with_server(() => {
     court = open_court()
-    answer = `{"witness":"clerk","topic":"late","mark":"admitted","reference":"p. 4","words":"Yes"}`
-    expect court.junior.post("{court.case}/answers", answer).status() == 201
+    expect court.mark("clerk admitted late", reference: "p. 4", words: "Yes").status() == 201
     expect court.get("closing").json_at("claims.2.is_established") == "true"
     expect court.get("closing").json_at("topics.1.answers.admitted")
       == `[{"answer":1,"witness":"clerk","reference":"p. 4","words":"Yes"}]`
@@ -436,22 +377,21 @@ test "progress follows each answer and each strike" with scenarios {
   })
 }
 
-fn Court.mark_with_key(self, key: Int) -> Reply {
-  member = if key % 2 == 0 { @junior } else { @barrister }
-  member.with_header("idempotency-key", "key-{key}")
-    .post("{@case}/answers", answer_json("clerk admitted late"))
-}
-
 test "whatever fails, answers that are marked at once are each kept once" with scenarios {
   set_time_limit(5m)
   with_server(() => {
     court = open_court()
-    replies = simulate(() => tasks.map_index(3, key => court.mark_with_key(key)))
+    markers = [
+      court.with_key("first"),
+      court.sent_by(court.barrister).with_key("second"),
+      court.with_key("third"),
+    ]
+    replies = simulate(() => tasks.map_index(3, at => markers[at].mark("clerk admitted late")))
     saved = court.get("answers").int_at("answers.size")
     expect replies.all(reply => reply.end is not :status(201) or reply.int_at("number") <= saved)
 
     // Someone who got no reply can't tell if their answer was saved, so they try again.
-    numbers = tasks.map_index(3, key => court.mark_with_key(key).int_at("number"))
+    numbers = tasks.map_index(3, at => markers[at].mark("clerk admitted late").int_at("number"))
     expect numbers.sorted() == [1, 2, 3]
     expect court.get("answers").int_at("answers.size") == 3
   })
@@ -460,33 +400,25 @@ test "whatever fails, answers that are marked at once are each kept once" with s
 test "a retried answer isn't shown once its case is deleted" with scenarios {
   with_server(() => {
     court = open_court()
-    expect court.mark_with_key(0).status() == 201
+    expect court.with_key("mark").mark("clerk admitted late").status() == 201
     expect court.barrister.delete(court.case).status() == 204
-    expect court.mark_with_key(0).status() == 404
+    expect court.with_key("mark").mark("clerk admitted late").status() == 404
   })
 }
 
 test "an outsider can't spoil the reply to my retry" with scenarios {
   with_server(() => {
     (court, bo) = (open_court(), sign_up("bo"))
-    first = court.mark_with_key(0)
+    first = court.with_key("mark").mark("clerk admitted late")
     expect bo.delete(add_junior(bo, open_case(bo), "jo")).status() == 204
-    expect court.mark_with_key(0).body == first.body
+    expect court.with_key("mark").mark("clerk admitted late").body == first.body
   })
-}
-
-fn Court.with_key(self, key: Str) -> Court {
-  Court {
-    barrister: @barrister.with_header("idempotency-key", key),
-    junior: @junior.with_header("idempotency-key", key),
-    case: @case,
-  }
 }
 
 // Makes each kind of write that the barrister can, and always under the same key.
 fn Court.barristers_replies(self) -> List<Reply> {
   [
-    @with_key("outline").barrister.put("{@case}/outline", sale_json),
+    @with_key("outline").save(sale_json),
     @with_key("junior").barrister.post("{@case}/juniors", `{"name":"bo"}`),
     @with_key("finish").finish("clerk", ["delivered", "signature", "contract", "price"]),
     @with_key("call").call("driver"),
@@ -535,8 +467,8 @@ test "a retry gets its first reply just while its caller is on that case" with s
     (court, bo) = (open_court(), sign_up("bo"))
     (barristers, juniors) = (court.barristers_replies(), court.juniors_replies())
 
-    other = Court { barrister: bo, junior: court.junior, case: open_case(bo) }
-    for name in ["jo", "ann"] { _ = add_junior(bo, other.case, name) }
+    other = Court(bo, court.junior)
+    _ = add_junior(bo, other.case, "ann")
     other.part(parting)
     expect_retries(court.barristers_replies(), barristers, is_on_team: true)
     expect_retries(court.juniors_replies(), juniors, is_on_team: true)
@@ -551,21 +483,12 @@ test "a retry gets its first reply just while its caller is on that case" with s
 
 // ## Exhibits that are refused
 
-// The topics in one of a reply's lists.
-fn topics_at(reply: Reply, list: Str) -> Text {
-  List.filled_by(reply.int_at("{list}.size"), at => reply.text_at("{list}.{at}.topic")).join(" ")
-}
-
-fn Court.prompted(self) -> Text { topics_at(@get("prompt"), "topics") }
-
-fn Court.sale_status(self) -> Text { @get("progress").text_at("claims.0.status") }
-
 test "an exhibit that's refused before its preliminaries is offered again after them"
     with scenarios {
   with_server(() => {
     court = open_court(contract_json)
     _ = court.mark("clerk denied contract")
-    expect court.sale_status() == "open"
+    expect court.first_claim_status() == "open"
     prompt = court.get("prompt")
     expect prompt.text_at("next.topic") == "signature"
     expect prompt.text_at("next.reason") == "required_last_chance"
@@ -573,16 +496,15 @@ test "an exhibit that's refused before its preliminaries is offered again after 
     expect court.get("closing").int_at("topics.1.answers.denied.0.answer") == 1
 
     warned = court.finish("clerk")
-    expect warned.status() == 409 and topics_at(warned, "unasked") == "signature contract"
+    expect warning_in(warned) == "signature contract"
     expect warned.json_at("unasked.1.missing_preliminaries") == `["signature"]`
 
     _ = court.mark("clerk admitted signature")
     expect court.get("prompt").text_at("next.topic") == "contract"
-    warned_again = court.finish("clerk")
-    expect warned_again.status() == 409 and topics_at(warned_again, "unasked") == "contract"
+    expect warning_in(court.finish("clerk")) == "contract"
 
     _ = court.mark("clerk admitted contract")
-    expect court.sale_status() == "established"
+    expect court.first_claim_status() == "established"
     expect court.get("closing").int_at("topics.1.answers.superseded.0.answer") == 1
   })
 }
@@ -592,10 +514,10 @@ test "an exhibit's refusal stops counting when the preliminary before it is stru
   with_server(() => {
     court = open_court(contract_json)
     for line in ["clerk admitted signature", "clerk denied contract"] { _ = court.mark(line) }
-    expect court.prompted() == "" and court.sale_status() == "blocked"
+    expect court.prompted() == "" and court.first_claim_status() == "blocked"
 
     _ = court.strike(1)
-    expect court.prompted() == "signature" and court.sale_status() == "open"
+    expect court.prompted() == "signature" and court.first_claim_status() == "open"
     _ = court.mark("clerk admitted signature")
     expect court.prompted() == "contract"
   })
@@ -618,19 +540,17 @@ test "a fact that's denied before its preliminaries is asked again after them" w
   with_server(() => {
     court = open_court(contract_json.replace(`"exhibit"`, `"fact"`))
     for line in ["clerk denied contract", "clerk admitted signature"] { _ = court.mark(line) }
-    expect court.prompted() == "contract" and court.sale_status() == "open"
+    expect court.prompted() == "contract" and court.first_claim_status() == "open"
   })
 }
 
 // ## Rewording a topic
 
-fn Court.save(self, outline: Str) -> Reply { @barrister.put("{@case}/outline", outline) }
-
 fn Court.expect_topic_in_use(self, outline: Str, id: Str) {
   stored = @get("outline").body
   since = checkpoint()
   refused = @save(outline)
-  expect refused.status() == 409 and refused.text_at("error") == "topic_in_use"
+  expect is_conflict(refused, "topic_in_use")
   expect refused.text_at("message").contains(id) and not since.was_logged(id)
   expect @get("outline").body == stored
 }
@@ -678,39 +598,6 @@ test "a topic keeps its words while any one of its answers is unstruck" with sce
 
 // ## The court's time
 
-fn court_for(draft: Draft) -> Court { open_court(json.encode(draft), "a") }
-
-fn Court.allow(self, witness: Int, minutes: Minutes) {
-  var draft = json.decode<Draft>(@get("outline").body)
-  draft.witnesses[witness].minutes = minutes
-  expect @save(json.encode(draft)).status() == 204
-}
-
-fn Court.mark_taking(self, line: Str, minutes: Int) {
-  body = answer_json(line).replace("}", ",\"minutes\":{minutes}}")
-  expect @junior.post("{@case}/answers", body).status() == 201
-}
-
-fn Court.plan(self) -> Timetable { json.decode<Timetable>(@get("plan").body) }
-
-// Each witness's topics and spare minutes.
-fn Court.slots(self) -> Text {
-  @plan().witnesses.map(slot => "{slot.id} [{slot.topics.join(" ")}] {slot.spare}").join(", ")
-}
-
-fn Court.statuses(self) -> Text {
-  @plan().claims.map(each => "{each.status.name} [{each.line.join(" ")}]").join(", ")
-}
-
-// Each prompt's topic, reason and fit.
-fn Court.cues(self) -> List<Text> {
-  prompt = json.decode<Prompt>(@get("prompt").body)
-  expect prompt.next == prompt.topics.first()
-  prompt.topics.map(cue => "{cue.topic} {cue.reason.name} {cue.fit.name}")
-}
-
-fn exhibit(take topic: Topic) -> Topic { Topic { ..topic, kind: :exhibit } }
-
 test "a line that's too long gives way to two short ones, for all the team to see" with scenarios {
   with_server(() => {
     court = court_for(
@@ -732,8 +619,7 @@ test "a line that's too long gives way to two short ones, for all the team to se
       "p required_last_chance no_time",
       "q required_last_chance no_time",
     ]
-    warned = court.barrister.post("{court.case}/witnesses/a/finish", `{}`)
-    expect warned.status() == 409 and topics_at(warned, "unasked") == "p q r s"
+    expect warning_in(court.finish("a")) == "p q r s"
 
     court.allow(0, 8)
     expect court.slots() == "a [p q r] 0"
@@ -811,7 +697,7 @@ test "a preliminary gets the time before its exhibit, and a strike doesn't give 
     court = court_for(
       draft_of(
         [2, 3, 2],
-        [fact("p", 2, ["a", "c"]), fact("s", 2, ["a", "c"]), exhibit(fact("x", 3, ["b"], ["s"]))],
+        [fact("p", 2, ["a", "c"]), fact("s", 2, ["a", "c"]), exhibit("x", 3, ["b"], ["s"])],
         [required("one", [["p"]]), required("two", [["x"]])],
       )
     )
@@ -833,14 +719,14 @@ test "an exhibit that's refused early stays in the plan, and one that's admitted
     court = court_for(
       draft_of(
         [4],
-        [fact("s", 1, ["a"]), exhibit(fact("x", 2, ["a"], ["s"])), fact("f", 1, ["a"], ["x"])],
+        [fact("s", 1, ["a"]), exhibit("x", 2, ["a"], ["s"]), fact("f", 1, ["a"], ["x"])],
         [required("one", [["f"]])],
       )
     )
 
     expect court.slots() == "a [s x f] 0" and court.prompted() == "s"
     before = court.plan()
-    court.mark_taking("a denied x", 0)
+    expect court.mark("a denied x", minutes: 0).status() == 201
     expect court.plan() == before
 
     _ = court.mark("a admitted x")
@@ -863,7 +749,7 @@ test "a witness who has overrun only gets what takes no time" with scenarios {
       )
     )
 
-    court.mark_taking("a admitted p", 5)
+    expect court.mark("a admitted p", minutes: 5).status() == 201
     _ = court.mark("a denied s")
     expect court.get("prompt").int_at("minutes.left") == -4 and court.slots() == "a [r] 0"
     expect court.statuses() == "established [], no_time [], planned [r], blocked []"
@@ -876,43 +762,10 @@ test "a witness who has overrun only gets what takes no time" with scenarios {
 
 // ## Reinstating an answer
 
-// The fact `s` is the preliminary of the exhibit `x`, and each establishes a claim.
-fn exhibit_court() -> Court {
-  court_for(
-    draft_of(
-      [10],
-      [fact("s", 2, ["a"]), exhibit(fact("x", 3, ["a"], ["s"]))],
-      [required("one", [["x"]]), required("two", [["s"]])],
-    )
-  )
-}
-
-// The topics and then the claims that a reply lists.
-fn changes_in(reply: Reply) -> Text {
-  expect reply.status() == 200
-  Changes { reopened, restored } = json.decode<Changes>(reply.body)
-  (lost, regained) = (reopened.topics + reopened.claims, restored.topics + restored.claims)
-  "reopened [{lost.join(" ")}], restored [{regained.join(" ")}]"
-}
-
-fn Court.answers(self) -> List<Answer> {
-  json.parse(@get("answers").body).at("answers").decode<List<Answer>>()
-}
-
-// How the closing cites the answers on the first topic.
-fn Court.citations(self) -> List<Text> {
-  cited = json.decode<Closing>(@get("closing").body).topics[0].answers
-  cited.admitted.map(each => "{each.answer} admitted")
-    + cited.denied.map(each => "{each.answer} denied")
-    + cited.uncertain.map(each => "{each.answer} uncertain")
-    + cited.superseded.map(each => "{each.answer} superseded")
-}
-
 test "a reinstated answer is cited as it was marked, and uses no more minutes" with scenarios {
   with_server(() => {
     court = exhibit_court()
-    answer = `{"witness":"a","topic":"s","mark":"admitted","reference":"p. 4","words":"Yes"}`
-    expect court.junior.post("{court.case}/answers", answer).status() == 201
+    expect court.mark("a admitted s", reference: "p. 4", words: "Yes").status() == 201
     _ = court.mark("a admitted x")
     _ = court.strike(1)
     expect court.reinstate(1).body
@@ -954,8 +807,8 @@ test "a reinstated preliminary still comes before its exhibit's refusal" with sc
     _ = court.strike(1)
     expect changes_in(court.reinstate(1)) == "reopened [], restored [s two]"
     expect court.prompted() == "" and court.statuses() == "blocked [], established []"
-    expect court.get("progress").text_at("claims.0.status") == "blocked"
-    expect court.barrister.post("{court.case}/witnesses/a/finish", `{}`).status() == 200
+    expect court.first_claim_status() == "blocked"
+    expect court.finish("a").status() == 200
   })
 }
 
@@ -968,8 +821,7 @@ test "a finished witness's answer can be reinstated, and struck out again" with 
     expect changes_in(court.reinstate(2)) == "reopened [], restored [x one]"
     expect court.get("progress").text_at("witnesses.0.stage") == "finished"
 
-    kill()
-    start([])
+    restart()
     expect court.established() == Set.of<Text>(["s", "x", "one", "two"])
     expect changes_in(court.strike(2)) == "reopened [x one], restored []"
   })
@@ -985,11 +837,11 @@ test "reinstating needs an answer and a place on the team, but not a strike" wit
     }
 
     _ = court.strike(1)
-    path = "{court.case}/answers/1/reinstate"
-    expect sign_up("bo").post(path, "").status() == 404
-    expect anonymous().post(path, "").status() == 401
+    expect court.sent_by(sign_up("bo")).reinstate(1).status() == 404
+    expect court.sent_by(anonymous()).reinstate(1).status() == 401
     expect court.answers()[0].is_struck
-    expect changes_in(court.barrister.post(path, "")) == "reopened [], restored [s two]"
+    expect changes_in(court.sent_by(court.barrister).reinstate(1))
+      == "reopened [], restored [s two]"
   })
 }
 
@@ -998,7 +850,7 @@ test "a reinstated preliminary needs no time in the plan" with scenarios {
     court = court_for(
       draft_of(
         [2, 3],
-        [fact("s", 2, ["a"]), exhibit(fact("x", 3, ["b"], ["s"]))],
+        [fact("s", 2, ["a"]), exhibit("x", 3, ["b"], ["s"])],
         [required("one", [["x"]])],
       )
     )
@@ -1023,11 +875,10 @@ test "an answer isn't reinstated for something that the witness never said" with
     _ = court.strike(1)
     expect court.save(reworded).status() == 204
 
-    kill()
-    start([])
+    restart()
     since = checkpoint()
     refused = court.reinstate(1)
-    expect refused.status() == 409 and refused.text_at("error") == "topic_reworded"
+    expect is_conflict(refused, "topic_reworded")
     expect refused.text_at("message").contains("signature") and not since.was_logged("signature")
     expect court.answers()[0].is_struck and court.citations().is_empty()
 
@@ -1098,13 +949,6 @@ test "a late retry doesn't undo the ruling that came after it" with scenarios {
 
 // ## Refusals that come too early
 
-// The topics that keep `a` in the box when the barrister leaves none unasked.
-fn Court.warning(self) -> Text {
-  warned = @barrister.post("{@case}/witnesses/a/finish", `{}`)
-  expect warned.status() == 409
-  topics_at(warned, "unasked")
-}
-
 test "an exhibit that's refused while its preliminary is struck out is next once that's reinstated"
     with scenarios {
   restarts = each(false, true)
@@ -1114,14 +958,12 @@ test "an exhibit that's refused while its preliminary is struck out is next once
     _ = court.strike(1)
     _ = court.mark("a denied x")
     expect changes_in(court.reinstate(1)) == "reopened [], restored [s two]"
-    if restarts {
-      kill()
-      start([])
-    }
+    if restarts { restart() }
 
     expect court.cues() == ["x required_last_chance planned"]
     expect court.get("prompt").int_at("minutes.left") == 5
-    expect court.statuses() == "planned [x], established []" and court.warning() == "x"
+    expect court.statuses() == "planned [x], established []"
+      and warning_in(court.finish("a")) == "x"
 
     _ = court.mark("a denied x")
     expect court.prompted() == "" and court.statuses() == "blocked [], established []"
@@ -1137,7 +979,7 @@ test "an exhibit that's doubted while its preliminary is denied is next once tha
     _ = court.strike(2)
     prompt = court.get("prompt")
     expect prompt.text_at("next.topic") == "x" and topics_at(prompt, "revisit") == ""
-    expect prompt.int_at("minutes.left") == 3 and court.warning() == "x"
+    expect prompt.int_at("minutes.left") == 3 and warning_in(court.finish("a")) == "x"
   })
 }
 
@@ -1146,13 +988,13 @@ test "an exhibit that's refused too early is still prompted once it needs no pre
   with_server(() => {
     court = exhibit_court()
     _ = court.mark("a denied x")
-    var draft = json.decode<Draft>(court.get("outline").body)
+    var draft = court.outline()
     draft.topics[1].preliminaries = []
     expect court.save(json.encode(draft)).status() == 204
     expect court.cues() == ["s required_last_chance planned", "x required_last_chance planned"]
 
     _ = court.mark("a admitted s")
-    expect court.warning() == "x"
+    expect warning_in(court.finish("a")) == "x"
     _ = court.mark("a denied x")
     expect court.prompted() == ""
 
@@ -1168,7 +1010,7 @@ test "a fact that she doubts before she's seen its exhibit is next once that's a
     court = court_for(
       draft_of(
         [10],
-        [fact("s", 2, ["a"]), exhibit(fact("x", 3, ["a"], ["s"])), fact("d", 1, ["a"], ["x"])],
+        [fact("s", 2, ["a"]), exhibit("x", 3, ["a"], ["s"]), fact("d", 1, ["a"], ["x"])],
         [required("one", [["d"]]), required("two", [["s"]])],
       )
     )
@@ -1179,7 +1021,7 @@ test "a fact that she doubts before she's seen its exhibit is next once that's a
     _ = court.mark("a admitted x")
     prompt = court.get("prompt")
     expect prompt.text_at("next.topic") == "d" and topics_at(prompt, "revisit") == ""
-    expect court.warning() == "d"
+    expect warning_in(court.finish("a")) == "d"
     expect court.get("closing").int_at("topics.2.answers.uncertain.0.answer") == 2
 
     _ = court.mark("a uncertain d")
@@ -1196,24 +1038,19 @@ test "an early refusal is listed like any other, and can't be marked as one" wit
     expect court.mark("a denied x").body == listed
     expect court.get("answers").json_at("answers") == "[{listed}]"
 
-    flagged = answer_json("a denied s").replace("}", `,"is_early":true}`)
+    flagged = `{"witness":"a","topic":"s","mark":"denied","is_early":true}`
     expect court.junior.post("{court.case}/answers", flagged).status() == 400
   })
 }
 
 // ## Answers that are marked twice
 
-fn Court.mark_at(self, line: Str, reference: Str) {
-  body = answer_json(line).replace("}", ",\"reference\":{json.quote(reference)}}")
-  expect @junior.post("{@case}/answers", body).status() == 201
-}
-
 test "a strike and a reinstatement name the unstruck answers with the same reference"
     with scenarios {
   with_server(() => {
     court = exhibit_court()
     for (topic, reference) in [("s", "p. 4"), ("s", "p. 4"), ("x", "p. 4"), ("x", "P. 4")] {
-      court.mark_at("a admitted {topic}", reference)
+      expect court.mark("a admitted {topic}", reference).status() == 201
     }
 
     for _ in 0..2 { _ = court.mark("a admitted s") }
@@ -1235,20 +1072,11 @@ test "a strike and a reinstatement name the unstruck answers with the same refer
 fn mistaken_court() -> Court {
   draft = draft_of(
     [10, 10],
-    [fact("s", 2, ["a"]), exhibit(fact("x", 3, ["b"], ["s"]))],
+    [fact("s", 2, ["a"]), exhibit("x", 3, ["b"], ["s"])],
     [required("one", [["x"]])],
   )
 
-  open_court(json.encode(draft), "b")
-}
-
-fn Court.stages(self) -> Text {
-  progress = @get("progress")
-  [0, 1].map(at => progress.text_at("witnesses.{at}.stage")).join(" ")
-}
-
-fn is_conflict(reply: Reply, code: Str) -> Bool {
-  reply.status() == 409 and reply.text_at("error") == code
+  court_for(draft, first: "b")
 }
 
 test "only the barrister can uncall a witness, and only the one in the box" with scenarios {
@@ -1258,10 +1086,9 @@ test "only the barrister can uncall a witness, and only the one in the box" with
       expect is_conflict(court.uncall(id), "not_in_the_box")
     }
 
-    path = "{court.case}/witnesses/b/uncall"
-    expect court.junior.post(path, "").status() == 403
-    expect sign_up("bo").post(path, "").status() == 404
-    expect anonymous().post(path, "").status() == 401
+    expect court.sent_by(court.junior).uncall("b").status() == 403
+    expect court.sent_by(sign_up("bo")).uncall("b").status() == 404
+    expect court.sent_by(anonymous()).uncall("b").status() == 401
     expect court.stages() == "waiting in_the_box"
   })
 }
@@ -1271,8 +1098,7 @@ test "a witness who is uncalled is waiting again, but one who has an answer stay
     court = mistaken_court()
     expect court.uncall("b").status() == 204 and court.stages() == "waiting waiting"
 
-    kill()
-    start([])
+    restart()
     expect court.stages() == "waiting waiting" and court.slots() == "a [s] 8, b [x] 7"
     expect is_conflict(court.mark("b admitted x"), "not_called")
 
@@ -1324,19 +1150,6 @@ test "a late retry of an uncall doesn't undo the call that came after it" with s
 
 // ## Random trials
 
-fn Court.play(self, step: Step) -> Reply {
-  match step {
-    :replace_outline(draft) => @barrister.put("{@case}/outline", json.encode(draft))
-    :call(witness) => @call(witness)
-    :uncall(witness) => @uncall(witness)
-    :finish(witness, leave_unasked) => @finish(witness, leave_unasked.map(id => "{id}"))
-    :mark(answer) =>
-      @junior.post("{@case}/answers", json.encode(answer).replace(`,"is_struck":false`, ""))
-    :strike(number) => @strike(number)
-    :reinstate(number) => @reinstate(number)
-  }
-}
-
 // The numbers under which the closing quotes this answer's place in the transcript.
 fn quoted_as(closing: Closing, answer: Answer) -> List<Int> {
   closing.topics
@@ -1375,10 +1188,7 @@ fn Court.expect_step(self, model: Model, step: Step) {
 test "the server agrees with the model throughout a trial" (seed: u64) with scenarios {
   set_time_limit(2m)
   with_server(() => {
-    (barrister, junior) = (sign_up("ann"), sign_up("jo"))
-    court = Court { barrister, junior, case: open_case(barrister) }
-    _ = add_junior(barrister, court.case, "jo")
-
+    court = Court(sign_up("ann"), sign_up("jo"))
     var rng = random.new(seed), model = Model { draft: trials.random_draft(edit rng) }
     expect court.play(:replace_outline(model.draft)).status() == 204
     for _ in 0..30 {
@@ -1393,7 +1203,7 @@ test "the server agrees with the model throughout a trial" (seed: u64) with scen
 
 // All that the team can read. Finishing would move the witness, so the warning is only read if it
 // keeps them in the box.
-fn Court.reports(self, model: Model) -> List<Text> {
+fn Court.reports_and_warning(self, model: Model) -> List<Text> {
   var reports = ["answers", "prompt", "plan", "progress", "closing"].map(path => @get(path).body)
   if model.in_the_box is some(witness) and not model.warnings(witness).is_empty() {
     reports.push(@finish(witness).body)
@@ -1430,14 +1240,14 @@ test "whatever is reworded, a strike can be undone at once and no answer is misq
     for _ in 0..30 {
       step = random_ruling(edit rng, model)
       if step is :strike(number) and model.answers.get(number - 1)?.is_struck == false {
-        before = court.reports(model)
+        before = court.reports_and_warning(model)
         expect court.strike(number).status() == 200 and court.reinstate(number).status() == 200
-        expect court.reports(model) == before
+        expect court.reports_and_warning(model) == before
       }
 
       court.expect_step(model, step)
       model = model.after(step)
-      for topic in json.decode<Closing>(court.get("closing").body).topics {
+      for topic in court.closing().topics {
         Citations { admitted, denied, uncertain, superseded } = topic.answers
         for cited in admitted + denied + uncertain + superseded {
           asked = model.questions[cited.answer - 1]
@@ -1471,8 +1281,9 @@ fn random_foundation(edit rng: random.Rng, model: Model) -> Step {
   }
 }
 
-// All that tells the barrister what to ask. The witness is recalled, in case there's no warning.
-fn Court.guidance(self) -> List<Text> {
+// All that tells the barrister what to ask, with the reply to finishing. That lets the witness go
+// if there's no warning, so she's then recalled.
+fn Court.guidance_on_finishing(self) -> List<Text> {
   reports = ["prompt", "plan", "progress"].map(path => @get(path).body) + [@finish("a").body]
   expect @call("a").status() == 204
   reports
@@ -1487,14 +1298,13 @@ test "whatever is struck, reinstated or saved later, it's as if an early refusal
   with_server(() => {
     draft = draft_of(
       [60],
-      [fact("s", 1, ["a"]), exhibit(fact("x", 1, ["a"], ["s"])), fact("d", 1, ["a"], ["x"])],
+      [fact("s", 1, ["a"]), exhibit("x", 1, ["a"], ["s"]), fact("d", 1, ["a"], ["x"])],
       [required("one", [["d"]]), required("two", [["x"]])],
     )
 
     plain = court_for(draft)
-    hasty = Court { ..plain, case: open_case(plain.barrister) }
-    _ = add_junior(hasty.barrister, hasty.case, "jo")
-    expect hasty.save(json.encode(draft)).status() == 204 and hasty.call("a").status() == 204
+    hasty = Court(plain.barrister, plain.junior)
+    hasty.begin(json.encode(draft), "a")
 
     var rng = random.new(seed), model = Model { draft }.after(:call("a"))
     var hasty_numbers = List<Int>()  // for each of the plain case's answers
@@ -1502,7 +1312,8 @@ test "whatever is struck, reinstated or saved later, it's as if an early refusal
       topic = model.draft.topics[1 + rng.below(2)]
       is_unasked = model.answers.all(each => each.topic != topic.id)
       if is_unasked and not model.has_all(topic.preliminaries) {
-        hasty.mark_taking("a {["denied", "uncertain"][rng.below(2)]} {topic.id}", 0)
+        mark = ["denied", "uncertain"][rng.below(2)]
+        expect hasty.mark("a {mark} {topic.id}", minutes: 0).status() == 201
       }
 
       step = random_foundation(edit rng, model)
@@ -1516,22 +1327,9 @@ test "whatever is struck, reinstated or saved later, it's as if an early refusal
       expect reply.status() < 300 and plain.play(step).status() < 300
       if step is :mark(_) { hasty_numbers.push(reply.int_at("number")) }
       model = model.after(step)
-      expect hasty.guidance() == plain.guidance()
+      expect hasty.guidance_on_finishing() == plain.guidance_on_finishing()
     }
   })
-}
-
-// The ids that the progress report shows as established.
-fn Court.established(self) -> Set<Text> {
-  progress = json.parse(@get("progress").body)
-  var ids = Set<Text>()
-  for list in ["facts", "exhibits", "claims"] {
-    for item in progress.at(list).items() {
-      if item.at("status").text() == "established" { ids.add(item.at("id").text()) }
-    }
-  }
-
-  ids
 }
 
 fn ids_at(reply: Reply, name: Str) -> Set<Text> {
@@ -1566,20 +1364,17 @@ test "a strike's reply tells of every change in what's established" (seed: u64) 
 
 fn set_up_chambers(name: Str) -> Customer {
   (barrister, junior, spare) = (sign_up(name), sign_up("{name}-junior"), sign_up("{name}-spare"))
-  case = open_case(barrister)
-  _ = add_junior(barrister, case, "{name}-junior")
+  court = Court(barrister, junior)
   outline = sale_json
     .replace("Cara", name)
     .replace("delay", "{name}-delay")  // The plan shows nothing but ids.
     .replace(`["price"]`, `["price", "delivered"]`)
-  expect barrister.put("{case}/outline", outline).status() == 204
-  court = Court { barrister, junior, case }
-  expect court.call("clerk").status() == 204
+  court.begin(outline, "clerk")
   expect court.mark("clerk admitted signature").status() == 201
   expect court.finish("clerk", ["delivered", "contract", "price"]).status() == 200
   expect court.call("driver").status() == 204 and court.uncall("driver").status() == 204
   expect court.call("clerk").status() == 204
-  spares_place = add_junior(barrister, case, "{name}-spare")
+  spares_place = add_junior(barrister, court.case, "{name}-spare")
   Customer {
     people: [barrister, junior],
     leavers: [(spare, barrister.new_request("DELETE", spares_place, ""))],
@@ -1601,8 +1396,7 @@ test "no outsider can tell what happens in my case" with scenarios {
     (bo, kit) = (sign_up("bo"), sign_up("kit"))
     expect court.barrister.delete(add_junior(court.barrister, court.case, "kit")).status() == 204
     other = Court { barrister: bo, junior: bo, case: open_case(bo) }
-    expect bo.put("{other.case}/outline", sale_json).status() == 204
-    expect other.call("clerk").status() == 204
+    other.begin(sale_json, "clerk")
 
     outsiders = [bo, kit, anonymous()]
     steps: List<Step> = [
@@ -1635,7 +1429,7 @@ test "no outsider can tell that my case exists" with scenarios {
     _ = open_case(bo)
 
     intruder = Court { barrister: bo, junior: bo, case: "/cases/{opened.text_at("id")}" }
-    expect bo.put("{intruder.case}/outline", sale_json).status() == 404
+    expect intruder.save(sale_json).status() == 404
     expect intruder.mark("clerk admitted late").status() == 404
     expect intruder.uncall("clerk").status() == 404
     expect intruder.finish("clerk").status() == 404

@@ -61,6 +61,10 @@ pub fn fact(id: Id, minutes: Minutes, witnesses: Ids, after: Ids = []) -> Topic 
   Topic { id, text: "A topic", witnesses, preliminaries: after, minutes }
 }
 
+pub fn exhibit(id: Id, minutes: Minutes, witnesses: Ids, after: Ids = []) -> Topic {
+  Topic { ..fact(id, minutes, witnesses, after), kind: :exhibit }
+}
+
 pub fn required(id: Id, lines: Lines) -> Claim { Claim { id, text: "A claim", lines } }
 
 pub fn optional(id: Id, lines: Lines) -> Claim {
