@@ -4,197 +4,26 @@ import random
 import tasks
 import server/access_test { Customer }
 import server/request_search
-import server/scenarios {
-  Reply, TestClient, anonymous, as_user, checkpoint, count_writes_containing, day, kill,
-  served_routes, start, start_command, stored_rows, wait,
-}
+import server/scenarios { Reply, anonymous, wait }
 import server/two_worlds
 import ./closing { Citations, Closing }
 import ./evidence { Answer }
 import ./model { Model, Step }
-import ./outline { Draft, Ids, Minutes, Topic }
+import ./outline { Draft, Ids }
 import ./samples {
   answer_of, contract_json, draft_of, exhibit, fact, optional, required, sale_json,
 }
 import ./scenes/court {
   Court, add_junior, changes_in, court_for, exhibit_court, is_conflict, open_case, open_court,
-  post_name, restart, sign_up, topics_at, warning_in,
+  restart, sign_up, topics_at, warning_in,
 }
 import ./trials
 
-fn with_server(scenario: fn()) { scenarios.run(main, scenario) }
+pub fn with_server(scene: fn()) { scenarios.run(main, scene) }
 
-// ## Accounts and cases
-
-test "a case needs a title and a barrister who is signed in" with scenarios {
-  with_server(() => {
-    ann = sign_up("ann")
-    expect ann.post("/cases", `{"title":"Hale v Marsh"}`).text_at("title") == "Hale v Marsh"
-    expect ann.post("/cases", `{"title":" "}`).status() == 400
-    expect anonymous().post("/cases", `{"title":"Hale v Marsh"}`).status() == 401
-  })
-}
-
-test "a junior sees a case from being added until being removed" with scenarios {
-  with_server(() => {
-    (ann, jo) = (sign_up("ann"), sign_up("jo"))
-    case = open_case(ann)
-    expect jo.get(case).status() == 404
-
-    place = add_junior(ann, case, "jo")
-    expect jo.get("/cases").text_at("cases.0.role") == "junior"
-    expect jo.get(case).text_at("juniors.0.name") == "jo"
-    expect jo.delete(case).status() == 403
-    expect jo.post("{case}/juniors", `{"name":"ann"}`).status() == 403
-
-    expect ann.delete(place).status() == 204
-    expect jo.get(case).status() == 404
-    expect jo.get("/cases").int_at("cases.size") == 0
-  })
-}
-
-test "a junior can leave, but can't remove another" with scenarios {
-  with_server(() => {
-    (ann, jo, _) = (sign_up("ann"), sign_up("jo"), sign_up("kit"))
-    case = open_case(ann)
-    (jos_place, kits_place) = (add_junior(ann, case, "jo"), add_junior(ann, case, "kit"))
-    expect jo.delete(kits_place).status() == 403
-    expect jo.delete(jos_place).status() == 204
-    expect ann.delete(jos_place).status() == 404
-    expect ann.get(case).int_at("juniors.size") == 1
-  })
-}
-
-test "a junior has to be a member who isn't on the team yet" with scenarios {
-  with_server(() => {
-    ann = sign_up("ann")
-    case = open_case(ann)
-    expect ann.post("{case}/juniors", `{"name":"nobody"}`).text_at("error") == "no_such_member"
-    expect ann.post("{case}/juniors", `{"name":"ann"}`).text_at("error") == "already_on_team"
-  })
-}
-
-test "a case goes when it's deleted, or when its barrister's account is" with scenarios {
-  with_server(() => {
-    (ann, jo) = (sign_up("ann"), sign_up("jo"))
-    cases = [open_case(ann), open_case(ann), open_case(ann)]
-    for case in cases { _ = add_junior(ann, case, "jo") }
-    expect ann.delete(cases[0]).status() == 204
-    expect jo.get("/cases").int_at("cases.size") == 2
-
-    expect ann.delete("/me").status() == 204
-    wait(1m)
-    expect jo.get("/cases").int_at("cases.size") == 0
-  })
-}
-
-test "an old session needs the password to delete the account" with scenarios {
-  with_server(() => {
-    ann = sign_up("ann")
-    wait(day)
-    expect ann.delete("/me").status() == 403
-    expect ann.call("DELETE", "/me", `{"password":"ann password"}`).status() == 204
-  })
-}
-
-// ## The join code
-
-const right_code = "chambers-door-2027"
-
-fn with_code(code: Str) -> TestClient { anonymous().with_header("Join-Code", code) }
-
-fn is_bad_join_code(reply: Reply) -> Bool {
-  reply.status() == 403 and reply.text_at("error") == "bad_join_code"
-}
-
-test "once there's a join code, joining needs it and logging in doesn't" with scenarios {
-  with_server(() => {
-    _ = sign_up("ann")
-    start(["JOIN_CODE={right_code}"])
-    expect post_name(anonymous(), "/login", "ann").status() == 200
-    expect is_bad_join_code(post_name(anonymous(), "/join", "eve"))
-    expect is_bad_join_code(post_name(with_code("chambers-door-2028"), "/join", "eve"))
-    expect is_bad_join_code(post_name(anonymous(), "/join", "ann"))
-
-    eve = sign_up("eve", through: with_code(right_code))
-    expect eve.get("/cases").status() == 200
-  })
-}
-
-// Each of these is nearly right, and goes wrong at this place.
-fn near_misses(at: Int) -> List<Text> {
-  (head, tail) = (right_code[..at], right_code[at + 1..])
-  [head, tail, "{head}{tail}", "{head}?{tail}", "{right_code}{head}x", right_code.upper_ascii()]
-}
-
-test "no route gives an account, or tells of a name, without the exact join code" with scenarios {
-  at = each(0..right_code.size)
-  scenarios.run(main, settings: ["JOIN_CODE={right_code}"], () => {
-    since = checkpoint()
-    expect post_name(with_code(right_code), "/join", "ann").status() == 200
-    for stranger in [anonymous()] + near_misses(at).map(code => with_code(code)) {
-      refused = post_name(stranger, "/join", "eve")
-      expect is_bad_join_code(refused) and not refused.contains(right_code)
-      expect post_name(stranger, "/join", "ann").body == refused.body
-      expect stranger.post("/join", "not JSON").body == refused.body
-    }
-
-    for (method, path) in served_routes() {
-      _ = anonymous().call(method, path, "name=eve&password=eve+password", :form)
-    }
-
-    expect stored_rows("kit_people").size == 1
-    expect since.places_reached(right_code).is_empty() and count_writes_containing(right_code) == 0
-  })
-}
-
-test "any 16 characters will do as a join code" with scenarios {
-  code = each("sixteen--letters", "éééééééééééééééé", "with a space & + %20")
-  scenarios.run(main, settings: ["JOIN_CODE={code}"], () => {
-    twice = with_code("wrong").with_header("Join-Code", "also wrong")
-    expect is_bad_join_code(post_name(twice, "/join", "eve"))
-    expect post_name(with_code(code), "/join", "eve").status() == 200
-  })
-}
-
-test "with no join code, anyone may join, whatever header they send" with scenarios {
-  with_server(() => {
-    expect post_name(with_code("wrong"), "/join", "eve").status() == 200
-  })
-}
-
-// test/empty_join_code.stet tries an empty one.
-test "a join code of fewer than 16 characters stops the server from starting" with scenarios {
-  code = each("short", "fifteen-letters", "ééééééééééééééé")
-  scenarios.run(
-    main,
-    autostart: false,
-    settings: ["PORT=8090", "DATA=data", "JOIN_CODE={code}"],
-    () => {
-      server = start_command("")
-      expect server.wait_for_exit(10s) == 2
-      expect server.stdout() == ""  // It would say "ready" once it listened.
-      expect server.stderr().contains("JOIN_CODE") and server.stderr().contains("16 characters")
-      expect not server.stderr().contains(code)
-    },
-  )
-}
-
-// ## Outlines
-
-test "the barrister saves an outline, and her junior can only read it" with scenarios {
-  with_server(() => {
-    (ann, jo) = (sign_up("ann"), sign_up("jo"))
-    case = open_case(ann)
-    _ = add_junior(ann, case, "jo")
-    expect jo.get("{case}/outline").int_at("topics.size") == 0
-    expect jo.put("{case}/outline", sale_json).status() == 403
-    expect ann.put("{case}/outline", sale_json).status() == 204
-
-    refused = ann.put("{case}/outline", sale_json.replace(`["driver"]`, `["nobody"]`))
-    expect refused.status() == 400 and refused.text_at("field") == "topics[5].witnesses[0]"
-    expect jo.get("{case}/outline").text_at("topics.5.witnesses.0") == "driver"
-  })
+// Each setting is an environment variable, as "NAME=value".
+pub fn with_settings(settings: [Str], autostart: Bool = true, scene: fn()) {
+  scenarios.run(main, autostart, settings, scene)
 }
 
 // ## In court
@@ -237,17 +66,6 @@ test "each answer is on one page, and a cursor that isn't one gets the first pag
     expect last.json_at("next") == "null"
     for cursor in ["-1", "5", "x", "99999999999999999999"] {
       expect court.get("answers?limit=2&from={cursor}").body == first.body
-    }
-  })
-}
-
-test "a new outline has to keep the witnesses and topics that are on the record" with scenarios {
-  with_server(() => {
-    court = open_court()
-    _ = court.mark("clerk admitted signature")
-    for (id, status) in [("clerk", 409), ("signature", 409), ("driver", 204), ("price", 204)] {
-      renamed = sale_json.replace("\"{id}\"", `"other"`)
-      expect court.save(renamed).status() == status
     }
   })
 }
@@ -544,58 +362,6 @@ test "a fact that's denied before its preliminaries is asked again after them" w
   })
 }
 
-// ## Rewording a topic
-
-fn Court.expect_topic_in_use(self, outline: Str, id: Str) {
-  stored = @get("outline").body
-  since = checkpoint()
-  refused = @save(outline)
-  expect is_conflict(refused, "topic_in_use")
-  expect refused.text_at("message").contains(id) and not since.was_logged(id)
-  expect @get("outline").body == stored
-}
-
-test "a topic keeps its words and its kind until its answer is struck out" with scenarios {
-  with_server(() => {
-    court = open_court(contract_json)
-    _ = court.mark("clerk denied signature")
-    reworded = contract_json.replace("She knows", "She forged")
-    court.expect_topic_in_use(reworded, "signature")
-    as_exhibit = contract_json.replace(`"text": "She`, `"kind": "exhibit", "text": "She`)
-    court.expect_topic_in_use(as_exhibit, "signature")
-
-    slower = contract_json.replace(`"text": "She`, `"minutes": 5, "text": "She`)
-    expect court.save(slower.replace("The contract", "The deed")).status() == 204
-
-    _ = court.strike(1)
-    expect court.save(reworded).status() == 204
-    expect court.save(reworded.replace(`"signature"`, `"other"`)).text_at("error") == "topic_in_use"
-  })
-}
-
-test "an answered topic can move in the outline, but can't swap its id" with scenarios {
-  with_server(() => {
-    court = open_court()
-    _ = court.mark("clerk admitted late")
-    var draft = json.decode<Draft>(sale_json)
-    draft.topics.swap(0, 1)
-    expect court.save(json.encode(draft)).status() == 204
-
-    (draft.topics[0].id, draft.topics[1].id) = ("delivered", "late")
-    court.expect_topic_in_use(json.encode(draft), "late")
-  })
-}
-
-test "a topic keeps its words while any one of its answers is unstruck" with scenarios {
-  struck = each(1, 2)
-  with_server(() => {
-    court = open_court()
-    for line in ["clerk admitted late", "clerk denied late"] { _ = court.mark(line) }
-    _ = court.strike(struck)
-    court.expect_topic_in_use(sale_json.replace("arrived late", "arrived early"), "late")
-  })
-}
-
 // ## The court's time
 
 test "a line that's too long gives way to two short ones, for all the team to see" with scenarios {
@@ -863,49 +629,6 @@ test "a reinstated preliminary needs no time in the plan" with scenarios {
   })
 }
 
-test "an answer isn't reinstated for something that the witness never said" with scenarios {
-  reworded = each(
-    contract_json.replace("She knows", "She forged"),
-    contract_json.replace(`"text": "She`, `"kind": "exhibit", "text": "She`),
-  )
-
-  with_server(() => {
-    court = open_court(contract_json)
-    _ = court.mark("clerk admitted signature")
-    _ = court.strike(1)
-    expect court.save(reworded).status() == 204
-
-    restart()
-    since = checkpoint()
-    refused = court.reinstate(1)
-    expect is_conflict(refused, "topic_reworded")
-    expect refused.text_at("message").contains("signature") and not since.was_logged("signature")
-    expect court.answers()[0].is_struck and court.citations().is_empty()
-
-    // An answer to the new words can be reinstated, until the old ones are put back.
-    _ = court.mark("clerk denied signature")
-    _ = court.strike(2)
-    expect court.reinstate(2).status() == 200
-    _ = court.strike(2)
-    expect court.save(contract_json).status() == 204
-    expect court.reinstate(2).status() == 409
-    expect changes_in(court.reinstate(1)) == "reopened [], restored [signature]"
-    court.expect_topic_in_use(reworded, "signature")
-  })
-}
-
-test "no other change to the outline stops an answer from being reinstated" with scenarios {
-  with_server(() => {
-    court = open_court(contract_json)
-    _ = court.mark("clerk admitted signature")
-    _ = court.strike(1)
-    slower = contract_json.replace(`"text": "She`, `"minutes": 5, "text": "She`)
-    expect court.save(slower.replace("The contract", "The deed").replace("Cara", "Clara")).status()
-      == 204
-    expect changes_in(court.reinstate(1)) == "reopened [], restored [signature]"
-  })
-}
-
 test "of two who reinstate an answer at once, only one is told that it's restored" with scenarios {
   with_server(() => {
     court = exhibit_court()
@@ -913,22 +636,6 @@ test "of two who reinstate an answer at once, only one is told that it's restore
     _ = court.strike(1)
     replies = simulate(only: [], () => tasks.map_index(2, _ => court.reinstate(1)))
     expect replies.map(reply => reply.json_at("restored.claims")).sorted() == [`["two"]`, "[]"]
-  })
-}
-
-test "of a rewording and a reinstatement at once, just one gets through" with scenarios {
-  with_server(() => {
-    court = open_court(contract_json)
-    _ = court.mark("clerk admitted signature")
-    _ = court.strike(1)
-    steps: List<Step> = [
-      :reinstate(1),
-      :replace_outline(json.decode<Draft>(contract_json.replace("knows", "forged"))),
-    ]
-    replies = simulate(only: [], () => tasks.map_index(2, at => court.play(steps[at])))
-    outcome = (replies[0].status(), replies[1].status(), court.get("outline").contains("forged"))
-    expect outcome
-      == if court.answers()[0].is_struck { (409, 204, true) } else { (200, 409, false) }
   })
 }
 

@@ -1,0 +1,75 @@
+// Members, their cases, and who is on each case's team.
+import server/scenarios { anonymous, day, wait }
+import /src/main { with_server }
+import ./court { add_junior, open_case, sign_up }
+
+test "a case needs a title and a barrister who is signed in" with scenarios {
+  with_server(() => {
+    ann = sign_up("ann")
+    expect ann.post("/cases", `{"title":"Hale v Marsh"}`).text_at("title") == "Hale v Marsh"
+    expect ann.post("/cases", `{"title":" "}`).status() == 400
+    expect anonymous().post("/cases", `{"title":"Hale v Marsh"}`).status() == 401
+  })
+}
+
+test "a junior sees a case from being added until being removed" with scenarios {
+  with_server(() => {
+    (ann, jo) = (sign_up("ann"), sign_up("jo"))
+    case = open_case(ann)
+    expect jo.get(case).status() == 404
+
+    place = add_junior(ann, case, "jo")
+    expect jo.get("/cases").text_at("cases.0.role") == "junior"
+    expect jo.get(case).text_at("juniors.0.name") == "jo"
+    expect jo.delete(case).status() == 403
+    expect jo.post("{case}/juniors", `{"name":"ann"}`).status() == 403
+
+    expect ann.delete(place).status() == 204
+    expect jo.get(case).status() == 404
+    expect jo.get("/cases").int_at("cases.size") == 0
+  })
+}
+
+test "a junior can leave, but can't remove another" with scenarios {
+  with_server(() => {
+    (ann, jo, _) = (sign_up("ann"), sign_up("jo"), sign_up("kit"))
+    case = open_case(ann)
+    (jos_place, kits_place) = (add_junior(ann, case, "jo"), add_junior(ann, case, "kit"))
+    expect jo.delete(kits_place).status() == 403
+    expect jo.delete(jos_place).status() == 204
+    expect ann.delete(jos_place).status() == 404
+    expect ann.get(case).int_at("juniors.size") == 1
+  })
+}
+
+test "a junior has to be a member who isn't on the team yet" with scenarios {
+  with_server(() => {
+    ann = sign_up("ann")
+    case = open_case(ann)
+    expect ann.post("{case}/juniors", `{"name":"nobody"}`).text_at("error") == "no_such_member"
+    expect ann.post("{case}/juniors", `{"name":"ann"}`).text_at("error") == "already_on_team"
+  })
+}
+
+test "a case goes when it's deleted, or when its barrister's account is" with scenarios {
+  with_server(() => {
+    (ann, jo) = (sign_up("ann"), sign_up("jo"))
+    cases = [open_case(ann), open_case(ann), open_case(ann)]
+    for case in cases { _ = add_junior(ann, case, "jo") }
+    expect ann.delete(cases[0]).status() == 204
+    expect jo.get("/cases").int_at("cases.size") == 2
+
+    expect ann.delete("/me").status() == 204
+    wait(1m)
+    expect jo.get("/cases").int_at("cases.size") == 0
+  })
+}
+
+test "an old session needs the password to delete the account" with scenarios {
+  with_server(() => {
+    ann = sign_up("ann")
+    wait(day)
+    expect ann.delete("/me").status() == 403
+    expect ann.call("DELETE", "/me", `{"password":"ann password"}`).status() == 204
+  })
+}
