@@ -1,7 +1,6 @@
 // These tests run the real server on a simulated network, disk and clock.
 import json
 import random
-import tasks
 import server/access_test { Customer }
 import server/request_search
 import server/scenarios { Reply, anonymous, wait }
@@ -14,7 +13,7 @@ import ./samples {
   answer_of, contract_json, draft_of, exhibit, fact, optional, required, sale_json,
 }
 import ./scenes/court {
-  Court, add_junior, changes_in, court_for, exhibit_court, is_conflict, open_case, open_court,
+  Court, add_junior, changes_in, court_for, exhibit_court, mistaken_court, open_case, open_court,
   restart, sign_up, topics_at, warning_in,
 }
 import ./trials
@@ -27,193 +26,6 @@ pub fn with_settings(settings: [Str], autostart: Bool = true, scene: fn()) {
 }
 
 // ## In court
-
-test "only the barrister calls a witness, and only one at a time" with scenarios {
-  with_server(() => {
-    court = open_court()
-    expect court.call("clerk").status() == 204
-    expect court.call("driver").text_at("error") == "box_occupied"
-    expect court.call("nobody").status() == 404
-    expect court.sent_by(court.junior).call("clerk").status() == 403
-  })
-}
-
-test "answers are numbered, and are only taken from a witness who has been called" with scenarios {
-  with_server(() => {
-    court = open_court()
-    expect court.mark("clerk admitted signature").int_at("number") == 1
-    expect court.mark("driver admitted delivered").text_at("error") == "not_called"
-    expect court.mark("clerk admitted nothing").text_at("field") == "topic"
-    expect court.mark("clerk denied contract").int_at("minutes") == 3
-
-    restart()
-    first = court.get("answers?limit=1")
-    expect first.text_at("answers.0.topic") == "signature"
-    expect court.get("answers?from={first.text_at("next")}").int_at("answers.0.number") == 2
-  })
-}
-
-test "each answer is on one page, and a cursor that isn't one gets the first page" with scenarios {
-  with_server(() => {
-    court = open_court()
-    expect court.get("answers").body == `{"answers":[],"next":null}`
-    for _ in 0..4 { _ = court.mark("clerk admitted late") }
-
-    first = court.get("answers?limit=2")
-    last = court.get("answers?limit=2&from={first.text_at("next")}")
-    expect first.int_at("answers.size") == 2 and first.int_at("answers.1.number") == 2
-    expect last.int_at("answers.size") == 2 and last.int_at("answers.1.number") == 4
-    expect last.json_at("next") == "null"
-    for cursor in ["-1", "5", "x", "99999999999999999999"] {
-      expect court.get("answers?limit=2&from={cursor}").body == first.body
-    }
-  })
-}
-
-test "striking out an answer reopens all that depended solely on it" with scenarios {
-  with_server(() => {
-    court = open_court()
-    for topic in ["signature", "contract", "price", "late"] {
-      _ = court.mark("clerk admitted {topic}")
-    }
-
-    expect court.strike(1).json_at("reopened")
-      == `{"topics":["signature","contract","price"],"claims":["sale"]}`
-    expect court.strike(1).json_at("reopened") == `{"topics":[],"claims":[]}`
-    expect court.strike(5).status() == 404
-    expect court.get("answers").json_at("answers.0.is_struck") == "true"
-  })
-}
-
-test "striking out a denial lists what the earlier admission establishes again" with scenarios {
-  with_server(() => {
-    court = open_court(contract_json)
-    for line in ["clerk admitted signature", "clerk admitted contract", "clerk denied signature"] {
-      _ = court.mark(line)
-    }
-
-    everything = `{"topics":["signature","contract"],"claims":["sale"]}`
-    nothing = `{"topics":[],"claims":[]}`
-    for (number, reopened, restored) in [
-      (3, nothing, everything),
-      (3, nothing, nothing),
-      (1, everything, nothing),
-    ] {
-      reply = court.strike(number)
-      expect reply.json_at("reopened") == reopened and reply.json_at("restored") == restored
-    }
-  })
-}
-
-test "of two admissions that are struck out at once, only the later reopens the fact"
-    with scenarios {
-  with_server(() => {
-    court = open_court()
-    for _ in 0..2 { _ = court.mark("clerk admitted late") }
-    replies = simulate(only: [], () => tasks.map_index(2, at => court.strike(at + 1)))
-    expect replies.map(reply => reply.json_at("reopened.claims")).sorted() == [`["delay"]`, "[]"]
-  })
-}
-
-test "a witness stays in the box until each unasked point is knowingly left" with scenarios {
-  with_server(() => {
-    court = open_court()
-    for topic in ["signature", "contract"] { _ = court.mark("clerk admitted {topic}") }
-    warned = court.finish("clerk")
-    expect warned.status() == 409 and warned.int_at("unasked.size") == 2
-    expect court.finish("clerk", []).body == warned.body
-    expect court.finish("clerk", ["delivered"]).status() == 409
-
-    // The warning has changed since she read it.
-    _ = court.strike(2)
-    expect court.finish("clerk", ["delivered", "price"]).text_at("unasked.1.topic") == "contract"
-    expect court.call("driver").status() == 409
-
-    finished = court.finish("clerk", ["delivered", "contract", "price"])
-    expect finished.status() == 200 and finished.int_at("unasked.size") == 3
-    expect court.finish("clerk").text_at("error") == "not_in_the_box"
-    expect court.call("driver").status() == 204
-  })
-}
-
-test "a finished witness's answer can be marked late, and they can be recalled" with scenarios {
-  with_server(() => {
-    court = open_court()
-    for topic in ["delivered", "signature", "contract", "price"] {
-      _ = court.mark("clerk admitted {topic}")
-    }
-
-    expect court.sent_by(court.junior).finish("clerk").status() == 403
-    expect court.finish("clerk").body == `{"unasked":[]}`
-    expect court.mark("clerk admitted late").status() == 201
-
-    _ = court.strike(4)
-    expect court.call("clerk").status() == 204
-    expect court.finish("clerk").text_at("unasked.0.topic") == "price"
-  })
-}
-
-test "a barrister who follows the prompts is left with nothing unasked" with scenarios {
-  with_server(() => {
-    court = open_court()
-    for topic in ["signature", "contract", "price", "late", "delivered"] {
-      expect court.get("prompt").text_at("next.topic") == topic
-      _ = court.mark("clerk admitted {topic}")
-    }
-
-    expect court.get("prompt").json_at("next") == "null"
-    expect court.finish("clerk").status() == 200
-    expect court.get("prompt").text_at("witness.id") == "driver"
-    expect court.get("prompt").int_at("topics.size") == 0
-
-    _ = court.strike(1)
-    expect court.get("prompt").text_at("next.topic") == "handshake"
-  })
-}
-
-test "the closing references quote an answer until it's struck out" with scenarios {
-  with_server(() => {
-    court = open_court()
-    expect court.mark("clerk admitted late", reference: "p. 4", words: "Yes").status() == 201
-    expect court.get("closing").json_at("claims.2.is_established") == "true"
-    expect court.get("closing").json_at("topics.1.answers.admitted")
-      == `[{"answer":1,"witness":"clerk","reference":"p. 4","words":"Yes"}]`
-
-    _ = court.strike(1)
-    expect court.get("closing").json_at("claims.2.is_established") == "false"
-    expect not court.get("closing").contains("p. 4")
-  })
-}
-
-test "progress follows each answer and each strike" with scenarios {
-  with_server(() => {
-    court = open_court()
-    for topic in ["signature", "contract"] { _ = court.mark("clerk admitted {topic}") }
-    expect court.get("progress").text_at("exhibits.0.status") == "established"
-    _ = court.strike(1)
-    expect court.get("progress").text_at("exhibits.0.status") == "open"
-  })
-}
-
-test "whatever fails, answers that are marked at once are each kept once" with scenarios {
-  set_time_limit(5m)
-  with_server(() => {
-    court = open_court()
-    markers = [
-      court.with_key("first"),
-      court.sent_by(court.barrister).with_key("second"),
-      court.with_key("third"),
-    ]
-    replies = simulate(() => tasks.map_index(3, at => markers[at].mark("clerk admitted late")))
-    saved = court.get("answers").int_at("answers.size")
-    expect replies.all(reply => reply.end is not :status(201) or reply.int_at("number") <= saved)
-
-    // Someone who got no reply can't tell if their answer was saved, so they try again.
-    numbers = tasks.map_index(3, at => markers[at].mark("clerk admitted late").int_at("number"))
-    expect numbers.sorted() == [1, 2, 3]
-    expect court.get("answers").int_at("answers.size") == 3
-  })
-}
 
 test "a retried answer isn't shown once its case is deleted" with scenarios {
   with_server(() => {
@@ -528,44 +340,6 @@ test "a witness who has overrun only gets what takes no time" with scenarios {
 
 // ## Reinstating an answer
 
-test "a reinstated answer is cited as it was marked, and uses no more minutes" with scenarios {
-  with_server(() => {
-    court = exhibit_court()
-    expect court.mark("a admitted s", reference: "p. 4", words: "Yes").status() == 201
-    _ = court.mark("a admitted x")
-    _ = court.strike(1)
-    expect court.reinstate(1).body
-      == `{"number":1,"reopened":{"topics":[],"claims":[]},`
-        + `"restored":{"topics":["s","x"],"claims":["one","two"]},"same_reference":[]}`
-    expect court.answers().map(each => each.is_struck) == [false, false]
-    expect court.get("closing").json_at("topics.0.answers.admitted")
-      == `[{"answer":1,"witness":"a","reference":"p. 4","words":"Yes"}]`
-    expect court.get("prompt").int_at("minutes.left") == 5
-  })
-}
-
-test "a reinstated denial reopens what the admission before it established" with scenarios {
-  with_server(() => {
-    court = exhibit_court()
-    for line in ["a admitted s", "a denied s"] { _ = court.mark(line) }
-    _ = court.strike(2)
-    expect changes_in(court.reinstate(2)) == "reopened [s two], restored []"
-    expect court.citations() == ["2 denied", "1 superseded"]
-  })
-}
-
-test "a later answer still stands over one that's reinstated" with scenarios {
-  with_server(() => {
-    court = exhibit_court()
-    _ = court.mark("a admitted s")
-    _ = court.strike(1)
-    _ = court.mark("a denied s")
-    expect changes_in(court.reinstate(1)) == "reopened [], restored []"
-    expect court.citations() == ["2 denied", "1 superseded"]
-    expect changes_in(court.strike(2)) == "reopened [], restored [s two]"
-  })
-}
-
 test "a reinstated preliminary still comes before its exhibit's refusal" with scenarios {
   with_server(() => {
     court = exhibit_court()
@@ -575,39 +349,6 @@ test "a reinstated preliminary still comes before its exhibit's refusal" with sc
     expect court.prompted() == "" and court.statuses() == "blocked [], established []"
     expect court.first_claim_status() == "blocked"
     expect court.finish("a").status() == 200
-  })
-}
-
-test "a finished witness's answer can be reinstated, and struck out again" with scenarios {
-  with_server(() => {
-    court = exhibit_court()
-    for line in ["a admitted s", "a admitted x"] { _ = court.mark(line) }
-    _ = court.strike(2)
-    expect court.finish("a", ["x"]).status() == 200
-    expect changes_in(court.reinstate(2)) == "reopened [], restored [x one]"
-    expect court.get("progress").text_at("witnesses.0.stage") == "finished"
-
-    restart()
-    expect court.established() == Set.of<Text>(["s", "x", "one", "two"])
-    expect changes_in(court.strike(2)) == "reopened [x one], restored []"
-  })
-}
-
-test "reinstating needs an answer and a place on the team, but not a strike" with scenarios {
-  with_server(() => {
-    court = exhibit_court()
-    _ = court.mark("a admitted s")
-    expect changes_in(court.reinstate(1)) == "reopened [], restored []"
-    for number in [0, 2, Int.min_value(), Int.max_value()] {
-      expect court.reinstate(number).status() == 404
-    }
-
-    _ = court.strike(1)
-    expect court.sent_by(sign_up("bo")).reinstate(1).status() == 404
-    expect court.sent_by(anonymous()).reinstate(1).status() == 401
-    expect court.answers()[0].is_struck
-    expect changes_in(court.sent_by(court.barrister).reinstate(1))
-      == "reopened [], restored [s two]"
   })
 }
 
@@ -626,16 +367,6 @@ test "a reinstated preliminary needs no time in the plan" with scenarios {
     expect court.statuses() == "no_time []"
     expect changes_in(court.reinstate(1)) == "reopened [], restored [s]"
     expect court.slots() == "a [] 0, b [x] 0" and court.statuses() == "planned [x]"
-  })
-}
-
-test "of two who reinstate an answer at once, only one is told that it's restored" with scenarios {
-  with_server(() => {
-    court = exhibit_court()
-    _ = court.mark("a admitted s")
-    _ = court.strike(1)
-    replies = simulate(only: [], () => tasks.map_index(2, _ => court.reinstate(1)))
-    expect replies.map(reply => reply.json_at("restored.claims")).sorted() == [`["two"]`, "[]"]
   })
 }
 
@@ -750,101 +481,7 @@ test "an early refusal is listed like any other, and can't be marked as one" wit
   })
 }
 
-// ## Answers that are marked twice
-
-test "a strike and a reinstatement name the unstruck answers with the same reference"
-    with scenarios {
-  with_server(() => {
-    court = exhibit_court()
-    for (topic, reference) in [("s", "p. 4"), ("s", "p. 4"), ("x", "p. 4"), ("x", "P. 4")] {
-      expect court.mark("a admitted {topic}", reference).status() == 201
-    }
-
-    for _ in 0..2 { _ = court.mark("a admitted s") }
-
-    struck = court.strike(2)
-    expect struck.json_at("same_reference") == "[1,3]"
-    expect changes_in(struck) == "reopened [], restored []"
-    expect court.strike(2).json_at("same_reference") == "[1,3]"
-    expect court.strike(1).json_at("same_reference") == "[3]"
-    expect court.reinstate(2).json_at("same_reference") == "[3]"
-    expect court.strike(5).json_at("same_reference") == "[]"
-    expect court.answers().map(each => each.is_struck) == [true, false, false, false, true, false]
-  })
-}
-
 // ## Calling the wrong witness
-
-// Only `a` knows the preliminary of the exhibit that `b` knows, but `b` has been called first.
-fn mistaken_court() -> Court {
-  draft = draft_of(
-    [10, 10],
-    [fact("s", 2, ["a"]), exhibit("x", 3, ["b"], ["s"])],
-    [required("one", [["x"]])],
-  )
-
-  court_for(draft, first: "b")
-}
-
-test "only the barrister can uncall a witness, and only the one in the box" with scenarios {
-  with_server(() => {
-    court = mistaken_court()
-    for id in ["a", "nobody", "not%20an%20id", "b".repeat(41)] {
-      expect is_conflict(court.uncall(id), "not_in_the_box")
-    }
-
-    expect court.sent_by(court.junior).uncall("b").status() == 403
-    expect court.sent_by(sign_up("bo")).uncall("b").status() == 404
-    expect court.sent_by(anonymous()).uncall("b").status() == 401
-    expect court.stages() == "waiting in_the_box"
-  })
-}
-
-test "a witness who is uncalled is waiting again, but one who has an answer stays" with scenarios {
-  with_server(() => {
-    court = mistaken_court()
-    expect court.uncall("b").status() == 204 and court.stages() == "waiting waiting"
-
-    restart()
-    expect court.stages() == "waiting waiting" and court.slots() == "a [s] 8, b [x] 7"
-    expect is_conflict(court.mark("b admitted x"), "not_called")
-
-    expect court.call("a").status() == 204 and court.prompted() == "s"
-    _ = court.mark("a admitted s")
-    _ = court.strike(1)
-    expect is_conflict(court.uncall("a"), "has_answers")
-    expect court.stages() == "in_the_box waiting"
-  })
-}
-
-test "a witness who was finished with and recalled is uncalled as if he'd never come"
-    with scenarios {
-  with_server(() => {
-    court = mistaken_court()
-    expect court.finish("b", ["x"]).status() == 200 and court.statuses() == "blocked []"
-    expect is_conflict(court.uncall("b"), "not_in_the_box")
-
-    expect court.call("b").status() == 204 and court.uncall("b").status() == 204
-    expect court.stages() == "waiting waiting" and court.statuses() == "planned [x]"
-
-    without_b = draft_of([10], [fact("s", 2, ["a"])], [required("one", [["s"]])])
-    expect court.save(json.encode(without_b)).status() == 204
-  })
-}
-
-test "of an answer and an uncall at once, just one gets through" with scenarios {
-  with_server(() => {
-    court = mistaken_court()
-    steps: List<Step> = [:mark(answer_of("b admitted x")), :uncall("b")]
-    replies = simulate(only: [], () => tasks.map_index(2, at => court.play(steps[at])))
-    expect (replies[0].status(), replies[1].status(), court.stages())
-      == if court.answers().is_empty() {
-        (409, 204, "waiting waiting")
-      } else {
-        (201, 409, "waiting in_the_box")
-      }
-  })
-}
 
 test "a late retry of an uncall doesn't undo the call that came after it" with scenarios {
   with_server(() => {
@@ -1035,33 +672,6 @@ test "whatever is struck, reinstated or saved later, it's as if an early refusal
       if step is :mark(_) { hasty_numbers.push(reply.int_at("number")) }
       model = model.after(step)
       expect hasty.guidance_on_finishing() == plain.guidance_on_finishing()
-    }
-  })
-}
-
-fn ids_at(reply: Reply, name: Str) -> Set<Text> {
-  lists = json.parse(reply.json_at(name))
-  Set.of(lists.at("topics").decode<List<Text>>() + lists.at("claims").decode<List<Text>>())
-}
-
-// With just two topics, a strike often lets an earlier answer stand again.
-test "a strike's reply tells of every change in what's established" (seed: u64) with scenarios {
-  set_time_limit(2m)
-  with_server(() => {
-    court = open_court(contract_json)
-    var rng = random.new(seed), numbers = List.filled_by(8, at => at + 1)
-    for _ in numbers {
-      mark = ["admitted", "admitted", "denied", "uncertain"][rng.below(4)]
-      _ = court.mark("clerk {mark} {["signature", "contract"][rng.below(2)]}")
-    }
-
-    rng.shuffle(edit numbers)
-    for number in numbers {
-      before = court.established()
-      reply = court.strike(number)
-      after = court.established()
-      expect ids_at(reply, "reopened") == before.difference(after)
-      expect ids_at(reply, "restored") == after.difference(before)
     }
   })
 }

@@ -78,6 +78,17 @@ pub fn exhibit_court(minutes: [Int] = [10]) -> Court {
   )
 }
 
+// Only `a` knows the preliminary of the exhibit that `b` knows, but `b` has been called first.
+pub fn mistaken_court() -> Court {
+  draft = draft_of(
+    [10, 10],
+    [fact("s", 2, ["a"]), exhibit("x", 3, ["b"], ["s"])],
+    [required("one", [["x"]])],
+  )
+
+  court_for(draft, first: "b")
+}
+
 // The same case, with every request sent by this client.
 pub fn Court.sent_by(self, client: TestClient) -> Court {
   Court { barrister: client, junior: client, case: @case }
