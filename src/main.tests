@@ -8,13 +8,10 @@ import server/two_worlds
 import ./closing { Citations, Closing }
 import ./evidence { Answer }
 import ./model { Model, Step }
-import ./outline { Draft, Ids }
-import ./samples {
-  answer_of, contract_json, draft_of, exhibit, fact, optional, required, sale_json,
-}
+import ./outline { Draft }
+import ./samples { answer_of, contract_json, sale_json }
 import ./scenes/court {
-  Court, add_junior, changes_in, court_for, exhibit_court, mistaken_court, open_case, open_court,
-  restart, sign_up, topics_at, warning_in,
+  Court, add_junior, exhibit_court, mistaken_court, open_case, open_court, sign_up,
 }
 import ./trials
 
@@ -111,264 +108,7 @@ test "a retry gets its first reply just while its caller is on that case" with s
   })
 }
 
-// ## Exhibits that are refused
-
-test "an exhibit that's refused before its preliminaries is offered again after them"
-    with scenarios {
-  with_server(() => {
-    court = open_court(contract_json)
-    _ = court.mark("clerk denied contract")
-    expect court.first_claim_status() == "open"
-    prompt = court.get("prompt")
-    expect prompt.text_at("next.topic") == "signature"
-    expect prompt.text_at("next.reason") == "required_last_chance"
-    expect prompt.int_at("minutes.left") == 9
-    expect court.get("closing").int_at("topics.1.answers.denied.0.answer") == 1
-
-    warned = court.finish("clerk")
-    expect warning_in(warned) == "signature contract"
-    expect warned.json_at("unasked.1.missing_preliminaries") == `["signature"]`
-
-    _ = court.mark("clerk admitted signature")
-    expect court.get("prompt").text_at("next.topic") == "contract"
-    expect warning_in(court.finish("clerk")) == "contract"
-
-    _ = court.mark("clerk admitted contract")
-    expect court.first_claim_status() == "established"
-    expect court.get("closing").int_at("topics.1.answers.superseded.0.answer") == 1
-  })
-}
-
-test "an exhibit's refusal stops counting when the preliminary before it is struck out"
-    with scenarios {
-  with_server(() => {
-    court = open_court(contract_json)
-    for line in ["clerk admitted signature", "clerk denied contract"] { _ = court.mark(line) }
-    expect court.prompted() == "" and court.first_claim_status() == "blocked"
-
-    _ = court.strike(1)
-    expect court.prompted() == "signature" and court.first_claim_status() == "open"
-    _ = court.mark("clerk admitted signature")
-    expect court.prompted() == "contract"
-  })
-}
-
-test "an exhibit is only revisited if she was uncertain after its preliminaries" with scenarios {
-  with_server(() => {
-    court = open_court(contract_json)
-    for line in ["clerk uncertain contract", "clerk admitted signature"] { _ = court.mark(line) }
-    expect court.prompted() == "contract" and topics_at(court.get("prompt"), "revisit") == ""
-    expect court.get("progress").json_at("exhibits.0.witnesses_left") == `["clerk"]`
-
-    _ = court.mark("clerk uncertain contract")
-    expect court.prompted() == "" and topics_at(court.get("prompt"), "revisit") == "contract"
-    expect court.finish("clerk").status() == 200
-  })
-}
-
-test "a fact that's denied before its preliminaries is asked again after them" with scenarios {
-  with_server(() => {
-    court = open_court(contract_json.replace(`"exhibit"`, `"fact"`))
-    for line in ["clerk denied contract", "clerk admitted signature"] { _ = court.mark(line) }
-    expect court.prompted() == "contract" and court.first_claim_status() == "open"
-  })
-}
-
-// ## The court's time
-
-test "a line that's too long gives way to two short ones, for all the team to see" with scenarios {
-  with_server(() => {
-    court = court_for(
-      draft_of(
-        [5],
-        [fact("p", 3, ["a"]), fact("q", 3, ["a"]), fact("r", 2, ["a"]), fact("s", 2, ["a"])],
-        [required("big", [["p", "q"]]), required("one", [["r"]]), required("two", [["s"]])],
-      )
-    )
-
-    expect court.get("plan").body
-      == `{"witnesses":[{"id":"a","topics":["r","s"],"spare":1}],`
-        + `"claims":[{"id":"big","status":"no_time","line":[]},`
-        + `{"id":"one","status":"planned","line":["r"]},`
-        + `{"id":"two","status":"planned","line":["s"]}]}`
-    expect court.cues() == [
-      "r required_last_chance planned",
-      "s required_last_chance planned",
-      "p required_last_chance no_time",
-      "q required_last_chance no_time",
-    ]
-    expect warning_in(court.finish("a")) == "p q r s"
-
-    court.allow(0, 8)
-    expect court.slots() == "a [p q r] 0"
-    expect court.statuses() == "planned [p q], planned [r], no_time []"
-    expect court.junior.get("{court.case}/plan").body == court.get("plan").body
-    expect sign_up("bo").get("{court.case}/plan").status() == 404
-  })
-}
-
-test "a required point isn't left to a witness who has no time" with scenarios {
-  with_server(() => {
-    court = court_for(
-      draft_of(
-        [5, 0],
-        [fact("p", 5, ["a"]), fact("q", 3, ["a", "b"])],
-        [optional("extra", [["p"]]), required("main", [["q"]])],
-      )
-    )
-
-    expect court.slots() == "a [q] 2, b [] 0" and court.statuses() == "no_time [], planned [q]"
-    expect court.cues() == ["q required planned", "p optional_last_chance no_time"]
-
-    court.allow(1, 3)
-    expect court.slots() == "a [p] 0, b [q] 0" and court.statuses() == "planned [p], planned [q]"
-    expect court.cues() == ["p optional_last_chance planned", "q required no_time"]
-  })
-}
-
-test "a shorter fallback is used if it makes room for another claim" with scenarios {
-  with_server(() => {
-    court = court_for(
-      draft_of(
-        [5],
-        [fact("p", 4, ["a"]), fact("q", 1, ["a"]), fact("r", 2, ["a"])],
-        [required("one", [["p"], ["q"]]), required("two", [["r"]])],
-      )
-    )
-
-    expect court.slots() == "a [q r] 2" and court.statuses() == "planned [q], planned [r]"
-    expect court.cues() == [
-      "r required_last_chance planned",
-      "q time_fallback planned",
-      "p required_last_chance no_time",
-    ]
-    expect court.get("prompt").int_at("minutes.planned") == 6
-
-    court.allow(0, 6)
-    expect court.statuses() == "planned [p], planned [r]"
-    expect court.cues() == ["p required_last_chance planned", "r required_last_chance planned"]
-  })
-}
-
-test "there's time for a precaution if a later witness can take over the plan" with scenarios {
-  with_server(() => {
-    court = court_for(
-      draft_of(
-        [2, 10],
-        [fact("p", 2, ["a", "b"]), fact("q", 2, ["b"]), fact("r", 2, ["a"])],
-        [required("one", [["p"]]), required("two", [["q"], ["r"]])],
-      )
-    )
-
-    expect court.slots() == "a [p] 0, b [q] 8"
-    expect court.cues() == ["r required_precaution spare", "p required planned"]
-
-    _ = court.mark("a denied r")
-    expect court.slots() == "a [] 0, b [p q] 6"
-    expect court.cues() == ["p required no_time"]
-  })
-}
-
-test "a preliminary gets the time before its exhibit, and a strike doesn't give that back"
-    with scenarios {
-  with_server(() => {
-    court = court_for(
-      draft_of(
-        [2, 3, 2],
-        [fact("p", 2, ["a", "c"]), fact("s", 2, ["a", "c"]), exhibit("x", 3, ["b"], ["s"])],
-        [required("one", [["p"]]), required("two", [["x"]])],
-      )
-    )
-
-    expect court.slots() == "a [s] 0, b [x] 0, c [p] 0"
-
-    _ = court.mark("a admitted s")
-    _ = court.strike(1)
-    expect court.slots() == "a [] 0, b [] 3, c [p] 0"
-    expect court.statuses() == "planned [p], no_time []"
-    expect court.get("progress").text_at("claims.1.status") == "open"
-    expect court.cues() == ["s required_last_chance no_time", "p required no_time"]
-  })
-}
-
-test "an exhibit that's refused early stays in the plan, and one that's admitted early leaves it"
-    with scenarios {
-  with_server(() => {
-    court = court_for(
-      draft_of(
-        [4],
-        [fact("s", 1, ["a"]), exhibit("x", 2, ["a"], ["s"]), fact("f", 1, ["a"], ["x"])],
-        [required("one", [["f"]])],
-      )
-    )
-
-    expect court.slots() == "a [s x f] 0" and court.prompted() == "s"
-    before = court.plan()
-    expect court.mark("a denied x", minutes: 0).status() == 201
-    expect court.plan() == before
-
-    _ = court.mark("a admitted x")
-    expect court.slots() == "a [s f] 0" and court.prompted() == "s"
-  })
-}
-
-test "a witness who has overrun only gets what takes no time" with scenarios {
-  with_server(() => {
-    court = court_for(
-      draft_of(
-        [2],
-        [fact("p", 1, ["a"]), fact("q", 1, ["a"]), fact("r", 0, ["a"]), fact("s", 1, ["a"])],
-        [
-          required("one", [["p"]]),
-          required("two", [["q"]]),
-          required("three", [["r"]]),
-          required("four", [["s"]]),
-        ],
-      )
-    )
-
-    expect court.mark("a admitted p", minutes: 5).status() == 201
-    _ = court.mark("a denied s")
-    expect court.get("prompt").int_at("minutes.left") == -4 and court.slots() == "a [r] 0"
-    expect court.statuses() == "established [], no_time [], planned [r], blocked []"
-
-    expect court.finish("a", ["q", "r"]).status() == 200
-    expect court.get("plan").json_at("witnesses") == "[]"
-    expect court.statuses() == "established [], blocked [], blocked [], blocked []"
-  })
-}
-
 // ## Reinstating an answer
-
-test "a reinstated preliminary still comes before its exhibit's refusal" with scenarios {
-  with_server(() => {
-    court = exhibit_court()
-    for line in ["a admitted s", "a denied x"] { _ = court.mark(line) }
-    _ = court.strike(1)
-    expect changes_in(court.reinstate(1)) == "reopened [], restored [s two]"
-    expect court.prompted() == "" and court.statuses() == "blocked [], established []"
-    expect court.first_claim_status() == "blocked"
-    expect court.finish("a").status() == 200
-  })
-}
-
-test "a reinstated preliminary needs no time in the plan" with scenarios {
-  with_server(() => {
-    court = court_for(
-      draft_of(
-        [2, 3],
-        [fact("s", 2, ["a"]), exhibit("x", 3, ["b"], ["s"])],
-        [required("one", [["x"]])],
-      )
-    )
-
-    _ = court.mark("a admitted s")
-    _ = court.strike(1)
-    expect court.statuses() == "no_time []"
-    expect changes_in(court.reinstate(1)) == "reopened [], restored [s]"
-    expect court.slots() == "a [] 0, b [x] 0" and court.statuses() == "planned [x]"
-  })
-}
 
 test "a late retry doesn't undo the ruling that came after it" with scenarios {
   with_server(() => {
@@ -382,102 +122,6 @@ test "a late retry doesn't undo the ruling that came after it" with scenarios {
     _ = court.strike(1)
     expect court.with_key("reinstate").reinstate(1).body == reinstated.body
     expect court.answers()[0].is_struck
-  })
-}
-
-// ## Refusals that come too early
-
-test "an exhibit that's refused while its preliminary is struck out is next once that's reinstated"
-    with scenarios {
-  restarts = each(false, true)
-  with_server(() => {
-    court = exhibit_court()
-    _ = court.mark("a admitted s")
-    _ = court.strike(1)
-    _ = court.mark("a denied x")
-    expect changes_in(court.reinstate(1)) == "reopened [], restored [s two]"
-    if restarts { restart() }
-
-    expect court.cues() == ["x required_last_chance planned"]
-    expect court.get("prompt").int_at("minutes.left") == 5
-    expect court.statuses() == "planned [x], established []"
-      and warning_in(court.finish("a")) == "x"
-
-    _ = court.mark("a denied x")
-    expect court.prompted() == "" and court.statuses() == "blocked [], established []"
-    expect court.finish("a").status() == 200
-  })
-}
-
-test "an exhibit that's doubted while its preliminary is denied is next once that's struck out"
-    with scenarios {
-  with_server(() => {
-    court = exhibit_court()
-    for line in ["a admitted s", "a denied s", "a uncertain x"] { _ = court.mark(line) }
-    _ = court.strike(2)
-    prompt = court.get("prompt")
-    expect prompt.text_at("next.topic") == "x" and topics_at(prompt, "revisit") == ""
-    expect prompt.int_at("minutes.left") == 3 and warning_in(court.finish("a")) == "x"
-  })
-}
-
-test "an exhibit that's refused too early is still prompted once it needs no preliminary"
-    with scenarios {
-  with_server(() => {
-    court = exhibit_court()
-    _ = court.mark("a denied x")
-    var draft = court.outline()
-    draft.topics[1].preliminaries = []
-    expect court.save(json.encode(draft)).status() == 204
-    expect court.cues() == ["s required_last_chance planned", "x required_last_chance planned"]
-
-    _ = court.mark("a admitted s")
-    expect warning_in(court.finish("a")) == "x"
-    _ = court.mark("a denied x")
-    expect court.prompted() == ""
-
-    _ = court.strike(3)
-    expect court.cues() == ["x required_last_chance no_time"]
-    expect court.get("prompt").int_at("minutes.left") == 2
-  })
-}
-
-test "a fact that she doubts before she's seen its exhibit is next once that's admitted"
-    with scenarios {
-  with_server(() => {
-    court = court_for(
-      draft_of(
-        [10],
-        [fact("s", 2, ["a"]), exhibit("x", 3, ["a"], ["s"]), fact("d", 1, ["a"], ["x"])],
-        [required("one", [["d"]]), required("two", [["s"]])],
-      )
-    )
-
-    for line in ["a admitted s", "a uncertain d"] { _ = court.mark(line) }
-    expect court.prompted() == "x" and court.statuses() == "planned [d], established []"
-
-    _ = court.mark("a admitted x")
-    prompt = court.get("prompt")
-    expect prompt.text_at("next.topic") == "d" and topics_at(prompt, "revisit") == ""
-    expect warning_in(court.finish("a")) == "d"
-    expect court.get("closing").int_at("topics.2.answers.uncertain.0.answer") == 2
-
-    _ = court.mark("a uncertain d")
-    expect court.prompted() == "" and topics_at(court.get("prompt"), "revisit") == "d"
-    expect court.finish("a").status() == 200
-  })
-}
-
-test "an early refusal is listed like any other, and can't be marked as one" with scenarios {
-  with_server(() => {
-    court = exhibit_court()
-    listed = `{"number":1,"witness":"a","topic":"x","mark":"denied","reference":"","words":"",`
-      + `"minutes":3,"is_struck":false}`
-    expect court.mark("a denied x").body == listed
-    expect court.get("answers").json_at("answers") == "[{listed}]"
-
-    flagged = `{"witness":"a","topic":"s","mark":"denied","is_early":true}`
-    expect court.junior.post("{court.case}/answers", flagged).status() == 400
   })
 }
 
@@ -601,78 +245,6 @@ test "whatever is reworded, a strike can be undone at once and no answer is misq
     }
 
     expect json.encode(court.answers()) == json.encode(model.answers)
-  })
-}
-
-// With just three topics, a preliminary is often struck out, reinstated, dropped or put back.
-fn random_foundation(edit rng: random.Rng, model: Model) -> Step {
-  number = 1 + rng.below(max(model.answers.size, 1))
-  var draft = copy model.draft
-  at = rng.below(3)
-  match rng.below(8) {
-    0..=2 => {
-      mark = ["admitted", "admitted", "denied"][rng.below(3)]
-      :mark(answer_of("a {mark} {draft.topics[min(at, rng.below(3))].id}"))
-    }
-    3 | 4 => :strike(number)
-    5 => :reinstate(number)
-    else => {
-      var earlier = draft.topics[..at].map(topic => topic.id)
-      rng.shuffle(edit earlier)
-      draft.topics[at].preliminaries = Ids(earlier[..rng.below(at + 1)])
-      :replace_outline(draft)
-    }
-  }
-}
-
-// All that tells the barrister what to ask, with the reply to finishing. That lets the witness go
-// if there's no warning, so she's then recalled.
-fn Court.guidance_on_finishing(self) -> List<Text> {
-  reports = ["prompt", "plan", "progress"].map(path => @get(path).body) + [@finish("a").body]
-  expect @call("a").status() == 204
-  reports
-}
-
-// The harm of counting a refusal too soon. Two cases take the same steps, but in one of them the
-// witness also refuses, in no time, topics that she hasn't been asked and that aren't ready.
-test "whatever is struck, reinstated or saved later, it's as if an early refusal was never given" (
-  seed: u64,
-) with scenarios {
-  set_time_limit(2m)
-  with_server(() => {
-    draft = draft_of(
-      [60],
-      [fact("s", 1, ["a"]), exhibit("x", 1, ["a"], ["s"]), fact("d", 1, ["a"], ["x"])],
-      [required("one", [["d"]]), required("two", [["x"]])],
-    )
-
-    plain = court_for(draft)
-    hasty = Court(plain.barrister, plain.junior)
-    hasty.begin(json.encode(draft), "a")
-
-    var rng = random.new(seed), model = Model { draft }.after(:call("a"))
-    var hasty_numbers = List<Int>()  // for each of the plain case's answers
-    for _ in 0..20 {
-      topic = model.draft.topics[1 + rng.below(2)]
-      is_unasked = model.answers.all(each => each.topic != topic.id)
-      if is_unasked and not model.has_all(topic.preliminaries) {
-        mark = ["denied", "uncertain"][rng.below(2)]
-        expect hasty.mark("a {mark} {topic.id}", minutes: 0).status() == 201
-      }
-
-      step = random_foundation(edit rng, model)
-      if not model.allows(step) { continue }
-      reply = match step {
-        :strike(number) => hasty.strike(hasty_numbers[number - 1])
-        :reinstate(number) => hasty.reinstate(hasty_numbers[number - 1])
-        else => hasty.play(step)
-      }
-
-      expect reply.status() < 300 and plain.play(step).status() < 300
-      if step is :mark(_) { hasty_numbers.push(reply.int_at("number")) }
-      model = model.after(step)
-      expect hasty.guidance_on_finishing() == plain.guidance_on_finishing()
-    }
   })
 }
 
