@@ -167,7 +167,7 @@ fn expect_agreement(model: Model, found: Evidence, hearing: Hearing) {
   }
 }
 
-// main.tests plays such trials through the server, which also has to refuse the bad steps.
+// scenes/random_trials.tests plays such trials through the server, which also refuses bad steps.
 test "the reports agree with the model throughout a trial" (seed: u64) {
   var rng = random.new(seed), hearing = Hearing(), model = Model { draft: random_draft(edit rng) }
   for _ in 0..30 {
