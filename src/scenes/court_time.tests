@@ -2,7 +2,7 @@
 import server/scenarios
 import /src/main { with_server }
 import /src/samples { draft_of, exhibit, fact, optional, required }
-import ./court { changes_in, court_for, sign_up, warning_in }
+import ./court { changes_in, court_for, exhibit_court, sign_up, warning_in }
 
 test "a line that's too long gives way to two short ones, for all the team to see" with scenarios {
   with_server(() => {
@@ -160,5 +160,45 @@ test "a witness who has overrun only gets what takes no time" with scenarios {
     expect court.finish("a", ["q", "r"]).status() == 200
     expect court.get("plan").json_at("witnesses") == "[]"
     expect court.statuses() == "established [], blocked [], blocked [], blocked []"
+  })
+}
+
+test "a slip in an answer's minutes is only made good by allowing more" with scenarios {
+  with_server(() => {
+    court = exhibit_court()
+    _ = court.mark("a admitted s", minutes: 20)
+    _ = court.strike(1)
+    _ = court.mark("a admitted s")
+    expect court.get("prompt").int_at("minutes.left") == -12
+    expect court.cues() == ["x required_last_chance no_time"]
+    expect court.statuses() == "no_time [], established []"
+
+    court.allow(0, 30)
+    expect court.get("prompt").int_at("minutes.left") == 8
+    expect court.cues() == ["x required_last_chance planned"]
+    expect court.statuses() == "planned [x], established []"
+  })
+}
+
+test "the plan is made again after each answer, even if that loses a planned claim" with scenarios {
+  with_server(() => {
+    court = court_for(
+      draft_of(
+        [3],
+        [fact("r", 1, ["a"]), fact("q", 2, ["a"]), fact("s", 2, ["a"])],
+        [
+          required("one", [["q", "r"], ["s"]]),
+          required("two", [["s"]]),
+          required("three", [["r"]]),
+        ],
+      )
+    )
+
+    expect court.slots() == "a [r s] 0"
+    expect court.statuses() == "planned [s], planned [s], planned [r]"
+
+    _ = court.mark("a admitted r")
+    expect court.slots() == "a [q] 0"
+    expect court.statuses() == "planned [q r], no_time [], established []"
   })
 }

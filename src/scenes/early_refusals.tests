@@ -167,6 +167,27 @@ test "an exhibit that's refused while its preliminary is struck out is next once
   })
 }
 
+test "an early refusal reopens an exhibit that was refused in good time, until it's struck out"
+    with scenarios {
+  with_server(() => {
+    court = exhibit_court()
+    for line in ["a admitted s", "a denied x"] { _ = court.mark(line) }
+    expect court.prompted() == ""
+
+    _ = court.strike(1)
+    _ = court.mark("a denied x")
+    _ = court.reinstate(1)
+    expect court.cues() == ["x required_last_chance no_time"]
+    expect court.get("prompt").int_at("minutes.left") == 2
+    expect warning_in(court.finish("a")) == "x"
+    expect court.citations(topic: 1) == ["3 denied", "2 superseded"]
+
+    _ = court.strike(3)
+    expect court.prompted() == "" and court.statuses() == "blocked [], established []"
+    expect court.finish("a").status() == 200
+  })
+}
+
 test "an exhibit that's doubted while its preliminary is denied is next once that's struck out"
     with scenarios {
   with_server(() => {

@@ -2,14 +2,20 @@
 import server/scenarios { Reply, wait }
 import /src/main { with_server }
 import /src/samples { sale_json }
-import ./court { Court, add_junior, exhibit_court, mistaken_court, open_case, open_court, sign_up }
+import ./court {
+  Court, add_junior, exhibit_court, is_conflict, mistaken_court, open_case, open_court, sign_up,
+  warning_in,
+}
 
-test "a retried answer isn't shown once its case is deleted" with scenarios {
+test "a write that was refused runs again, and one that was done doesn't" with scenarios {
   with_server(() => {
-    court = open_court()
-    expect court.with_key("mark").mark("clerk admitted late").status() == 201
-    expect court.barrister.delete(court.case).status() == 204
-    expect court.with_key("mark").mark("clerk admitted late").status() == 404
+    court = exhibit_court()
+    retrying = court.with_key("finish")
+    expect warning_in(retrying.finish("a")) == "s x"
+
+    for line in ["a admitted s", "a admitted x"] { _ = court.mark(line) }
+    for _ in 0..2 { expect retrying.finish("a").status() == 200 }
+    expect is_conflict(court.finish("a"), "not_in_the_box")
   })
 }
 
@@ -48,6 +54,38 @@ test "a late retry of an uncall doesn't undo the call that came after it" with s
 
 // ## After the caller has left the case
 
+// The path by which the junior can be removed.
+fn Court.juniors_place(self) -> Text {
+  "{@case}/juniors/{@barrister.get(@case).text_at("juniors.0.id")}"
+}
+
+test "a retried answer isn't shown once its case is deleted" with scenarios {
+  with_server(() => {
+    court = open_court()
+    expect court.with_key("mark").mark("clerk admitted late").status() == 201
+    expect court.barrister.delete(court.case).status() == 204
+    expect court.with_key("mark").mark("clerk admitted late").status() == 404
+  })
+}
+
+test "a retried removal of a junior or a case still gets its 204" with scenarios {
+  with_server(() => {
+    court = exhibit_court()
+    place = court.juniors_place()
+    for _ in 0..2 {
+      expect court.with_key("leave").junior.delete(place).status() == 204
+    }
+
+    expect court.junior.delete(place).status() == 404
+
+    for _ in 0..2 {
+      expect court.with_key("delete").barrister.delete(court.case).status() == 204
+    }
+
+    expect court.barrister.delete(court.case).status() == 404
+  })
+}
+
 // Makes each kind of write that the barrister can, and always under the same key.
 fn Court.barristers_replies(self) -> List<Reply> {
   [
@@ -82,10 +120,9 @@ type Parting = removed | left | case_deleted | account_deleted
 
 // Ends a junior's place on a case.
 fn Court.part(self, parting: Parting) {
-  place = "{@case}/juniors/{@barrister.get(@case).text_at("juniors.0.id")}"
   reply = match parting {
-    :removed => @barrister.delete(place)
-    :left => @junior.delete(place)
+    :removed => @barrister.delete(@juniors_place())
+    :left => @junior.delete(@juniors_place())
     :case_deleted => @barrister.delete(@case)
     :account_deleted => @barrister.delete("/me")
   }

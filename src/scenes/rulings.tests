@@ -186,3 +186,17 @@ test "a strike and a reinstatement name the unstruck answers with the same refer
     expect court.answers().map(each => each.is_struck) == [true, false, false, false, true, false]
   })
 }
+
+test "another witness's answer is no copy, even with the same reference" with scenarios {
+  with_server(() => {
+    court = exhibit_court(minutes: [10, 10])
+    _ = court.mark("a admitted s", reference: "p. 4")
+    expect court.finish("a", ["x"]).status() == 200 and court.call("b").status() == 204
+    expect court.mark("b admitted s", reference: "p. 4").status() == 201
+
+    struck = court.strike(1)
+    expect struck.json_at("same_reference") == "[]"
+    expect changes_in(struck) == "reopened [], restored []" and court.citations() == ["2 admitted"]
+    expect changes_in(court.strike(2)) == "reopened [s two], restored []"
+  })
+}
