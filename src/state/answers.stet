@@ -1,0 +1,178 @@
+// Each case's answers.
+part of state
+
+pub const max_answers = 10_000  // for each case
+
+// What's stored, for the claims on the routes.
+pub spec fn State.answer_count(self, case_id: Str) -> Int { @answers.count_in(:under(case_id)) }
+
+pub spec fn State.answer(self, case_id: Str, number: Int) -> Answer? {
+  @answers.row((case_id, number))
+}
+
+// ## Marking
+
+// Stores the answer with whether it's early, and returns its number.
+pub fn State.add_answer(edit self, seat: Seat, take answer: Answer) -> Int {
+  spec count = (old @answers).count_in(:under(seat.case_id))
+  claim succeeds == (@hearing(seat).called().has(answer.witness) and count < 10_000)
+  claim if succeeds {
+    result == count + 1
+      and @answers.row((seat.case_id, result))
+        == Answer { ..answer, is_early: (old self).is_too_early(seat, answer) }
+      and @answers.differs_only_at(old @answers, (seat.case_id, result))
+      and identical(self, State { ..old self, answers: @answers })
+  } else {
+    identical(self, old self)
+  }
+
+  if @hearing(seat).stage(answer.witness) == :waiting {
+    fail error.conflict("That witness hasn't been called.", code: "not_called")
+  }
+
+  number = @answers.count_under(seat.case_id) + 1
+  if number > max_answers {
+    fail error.conflict("A case has at most {max_answers} answers.", code: "too_many_answers")
+  }
+
+  is_early = @is_too_early(seat, answer)
+  @answers.insert((seat.case_id, number), Answer { ..answer, is_early })
+  number
+}
+
+// Whether this answer would deny or doubt a topic whose preliminaries aren't established yet.
+fn State.is_too_early(self, seat: Seat, answer: Answer) -> Bool {
+  claim result
+    == (answer.mark != :admitted and any topic in @outline(seat).topics {
+      topic.id == answer.topic
+        and any id in topic.preliminaries { not @evidence(seat).established.has(id) }
+    })
+
+  // Other writes wait while the evidence is worked out, so that's only done if it's needed.
+  if answer.mark == :admitted { return false }
+  topic = @topic(seat, answer.topic) else panic("an answer's topic is in the outline")
+  not (topic.preliminaries.is_empty() or @evidence(seat).has_preliminaries(topic))
+}
+
+// ## Striking out and reinstating
+
+pub fn State.strike_answer(edit self, seat: Seat, number: Int) -> Ruling {
+  // The answer that was asked for is struck out, and nothing else changes.
+  claim succeeds == ((old @answers).row((seat.case_id, number)) is not none)
+  claim if (old @answers).row((seat.case_id, number)) is some(was) {
+    @answers.row((seat.case_id, number)) == Answer { ..was, is_struck: true }
+      and @answers.differs_only_at(old @answers, (seat.case_id, number))
+      and identical(self, State { ..old self, answers: @answers })
+  }
+
+  // What's reported is from striking that same answer, in the evidence as it was stored.
+  claim if succeeds {
+    identical(
+      result,
+      Ruling(
+        (old self).evidence(seat),
+        striking.strike((old self).evidence(seat), number - 1),
+        number - 1,
+      ),
+    )
+  }
+
+  before = @evidence(seat)
+  if not @answers.update((seat.case_id, number), answer => { answer.is_struck = true }) {
+    fail error.not_found()
+  }
+
+  Ruling(before, striking.strike(before, number - 1), number - 1)
+}
+
+pub fn State.reinstate_answer(edit self, seat: Seat, number: Int) -> Ruling {
+  // It's only refused if there's no such answer, or if that would change what the answer means.
+  claim succeeds
+    == ((old @answers).row((seat.case_id, number)) is some(was)
+      and (not was.is_struck or (old self).is_as_given(seat.case_id, number)))
+
+  // The answer that was asked for is no longer struck out, and nothing else changes.
+  claim if succeeds {
+    (old @answers).row((seat.case_id, number)) is some(was)
+      and @answers.row((seat.case_id, number)) == Answer { ..was, is_struck: false }
+      and @answers.differs_only_at(old @answers, (seat.case_id, number))
+      and identical(self, State { ..old self, answers: @answers })
+  } else {
+    identical(self, old self)
+  }
+
+  // What's reported is from reinstating that same answer, in the evidence as it was stored.
+  claim if succeeds {
+    identical(
+      result,
+      Ruling(
+        (old self).evidence(seat),
+        striking.reinstate((old self).evidence(seat), number - 1),
+        number - 1,
+      ),
+    )
+  }
+
+  answer = error.found(@answers.get((seat.case_id, number)))
+  if answer.is_struck and @has_changed_meaning(seat.case_id, number) {
+    // An id has only letters, digits, hyphens and underscores, so it's safe to send back.
+    message = error.any_text(
+      "The topic '{answer.topic}' has another text or kind than when answer {number} was given."
+    )
+
+    fail error.conflict(message, code: "topic_reworded")
+  }
+
+  before = @evidence(seat)
+  @answers.put((seat.case_id, number), Answer { ..answer, is_struck: false })
+  Ruling(before, striking.reinstate(before, number - 1), number - 1)
+}
+
+// ## Reading
+
+pub fn State.evidence(self, seat: Seat) -> Evidence {
+  claim identical(result, Evidence(@outline(seat), @answers_of(seat.case_id)))
+
+  Evidence(@outline(seat), @answers_of(seat.case_id))
+}
+
+// All of a case's answers, each in the place that its number gives it.
+fn State.answers_of(self, case_id: Str) -> List<Answer> {
+  claim result.size == @answers.count_in(:under(case_id))
+  claim every at, answer in result { identical(@answers.row((case_id, at + 1)), some(answer)) }
+
+  var answers = List<Answer>()
+  for row in @answers.all().under(case_id) {
+    if row.key().1 != answers.size + 1 { break }
+    answers.push(row.value())
+  }
+
+  if answers.size != @answers.count_under(case_id) { panic("a case's answers have no gaps") }
+  answers
+}
+
+// One page of the answers, with their numbers. A cursor is the number of the last one seen, and
+// anything else gets the first page. The store's own paging would hide from privacy.stet's proof
+// which rows are on a page.
+pub fn State.answer_page(self, seat: Seat, cursor: Str, limit: Size) -> store.Page<(Int, Answer)> {
+  total = @answers.count_under(seat.case_id)
+  seen = if cursor.to_int() is some(number) and 0 <= number <= total { number } else { 0 }
+  count = min(limit, total - seen)
+  answers = @answers_after(seat.case_id, seen, count)
+  store.Page {
+    items: List.filled_by(count, at => (seen + at + 1, answers[at])),
+    next: if seen + count < total { "{seen + count}" } else { none },
+  }
+}
+
+// The `count` answers that follow the first `skipped`.
+fn State.answers_after(self, case_id: Str, skipped: Size, count: Size) -> List<Answer> {
+  claim result.size == count
+  claim every at, answer in result {
+    identical(@answers.row((case_id, skipped + at + 1)), some(answer))
+  }
+
+  List.filled_by(count, at => {
+    @answers.get((case_id, skipped + at + 1)) else panic("a case's answers have no gaps")
+  })
+}
