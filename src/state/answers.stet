@@ -176,3 +176,51 @@ fn State.answers_after(self, case_id: Str, skipped: Size, count: Size) -> List<A
     @answers.get((case_id, skipped + at + 1)) else panic("a case's answers have no gaps")
   })
 }
+
+// ## Rules
+
+fn check_answer_rules(before: State, after: State, edit tx: Tx) {
+  only_own_answers = after.answers.all_changes(
+    before.answers,
+    ((id, _), _, _) => before.allows(tx.user_id, id, :mark),
+  )
+  kept_only_own_answers = tx.keeps_rule("only its team can mark a case's answers", only_own_answers)
+  proved require kept_only_own_answers
+
+  answers_are_kept = after.answers.all_changes(
+    before.answers,
+    ((id, _), old_answer, new_answer) => {
+      was = old_answer else return true
+      (new_answer is some(now) and now == Answer { ..was, is_struck: now.is_struck })
+        or not after.cases.has(id)
+    },
+  )
+
+  kept_answers_are_kept = tx.keeps_rule(
+    "an answer is never lost or rewritten, only struck out or reinstated",
+    answers_are_kept,
+  )
+  proved require kept_answers_are_kept
+
+  answers_are_numbered = after.answers.all_changes(
+    before.answers,
+    ((id, number), old_answer, _) => {
+      old_answer is not none or 1 <= number <= after.answers.count_under(id)
+    },
+  )
+
+  kept_answers_are_numbered =
+    tx.keeps_rule("a case's answers are numbered from 1, with no gaps", answers_are_numbered)
+  proved require kept_answers_are_numbered
+
+  answers_fit = after.answers.all_changes(before.answers, ((id, _), old_answer, new_answer) => {
+    (none, some(answer)) = (old_answer, new_answer) else return true
+    after.has_called(id, answer.witness) and after.lists_topic(id, answer.topic)
+  })
+
+  kept_answers_fit = tx.keeps_rule(
+    "an answer is from a witness who has been called, on a topic in the outline",
+    answers_fit,
+  )
+  proved require kept_answers_fit
+}

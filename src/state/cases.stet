@@ -76,6 +76,35 @@ pub fn State.forget_member(edit self, edit tx: Tx, _member_id: Str) -> Bool {
   true
 }
 
+// ## Rules
+
+fn check_case_rules(before: State, after: State, edit tx: Tx) {
+  only_own_cases = after.cases.all_changes(before.cases, (_, old_case, new_case) => {
+    is_allowed_change(old_case, new_case, tx.user_id)
+  })
+
+  kept_only_own_cases =
+    tx.keeps_rule("only its barrister can change a case, but a junior can leave", only_own_cases)
+  proved require kept_only_own_cases
+
+  nothing_is_left = after.cases.all_changes(before.cases, (id, _, _) => {
+    after.cases.has(id)
+      or not (after.outlines.has(id)
+        or after.hearings.has(id)
+        or after.answers.count_under(id) > 0
+        or after.first_meanings.count_under(id) > 0)
+  })
+
+  kept_nothing_is_left = tx.keeps_rule("a deleted case leaves nothing behind", nothing_is_left)
+  proved require kept_nothing_is_left
+
+  tx.guard_rule(
+    "a barrister has at most 100 cases",
+    after.cases.count_by(it => it.barrister, tx.user_id) <= max_cases,
+    message: "You have too many cases. Delete one first.",
+  )
+}
+
 fn is_allowed_change(old_case: Case?, new_case: Case?, member_id: Str) -> Bool {
   match (old_case, new_case) {
     (some(was), some(now)) if was.barrister != member_id => now == was.without_junior(member_id)

@@ -102,85 +102,20 @@ fn State.lists_topic(self, case_id: Str, topic: Id) -> Bool {
   @outlines.read(case_id, outline => outline.topic(topic) is not none) == true
 }
 
-spec fn State.is_misquoted(self, case_id: Str, number: Int, was: Outline, now: Outline) -> Bool {
-  @answers.row((case_id, number)) is some(answer)
-    and not answer.is_struck
-    and is_reworded(was, now, answer.topic)
-}
+// ## Rules
 
-// The number of the first of the case's unstruck answers whose topic the new outline rewords.
-fn State.first_misquoted_answer(self, case_id: Str, was: Outline, now: Outline) -> Int? {
-  claim if result is some(number) {
-    @is_misquoted(case_id, number, was, now) and every earlier: Int {
-      earlier >= number or not @is_misquoted(case_id, earlier, was, now)
-    }
-  } else {
-    every number: Int { not @is_misquoted(case_id, number, was, now) }
-  }
+fn check_outline_rules(before: State, after: State, edit tx: Tx) {
+  only_own_outlines =
+    after.outlines.all_changes(before.outlines, (id, _, _) => before.allows(tx.user_id, id, :lead))
+  kept_only_own_outlines =
+    tx.keeps_rule("only its barrister can change an outline", only_own_outlines)
+  proved require kept_only_own_outlines
 
-  reworded = reworded_topics(was, now)
-  if reworded.is_empty() { return none }
-  for row in @answers.all().under(case_id) {
-    answer = row.value()
-    if not answer.is_struck and reworded.has(answer.topic) { return row.key().1 }
-  }
+  topics_are_kept = after.outlines.all_changes(before.outlines, (id, _, new_outline) => {
+    after.first_stray_answer(id, new_outline else Outline.empty()) is none
+  })
 
-  none
-}
-
-// Whether the answer's topic has another text or kind than when it was given.
-fn State.has_changed_meaning(self, case_id: Str, number: Int) -> Bool {
-  first = @first_meanings.get((case_id, number)) else return false
-  answer = @answers.get((case_id, number)) else return false
-  @outlines.read(case_id, outline => outline.meaning(answer.topic) == first) != true
-}
-
-spec fn State.meaning_to_keep(
-  self,
-  case_id: Str,
-  number: Int,
-  meanings: Map<Text, Meaning>,
-) -> Meaning? {
-  @first_meanings.row((case_id, number))
-    else meanings.get(try @answers.row((case_id, number))?.topic)
-}
-
-// Records what each answer on these topics meant, unless an earlier rewording already has.
-fn State.keep_first_meanings(edit self, case_id: Str, meanings: Map<Text, Meaning>) {
-  spec count = (old @answers).count_in(:under(case_id))
-  claim identical(self, State { ..old self, first_meanings: @first_meanings })
-  claim every id: Text {
-    every number: Int {
-      identical(
-        @first_meanings.row((id, number)),
-        if id == case_id and 1 <= number <= count {
-          (old self).meaning_to_keep(id, number, meanings)
-        } else {
-          (old @first_meanings).row((id, number))
-        },
-      )
-    }
-  }
-
-  if meanings.is_empty() { return }
-  for number in 1..@answers.count_under(case_id) + 1 {
-    invariant every id: Text {
-      every each: Int {
-        identical(
-          @first_meanings.row((id, each)),
-          if id == case_id and 1 <= each < number {
-            (old self).meaning_to_keep(id, each, meanings)
-          } else {
-            (old @first_meanings).row((id, each))
-          },
-        )
-      }
-    }
-
-    answer = @answers.get((case_id, number)) else panic("a case's answers have no gaps")
-    meaning = meanings.get(answer.topic) else continue
-    if not @first_meanings.has((case_id, number)) {
-      @first_meanings.insert((case_id, number), meaning)
-    }
-  }
+  kept_topics_are_kept =
+    tx.keeps_rule("a topic that has an answer stays in the outline", topics_are_kept)
+  proved require kept_topics_are_kept
 }

@@ -63,10 +63,6 @@ pub fn State.finish_witness(edit self, seat: Seat, witness: Id, leave_unasked: [
   finishing
 }
 
-fn State.has_called(self, case_id: Str, witness: Id) -> Bool {
-  @hearings.get(case_id) is some(hearing) and hearing.stage(witness) != :waiting
-}
-
 // An answer that's struck out counts too.
 fn State.has_answer_from(self, case_id: Str, witness: Str) -> Bool {
   claim result == any number: Int {
@@ -81,4 +77,60 @@ fn State.has_answer_from(self, case_id: Str, witness: Str) -> Bool {
   }
 
   false
+}
+
+// ## Rules
+
+fn check_witness_rules(before: State, after: State, edit tx: Tx) {
+  only_own_hearings =
+    after.hearings.all_changes(before.hearings, (id, _, _) => before.allows(tx.user_id, id, :lead))
+  kept_only_own_hearings = tx.keeps_rule(
+    "only its barrister can call, uncall or finish with a case's witness",
+    only_own_hearings,
+  )
+  proved require kept_only_own_hearings
+
+  finished_or_uncalled = after.hearings.all_changes(
+    before.hearings,
+    (id, old_hearing, new_hearing) => {
+      witness = old_hearing?.in_the_box else return true
+      if not after.cases.has(id) { return true }
+      now = new_hearing else return false
+      now.in_the_box == witness
+        or now.finished.has(witness)
+        or (now.in_the_box is none and not after.has_answer_from(id, witness))
+    },
+  )
+
+  kept_finished_or_uncalled = tx.keeps_rule(
+    "a witness leaves the box only by being finished with, or uncalled if they have no answer",
+    finished_or_uncalled,
+  )
+  proved require kept_finished_or_uncalled
+
+  stays_called = after.hearings.all_changes(before.hearings, (id, old_hearing, _) => {
+    was = old_hearing else return true
+    not after.cases.has(id) or was.finished.all(witness => after.has_called(id, witness))
+  })
+
+  kept_stays_called =
+    tx.keeps_rule("a witness who has finished can't go straight back to waiting", stays_called)
+  proved require kept_stays_called
+
+  witnesses_are_listed = after.hearings.all_changes(before.hearings, (id, _, new_hearing) => {
+    now = new_hearing else return true
+    now.called().all(witness => before.has_called(id, witness) or after.lists_witness(id, witness))
+  })
+    and after.outlines.all_changes(before.outlines, (id, _, _) => {
+      now = after.hearings.get(id) else return true
+      now.called().all(witness => after.lists_witness(id, witness))
+    })
+
+  kept_witnesses_are_listed =
+    tx.keeps_rule("a witness who has been called is in the outline", witnesses_are_listed)
+  proved require kept_witnesses_are_listed
+}
+
+fn State.has_called(self, case_id: Str, witness: Id) -> Bool {
+  @hearings.get(case_id) is some(hearing) and hearing.stage(witness) != :waiting
 }
