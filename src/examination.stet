@@ -154,35 +154,32 @@ pub fn answers_reply(
 }
 
 fn strike(caller: SignedIn<Text>, request: Request, id: Str, number: Int) -> Response {
-  write_to_case(request, caller, id, (state, tx) => strike_reply(edit state, tx, id, number))
-}
-
-pub fn strike_reply(edit state: State, tx: Tx, id: Str, number: Int) -> Response {
-  claim if succeeds {
-    state.answer(id, number) is some(stored) and stored.is_struck
-  }
-
-  claim every other: Int {
-    other == number or state.answer(id, other) == (old state).answer(id, other)
-  }
-
-  ruling = state.strike_answer(state.seat_to(tx, id, :mark), number)
-  http.json_of(200, ruling)
+  write_to_case(
+    request,
+    caller,
+    id,
+    (state, tx) => ruling_reply(edit state, tx, id, number, is_struck: true),
+  )
 }
 
 fn reinstate(caller: SignedIn<Text>, request: Request, id: Str, number: Int) -> Response {
-  write_to_case(request, caller, id, (state, tx) => reinstate_reply(edit state, tx, id, number))
+  write_to_case(
+    request,
+    caller,
+    id,
+    (state, tx) => ruling_reply(edit state, tx, id, number, is_struck: false),
+  )
 }
 
-pub fn reinstate_reply(edit state: State, tx: Tx, id: Str, number: Int) -> Response {
+pub fn ruling_reply(edit state: State, tx: Tx, id: Str, number: Int, is_struck: Bool) -> Response {
   claim if succeeds {
-    state.answer(id, number) is some(stored) and not stored.is_struck
+    state.answer(id, number) is some(stored) and stored.is_struck == is_struck
   }
 
   claim every other: Int {
     other == number or state.answer(id, other) == (old state).answer(id, other)
   }
 
-  ruling = state.reinstate_answer(state.seat_to(tx, id, :mark), number)
+  ruling = state.rule_on(state.seat_to(tx, id, :mark), number, is_struck)
   http.json_of(200, ruling)
 }

@@ -181,28 +181,22 @@ pub fn mark_reveals_no_other_case(
   writes_agree(edit a, edit b, tx, state => examination.mark_reply(edit state, tx, id, new))
 }
 
-pub fn strike_reveals_no_other_case(
+// This covers both striking out and reinstating.
+pub fn ruling_reveals_no_other_case(
   edit a: State,
   edit b: State,
   tx: Tx,
   id: Str,
   number: Int,
+  is_struck: Bool,
 ) -> ProofOnly<Bool> fails nothing {
   proved require a.looks_the_same_to(b, tx.user_id)
   claim result
 
-  writes_agree(edit a, edit b, tx, state => examination.strike_reply(edit state, tx, id, number))
-}
-
-pub fn reinstate_reveals_no_other_case(
-  edit a: State,
-  edit b: State,
-  tx: Tx,
-  id: Str,
-  number: Int,
-) -> ProofOnly<Bool> fails nothing {
-  proved require a.looks_the_same_to(b, tx.user_id)
-  claim result
-
-  writes_agree(edit a, edit b, tx, state => examination.reinstate_reply(edit state, tx, id, number))
+  writes_agree(
+    edit a,
+    edit b,
+    tx,
+    state => examination.ruling_reply(edit state, tx, id, number, is_struck),
+  )
 }

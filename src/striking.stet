@@ -1,4 +1,4 @@
-// What's lost and what's regained when an answer is struck out or reinstated.
+// What's lost and what's regained by a ruling, which strikes an answer out or reinstates it.
 import format
 import json { Json }
 import ./evidence { Answer, Evidence, stands, was_admitted }
@@ -41,16 +41,33 @@ fn only_in(one: Evidence, other: Evidence) -> Conclusions {
   }
 }
 
+// The evidence once the answer at this position is struck out, or reinstated if `is_struck` is
+// false.
+pub fn after_ruling(before: Evidence, at: Int, is_struck: Bool) -> Evidence {
+  require 0 <= at < before.answers.size
+  claim result.outline == before.outline
+  claim result.answers
+    == before.answers.with_item_at(at, Answer { ..before.answers[at], is_struck })
+  claim if is_struck { is_strike(before, result, at) }
+
+  var answers = copy before.answers
+  answers[at].is_struck = is_struck
+  Evidence(before.outline, answers)
+}
+
 // What the team is told of a strike or a reinstatement. `same_reference` has the numbers of the
 // answers that may be copies of this one, which the closing still quotes.
 pub data Ruling is Json { number: Int, changes: format.Flat<Changes>, same_reference: List<Int> }
 
-// `at` is the position of the answer that was ruled on.
-pub fn Ruling.new(before: Evidence, after: Evidence, at: Int) -> Ruling {
-  require 0 <= at < after.answers.size
-  claim result.number == at + 1 and identical(result.changes.value, changes(before, after))
-  claim are_the_copies(result.same_reference, after.answers, at)
+// `at` is the position of the answer that's ruled on.
+pub fn Ruling.new(before: Evidence, at: Int, is_struck: Bool) -> Ruling {
+  require 0 <= at < before.answers.size
 
+  spec ruled = after_ruling(before, at, is_struck)
+  claim result.number == at + 1 and identical(result.changes.value, changes(before, ruled))
+  claim are_the_copies(result.same_reference, ruled.answers, at)
+
+  after = after_ruling(before, at, is_struck)
   Ruling {
     number: at + 1,
     changes: format.Flat(changes(before, after)),
@@ -123,26 +140,6 @@ pub spec fn is_strike(before: Evidence, after: Evidence, at: Int) -> Bool {
     and after.outline == before.outline
     and after.answers
       == before.answers.with_item_at(at, Answer { ..before.answers[at], is_struck: true })
-}
-
-pub fn strike(before: Evidence, at: Int) -> Evidence {
-  require 0 <= at < before.answers.size
-  claim is_strike(before, result, at)
-
-  var answers = copy before.answers
-  answers[at].is_struck = true
-  Evidence(before.outline, answers)
-}
-
-pub fn reinstate(before: Evidence, at: Int) -> Evidence {
-  require 0 <= at < before.answers.size
-  claim result.outline == before.outline
-  claim result.answers
-    == before.answers.with_item_at(at, Answer { ..before.answers[at], is_struck: false })
-
-  var answers = copy before.answers
-  answers[at].is_struck = false
-  Evidence(before.outline, answers)
 }
 
 // Once a topic's only admission is struck out, nothing that rests on that topic is established.

@@ -56,65 +56,32 @@ fn State.is_too_early(self, seat: Seat, answer: Answer) -> Bool {
 
 // ## Striking out and reinstating
 
-pub fn State.strike_answer(edit self, seat: Seat, number: Int) -> Ruling {
-  // The answer that was asked for is struck out, and nothing else changes.
-  claim succeeds == ((old @answers).row((seat.case_id, number)) is not none)
-  claim if (old @answers).row((seat.case_id, number)) is some(was) {
-    @answers.row((seat.case_id, number)) == Answer { ..was, is_struck: true }
-      and @answers.differs_only_at(old @answers, (seat.case_id, number))
-      and identical(self, State { ..old self, answers: @answers })
-  }
-
-  // What's reported is from striking that same answer, in the evidence as it was stored.
-  claim if succeeds {
-    identical(
-      result,
-      Ruling(
-        (old self).evidence(seat),
-        striking.strike((old self).evidence(seat), number - 1),
-        number - 1,
-      ),
-    )
-  }
-
-  before = @evidence(seat)
-  if not @answers.update((seat.case_id, number), answer => { answer.is_struck = true }) {
-    fail error.not_found()
-  }
-
-  Ruling(before, striking.strike(before, number - 1), number - 1)
-}
-
-pub fn State.reinstate_answer(edit self, seat: Seat, number: Int) -> Ruling {
-  // It's only refused if there's no such answer, or if that would change what the answer means.
+// Strikes the answer out, or reinstates it if `is_struck` is false.
+pub fn State.rule_on(edit self, seat: Seat, number: Int, is_struck: Bool) -> Ruling {
+  // It's only refused if there's no such answer, or if a struck one would come back under other
+  // words.
   claim succeeds
     == ((old @answers).row((seat.case_id, number)) is some(was)
-      and (not was.is_struck or (old self).is_as_given(seat.case_id, number)))
+      and (is_struck or not was.is_struck or (old self).is_as_given(seat.case_id, number)))
 
-  // The answer that was asked for is no longer struck out, and nothing else changes.
+  // The answer that was asked for is ruled on, and nothing else changes.
   claim if succeeds {
     (old @answers).row((seat.case_id, number)) is some(was)
-      and @answers.row((seat.case_id, number)) == Answer { ..was, is_struck: false }
+      and @answers.row((seat.case_id, number)) == Answer { ..was, is_struck }
       and @answers.differs_only_at(old @answers, (seat.case_id, number))
       and identical(self, State { ..old self, answers: @answers })
   } else {
     identical(self, old self)
   }
 
-  // What's reported is from reinstating that same answer, in the evidence as it was stored.
+  // What's reported is from ruling on that same answer, in the evidence as it was stored.
   claim if succeeds {
-    identical(
-      result,
-      Ruling(
-        (old self).evidence(seat),
-        striking.reinstate((old self).evidence(seat), number - 1),
-        number - 1,
-      ),
-    )
+    identical(result, Ruling((old self).evidence(seat), number - 1, is_struck))
   }
 
   answer = error.found(@answers.get((seat.case_id, number)))
-  if answer.is_struck and @has_changed_meaning(seat.case_id, number) {
+  comes_back = answer.is_struck and not is_struck
+  if comes_back and @has_changed_meaning(seat.case_id, number) {
     // An id has only letters, digits, hyphens and underscores, so it's safe to send back.
     message = error.any_text(
       "The topic '{answer.topic}' has another text or kind than when answer {number} was given."
@@ -124,8 +91,8 @@ pub fn State.reinstate_answer(edit self, seat: Seat, number: Int) -> Ruling {
   }
 
   before = @evidence(seat)
-  @answers.put((seat.case_id, number), Answer { ..answer, is_struck: false })
-  Ruling(before, striking.reinstate(before, number - 1), number - 1)
+  @answers.put((seat.case_id, number), Answer { ..answer, is_struck })
+  Ruling(before, number - 1, is_struck)
 }
 
 // ## Reading

@@ -124,8 +124,8 @@ pub fn State.strike_and_reinstate(edit self, seat: Seat, number: Int) -> ProofOn
   claim every id: Text { @has_same_case(old self, id) }
 
   before = (@outline(seat), @answers_of(seat.case_id), @hearing(seat))
-  _ = @strike_answer(seat, number)
-  _ = @reinstate_answer(seat, number)
+  _ = @rule_on(seat, number, is_struck: true)
+  _ = @rule_on(seat, number, is_struck: false)
   after = (@outline(seat), @answers_of(seat.case_id), @hearing(seat))
   proof_only(identical(before, after))
 }
