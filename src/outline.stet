@@ -146,59 +146,8 @@ pub fn Outline.witness(self, id: Str) -> read Witness? {
 
 pub fn Outline.topic(self, id: Str) -> read Topic? { @topics.first_where(topic => topic.id == id) }
 
-// What an answer on a topic is taken to be about.
+// What an answer on a topic is taken to be about. state/rewording.stet keeps that from changing.
 pub data Meaning { kind: Kind, text: Wording }
 
-pub fn Outline.meaning(self, id: Str) -> Meaning? {
-  topic = try @topic(id)
-  Meaning { kind: topic.kind, text: topic.text }
-}
-
-// Both outlines have this topic, and they differ in its text or its kind.
-pub spec fn is_reworded(was: Outline, now: Outline, id: Str) -> Bool {
-  opaque
-  any earlier in was.topics {
-    any later in now.topics {
-      earlier.id == id
-        and later.id == id
-        and (earlier.text != later.text or earlier.kind != later.kind)
-    }
-  }
-}
-
-pub fn reworded_topics(was: Outline, now: Outline) -> Set<Text> {
-  claim every id: Text { result.has(id) == is_reworded(was, now, id) }
-
-  meanings = Map.of(was.topics, topic => (topic.id, (topic.kind, topic.text)))
-  var reworded = Set<Text>()
-  for topic in now.topics {
-    if meanings.get(topic.id) is some(meaning) and meaning != (topic.kind, topic.text) {
-      reworded.add(topic.id)
-    }
-  }
-
-  reworded
-}
-
-// What each reworded topic used to mean.
-pub fn replaced_meanings(was: Outline, now: Outline) -> Map<Text, Meaning> {
-  claim every id: Text {
-    result.get(id) == if is_reworded(was, now, id) { was.meaning(id) } else { none }
-  }
-
-  claim every id: Text {
-    if was.meaning(id) is some(earlier) and now.meaning(id) is some(later) {
-      (result.get(id) else later) == earlier
-    }
-  }
-
-  reworded = reworded_topics(was, now)
-  var meanings = Map<Text, Meaning>()
-  for topic in was.topics {
-    if reworded.has(topic.id) {
-      meanings[topic.id] = Meaning { kind: topic.kind, text: topic.text }
-    }
-  }
-
-  meanings
-}
+pub fn Topic.meaning(self) -> Meaning { Meaning { kind: @kind, text: @text } }
+pub fn Outline.meaning(self, id: Str) -> Meaning? { (try @topic(id)).meaning() }

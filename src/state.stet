@@ -10,7 +10,7 @@ import server/saved_state { Tx }
 import server/store
 import ./evidence { Answer, Evidence }
 import ./hearing { Finishing, Hearing }
-import ./outline { Id, is_reworded, Meaning, Outline, replaced_meanings, reworded_topics, Topic }
+import ./outline { Id, Meaning, Outline, Topic }
 import ./striking { Ruling }
 import ./warnings
 

@@ -81,7 +81,7 @@ pub fn State.rule_on(edit self, seat: Seat, number: Int, is_struck: Bool) -> Rul
 
   answer = error.found(@answers.get((seat.case_id, number)))
   comes_back = answer.is_struck and not is_struck
-  if comes_back and @has_changed_meaning(seat.case_id, number) {
+  if comes_back and @is_reworded_since(seat.case_id, number) {
     // An id has only letters, digits, hyphens and underscores, so it's safe to send back.
     message = error.any_text(
       "The topic '{answer.topic}' has another text or kind than when answer {number} was given."

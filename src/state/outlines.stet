@@ -40,9 +40,8 @@ pub fn State.set_outline(edit self, seat: Seat, take outline: Outline) {
     )
   }
 
-  misquoted =
-    @outlines.read(seat.case_id, was => @first_misquoted_answer(seat.case_id, was, outline))
-  if misquoted is some(some(number)) {
+  reworded = @outlines.read(seat.case_id, was => reworded_topics(was, outline)) else Reworded()
+  if @first_to_prevent_rewording(seat.case_id, reworded) is some(number) {
     answer = @answers.get((seat.case_id, number)) else panic("that answer was just found")
 
     // An id has only letters, digits, hyphens and underscores, so it's safe to send back.
@@ -60,8 +59,7 @@ pub fn State.set_outline(edit self, seat: Seat, take outline: Outline) {
     )
   }
 
-  replaced = @outlines.read(seat.case_id, was => replaced_meanings(was, outline))
-  if replaced is some(meanings) { @keep_first_meanings(seat.case_id, meanings) }
+  @keep_first_meanings(seat.case_id, reworded)
   @outlines.put(seat.case_id, outline)
 }
 

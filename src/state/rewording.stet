@@ -1,23 +1,70 @@
-// Keeps an answer from being cited for words that its topic didn't have when it was given.
+// A topic is *reworded* when an outline gives it another Meaning, which is its text and its kind.
+// The closing would then cite its answers for something that the witness never said. So:
+//
+// 1. An outline is refused if it rewords a topic that has an unstruck answer.
+// 2. If the topic's answers are all struck out, the outline is saved, and the topic's old meaning
+//    is kept in `first_meanings` for each of them that has none there yet.
+// 3. Such an answer is only reinstated while its topic has that first meaning again.
+//
+// validity.stet states what that achieves, and it's proved of every change.
 part of state
 
-spec fn State.is_misquoted(self, case_id: Str, number: Int, was: Outline, now: Outline) -> Bool {
-  @answers.row((case_id, number)) is some(answer)
-    and not answer.is_struck
-    and is_reworded(was, now, answer.topic)
+// ## Saving an outline
+
+// The topics that a new outline rewords, with what each used to mean.
+type Reworded = Map<Text, Meaning>
+
+// Both outlines have this topic, and they differ in its text or its kind.
+spec fn is_reworded(was: Outline, now: Outline, id: Str) -> Bool {
+  opaque
+  any earlier in was.topics {
+    any later in now.topics {
+      earlier.id == id
+        and later.id == id
+        and (earlier.text != later.text or earlier.kind != later.kind)
+    }
+  }
 }
 
-// The number of the first of the case's unstruck answers whose topic the new outline rewords.
-fn State.first_misquoted_answer(self, case_id: Str, was: Outline, now: Outline) -> Int? {
-  claim if result is some(number) {
-    @is_misquoted(case_id, number, was, now) and every earlier: Int {
-      earlier >= number or not @is_misquoted(case_id, earlier, was, now)
-    }
-  } else {
-    every number: Int { not @is_misquoted(case_id, number, was, now) }
+fn reworded_topics(was: Outline, now: Outline) -> Reworded {
+  claim every id: Text { result.has(id) == is_reworded(was, now, id) }
+  claim every id: Text {
+    result.get(id) == if is_reworded(was, now, id) { was.meaning(id) } else { none }
   }
 
-  reworded = reworded_topics(was, now)
+  claim every id: Text {
+    if was.meaning(id) is some(earlier) and now.meaning(id) is some(later) {
+      (result.get(id) else later) == earlier
+    }
+  }
+
+  meanings = Map.of(was.topics, topic => (topic.id, topic.meaning()))
+  var reworded = Reworded()
+  for topic in now.topics {
+    if meanings.get(topic.id) is some(meaning) and meaning != topic.meaning() {
+      reworded[topic.id] = meaning
+    }
+  }
+
+  reworded
+}
+
+spec fn State.prevents_rewording(self, case_id: Str, number: Int, reworded: Reworded) -> Bool {
+  @answers.row((case_id, number)) is some(answer)
+    and not answer.is_struck
+    and reworded.has(answer.topic)
+}
+
+// The number of the first of the case's unstruck answers on one of these topics.
+fn State.first_to_prevent_rewording(self, case_id: Str, reworded: Reworded) -> Int? {
+  claim if result is some(number) {
+    @prevents_rewording(case_id, number, reworded) and every earlier: Int {
+      earlier >= number or not @prevents_rewording(case_id, earlier, reworded)
+    }
+  } else {
+    every number: Int { not @prevents_rewording(case_id, number, reworded) }
+  }
+
   if reworded.is_empty() { return none }
   for row in @answers.all().under(case_id) {
     answer = row.value()
@@ -27,25 +74,13 @@ fn State.first_misquoted_answer(self, case_id: Str, was: Outline, now: Outline) 
   none
 }
 
-// Whether the answer's topic has another text or kind than when it was given.
-fn State.has_changed_meaning(self, case_id: Str, number: Int) -> Bool {
-  first = @first_meanings.get((case_id, number)) else return false
-  answer = @answers.get((case_id, number)) else return false
-  @outlines.read(case_id, outline => outline.meaning(answer.topic) == first) != true
-}
-
-spec fn State.meaning_to_keep(
-  self,
-  case_id: Str,
-  number: Int,
-  meanings: Map<Text, Meaning>,
-) -> Meaning? {
+spec fn State.meaning_to_keep(self, case_id: Str, number: Int, reworded: Reworded) -> Meaning? {
   @first_meanings.row((case_id, number))
-    else meanings.get(try @answers.row((case_id, number))?.topic)
+    else reworded.get(try @answers.row((case_id, number))?.topic)
 }
 
 // Records what each answer on these topics meant, unless an earlier rewording already has.
-fn State.keep_first_meanings(edit self, case_id: Str, meanings: Map<Text, Meaning>) {
+fn State.keep_first_meanings(edit self, case_id: Str, reworded: Reworded) {
   spec count = (old @answers).count_in(:under(case_id))
   claim identical(self, State { ..old self, first_meanings: @first_meanings })
   claim every id: Text {
@@ -53,7 +88,7 @@ fn State.keep_first_meanings(edit self, case_id: Str, meanings: Map<Text, Meanin
       identical(
         @first_meanings.row((id, number)),
         if id == case_id and 1 <= number <= count {
-          (old self).meaning_to_keep(id, number, meanings)
+          (old self).meaning_to_keep(id, number, reworded)
         } else {
           (old @first_meanings).row((id, number))
         },
@@ -61,14 +96,14 @@ fn State.keep_first_meanings(edit self, case_id: Str, meanings: Map<Text, Meanin
     }
   }
 
-  if meanings.is_empty() { return }
+  if reworded.is_empty() { return }
   for number in 1..@answers.count_under(case_id) + 1 {
     invariant every id: Text {
       every each: Int {
         identical(
           @first_meanings.row((id, each)),
           if id == case_id and 1 <= each < number {
-            (old self).meaning_to_keep(id, each, meanings)
+            (old self).meaning_to_keep(id, each, reworded)
           } else {
             (old @first_meanings).row((id, each))
           },
@@ -77,11 +112,20 @@ fn State.keep_first_meanings(edit self, case_id: Str, meanings: Map<Text, Meanin
     }
 
     answer = @answers.get((case_id, number)) else panic("a case's answers have no gaps")
-    meaning = meanings.get(answer.topic) else continue
+    meaning = reworded.get(answer.topic) else continue
     if not @first_meanings.has((case_id, number)) {
       @first_meanings.insert((case_id, number), meaning)
     }
   }
+}
+
+// ## Reinstating an answer
+
+// Whether the answer's topic has another meaning than when it was given.
+fn State.is_reworded_since(self, case_id: Str, number: Int) -> Bool {
+  first = @first_meanings.get((case_id, number)) else return false
+  answer = @answers.get((case_id, number)) else return false
+  @outlines.read(case_id, outline => outline.meaning(answer.topic) == first) != true
 }
 
 // ## Rules
@@ -89,7 +133,7 @@ fn State.keep_first_meanings(edit self, case_id: Str, meanings: Map<Text, Meanin
 fn check_rewording_rules(before: State, after: State, edit tx: Tx) {
   words_are_kept = after.outlines.all_changes(before.outlines, (id, old_outline, new_outline) => {
     (some(was), some(now)) = (old_outline, new_outline) else return true
-    after.first_misquoted_answer(id, was, now) is none
+    after.first_to_prevent_rewording(id, reworded_topics(was, now)) is none
   })
 
   kept_words_are_kept = tx.keeps_rule(
@@ -113,7 +157,7 @@ fn check_rewording_rules(before: State, after: State, edit tx: Tx) {
 
   reinstated_as_meant = after.answers.all_changes(before.answers, ((id, number), was, now) => {
     is_reinstated = was?.is_struck == true and now?.is_struck == false
-    not is_reinstated or not after.has_changed_meaning(id, number)
+    not is_reinstated or not after.is_reworded_since(id, number)
   })
 
   kept_reinstated_as_meant = tx.keeps_rule(

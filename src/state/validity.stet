@@ -8,7 +8,7 @@ spec fn State.is_valid(self) -> Bool {
     and @nobody_waits_with_an_answer()
     and @answered_topics_are_listed()
     and @answers_have_no_gaps()
-    and @no_answer_is_misquoted()
+    and @only_struck_answers_are_reworded()
 }
 
 // The prompt would panic without this.
@@ -101,7 +101,7 @@ spec fn State.keeps_given_meanings(self, before: State) -> Bool {
 }
 
 // The closing would cite an answer for something that the witness never said without this.
-spec fn State.no_answer_is_misquoted(self) -> Bool {
+spec fn State.only_struck_answers_are_reworded(self) -> Bool {
   every case_id: Text {
     every number: Int {
       if @answers.row((case_id, number)) is some(answer) {
