@@ -1,6 +1,6 @@
 // What the answers so far establish. Nothing here is stored: it's all worked out afresh from the
 // answers, so no conclusion can outlive the answers that it came from.
-part rehearsal
+part early_refusals, rehearsal
 
 import json { Json }
 import server/store
@@ -13,8 +13,7 @@ pub type Reference = Text where it.char_count() <= 100, "must be at most 100 cha
 pub type Words = Text where it.char_count() <= 1_000, "must be at most 1000 characters"
 
 // `reference` is the answer's place in the transcript, and `minutes` is the court time that it
-// took. `is_early` is for a denied or uncertain answer that was marked before its topic's
-// preliminaries were established. That's stored, since later rulings and outlines would hide it.
+// took. `was_early_when_marked` is the first of the two tests in early_refusals.stet.
 pub data Answer {
   witness: Id,
   topic: Id,
@@ -23,11 +22,11 @@ pub data Answer {
   words: Words = "",
   minutes: Minutes,
   is_struck: Bool = false,
-  is_early: Bool = false,
+  was_early_when_marked: Bool = false,
 }
 
-pub Answer is store.Row
-pub Answer is Json { skip is_early }  // The team is shown what they marked and struck.
+pub Answer is store.Row { was_early_when_marked as "is_early" }
+pub Answer is Json { skip was_early_when_marked }  // The team is shown what they marked and struck.
 
 // An answer stands if it's a witness's last word on a topic, leaving out what's been struck.
 pub spec fn stands(answers: [Answer], at: Int) -> Bool {
@@ -57,22 +56,6 @@ pub spec fn is_established_before(outline: Outline, answers: [Answer], id: Id, e
 pub spec fn is_admitted_before(answers: [Answer], topic: Str, end: Int) -> Bool {
   any at, answer in answers {
     at < end and answer.topic == topic and answer.mark == :admitted and stands(answers, at)
-  }
-}
-
-// A witness has been asked about a topic if an answer of theirs stands. But one that's denied or
-// uncertain only counts if the topic's preliminaries had been established by then, both as things
-// stood at the time and as they stand now.
-pub spec fn Evidence.counts_as_asked(self, witness: Str, topic: Topic) -> Bool {
-  opaque
-  any at, answer in @answers {
-    answer.witness == witness
-      and answer.topic == topic.id
-      and stands(@answers, at)
-      and (answer.mark == :admitted
-        or (not answer.is_early and every id in topic.preliminaries {
-          is_established_before(@outline, @answers, id, at)
-        }))
   }
 }
 
@@ -270,19 +253,6 @@ fn latest_of(established: Since, topics: [Id], start: Int) -> Int? {
   latest
 }
 
-// The mark of the witness's answer on this topic, if they count as having been asked. A topic
-// that was refused before its preliminaries is still to be put to them.
-pub fn Evidence.mark(self, witness: Str, topic: Topic) -> Mark? {
-  claim (result is not none) == @counts_as_asked(witness, topic)
-
-  at = try @last_words.get((witness, topic.id))
-  Answer { mark, is_early, .. } = @answers[at]
-  counts = mark == :admitted
-    or (not is_early
-      and topic.preliminaries.all(id => @established.get(id) is some(since) and since < at))
-  if counts { mark } else { none }
-}
-
 pub fn Evidence.is_standing(self, at: Int) -> Bool {
   require 0 <= at < @answers.size
   claim result == stands(@answers, at)
@@ -299,7 +269,9 @@ pub fn Evidence.is_admitted(self, topic: Str) -> Bool {
 
 // Whether there's anything to gain by putting this topic to this witness, now or later.
 pub fn Evidence.can_ask(self, witness: Id, topic: Topic) -> Bool {
-  topic.witnesses.has(witness) and @mark(witness, topic) is none and not @is_admitted(topic.id)
+  topic.witnesses.has(witness)
+    and not @has_been_asked(witness, topic)
+    and not @is_admitted(topic.id)
 }
 
 // This is negative once the witness has overrun. An answer that's struck out still took its time.

@@ -1,16 +1,15 @@
 // The routes that are used in court. Each handler passes its inputs to a function of the State,
 // which privacy.stet covers, so put any new logic there.
-import error
 import format
 import json { Json }
 import server/http { Created, Reply, Request, Response, SignedIn }
 import server/saved_state { Tx }
 import server/verbs { Verbs }
 import ./cases { WantedPage, write_to_case }
-import ./evidence { Answer, Mark, Reference, Words }
+import ./evidence { Answer }
 import ./hearing { Finishing }
-import ./outline { Id, Minutes }
-import ./state { database, State }
+import ./outline { Id }
+import ./state { database, NewAnswer, State }
 import ./warnings { Unasked }
 
 pub fn add_routes(edit router: http.Router<Text>) {
@@ -85,16 +84,6 @@ pub fn finish_reply(
   http.json(409, json.encode(NotFinished { error: "points_unasked", message, unasked }))
 }
 
-// This names its witness, so that an answer that's marked late can't be put down to the next one.
-pub data NewAnswer is Json {
-  witness: Id,
-  topic: Id,
-  mark: Mark,
-  reference: Reference = "",
-  words: Words = "",
-  minutes: Minutes? = none,  // If this is left out, it took as long as the outline allows.
-}
-
 pub data NumberedAnswer is Json { number: Int, answer: format.Flat<Answer> }
 
 fn mark(caller: SignedIn<Text>, request: Request, id: Str, new: NewAnswer) -> Response {
@@ -113,19 +102,7 @@ pub fn mark_reply(edit state: State, tx: Tx, id: Str, new: NewAnswer) -> Respons
       and not stored.is_struck
   }
 
-  seat = state.seat_to(tx, id, :mark)
-  topic = state.topic(seat, new.topic)
-    else fail error.with_field(error.bad_request("isn't in the outline"), "topic")
-  answer = Answer {
-    witness: new.witness,
-    topic: topic.id,
-    mark: new.mark,
-    reference: new.reference,
-    words: new.words,
-    minutes: new.minutes else topic.minutes,
-  }
-
-  number = state.add_answer(seat, answer)
+  (number, answer) = state.add_answer(state.seat_to(tx, id, :mark), new)
   Created(NumberedAnswer { number, answer: format.Flat(answer) }).respond()
 }
 

@@ -111,7 +111,7 @@ fn turns_for(
   claim are_turns_for(future, topic, result)
 
   if evidence.is_admitted(topic.id) { return [] }
-  unasked = topic.witnesses.filter(witness => evidence.mark(witness, topic) is none)
+  unasked = topic.witnesses.filter(witness => not evidence.has_been_asked(witness, topic))
   unasked.filter_map(witness => turn_of.get(witness)).sorted()
 }
 

@@ -59,7 +59,8 @@ fn Model.standing_before(self, end: Int) -> Model {
 fn Model.has_asked(self, witness: Id, topic: Topic) -> Bool {
   at = @last_place(witness, topic.id) else return false
   @answers[at].mark is not :denied | :uncertain
-    or (not @answers[at].is_early and @standing_before(at).has_all(topic.preliminaries))
+    or (not @answers[at].was_early_when_marked
+      and @standing_before(at).has_all(topic.preliminaries))
 }
 
 pub fn Model.has_claim(self, asserted: Claim) -> Bool { asserted.lines.any(line => @has_all(line)) }
@@ -445,8 +446,9 @@ pub fn Model.after(self, step: Step) -> Model {
     :finish(_, _) => next.in_the_box = none
     :mark(answer) => {
       asked = @topic(answer.topic)
-      is_early = answer.mark is :denied | :uncertain and not @has_all(asked.preliminaries)
-      next.answers.push(Answer { ..answer, is_early })
+      was_early_when_marked =
+        answer.mark is :denied | :uncertain and not @has_all(asked.preliminaries)
+      next.answers.push(Answer { ..answer, was_early_when_marked })
       next.questions.push(asked)
     }
     :strike(number) => next.answers[number - 1].is_struck = true

@@ -4,10 +4,10 @@ import error
 import server/http { Response, SignedIn }
 import server/saved_state { Tx }
 import ./cases { WantedPage }
-import ./examination { NewAnswer }
+import ./examination
 import ./outline { Id, Outline }
 import ./reports
-import ./state { State }
+import ./state { NewAnswer, State }
 
 type Outcome<T, E> = replied(T) | refused(E)
 

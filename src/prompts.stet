@@ -176,7 +176,7 @@ fn doubts(evidence: Evidence, witness: Id) -> List<Doubt> {
   needed = needs.needed_topics(evidence)
   evidence.outline.topics
     .filter(topic => {
-      evidence.mark(witness, topic) == :uncertain
+      evidence.mark_unless_early(witness, topic) == :uncertain
         and needed.has(topic.id)
         and not evidence.is_admitted(topic.id)
         and evidence.has_preliminaries(topic)

@@ -8,9 +8,9 @@ import json { Json }
 import server/http
 import server/saved_state { Tx }
 import server/store
-import ./evidence { Answer, Evidence }
+import ./evidence { Answer, Evidence, Mark, Reference, Words }
 import ./hearing { Finishing, Hearing }
-import ./outline { Id, Meaning, Outline, Topic }
+import ./outline { Id, Meaning, Minutes, Outline, Topic }
 import ./striking { Ruling }
 import ./warnings
 

@@ -184,7 +184,8 @@ test "its team can undo a strike, but not rewrite the answer as they do" {
   expect broken_rule(struck, "bo", state => state.answers.put(("c", 1), reinstated))
     .contains("only its team")
 
-  rewritten = each(Answer { ..reinstated, minutes: 0 }, Answer { ..reinstated, is_early: true })
+  rewritten =
+    each(Answer { ..reinstated, minutes: 0 }, Answer { ..reinstated, was_early_when_marked: true })
   expect broken_rule(struck, "ann", state => state.answers.put(("c", 1), rewritten))
     .contains("never lost")
 }

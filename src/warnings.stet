@@ -62,7 +62,10 @@ pub proof fn once_early_is_always_warned_of(evidence: Evidence, witness: Id, top
   require needs.required_topics(evidence).has(topic.id)
   require not was_admitted(evidence.answers, topic.id)
   require every answer in evidence.answers {
-    answer.witness != witness or answer.topic != topic.id or answer.is_early or answer.is_struck
+    answer.witness != witness
+      or answer.topic != topic.id
+      or answer.was_early_when_marked
+      or answer.is_struck
   }
 
   claim any point in unasked(evidence, witness) { point.topic == topic.id }

@@ -112,8 +112,12 @@ test "an early refusal is listed like any other, and can't be marked as one" wit
     expect court.mark("a denied x").body == listed
     expect court.get("answers").json_at("answers") == "[{listed}]"
 
-    flagged = `{"witness":"a","topic":"s","mark":"denied","is_early":true}`
-    expect court.junior.post("{court.case}/answers", flagged).status() == 400
+    for flagged in [
+      `{"witness":"a","topic":"s","mark":"denied","is_early":true}`,
+      `{"witness":"a","topic":"s","mark":"denied","was_early_when_marked":true}`,
+    ] {
+      expect court.junior.post("{court.case}/answers", flagged).status() == 400
+    }
   })
 }
 

@@ -12,21 +12,48 @@ pub spec fn State.answer(self, case_id: Str, number: Int) -> Answer? {
 
 // ## Marking
 
-// Stores the answer with whether it's early, and returns its number.
-pub fn State.add_answer(edit self, seat: Seat, take answer: Answer) -> Int {
+// This names its witness, so that an answer that's marked late can't be put down to the next one.
+pub data NewAnswer is Json {
+  witness: Id,
+  topic: Id,
+  mark: Mark,
+  reference: Reference = "",
+  words: Words = "",
+  minutes: Minutes? = none,  // If this is left out, it took as long as the outline allows.
+}
+
+// Returns the answer's number, and the answer as it's stored.
+pub fn State.add_answer(edit self, seat: Seat, new: NewAnswer) -> (Int, Answer) {
   spec count = (old @answers).count_in(:under(seat.case_id))
-  claim succeeds == (@hearing(seat).called().has(answer.witness) and count < 10_000)
+  spec listed = (old self).outline(seat).topics.first_where(each => each.id == new.topic)
+  claim succeeds
+    == (listed is not none and @hearing(seat).called().has(new.witness) and count < 10_000)
   claim if succeeds {
-    result == count + 1
-      and @answers.row((seat.case_id, result))
-        == Answer { ..answer, is_early: (old self).is_too_early(seat, answer) }
-      and @answers.differs_only_at(old @answers, (seat.case_id, result))
+    result.0 == count + 1
+      and @answers.row((seat.case_id, result.0)) == result.1
+      and @answers.differs_only_at(old @answers, (seat.case_id, result.0))
       and identical(self, State { ..old self, answers: @answers })
   } else {
     identical(self, old self)
   }
 
-  if @hearing(seat).stage(answer.witness) == :waiting {
+  claim if succeeds {
+    listed is some(asked)
+      and result.1 == Answer {
+        witness: new.witness,
+        topic: new.topic,
+        mark: new.mark,
+        reference: new.reference,
+        words: new.words,
+        minutes: new.minutes else asked.minutes,
+        was_early_when_marked: new.mark != :admitted
+          and any id in asked.preliminaries { not (old self).evidence(seat).established.has(id) },
+      }
+  }
+
+  topic = @topic(seat, new.topic)
+    else fail error.with_field(error.bad_request("isn't in the outline"), "topic")
+  if @hearing(seat).stage(new.witness) == :waiting {
     fail error.conflict("That witness hasn't been called.", code: "not_called")
   }
 
@@ -35,23 +62,29 @@ pub fn State.add_answer(edit self, seat: Seat, take answer: Answer) -> Int {
     fail error.conflict("A case has at most {max_answers} answers.", code: "too_many_answers")
   }
 
-  is_early = @is_too_early(seat, answer)
-  @answers.insert((seat.case_id, number), Answer { ..answer, is_early })
-  number
+  answer = Answer {
+    witness: new.witness,
+    topic: topic.id,
+    mark: new.mark,
+    reference: new.reference,
+    words: new.words,
+    minutes: new.minutes else topic.minutes,
+    was_early_when_marked: @is_early_if_marked_now(seat, new.mark, topic),
+  }
+
+  @answers.insert((seat.case_id, number), answer)
+  (number, answer)
 }
 
-// Whether this answer would deny or doubt a topic whose preliminaries aren't established yet.
-fn State.is_too_early(self, seat: Seat, answer: Answer) -> Bool {
+// The first of the two tests in early_refusals.stet.
+fn State.is_early_if_marked_now(self, seat: Seat, mark: Mark, topic: Topic) -> Bool {
   claim result
-    == (answer.mark != :admitted and any topic in @outline(seat).topics {
-      topic.id == answer.topic
-        and any id in topic.preliminaries { not @evidence(seat).established.has(id) }
-    })
+    == (mark != :admitted
+      and any id in topic.preliminaries { not @evidence(seat).established.has(id) })
 
   // Other writes wait while the evidence is worked out, so that's only done if it's needed.
-  if answer.mark == :admitted { return false }
-  topic = @topic(seat, answer.topic) else panic("an answer's topic is in the outline")
-  not (topic.preliminaries.is_empty() or @evidence(seat).has_preliminaries(topic))
+  if mark == :admitted or topic.preliminaries.is_empty() { return false }
+  not @evidence(seat).has_preliminaries(topic)
 }
 
 // ## Striking out and reinstating
