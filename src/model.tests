@@ -5,7 +5,7 @@ import ./closing { Citation, Citations, CitedTopic, Closing, Submission }
 import ./evidence { Answer, Mark }
 import ./hearing { Stage }
 import ./outline { Claim, Draft, Id, Kind, Line, Topic, Witness }
-import ./planner { Reason }
+import ./reasons { Reason }
 import ./progress { ClaimProgress, Progress, Status, TopicProgress, WitnessProgress }
 import ./prompts { Cue, CurrentWitness, Doubt, Fit, Prompt, Time }
 import ./striking { Conclusions }
@@ -262,9 +262,9 @@ fn Model.cues(self, witness: Id) -> List<Cue> {
 
 fn Model.time(self, witness: Witness, cues: [Cue]) -> Time {
   left = @minutes_left(witness.id)
-  planned = cues.sum(cue => cue.minutes)
+  wanted = cues.sum(cue => cue.minutes)
   can_wait = cues.filter(cue => cue.reason is :required | :optional).sum(cue => cue.minutes)
-  Time { left, planned, last_chances: planned - can_wait, is_short: planned > 0 and planned > left }
+  Time { left, wanted, urgent: wanted - can_wait, is_short: wanted > 0 and wanted > left }
 }
 
 pub fn Model.prompt(self) -> Prompt {

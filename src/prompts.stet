@@ -5,7 +5,7 @@ import ./forecast { Forecast }
 import ./hearing { Hearing, Stage }
 import ./needs
 import ./outline { Claim, Id, Kind, Line, Topic, Witness }
-import ./planner { Plan, Reason, reason_for }
+import ./reasons { Reason, reason_for, Reasons }
 import ./schedule { Schedule }
 import ./supply { Future }
 import ./timetable { Timetable }
@@ -18,10 +18,17 @@ pub data Cue { topic: Id, kind: Kind, text: Text, minutes: Int, reason: Reason, 
 pub data Doubt { topic: Id, kind: Kind, text: Text }
 pub data CurrentWitness { id: Id, name: Text, stage: Stage }
 
-// `left` is negative once the witness's time is overrun. `planned` is what it would take to ask all
-// that's worth asking them, including what waits on preliminaries that they can give, and
-// `last_chances` is the part of that which can't be left to a later witness.
-pub data Time { left: Int, planned: Int, last_chances: Int, is_short: Bool }
+// `left` is negative once the witness's time is overrun. `wanted` is what it would take to ask them
+// all that has a reason, including what waits on preliminaries that they can give, and `urgent` is
+// the part of that which can't be left to a later witness.
+pub data Time { left: Int, wanted: Int, urgent: Int, is_short: Bool }
+
+// The API fixes these two names. "planned" has nothing to do with the plan, which fits the time
+// that's left, and "last_chances" includes the precautions.
+pub Time is Json {
+  wanted as "planned"
+  urgent as "last_chances"
+}
 
 // `witness` is the one in the box, or else the next to be called. `topics` is all that can be put
 // to them now, best first, and `next` is the first of those. `revisit` is what they were
@@ -63,7 +70,7 @@ pub spec fn are_the_cues(future: Future, planned: [Id], cues: [Cue]) -> Bool {
 }
 
 pub fn Prompt.new(evidence: Evidence, hearing: Hearing) -> Prompt {
-  // Nothing is prompted before its preliminaries, whatever the planner would like.
+  // Nothing is prompted before its preliminaries, whatever its reason.
   claim every cue in result.topics { is_ready(evidence, cue.topic) }
   claim every doubt in result.revisit { is_ready(evidence, doubt.topic) }
   claim result.next == result.topics.first()
@@ -83,10 +90,10 @@ pub fn Prompt.new(evidence: Evidence, hearing: Hearing) -> Prompt {
   // No time is spent on what's been admitted.
   claim every cue in result.topics { not evidence.is_admitted(cue.topic) }
 
-  // A last chance only comes after a topic that can wait if there's time for that and not for it.
+  // An urgent topic only comes after one that can wait if there's time for that and not for it.
   claim every at, cue in result.topics {
-    not cue.reason.is_last_chance or every earlier in 0..at {
-      result.topics[earlier].reason.is_last_chance
+    not cue.reason.is_urgent or every earlier in 0..at {
+      result.topics[earlier].reason.is_urgent
         or (cue.fit == :no_time and result.topics[earlier].fit != :no_time)
     }
   }
@@ -105,14 +112,14 @@ pub fn Prompt.new(evidence: Evidence, hearing: Hearing) -> Prompt {
   id = hearing.upcoming(evidence.outline).first() else return Prompt {}
   witness = evidence.outline.witness(id) else panic("a witness who is called stays in the outline")
   forecast = Forecast(evidence, hearing)
-  plan = Plan(evidence, forecast)
+  reasons = Reasons(evidence, forecast)
   schedule = Schedule(evidence, forecast)
   planned = Timetable.of(evidence, forecast, schedule).first_topics()
-  topics = ready_cues(evidence, plan, id, planned, schedule.spare_topics())
+  topics = ready_cues(evidence, reasons, id, planned, schedule.spare_topics())
     .sorted_by(cue => (cue.fit == :no_time, Int(cue.reason)))
   Prompt {
     witness: CurrentWitness { id, name: witness.name, stage: hearing.stage(id) },
-    minutes: time_for(evidence, forecast, plan, witness),
+    minutes: time_for(evidence, forecast, reasons, witness),
     next: topics.first(),
     topics,
     revisit: doubts(evidence, id),
@@ -128,14 +135,14 @@ table fit_of(is_planned: Bool, is_spare: Bool) -> Fit {
 // `spare` has topics by their places in the outline.
 fn ready_cues(
   evidence: Evidence,
-  plan: Plan,
+  reasons: Reasons,
   witness: Id,
   planned: [Id],
   spare: Set<Int>,
 ) -> List<Cue> {
-  proved require identical(plan.future.evidence, evidence)
-  proved require plan.future.upcoming.first() == witness and plan.future.skipped is none
-  claim are_the_cues(plan.future, planned, result)
+  proved require identical(reasons.future.evidence, evidence)
+  proved require reasons.future.upcoming.first() == witness and reasons.future.skipped is none
+  claim are_the_cues(reasons.future, planned, result)
   claim every cue in result {
     is_ready(evidence, cue.topic) and not evidence.is_admitted(cue.topic)
   }
@@ -143,18 +150,18 @@ fn ready_cues(
   var cues = List<Cue>()
   for at, topic in evidence.outline.topics {
     invariant every cue in cues {
-      is_labeled(plan.future, planned, cue) and any done in evidence.outline.topics[..at] {
-        done.id == cue.topic and is_worth_asking(plan.future, planned, done)
+      is_labeled(reasons.future, planned, cue) and any done in evidence.outline.topics[..at] {
+        done.id == cue.topic and is_worth_asking(reasons.future, planned, done)
       }
     }
 
     invariant every done in evidence.outline.topics[..at] {
-      not is_worth_asking(plan.future, planned, done) or any cue in cues { cue.topic == done.id }
+      not is_worth_asking(reasons.future, planned, done) or any cue in cues { cue.topic == done.id }
     }
 
     if not (evidence.can_ask(witness, topic) and evidence.has_preliminaries(topic)) { continue }
     fit = fit_of(planned.has(topic.id), spare.has(at))
-    reason = plan.reason(topic.id)
+    reason = reasons.of_topic(topic.id)
     if reason is none and fit != :planned { continue }
 
     cues.push(Cue {
@@ -184,25 +191,25 @@ fn doubts(evidence: Evidence, witness: Id) -> List<Doubt> {
     .map(topic => Doubt { topic: topic.id, kind: topic.kind, text: topic.text })
 }
 
-fn time_for(evidence: Evidence, forecast: Forecast, plan: Plan, witness: Witness) -> Time {
-  proved require identical(plan.future.evidence, evidence)
+fn time_for(evidence: Evidence, forecast: Forecast, reasons: Reasons, witness: Witness) -> Time {
+  proved require identical(reasons.future.evidence, evidence)
 
   left = evidence.minutes_left(witness)
-  var planned = 0, last_chances = 0
+  var wanted = 0, urgent = 0
   for topic in evidence.outline.topics {
     if not evidence.can_ask(witness.id, topic) or forecast.soonest_for([topic.id]) != 0 { continue }
-    reason = plan.reason(topic.id) else continue
-    planned += topic.minutes
-    if reason.is_last_chance { last_chances += topic.minutes }
+    reason = reasons.of_topic(topic.id) else continue
+    wanted += topic.minutes
+    if reason.is_urgent { urgent += topic.minutes }
   }
 
-  Time { left, planned, last_chances, is_short: planned > max(left, 0) }
+  Time { left, wanted, urgent, is_short: wanted > max(left, 0) }
 }
 
-// The harm that the order of the prompts is there to prevent. Once no last chance is prompted, the
+// The harm that the order of the prompts is there to prevent. Once nothing urgent is prompted, the
 // witness can leave, and the later ones can still establish every claim that could be established.
 // They can do so on each line that could have, so she still has her fallbacks if one lets her down.
-pub proof fn leaving_after_last_chances_loses_no_claim(
+pub proof fn leaving_after_the_urgent_loses_no_claim(
   evidence: Evidence,
   hearing: Hearing,
   asserted: Claim,
@@ -213,7 +220,7 @@ pub proof fn leaving_after_last_chances_loses_no_claim(
   spec future = Future { evidence, upcoming: hearing.upcoming(evidence.outline) }
 
   require future.can_reach(line)
-  require every cue in Prompt(evidence, hearing).topics { not cue.reason.is_last_chance }
+  require every cue in Prompt(evidence, hearing).topics { not cue.reason.is_urgent }
 
   claim any each in asserted.lines { future.without_first().can_reach(each) }
   claim evidence.establishes(asserted) or future.without_first().can_reach(line)

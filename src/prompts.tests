@@ -91,11 +91,11 @@ test "before a witness is called, the prompt is for the next one, if there is on
 
 fn clerks_prompt(found: Evidence) -> Prompt { Prompt(found, hearing_after(found, ["clerk"])) }
 
-test "the time that's planned includes an exhibit that's still to come, unless it's blocked" {
+test "the time that's wanted includes an exhibit that's still to come, unless it's blocked" {
   expect clerks_prompt(sale_after([])).minutes
-    == Time { left: 10, planned: 7, last_chances: 6, is_short: false }
+    == Time { left: 10, wanted: 7, urgent: 6, is_short: false }
   expect clerks_prompt(sale_after(["clerk denied signature"])).minutes
-    == Time { left: 9, planned: 2, last_chances: 1, is_short: false }
+    == Time { left: 9, wanted: 2, urgent: 1, is_short: false }
 }
 
 test "a struck answer still uses up its witness's time, and running out hides nothing" {
@@ -103,7 +103,7 @@ test "a struck answer still uses up its witness's time, and running out hides no
     struck = Answer { ..answer_of("clerk admitted late struck"), minutes: Minutes(minutes) }
     prompt =
       clerks_prompt(Evidence(outline_of(sale_json), [struck, answer_of("driver denied handshake")]))
-    expect prompt.minutes == Time { left: 10 - minutes, planned: 7, last_chances: 6, is_short }
+    expect prompt.minutes == Time { left: 10 - minutes, wanted: 7, urgent: 6, is_short }
     expect prompt.topics.size == 3
   }
 }

@@ -1,5 +1,5 @@
 // What the remaining witnesses can supply, in the terms of the spec. Nothing here runs: it's what
-// forecast.stet and planner.stet are proved against, so it mustn't share their code.
+// forecast.stet and reasons.stet are proved against, so it mustn't share their code.
 part proofs/supply
 
 import ./evidence { Evidence, was_admitted }

@@ -194,7 +194,7 @@ test "the reports agree with the model throughout a trial" (seed: u64) {
 }
 
 // The harm that the order of the prompts is there to prevent.
-test "with time only for last chances, willing witnesses establish every claim that they can" (
+test "with time only for what's urgent, willing witnesses establish every claim that they can" (
   seed: u64,
 ) {
   var rng = random.new(seed), hearing = Hearing(), answers = List<Answer>()
@@ -204,7 +204,7 @@ test "with time only for last chances, willing witnesses establish every claim t
     hearing.call(Outline(draft), witness)
     loop {
       prompt = Prompt(Evidence(Outline(draft), answers), hearing)
-      cue = prompt.topics.first_where(each => each.reason.is_last_chance) else break
+      cue = prompt.topics.first_where(each => each.reason.is_urgent) else break
       answers.push(Answer { witness, topic: cue.topic, mark: :admitted, minutes: 1 })
     }
 

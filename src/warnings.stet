@@ -13,7 +13,7 @@ pub spec fn is_unasked(evidence: Evidence, witness: Id, topic: Topic) -> Bool {
     and not was_admitted(evidence.answers, topic.id)
 }
 
-// This doesn't ask the planner, so that a point can't be missed because the planner set it aside.
+// This uses neither the reasons nor the plan, so a point can't be missed because they set it aside.
 pub fn unasked(evidence: Evidence, witness: Id) -> List<Unasked> {
   claim every id: Id {
     (any point in result { point.topic == id }) == any topic in evidence.outline.topics {

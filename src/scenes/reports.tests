@@ -21,6 +21,13 @@ test "a barrister who follows the prompts is left with nothing unasked" with sce
   })
 }
 
+test "the prompt's minutes have the names that README.md gives them" with scenarios {
+  with_server(() => {
+    expect open_court().get("prompt").json_at("minutes")
+      == `{"left":10,"planned":7,"last_chances":6,"is_short":false}`
+  })
+}
+
 test "progress follows each answer and each strike" with scenarios {
   with_server(() => {
     court = open_court()

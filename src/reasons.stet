@@ -1,16 +1,18 @@
-// Which topics are worth putting to the current witness, and why.
+// Which topics are worth putting to the current witness, and why. Nothing here looks at minutes.
 import ./evidence { Evidence }
 import ./forecast { Forecast, Turn }
 import ./outline { Claim, Id }
 import ./supply { Future }
 
-// Why a topic is worth asking, with the most pressing first. A last chance is a topic that no later
-// witness can supply in time. A precaution is taken when a fallback would leave with this witness,
-// since a later one may let down the line ahead of it. If this witness can settle that line,
-// they're asked to, and otherwise they're asked the fallback. A time fallback has none of the
-// other reasons, but is in the timetable for this witness. The prompt adds those, since nothing
-// here looks at minutes.
-pub table Reason       | is_last_chance: Bool {
+// Why a topic is worth asking, in the order that they're prompted. A last chance is a topic that no
+// later witness can supply soon enough. A precaution is taken when a fallback would leave with this
+// witness, since a later one may let down the line ahead of it. If this witness can settle that
+// line, they're asked to, and otherwise they're asked the fallback. Last chances and precautions
+// are both urgent: they can't be left to a later witness.
+//
+// A time fallback has none of the other reasons, but is in the plan for this witness. The prompt
+// adds those.
+pub table Reason       | is_urgent: Bool {
   required_last_chance | true
   required_precaution  | true
   optional_last_chance | true
@@ -147,16 +149,21 @@ fn add_goals(
   }
 }
 
-pub type Plan { pub readonly future: ProofOnly<Future>, required: Deadlines, optional: Deadlines }
+// Each topic's reason, as the trial stands.
+pub type Reasons {
+  pub readonly future: ProofOnly<Future>,
+  required: Deadlines,
+  optional: Deadlines,
+}
   claim @required.are_right(@future, is_required: true)
   claim @optional.are_right(@future, is_required: false)
 
-pub fn Plan.new(evidence: Evidence, forecast: Forecast) -> Plan {
+pub fn Reasons.new(evidence: Evidence, forecast: Forecast) -> Reasons {
   proved require identical(forecast.future.evidence, evidence)
   claim identical(result.future, forecast.future)
 
   later = forecast.without_first(evidence)
-  Plan {
+  Reasons {
     future: forecast.future,
     required: Deadlines(evidence, forecast, later, is_required: true),
     optional: Deadlines(evidence, forecast, later, is_required: false),
@@ -173,8 +180,8 @@ pub spec fn reason_for(future: Future, id: Id) -> Reason? {
   if future.serves_main_line(is_required: false, id: id) { :optional } else { none }
 }
 
-// The most pressing reason to establish this topic now, or none if it's needless.
-pub fn Plan.reason(self, topic: Id) -> Reason? {
+// The first reason to establish this topic now, or none if it's needless.
+pub fn Reasons.of_topic(self, topic: Id) -> Reason? {
   proved require any each in @future.evidence.outline.topics { each.id == topic }
   proved require not @future.evidence.is_admitted(topic)
   claim result == reason_for(@future, topic)
