@@ -5,11 +5,11 @@ import ./closing { Citation, Citations, CitedTopic, Closing, Submission }
 import ./evidence { Answer, Mark }
 import ./hearing { Stage }
 import ./outline { Claim, Draft, Id, Kind, Line, Topic, Witness }
-import ./reasons { Reason }
+import ./plan { ClaimPlan, Slot, Plan }
 import ./progress { ClaimProgress, Progress, Status, TopicProgress, WitnessProgress }
 import ./prompts { Cue, CurrentWitness, Doubt, Fit, Prompt, Time }
+import ./reasons { Reason }
 import ./striking { Conclusions }
-import ./timetable { ClaimPlan, Slot, Timetable }
 import ./warnings { Unasked }
 
 // `called` has everyone who has been in the box and hasn't been uncalled since, and `questions` has
@@ -184,9 +184,9 @@ fn Model.picks(self) -> List<Pick> {
   if gain > 0 or (gain == 0 and second.size > first.size) { second } else { first }
 }
 
-pub fn Model.plan(self) -> Timetable {
+pub fn Model.plan(self) -> Plan {
   (picks, open) = (@picks(), @open_claims())
-  Timetable {
+  Plan {
     witnesses: @lay_out(goals_of(picks)) else panic("what was chosen fits"),
     claims: @draft.claims.map(each => {
       if picks.first_where(pick => pick.asserted == each) is some(pick) {

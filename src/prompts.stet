@@ -5,12 +5,12 @@ import ./forecast { Forecast }
 import ./hearing { Hearing, Stage }
 import ./needs
 import ./outline { Claim, Id, Kind, Line, Topic, Witness }
+import ./plan { Plan }
+import ./plan_search { PlanSearch }
 import ./reasons { Reason, reason_for, Reasons }
-import ./schedule { Schedule }
 import ./supply { Future }
-import ./timetable { Timetable }
 
-// A topic is `planned` if the timetable gives it to this witness, and `spare` if it would with one
+// A topic is `planned` if the plan gives it to this witness, and `spare` if it would with one
 // more line of an open claim.
 pub type Fit = planned | spare | no_time
 
@@ -78,7 +78,7 @@ pub fn Prompt.new(evidence: Evidence, hearing: Hearing) -> Prompt {
   // All that's worth asking the first witness is prompted, each for the right reason.
   spec future = Future { evidence, upcoming: hearing.upcoming(evidence.outline) }
   claim result.witness?.id == future.upcoming.first()
-  claim are_the_cues(future, Timetable(evidence, hearing).first_topics(), result.topics)
+  claim are_the_cues(future, Plan(evidence, hearing).first_topics(), result.topics)
 
   // Lack of time hides nothing, since `reason_for` doesn't look at anyone's minutes.
   claim every topic in evidence.outline.topics {
@@ -113,9 +113,9 @@ pub fn Prompt.new(evidence: Evidence, hearing: Hearing) -> Prompt {
   witness = evidence.outline.witness(id) else panic("a witness who is called stays in the outline")
   forecast = Forecast(evidence, hearing)
   reasons = Reasons(evidence, forecast)
-  schedule = Schedule(evidence, forecast)
-  planned = Timetable.of(evidence, forecast, schedule).first_topics()
-  topics = ready_cues(evidence, reasons, id, planned, schedule.spare_topics())
+  search = PlanSearch(evidence, forecast)
+  planned = Plan.of(evidence, forecast, search).first_topics()
+  topics = ready_cues(evidence, reasons, id, planned, search.spare_topics())
     .sorted_by(cue => (cue.fit == :no_time, Int(cue.reason)))
   Prompt {
     witness: CurrentWitness { id, name: witness.name, stage: hearing.stage(id) },

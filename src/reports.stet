@@ -3,10 +3,10 @@
 import server/http { Request, SignedIn }
 import server/verbs { Verbs }
 import ./closing { Closing }
+import ./plan { Plan }
 import ./progress { Progress }
 import ./prompts { Prompt }
 import ./state { database, State }
-import ./timetable { Timetable }
 
 pub fn add_routes(edit router: http.Router<Text>) {
   router.read("GET /cases/:id/prompt", show_prompt)
@@ -24,13 +24,13 @@ pub fn prompt_reply(state: State, caller: SignedIn<Text>, id: Str) -> Prompt {
   Prompt(state.evidence(seat), state.hearing(seat))
 }
 
-fn show_plan(caller: SignedIn<Text>, request: Request, id: Str) -> Timetable {
+fn show_plan(caller: SignedIn<Text>, request: Request, id: Str) -> Plan {
   database.read(request, state => plan_reply(state, caller, id))
 }
 
-pub fn plan_reply(state: State, caller: SignedIn<Text>, id: Str) -> Timetable {
+pub fn plan_reply(state: State, caller: SignedIn<Text>, id: Str) -> Plan {
   seat = state.seat(caller, id)
-  Timetable(state.evidence(seat), state.hearing(seat))
+  Plan(state.evidence(seat), state.hearing(seat))
 }
 
 fn show_progress(caller: SignedIn<Text>, request: Request, id: Str) -> Progress {

@@ -8,11 +8,11 @@ import ./outline {
   Claim, Claims, Draft, Id, Ids, Kind, Line, Lines, Minutes, Outline, Topic, Topics, Wording,
   Witness, Witnesses,
 }
+import ./plan { Plan }
 import ./progress { Progress }
 import ./prompts { Prompt }
 import ./samples { hearing_after }
 import ./striking { Changes }
-import ./timetable { Timetable }
 import ./warnings
 
 // ## Random outlines
@@ -159,7 +159,7 @@ pub fn random_step(edit rng: random.Rng, model: Model) -> Step {
 
 fn expect_agreement(model: Model, found: Evidence, hearing: Hearing) {
   expect Prompt(found, hearing) == model.prompt()
-  expect Timetable(found, hearing) == model.plan()
+  expect Plan(found, hearing) == model.plan()
   expect Progress(found, hearing) == model.progress()
   expect Closing(found) == model.closing()
   for witness in model.draft.witnesses {
@@ -271,9 +271,9 @@ fn crowded_trial(edit rng: random.Rng) -> Model {
 
 fn evidence_of(model: Model) -> Evidence { Evidence(Outline(model.draft), model.answers) }
 
-fn plan_of(model: Model) -> Timetable {
+fn plan_of(model: Model) -> Plan {
   found = evidence_of(model)
-  Timetable(found, hearing_after(found, model.called))
+  Plan(found, hearing_after(found, model.called))
 }
 
 test "the reports agree with the model when time is short" (seed: u64) {

@@ -6,10 +6,10 @@ import /src/closing { Closing }
 import /src/evidence { Answer }
 import /src/model { Step }
 import /src/outline { Draft, Minutes }
+import /src/plan { Plan }
 import /src/prompts { Prompt }
 import /src/samples { answer_of, draft_of, exhibit, fact, required, sale_json }
 import /src/striking { Changes }
-import /src/timetable { Timetable }
 
 pub fn restart() {
   kill()
@@ -179,7 +179,7 @@ pub fn Court.play(self, step: Step) -> Reply {
 pub fn Court.get(self, path: Str) -> Reply { @barrister.get("{@case}/{path}") }
 
 pub fn Court.outline(self) -> Draft { json.decode<Draft>(@get("outline").body) }
-pub fn Court.plan(self) -> Timetable { json.decode<Timetable>(@get("plan").body) }
+pub fn Court.plan(self) -> Plan { json.decode<Plan>(@get("plan").body) }
 pub fn Court.closing(self) -> Closing { json.decode<Closing>(@get("closing").body) }
 
 pub fn Court.answers(self) -> List<Answer> {

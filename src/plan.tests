@@ -3,7 +3,7 @@ import ./samples { draft_of, fact, optional, required }
 
 // Each claim's status and line, before anyone is called. There's one witness.
 fn summary(minutes: Int, topics: [Topic], claims: [Claim]) -> Text {
-  Timetable(Evidence(Outline(draft_of([minutes], topics, claims)), []), Hearing()).claims
+  Plan(Evidence(Outline(draft_of([minutes], topics, claims)), []), Hearing()).claims
     .map(each => copy "{each.status.name} {each.line.join("")}".trim())
     .join(", ")
 }
@@ -53,15 +53,14 @@ test "lines are ranked by all of their own work, with ties in their order" {
 }
 
 test "an empty outline has an empty plan" {
-  expect Timetable(Evidence(Outline.empty(), []), Hearing())
-    == Timetable { witnesses: [], claims: [] }
+  expect Plan(Evidence(Outline.empty(), []), Hearing()) == Plan { witnesses: [], claims: [] }
 }
 
 // a has 3 minutes and b has 2. The one claim needs x, which rests on s.
 fn passes_check(for_a: List<Id>, for_b: List<Id>, spare: [Int], line: List<Id> = ["x"]) -> Bool {
   topics = [fact("s", 2, ["a", "b"]), fact("x", 1, ["a", "b"], after: ["s"]), fact("p", 1, ["a"])]
   found = Evidence(Outline(draft_of([3, 2], topics, [required("one", [["x"]])])), [])
-  Timetable {
+  Plan {
     witnesses: [
       Slot { id: "a", topics: for_a, spare: spare[0] },
       Slot { id: "b", topics: for_b, spare: spare[1] },

@@ -1,10 +1,12 @@
-// The plan that the team sees: who is to be asked what, and which claims there's time for.
+// The plan: who is to be asked what, and which claims there's time for. plan_search.stet chooses
+// the lines, with layout.stet to give their topics out to the witnesses, and the result is checked
+// here.
 import json { Json }
 import ./evidence { Evidence }
 import ./forecast { Forecast }
 import ./hearing { Hearing }
 import ./outline { Claim, Id }
-import ./schedule { Schedule }
+import ./plan_search { PlanSearch }
 import ./supply { Future }
 
 // A claim that's open is either `planned`, or left out with `no_time`.
@@ -16,19 +18,19 @@ pub data Slot { id: Id, topics: List<Id>, spare: Int }
 // `line` is empty unless the claim is planned.
 pub data ClaimPlan { id: Id, status: Status, line: List<Id> = [] }
 
-pub data Timetable is Json { witnesses: List<Slot>, claims: List<ClaimPlan> }
+pub data Plan is Json { witnesses: List<Slot>, claims: List<ClaimPlan> }
 
 // The statuses are right as far as they can be without looking at minutes.
-pub spec fn is_claim_plan(future: Future, asserted: Claim, plan: ClaimPlan) -> Bool {
+pub spec fn is_claim_plan(future: Future, asserted: Claim, entry: ClaimPlan) -> Bool {
   is_established = future.evidence.establishes(asserted)
-  plan.id == asserted.id
-    and (plan.status == :established) == is_established
-    and (plan.status == :blocked)
+  entry.id == asserted.id
+    and (entry.status == :established) == is_established
+    and (entry.status == :blocked)
       == not (is_established or any line in asserted.lines { future.can_reach(line) })
-    and (plan.status == :planned or plan.line.is_empty())
+    and (entry.status == :planned or entry.line.is_empty())
 }
 
-pub fn Timetable.new(evidence: Evidence, hearing: Hearing) -> Timetable {
+pub fn Plan.new(evidence: Evidence, hearing: Hearing) -> Plan {
   spec future = Future { evidence, upcoming: hearing.upcoming(evidence.outline) }
   claim result.witnesses.map(slot => slot.id) == future.upcoming
   claim result.claims.size == evidence.outline.claims.size
@@ -36,29 +38,29 @@ pub fn Timetable.new(evidence: Evidence, hearing: Hearing) -> Timetable {
   claim result.can_be_followed(evidence)
 
   forecast = Forecast(evidence, hearing)
-  Timetable.of(evidence, forecast, Schedule(evidence, forecast))
+  Plan.of(evidence, forecast, PlanSearch(evidence, forecast))
 }
 
-pub fn Timetable.of(evidence: Evidence, forecast: Forecast, schedule: Schedule) -> Timetable {
+pub fn Plan.of(evidence: Evidence, forecast: Forecast, search: PlanSearch) -> Plan {
   proved require identical(forecast.future.evidence, evidence)
   claim result.can_be_followed(evidence)
 
-  timetable = Timetable {
+  plan = Plan {
     witnesses: List.filled_by(forecast.upcoming.size, turn => Slot {
       id: forecast.upcoming[turn],
-      topics: schedule.layout.given_to(turn).map(at => evidence.outline.topics[at].id),
-      spare: schedule.layout.spare[turn],
+      topics: search.layout.given_to(turn).map(at => evidence.outline.topics[at].id),
+      spare: search.layout.spare[turn],
     }),
-    claims: evidence.outline.claims.map(each => claim_plan(evidence, forecast, schedule, each)),
+    claims: evidence.outline.claims.map(each => claim_plan(evidence, forecast, search, each)),
   }
 
   // The search isn't proved, so its answer is checked.
-  if not timetable.is_sound(evidence) { panic("a plan can be followed") }
-  timetable
+  if not plan.is_sound(evidence) { panic("a plan can be followed") }
+  plan
 }
 
 // The topics for the witness in the box, or else for the next to be called.
-pub fn Timetable.first_topics(self) -> List<Id> {
+pub fn Plan.first_topics(self) -> List<Id> {
   claim @witnesses.is_empty() or result == @witnesses[0].topics
 
   if @witnesses.first() is some(slot) { slot.topics } else { [] }
@@ -67,7 +69,7 @@ pub fn Timetable.first_topics(self) -> List<Id> {
 fn claim_plan(
   evidence: Evidence,
   forecast: Forecast,
-  schedule: Schedule,
+  search: PlanSearch,
   asserted: Claim,
 ) -> ClaimPlan {
   proved require identical(forecast.future.evidence, evidence)
@@ -79,28 +81,28 @@ fn claim_plan(
     return ClaimPlan { id, status: :blocked }
   }
 
-  line = schedule.line_for(asserted) else return ClaimPlan { id, status: :no_time }
+  line = search.line_for(asserted) else return ClaimPlan { id, status: :no_time }
   ClaimPlan { id, status: :planned, line }
 }
 
 // ## Checking a plan
 
 // All of its topics, in the order that they're to be asked.
-pub fn Timetable.topics(self) -> List<Id> { @witnesses.flat_map(slot => slot.topics) }
+pub fn Plan.topics(self) -> List<Id> { @witnesses.flat_map(slot => slot.topics) }
 
 // If its topics are admitted in order and at their minutes, nothing comes before its preliminaries,
 // every planned claim is established, and no witness needs more than their time.
-pub spec fn Timetable.can_be_followed(self, evidence: Evidence) -> Bool {
+pub spec fn Plan.can_be_followed(self, evidence: Evidence) -> Bool {
   asked = @topics()
   (every at, id in asked {
     evidence.outline.topic(id) is some(topic)
       and every needed in topic.preliminaries { evidence.would_establish(asked, at, needed) }
   })
     and @claims.size == evidence.outline.claims.size
-    and (every at, plan in @claims {
-      plan.status != :planned
-        or ((any line in evidence.outline.claims[at].lines { line == plan.line })
-          and every id in plan.line { evidence.would_establish(asked, asked.size, id) })
+    and (every at, entry in @claims {
+      entry.status != :planned
+        or ((any line in evidence.outline.claims[at].lines { line == entry.line })
+          and every id in entry.line { evidence.would_establish(asked, asked.size, id) })
     })
     and every slot in @witnesses { slot.keeps_time(evidence) }
 }
@@ -118,7 +120,7 @@ pub fn Slot.keeps_time(self, evidence: Evidence) -> Bool {
   left >= 0 and left == @spare
 }
 
-fn Timetable.is_sound(self, evidence: Evidence) -> Bool {
+fn Plan.is_sound(self, evidence: Evidence) -> Bool {
   claim result == @can_be_followed(evidence)
 
   asked = @topics()
@@ -129,10 +131,10 @@ fn Timetable.is_sound(self, evidence: Evidence) -> Bool {
   }
 
   if @claims.size != evidence.outline.claims.size { return false }
-  for at, plan in @claims {
-    if plan.status != :planned { continue }
-    if not evidence.outline.claims[at].lines.any(line => line == plan.line) { return false }
-    if not are_all_before(established, plan.line, asked.size) { return false }
+  for at, entry in @claims {
+    if entry.status != :planned { continue }
+    if not evidence.outline.claims[at].lines.any(line => line == entry.line) { return false }
+    if not are_all_before(established, entry.line, asked.size) { return false }
   }
 
   @witnesses.all(slot => slot.keeps_time(evidence))

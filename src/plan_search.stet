@@ -40,14 +40,14 @@ fn choose(workload: Workload, goals: [Goal], rank: fn(Candidate) -> Int) -> Choi
   choice
 }
 
-pub type Schedule {
+pub type PlanSearch {
   workload: Workload,
   goals: List<Goal>,
   choice: Choice,
   pub readonly layout: Layout,
 }
 
-pub fn Schedule.new(evidence: Evidence, forecast: Forecast) -> Schedule {
+pub fn PlanSearch.new(evidence: Evidence, forecast: Forecast) -> PlanSearch {
   workload = Workload(evidence, forecast)
   var goals = List<Goal>()
   for each in evidence.outline.claims {
@@ -63,14 +63,14 @@ pub fn Schedule.new(evidence: Evidence, forecast: Forecast) -> Schedule {
     (shortest.required, shortest.optional) > (preferred.required, preferred.optional)
   choice = if is_shortest_better { shortest } else { preferred }
   laid_out = workload.lay_out(choice.work) else panic("a line is only chosen if it all fits")
-  Schedule { workload, goals, choice, layout: laid_out }
+  PlanSearch { workload, goals, choice, layout: laid_out }
 }
 
-pub fn Schedule.line_for(self, asserted: Claim) -> read Line? { @choice.lines.get(asserted.id) }
+pub fn PlanSearch.line_for(self, asserted: Claim) -> read Line? { @choice.lines.get(asserted.id) }
 
 // The places of the topics that the first witness could get, if some one line of an open claim were
 // added to the plan. That may be a topic from another line, which the new work displaces.
-pub fn Schedule.spare_topics(self) -> Set<Int> {
+pub fn PlanSearch.spare_topics(self) -> Set<Int> {
   var places = Set<Int>()
   for goal in @goals {
     for candidate in goal.candidates {
