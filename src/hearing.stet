@@ -8,6 +8,7 @@ import ./warnings { Unasked }
 pub type Stage = waiting | in_the_box | finished
 
 pub type Hearing { pub readonly in_the_box: Id? = none, pub readonly finished: List<Id> = [] }
+  // Calling the next witness is no way round finishing with this one.
   claim every method except [finish, uncall] {
     old @in_the_box is none or @in_the_box == old @in_the_box
   }
@@ -72,8 +73,6 @@ pub fn Hearing.upcoming(self, outline: Outline) -> List<Id> {
 
 // Witnesses may be called out of order, and one who has finished may be recalled.
 pub fn Hearing.call(edit self, outline: Outline, witness: Str) {
-  // Calling the next witness is no way round finishing with this one.
-  claim if old @in_the_box is some(earlier) { @in_the_box == earlier }
   claim every id: Id {
     @stage(id) == if succeeds and id == witness { :in_the_box } else { (old self).stage(id) }
   }

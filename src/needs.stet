@@ -2,28 +2,14 @@
 import ./evidence { Evidence }
 import ./outline { Claim, Id, Topic }
 
-// The topics on any line of a claim that isn't established, and their preliminaries.
-pub fn needed_topics(evidence: Evidence) -> Set<Text> {
+pub type Scope = all_claims | required_claims
+
+// The topics on any line of a claim in this scope that isn't established, and their preliminaries.
+pub fn needed_topics(evidence: Evidence, scope: Scope) -> Set<Text> {
   claim every id: Id {
     result.has(id)
       == ((any each in evidence.outline.claims {
-        not evidence.establishes(each) and any line in each.lines { line.has(id) }
-      })
-        or any topic in evidence.outline.topics {
-          result.has(topic.id) and topic.preliminaries.has(id)
-        })
-  }
-
-  open = evidence.outline.claims.filter(each => not evidence.establishes(each))
-  with_preliminaries(evidence.outline.topics, topics_on_lines(open))
-}
-
-// The same, for the required claims alone.
-pub fn required_topics(evidence: Evidence) -> Set<Text> {
-  claim every id: Id {
-    result.has(id)
-      == ((any each in evidence.outline.claims {
-        each.is_required
+        (scope == :all_claims or each.is_required)
           and not evidence.establishes(each)
           and any line in each.lines { line.has(id) }
       })
@@ -32,7 +18,10 @@ pub fn required_topics(evidence: Evidence) -> Set<Text> {
         })
   }
 
-  open = evidence.outline.claims.filter(each => each.is_required and not evidence.establishes(each))
+  open = evidence.outline.claims.filter(each => {
+    (scope == :all_claims or each.is_required) and not evidence.establishes(each)
+  })
+
   with_preliminaries(evidence.outline.topics, topics_on_lines(open))
 }
 

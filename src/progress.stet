@@ -62,7 +62,8 @@ pub fn Progress.new(evidence: Evidence, hearing: Hearing) -> Progress {
   claim lists_all(evidence.outline.topics, :exhibit, result.exhibits)
   claim every each in result.facts + result.exhibits {
     each.is_needed
-      == (needs.needed_topics(evidence).has(each.id) and not evidence.established.has(each.id))
+      == (needs.needed_topics(evidence, :all_claims).has(each.id)
+        and not evidence.established.has(each.id))
   }
 
   claim result.claims.size == evidence.outline.claims.size
@@ -71,7 +72,7 @@ pub fn Progress.new(evidence: Evidence, hearing: Hearing) -> Progress {
     }
 
   forecast = Forecast(evidence, hearing)
-  needed = needs.needed_topics(evidence)
+  needed = needs.needed_topics(evidence, :all_claims)
   var facts = List<TopicProgress>(), exhibits = List<TopicProgress>()
   for topic in evidence.outline.topics {
     progress = topic_progress(evidence, forecast, topic, needed.has(topic.id))

@@ -180,7 +180,7 @@ fn ready_cues(
 fn doubts(evidence: Evidence, witness: Id) -> List<Doubt> {
   claim every doubt in result { is_ready(evidence, doubt.topic) }
 
-  needed = needs.needed_topics(evidence)
+  needed = needs.needed_topics(evidence, :all_claims)
   evidence.outline.topics
     .filter(topic => {
       evidence.mark_unless_early(witness, topic) == :uncertain

@@ -18,12 +18,12 @@ pub fn unasked(evidence: Evidence, witness: Id) -> List<Unasked> {
   claim every id: Id {
     (any point in result { point.topic == id }) == any topic in evidence.outline.topics {
       topic.id == id
-        and needs.required_topics(evidence).has(id)
+        and needs.needed_topics(evidence, :required_claims).has(id)
         and is_unasked(evidence, witness, topic)
     }
   }
 
-  required = needs.required_topics(evidence)
+  required = needs.needed_topics(evidence, :required_claims)
   evidence.outline.topics
     .filter(topic => required.has(topic.id) and evidence.can_ask(witness, topic))
     .map(topic => Unasked {
@@ -44,7 +44,7 @@ pub proof fn early_refusal_is_still_warned_of(
 ) {
   require evidence.outline.topics.has(topic)
   require topic.witnesses.has(witness) and topic.preliminaries.has(needed)
-  require needs.required_topics(evidence).has(topic.id)
+  require needs.needed_topics(evidence, :required_claims).has(topic.id)
   require not was_admitted(evidence.answers, topic.id)
   require every at, answer in evidence.answers {
     answer.witness != witness or answer.topic != topic.id or every earlier in 0..at {
@@ -59,7 +59,7 @@ pub proof fn early_refusal_is_still_warned_of(
 // whichever answers are struck out by then.
 pub proof fn once_early_is_always_warned_of(evidence: Evidence, witness: Id, topic: Topic) {
   require evidence.outline.topics.has(topic) and topic.witnesses.has(witness)
-  require needs.required_topics(evidence).has(topic.id)
+  require needs.needed_topics(evidence, :required_claims).has(topic.id)
   require not was_admitted(evidence.answers, topic.id)
   require every answer in evidence.answers {
     answer.witness != witness
