@@ -2,18 +2,9 @@
 // development build is many times slower. Start tmp/main from `stet build` on an empty DATA, then:
 //
 //     URL=http://127.0.0.1:8080 stet run slow/plan_speed.stet
-import json { Json }
-import settings
+import json
 import web
-
-data Witness { id: Text, name: Text = "A witness", minutes: Int }
-data Topic { id: Text, text: Text = "A topic", witnesses: List<Text>, preliminaries: List<Text> }
-data Claim { id: Text, text: Text = "A claim", lines: List<List<Text>> }
-data Outline is Json { witnesses: List<Witness>, topics: List<Topic>, claims: List<Claim> }
-
-fn ids(prefix: Str, from: Int, count: Int) -> List<Text> {
-  List.filled_by(count, i => "{prefix}{from + i}")
-}
+import /test/client { chained_topics, Claim, ids, join_and_open_case, Outline, send, Witness }
 
 // The first claim uses every minute, on all but the last topic. Each line of the others needs that
 // one too, so it's only found not to fit once all the rest has been given out.
@@ -24,20 +15,12 @@ fn crowded_outline(witness_count: Int, topic_count: Int, claim_count: Int) -> Ou
     witnesses: List.filled_by(witness_count, i => {
       Witness { id: witnesses[i], minutes: min(share, last - share * i) }
     }),
-    topics: List.filled_by(topic_count, i => {
-      Topic { id: "t{i}", witnesses, preliminaries: ids("t", max(i - 10, 0), min(i, 10)) }
-    }),
+    topics: chained_topics(topic_count, witnesses),
     claims: List.filled_by(claim_count, i => {
       if i == 0 { return Claim { id: "c0", lines: [["t{last - 1}"]] } }
       Claim { id: "c{i}", lines: List.filled_by(10, line => ids("t", i + line, 12) + ["t{last}"]) }
     }),
   }
-}
-
-// Fails unless the reply is a success.
-fn send(api: web.Client, method: Str, path: Url, body: Str = "") -> List<u8> {
-  sent: web.Body = if body.is_empty() { :empty } else { :bytes("application/json", body) }
-  api.request(path, web.Request { method, body: sent }).body
 }
 
 fn expect_within(api: web.Client, case: Str, outline: Outline, limit: Duration) {
@@ -52,12 +35,7 @@ fn expect_within(api: web.Client, case: Str, outline: Outline, limit: Duration) 
 }
 
 fn main() {
-  url = settings.url("URL") else panic("URL isn't set")
-  var api = web.Client { site: web.site(url) }
-  joined = send(api, "POST", "/join", `{"name":"ann","password":"a long password"}`)
-  api.auth = web.bearer_from_secret(json.parse(joined).at("token").text(), url)
-  case = json.parse(send(api, "POST", "/cases", `{"title":"Hale v Marsh"}`)).at("id").text()
-
+  (api, case) = join_and_open_case()
   expect_within(api, case, crowded_outline(20, 300, 100), 100ms)
   expect_within(api, case, crowded_outline(100, 2_000, 500), 10s)
 }

@@ -6,16 +6,12 @@ import settings
 import tasks
 import unix
 import web
+import ./client { chained_topics, Claim, ids, join_and_open_case, Outline, send, Witness }
 
 const witness_count = 100
 const topic_count = 2_000
 const claim_count = 500
 const answer_count = 10_000
-
-data Witness { id: Text, name: Text = "A witness", minutes: Int = 60 }
-data Topic { id: Text, text: Text = "A topic", witnesses: List<Text>, preliminaries: List<Text> }
-data Claim { id: Text, text: Text = "A claim", lines: List<List<Text>> }
-data Outline is Json { witnesses: List<Witness>, topics: List<Topic>, claims: List<Claim> }
 
 data Answer is Json {
   witness: Text = "w0",
@@ -36,29 +32,16 @@ fn start() -> exec.Child {
   server
 }
 
-fn ids(prefix: Str, from: Int, count: Int) -> List<Text> {
-  List.filled_by(count, i => "{prefix}{from + i}")
-}
-
-// Each topic needs the ten before it, so every conclusion rests on the first. As JSON, this is just
-// under the limit of 2 MB.
+// As JSON, this is just under the limit of 2 MB.
 fn largest_outline() -> Outline {
   witnesses = ids("w", 0, witness_count)
   Outline {
-    witnesses: witnesses.map(id => Witness { id }),
-    topics: List.filled_by(topic_count, i => {
-      Topic { id: "t{i}", witnesses, preliminaries: ids("t", max(i - 10, 0), min(i, 10)) }
-    }),
+    witnesses: witnesses.map(id => Witness { id, minutes: 60 }),
+    topics: chained_topics(topic_count, witnesses),
     claims: List.filled_by(claim_count, i => {
       Claim { id: "c{i}", lines: List.filled_by(10, line => ids("t", 3 * i + 54 * line, 13)) }
     }),
   }
-}
-
-// Fails unless the reply is a success.
-fn send(api: web.Client, method: Str, path: Url, body: Str = "") -> List<u8> {
-  sent: web.Body = if body.is_empty() { :empty } else { :bytes("application/json", body) }
-  api.request(path, web.Request { method, body: sent, max_body: 100 << 20 }).body
 }
 
 fn is_conflict(api: web.Client, method: Str, path: Url, body: Str) -> Bool {
@@ -104,11 +87,8 @@ fn read_reports(api: web.Client, case: Str) {
 }
 
 fn main() {
-  url = settings.url("URL") else panic("URL isn't set")
-  var api = web.Client { site: web.site(url) }, server = start()
-  joined = send(api, "POST", "/join", `{"name":"ann","password":"a long password"}`)
-  api.auth = web.bearer_from_secret(json.parse(joined).at("token").text(), url)
-  case = json.parse(send(api, "POST", "/cases", `{"title":"Hale v Marsh"}`)).at("id").text()
+  var server = start()
+  (api, case) = join_and_open_case()
 
   outline = json.encode(largest_outline())
   _ = send(api, "PUT", "/cases/{case}/outline", outline)
