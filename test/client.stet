@@ -36,7 +36,9 @@ pub fn send(api: web.Client, method: Str, path: Url, body: Str = "") -> List<u8>
 // Joins the server at URL, and opens a case. Returns a client who is signed in, and the case's id.
 pub fn join_and_open_case() -> (web.Client, Text) {
   url = settings.url("URL") else panic("URL isn't set")
-  var api = web.Client { site: web.site(url) }
+
+  // The largest prompt takes a development build six seconds, which is too near the default of ten.
+  var api = web.Client { site: web.site(url), timeout: 30s }
   joined = send(api, "POST", "/join", `{"name":"ann","password":"a long password"}`)
   api.auth = web.bearer_from_secret(json.parse(joined).at("token").text(), url)
   case = json.parse(send(api, "POST", "/cases", `{"title":"Hale v Marsh"}`)).at("id").text()
