@@ -1,18 +1,34 @@
 # Witness Examination Planner
 
-An HTTP service that prompts a barrister's next topic from the answers just given. She saves an
-outline, and her junior marks each answer as admitted, denied or uncertain. The service drops
-needless questions, opens fallback lines, favors what no later witness can supply, fits it all to
-the court's time, and assembles the references for her closing speech.
+This HTTP service tells a barrister what to ask her witness next. She saves an outline of her case,
+and her junior marks each answer as admitted, denied or uncertain. The service drops needless
+questions, opens fallback lines, favors what no later witness can supply, fits it all to the court's
+time, and assembles the references for her closing speech.
 
-## Running it
+## What you can rely on
 
-`stet build` writes the server to `tmp/main`. It listens on `HOST` and `PORT` (127.0.0.1:8080), and
-keeps its data in the folder `DATA` (`data`).
+These things are proved, for any outline and any answers:
+- An exhibit is never prompted before its preliminaries are established.
+- Finishing with a witness always warns of the required points that they haven't been asked.
+- Striking out an answer reopens just what depended solely on it, and the closing doesn't cite it.
+- No route loses or rewrites an answer while its case exists, or lets the words of its topic change
+  while it's unstruck.
+- Someone who isn't on a case's team can't change it, or learn anything of it from its routes.
 
-Any member can use up the memory that all cases share. So set `JOIN_CODE` to a secret that's hard to
-guess, and give it only to people you trust. It needs at least 16 characters, and a shorter or empty
-one stops the server from starting. If it isn't set, anyone who can reach the server may join.
+Every plan is checked before it's shown, to see that it can be followed in the time. Which plan is
+chosen, the counts of minutes, the reading and writing of JSON, retries and surviving a crash are
+only tested. [The last section](#whats-proved-and-whats-tested) says just where the proofs stop.
+
+## Trying it
+
+Build the server, and start it on an empty folder. It prints `ready` once it's listening.
+
+```sh
+stet build
+DATA=$(mktemp -d) tmp/main
+```
+
+Then run this in another terminal. It needs curl 7.82 or later.
 
 ```sh
 api=http://127.0.0.1:8080
@@ -45,42 +61,170 @@ ann -X POST $case/answers/1/strike            # reopens the signature, the contr
 ann -X POST $case/answers/1/reinstate         # restores them
 ```
 
+## Running it
+
+The server listens on `HOST` and `PORT`, which default to 127.0.0.1 and 8080. It keeps its data in
+the folder `DATA`, which defaults to `data`.
+
+Members are trusted, so there's no quota on the memory that their cases share. Set `JOIN_CODE` to a
+secret that's hard to guess, and give it only to people you trust. It needs at least 16 characters,
+and a shorter or empty one stops the server from starting. If it isn't set, anyone who can reach the
+server may join.
+
+### Memory
+
+**Give the server 1 GB**, with `STET_MEMORY=1G`, and keep its stored cases under half of what you
+give it. Without that setting, it may use all that its container or machine has. These figures were
+measured on four cores, with a full team of 21 all asking for each report at once:
+
+| What was stored | At rest | At the peak | What was enough |
+|-|-|-|-|
+| 50 cases, each with 20 witnesses, 300 topics, 100 claims and 1,000 answers of 200 characters | 90 MB | 110 MB | 256 MB |
+| One case at [the limits](#limits), with 10,000 answers of the greatest length | 85 MB | 700 MB | 1 GB |
+
+With too little memory, reports get 500, 503 or 507. For the case at the limits, that happened to
+most of the closings with 512 MB, and to most reports of every kind with 256 MB. Outlines count
+too, since one of 2 MB can take 17 MB once it's stored.
+
+### Older data
+
+The server opens data that an earlier release saved, but there are three things to know.
+- **Take a backup before you upgrade.** A release from before early refusals were stored refuses to
+  start on today's data.
+- **A rewording from before reinstating was added isn't known of.** So check the topic's words
+  before you reinstate an answer that was struck out then.
+- **An answer from before early refusals were stored is judged by the second of
+  [their two tests](#early-refusals) alone.** So a reinstatement or a new outline can still make it
+  count as asked.
+
 ## The outline
 
 - **Witnesses** are in the order that they'll be called, each with the `minutes` allowed for them.
 - **Topics** are facts, or exhibits if `kind` is `exhibit`. Each lists the `witnesses` who know it
   and any `preliminaries`, which are topics that come earlier in the list. A fact that's drawn from
-  a document has that exhibit as a preliminary. A topic takes 1 minute unless `minutes` says more.
+  a document has that exhibit as a preliminary. A topic takes 1 minute unless it has `minutes`.
 - **Claims** have `lines`, each a list of topics that together establish the claim. The first is
   preferred, and the rest are fallbacks. A claim is required unless `is_required` is false. List
   them in order of importance.
 
-The outline can be replaced during the trial. But a topic that has an unstruck answer has to keep
+The outline can be replaced during the trial, as long as it keeps each witness who is in the box or
+finished, and each topic that has an answer. A topic that has an unstruck answer also has to keep
 its `text` and its `kind`, even to mend a typo. An outline that changes either gets 409
 `topic_in_use`, with a message that names the topic's id, and nothing is saved. The topic's other
 fields and its place in the list may change, and so may its words once its answers are struck out.
 
-An answer can't be reinstated while its topic has another `text` or `kind` than when it was given.
-That gets 409 `topic_reworded`, and it stays struck out. Put both back exactly, or mark the answer
-again. **A rewording from before reinstating was added isn't known of**, so check the topic's words
-before you reinstate an answer that was struck out then.
-
 A witness may be renamed at any time, but **answers follow the id**, and not the name. If you swap
 two witnesses' ids, or give one's id to someone else, their answers are put down to that person.
 
+## Witnesses
+
+One witness is in the box at a time. They can be called in any order, and recalled.
+
+Finishing with a witness lists as `unasked` the required points that they know and haven't been
+asked, and that nobody has admitted. The reply is a 409, and the witness stays, unless the body's
+`leave_unasked` has the id of each. A *required point* is a topic on any line of a required claim
+that isn't established, or a preliminary that such a line rests on. That includes fallback lines and
+blocked ones, so the warning can name a topic that was never prompted.
+
+Uncalling empties the box with no warning. The witness is waiting again as if they'd never been
+called, even if they'd been finished with and recalled. Any other id gets 409 `not_in_the_box`, and
+a witness who has an answer, struck or not, gets 409 `has_answers`.
+
 ## Answers
 
-Each marking is an answer of its own, and a witness's last unstruck answer on a topic is the one that
-*stands*. Striking it out lets their earlier one stand again, so to correct a slip, strike it out
-before you mark it again. A reinstated answer keeps its place, so a later one still stands over it.
+Each marking is an answer of its own, and a witness's last unstruck answer on a topic is the one
+that *stands*. A topic is *established* when an admission of it stands and its preliminaries are
+established, in whichever order they were marked. One witness's denial doesn't undo another's
+admission, since that's for the court to weigh, and the closing shows both.
 
-A topic is *established* when an admission of it stands and its preliminaries are established, in
-whichever order they were marked. One witness's denial doesn't undo another's admission, since
-that's for the court to weigh, and the closing shows both. A denied or uncertain answer counts as
-asked, so its topic isn't prompted again for that witness, unless it came too early.
+An answer takes its topic's minutes unless it's marked with its own. A witness's time is used up by
+those minutes, even if the answer is struck out. The clock plays no part, so an adjournment uses
+none.
 
-A witness's time is used up by the minutes of their answers, struck ones included. The clock plays no
-part, so an adjournment uses none.
+### Striking out and reinstating
+
+Striking out an answer lets that witness's earlier one stand again, so to correct a slip, strike it
+out before you mark it again. The reply lists the `topics` and `claims` that are `reopened`, and
+those that are `restored`.
+
+Reinstating undoes a strike, and replies in the same way. The answer uses no more minutes, and keeps
+all that was marked, its number and its place, so a later one still stands over it. If it isn't
+struck out, nothing changes. It can't be reinstated while its topic has another `text` or `kind`
+than when it was given, which gets 409 `topic_reworded`. Put both back exactly, or mark it again.
+
+An answer may be marked twice, and striking out one copy leaves the other in the closing. So both
+replies have `same_reference`, even if nothing changed. It lists, in ascending order, the numbers of
+that witness's other unstruck answers, on any topic, whose `reference` is exactly this one's. It's
+empty if the reference is. Nothing else is struck. **A copy with no reference, or a differently
+typed one, isn't found.**
+
+### Early refusals
+
+A *refusal* is a denied or uncertain answer, on a fact or an exhibit. It counts as asked, so that
+its topic isn't prompted again for that witness, only if it passes both of these tests:
+1. Just before it was marked, all the preliminaries that its topic then had were established. No
+   later strike, reinstatement or outline changes whether that was so.
+2. Earlier admissions that still stand establish all of its preliminaries in the current outline.
+
+Otherwise it's *early*. The prompt, the plan, the progress report and the warning on finishing treat
+the topic as not yet put to that witness, and it isn't listed to `revisit`. The answer still uses
+its minutes, and the closing still cites it.
+
+## The prompt
+
+`GET /prompt` is for the `witness` in the box, or else the next to be called. `topics` has all that
+is worth asking them now, best first, and `next` is the first of those. `revisit` has what they were
+uncertain of and still matters.
+
+To say what's blocked or a last chance, the service supposes that the waiting witnesses come in the
+outline's order, that nobody is recalled, and that each admits every topic that they're listed for
+and haven't been asked. **That ignores their minutes**, so a claim can be open with no time left.
+
+Each topic has a `fit`. It's `planned` if [the plan](#the-plan) gives the topic to this witness,
+`spare` if it would with some one line of an open claim added, and otherwise `no_time`. Those with
+`no_time` go last, even if they're last chances. Within each of the two groups, topics are in the
+order of their `reason`, which is the first of these that fits, and then in the outline's order:
+
+| `reason` | The topic is |
+|-|-|
+| `required_last_chance` | On a required claim's first line that isn't blocked, and no later witness can supply it soon enough, whatever their minutes |
+| `required_precaution` | Guarding against the loss of a required claim's fallback, which would leave with this witness. It's on the line ahead of that if they can settle it, and otherwise it's a last chance on the fallback |
+| `optional_last_chance`, `optional_precaution` | The same, for an optional claim |
+| `time_fallback` | Planned for this witness, though it has none of the other reasons |
+| `required`, `optional` | On a claim's first line that isn't blocked, but a later witness could supply it |
+
+`minutes` compares the witness's time with what's worth asking them. It's null if no witness is
+left.
+
+| Field | What it is |
+|-|-|
+| `left` | The minutes that the outline allows them, less those of all their answers. It's negative once they've overrun |
+| `planned` | The minutes of all that's worth asking them, including topics that aren't prompted yet because they wait on preliminaries that this witness can give. **Despite its name, it doesn't come from the plan**: it counts topics that there's no time for, and leaves out a `time_fallback` |
+| `last_chances` | The part of `planned` that can't be left to a later witness, which is the last chances and the precautions too |
+| `is_short` | Whether `planned` is more than `left`, counting an overrun as 0 |
+
+## The plan
+
+`GET /plan` fits the open claims into the time that the witnesses have left. **It isn't always the
+best possible**, since another choice of lines or of witnesses may fit more. When time is short the
+earlier claims win, so list claims in order of importance. The plan is made afresh each time, so **a
+planned claim can become `no_time` even when every prompt is followed and admitted on time**.
+
+- `witnesses` has the one in the box and then those waiting, as `{id, topics, spare}`. `topics` is
+  in the order to ask them, and `spare` is the minutes that they'd have over.
+- `claims` has each claim as `{id, status, line}`. The status is `established`, `planned`, `no_time`
+  if it's open but left out, or `blocked`. Only a planned claim has a `line`.
+
+A line's *work* is its topics and every preliminary that they rest on, less what's admitted. A
+witness can take a topic if they're among its `witnesses_left` and their minutes left cover it,
+counting an overrun as 0. It's *due* at the last who can, and no later than the work that rests on
+it. Topics are given out soonest due first, and then in the outline's order. Each goes to the first
+witness who can take it, still has the minutes, and comes no earlier than the work that it rests on.
+The work *fits* if every topic gets a witness.
+
+The required claims, and then the optional ones, each get their first line whose work fits with all
+that's been chosen. A second plan tries each claim's lines from the fewest minutes of work to the
+most. It's used only if it has more required claims, or as many and more optional ones.
 
 ## Routes
 
@@ -101,72 +245,30 @@ it, the reply is 403 `bad_join_code`, whether or not the name is taken. Logging 
 | `PUT /outline` | barrister | Saves the outline |
 | `GET /outline` | team | Shows it |
 | `POST /witnesses/:witness/call` | barrister | Calls or recalls a witness |
-| `POST /witnesses/:witness/uncall` | barrister | Empties the box, with no warning. The witness is waiting again as if they'd never been called, even if they'd been finished with and recalled. Any other id gets 409 `not_in_the_box`, and a witness who has an answer, struck or not, gets 409 `has_answers` |
-| `POST /witnesses/:witness/finish` | barrister | Lists the required points still `unasked`. It's a 409, and the witness stays, unless `{leave_unasked}` has the id of each |
+| `POST /witnesses/:witness/uncall` | barrister | Undoes a call |
+| `POST /witnesses/:witness/finish` | barrister | Finishes with a witness, after the warning |
 | `POST /answers` | team | Marks `{witness, topic, mark}`, with an optional `reference`, `words` and `minutes` |
 | `GET /answers` | team | Lists the answers by number |
-| `POST /answers/:number/strike` | team | Strikes one out, and lists the `topics` and `claims` that are `reopened`, and those that are `restored` because an earlier answer stands again. `same_reference` lists the answers that may be copies of it |
-| `POST /answers/:number/reinstate` | team | Undoes a strike, and replies as one does. The answer keeps its number, its place and all that was marked, and uses no more minutes. If it isn't struck out, nothing changes |
-| `GET /prompt` | team | The `next` topic, all the `topics` worth asking now, uncertain answers to `revisit`, and the `minutes` left and planned |
-| `GET /plan` | team | The `topics` that fit each remaining witness's time, and the claims that those would establish |
-| `GET /progress` | team | Whether each claim, fact and exhibit is `established`, `open` or `blocked`, and which are still needed |
-| `GET /closing` | team | Each claim's best line, and the answers for and against each topic |
+| `POST /answers/:number/strike` | team | Strikes one out |
+| `POST /answers/:number/reinstate` | team | Undoes a strike |
+| `GET /prompt` | team | Shows [the prompt](#the-prompt) |
+| `GET /plan` | team | Shows [the plan](#the-plan) |
+| `GET /progress` | team | Shows whether each claim, fact and exhibit is `established`, `open` or `blocked`, and which are still needed |
+| `GET /closing` | team | Shows each claim's best line, and the answers for and against each topic |
 
-The two lists come in pages: pass a reply's `next` as `?from=`. A write that's retried with the same
-`Idempotency-Key` header is done once, and gets its first reply while the caller is still on the
-case. After that it gets 404, except that a retried removal of a junior or a case still gets its
-204. An error is `{error, message}`, with the `field` at fault.
+The lists of cases and answers come in pages, so pass a reply's `next` as `?from=` to get the next
+one. An error is `{error, message}`, with the `field` at fault.
 
-An answer may be marked twice, and striking out one copy leaves the other in the closing. So the
-reply to a strike or a reinstatement has `same_reference`, even if nothing changed. It lists, in
-ascending order, the numbers of that witness's other unstruck answers, on any topic, whose
-`reference` is exactly this one's. It's empty if the reference is. Nothing else is struck. **A copy
-with no reference, or a differently typed one, isn't found.**
+### Retrying a write
 
-Each prompt has a `fit`. It's `planned` if [the plan](#the-plan) gives the topic to this witness,
-`spare` if it would with some one line of an open claim added, and otherwise `no_time`. Those with
-`no_time` go last, even if they're last chances. Within each of the two groups, prompts are in the
-order of their `reason`, and then of the outline:
-
-| `reason` | The topic is |
-|-|-|
-| `required_last_chance` | On a required claim's first line that isn't blocked, and no later witness can supply it soon enough, whatever their minutes |
-| `required_precaution` | Guarding against the loss of a required claim's fallback, which would leave with this witness. It's on the line ahead of that if they can settle it, and otherwise it's a last chance on the fallback |
-| `optional_last_chance`, `optional_precaution` | The same, for an optional claim |
-| `time_fallback` | Planned for this witness, though it has none of the other reasons. The prompt's `minutes` leave it out |
-| `required`, `optional` | On a claim's first line that isn't blocked, but a later witness could supply it |
-
-A denied or uncertain answer, on a fact or an exhibit, only counts as asked if both are true:
-1. Just before it was marked, all the preliminaries that its topic then had were established. No
-   later strike, reinstatement or outline changes whether that was so.
-2. Earlier admissions that still stand establish all of its preliminaries in the current outline.
-
-Otherwise the prompt, the plan, the progress report and the warning on finishing treat the topic as
-not yet put to that witness, and it isn't listed to `revisit`. The answer still uses its minutes,
-and the closing still cites it. **An answer that was saved before the first test was added is judged
-by the second alone**, so a reinstatement or a new outline can still make it count as asked.
-
-## The plan
-
-`GET /plan` fits the open claims into the time that the witnesses have left. It's worked out afresh
-each time, and **it isn't always the best possible**: another choice of lines or of witnesses may
-fit more. When time is short the earlier claims win, so **list claims in order of importance**.
-
-- `witnesses` has the one in the box and then those waiting, as `{id, topics, spare}`. `topics` is
-  in the order to ask them, and `spare` is the minutes that they'd have over.
-- `claims` has each claim as `{id, status, line}`. The status is `established`, `planned`, `no_time`
-  if it's open but left out, or `blocked`. Only a planned claim has a `line`.
-
-A line's *work* is its topics and every preliminary that they rest on, less what's admitted. A
-witness can take a topic if they're among its `witnesses_left` and their minutes left cover it,
-counting an overrun as 0. It's *due* at the last who can, and no later than the work that rests on
-it. Topics are given out soonest due first, and then in the outline's order. Each goes to the first
-witness who can take it, still has the minutes, and comes no earlier than the work that it rests on.
-The work *fits* if every topic gets a witness.
-
-The required claims, and then the optional ones, each get their first line whose work fits with all
-that's been chosen. A second plan tries each claim's lines from the fewest minutes of work to the
-most. It's used only if it has more required claims, or as many and more optional ones.
+A write that's retried within a day, with the same `Idempotency-Key` header, is done only once. The
+retry gets the first reply, except in these cases:
+- A write that was refused runs again, so it may succeed this time. A finish that got 409 gets 200
+  once its points have been asked.
+- A reply of over 1 MiB isn't kept, so its retry gets 409 `already_done`. If the server's memory is
+  half full, the same goes for one of over 2,000 bytes.
+- Once the caller is off the case, or it's deleted, the retry gets 404. But a retried removal of a
+  junior or a case still gets its 204.
 
 ## Limits
 
@@ -175,162 +277,78 @@ most. It's used only if it has more required claims, or as many and more optiona
   and any list of ids in an outline has at most 100.
 - An outline is at most 2 MB as it's sent. Reading one fills in its defaults, so one that's within
   5% of the limit may be too large to send back as it is.
-- Members are trusted, so there's no quota on the memory that their cases share. An outline of 2 MB
-  can take 17 MB there.
+- An id has 1 to 40 letters, digits, hyphens or underscores. A title has at most 200 characters and
+  a reference 100. An outline's names and texts, and an answer's words, have at most 1,000.
+- Any `minutes` is from 0 to 100,000. A page has 50 items, unless `?limit=` asks for 1 to 200.
 
 ## What's proved, and what's tested
 
-### Proved, for any outline and any list of answers
+The gate is `stet prove --thorough` and then `stet test --thorough --scripts`.
+`stet prove --list-claims` prints the claims themselves.
 
-To say what's blocked or a last chance, the service supposes that the remaining witnesses come in
-order, that nobody is recalled, and that each admits every topic that they're listed for and haven't
-been asked. **That ignores their minutes**, so a claim can be open with no time left for it. With
-nobody in the box, the prompt is for the next of them.
+### Proved
 
-What's established:
-- A topic is established exactly when an admission of it stands and its preliminaries are
-  established. A claim is established exactly when every topic on one of its lines is.
-- A witness counts as asked about a topic exactly when an answer of theirs on it stands, unless it's
-  denied or uncertain and fails either of the two tests above. The first test's result is worked out
-  from the stored outline and answers as the answer is marked, and is stored with it.
-- The progress report calls a claim or a topic established exactly when it is, and blocked exactly
-  when the remaining witnesses can't establish it.
-- It lists each fact and each exhibit once, under its own kind. One is needed exactly when it isn't
-  established, and is on a line of a claim that isn't, or is a preliminary that such a line rests on.
-
-The prompt:
-- No exhibit or fact is prompted, or offered for revisiting, before its preliminaries are
-  established. A topic that's been admitted isn't prompted.
-- It has every topic that can be put to this witness now and has a `reason`, and no other. Each has
-  the first reason in the table above that fits. A topic is a last chance exactly when an open
-  claim's first line that isn't blocked would be lost if this witness weren't asked about it.
-- No reason but `time_fallback` depends on anyone's minutes, so lack of time hides no other prompt.
-- A prompt is `planned` exactly when the plan gives it to this witness. Those with `no_time` come
-  last, and each of the two groups is in the order of its reasons. Telling `spare` from `no_time`
-  is only tested.
-- If the witness leaves when no last chance or precaution is prompted, that blocks no claim, and no
-  line of an open claim. The later witnesses may still lack the time for it.
-
-The plan:
-- It lists the remaining witnesses and the claims, in order. A claim is `established` exactly when
-  it is, and `blocked` exactly when the remaining witnesses can't establish it. Which of the others
-  are planned, on which lines and with which witnesses, is only tested.
-
-Finishing with a witness:
-- The warning lists exactly the required points that they know and haven't been asked, and that
-  nobody has admitted. A *required point* is a topic on any line of a required claim that isn't
-  established, or a preliminary that such a line rests on.
-- That includes a required topic that they only denied or were uncertain of before anyone had
-  admitted one of its preliminaries. It also includes one whose answers from them all failed the
-  first test, under any later outline and whatever is struck out by then.
-- They're finished with exactly when the barrister has named every point in the warning. Calling
-  another witness doesn't replace them, and no other route can finish with one.
-- Calling a witness or finishing with one changes nobody else's stage, so nobody is put down as
-  finished without that warning.
-
-Uncalling:
-- It's refused exactly when the witness isn't in the box, or has an answer. Otherwise they're
-  waiting, and nobody else's stage changes. Nor do the outline and the answers.
-
-Striking out:
-- The answer with that number is struck, and nothing else that's stored changes. What's reported as
-  reopened is exactly the topics and claims that were established and no longer are, and what's
-  reported as restored is exactly those that weren't and now are.
-- `same_reference` has exactly the numbers that it should, in ascending order.
-- The same topics and claims are established as if the answer had never been given.
-- If it was its topic's only admission, no topic that rests on that one is established. Topics that
-  don't rest on it are untouched, and nothing is reopened while another admission of it stands.
-
-Reinstating:
-- It's refused exactly when there's no such answer, or the answer is struck out and its topic has
-  another text or kind than it was given for. Otherwise the answer is unstruck, and nothing else
-  that's stored changes. What's reopened and restored, and `same_reference`, are exact too.
-- An answer that's only just been struck out can always be reinstated. The outline, the answers and
-  the witnesses are then as they were, and those are all that reports and warnings are made from.
-
-The closing:
-- It cites every unstruck answer on the outline's topics once, as it was marked, and no struck one.
-  One that stands is listed under its own mark, and any other as superseded.
-- Each claim is shown as established exactly when it is. Its `line` is the first with the fewest
-  topics missing, and `missing` lists just those. The rest of the line has admissions to cite.
-
-### Proved of the stored data, for every route and job
-
-These are checked on every write too, except for the last.
-- Only a case's barrister changes its team, its outline or who is in the box, though a junior can
-  leave. Only its team marks, strikes or reinstates its answers. A deleted case leaves no rows.
-- While its case exists, an answer is never removed, and nothing about it changes except whether
-  it's struck out. Answers are numbered with no gaps, and each is from a witness who was called.
-- A witness leaves the box only by being finished with, or by being uncalled while they have no
-  answer. Nobody else goes back to waiting. Answered topics, and witnesses who are in the box or
-  finished, stay in the outline.
-- A topic keeps its text and its kind while it has an answer that isn't struck out.
-- An unstruck answer's topic has the text and kind that it had when the answer was marked, whatever
-  was struck, reworded or reinstated in between. For an answer that was struck out before
-  reinstating was added, that's the text and kind that it had at the upgrade.
-
-An answer is stored with the witness, topic, mark, reference and words that its route was given, and
-a strike or a reinstatement falls on the number that it was given. Finishing gets 200 just when the
-witness has left.
-
-Those rules aren't kept by refusing everything: the stored data is proved to take every outline,
-call, uncall, finish, answer and strike that it should. That the routes refuse no more is only
-tested.
-
-### Proved of outsiders
-
-- No reply or refusal from a route under `/cases/:id` depends on a case that the caller isn't on,
-  or on whether it exists. No such route copies anything from one to where they could see it.
-- `GET /cases` lists only the caller's cases, and `POST /cases` touches no other. That their pages
-  and ids give nothing away is only tested.
-- The access check lets the barrister do anything, lets her juniors do all that isn't reserved for
-  her, and refuses everyone else.
-- Only `POST /join` signs anyone up with a password, and only after the join code's check passes.
-  It passes exactly when the server has no code, or the check is given the same bytes. Reading the
-  setting and the header is only tested, and so is that no route makes an account in another way.
+- **Conclusions.** What's established, and what counts as asked, are exactly as described above. The
+  progress report is exact about what's established, blocked and needed, and lists each topic once.
+- **The prompt** has just the topics that can be asked now and have a reason, each with the right
+  one, and in the order of their groups and reasons. Nothing is prompted or offered to `revisit`
+  before its preliminaries, and no reason but `time_fallback` depends on minutes. A topic's `fit` is
+  `planned` exactly when the plan gives it to this witness. If the witness leaves when no last
+  chance or precaution is prompted, that blocks no line of an open claim.
+- **The plan** lists the remaining witnesses and the claims in order, and is exact about which
+  claims are established or blocked.
+- **Witnesses.** The warning lists exactly the required points that it should, including those that
+  were only refused early. A witness is finished with exactly when each is named, and by no other
+  route. Uncalling is refused exactly when it should be. Calling, uncalling or finishing with one
+  witness changes nobody else's stage.
+- **Strikes and reinstatements** are refused exactly when they should be, and change just that
+  answer. `reopened`, `restored` and `same_reference` are exact. A struck answer establishes no more
+  than if it had never been given, and reinstating it at once leaves the case as it was.
+- **The closing** cites each unstruck answer once, as it was marked, and no struck one. It shows
+  each claim on its first line with the fewest topics missing, and has admissions to cite for the
+  rest.
+- **The stored data.** No route or job lets anyone change what their role may not, or leaves rows of
+  a deleted case. An answer is stored as it was marked, under the next number, and only whether it's
+  struck out ever changes. A witness who has an answer never goes back to waiting. The outline keeps
+  the called witnesses and the answered topics, and an unstruck answer's topic has the text and kind
+  that it was given for, with the exception under [Older data](#older-data). The store also takes
+  every outline, call, uncall, finish, answer and ruling that it should.
+- **Outsiders.** No reply or refusal under `/cases/:id` depends on a case that the caller isn't on,
+  even on whether it exists. `GET /cases` lists only the caller's cases, and `POST /cases` touches
+  no other. Only `POST /join` signs anyone up with a password, and only once the join code matches.
 
 ### Where the proofs stop
 
 - They trust the store to keep its tables, and sign-in to say who is calling. They say nothing of
   timing, of a request that panics, or of data that's edited outside the server.
-- They start once a request is read. That the outline is saved just as it was sent, with all of its
-  preliminaries and lines, is only tested. So is that each route passes on what it was sent.
-- They end before the reply is sent. That a report is made from the case's stored answers and
-  witnesses, and the JSON that's sent, are only tested. So are the members' names in
-  `GET /cases/:id`, and the stored reply to a retried write.
+- They start once a request is read, and end before the reply is sent. So it's only tested that each
+  route passes on what it was sent and refuses no more, that an outline is saved just as it was
+  sent, and that a report is made from the case's stored answers and witnesses.
 - They're about the tables, and not the files. **A deleted case's words can stay in the `DATA`
   folder** for a day, or for two if they're in a reply that was stored for retries.
 - src/privacy.stet lists its routes by hand, so a new one isn't proved until it's added there.
 
-### Only checked as it runs
+### Checked on every call
 
-The limits on a barrister's cases, on a case's juniors and on an outline's size, and that an
-outline's ids fit together. That a report has read all of its case's answers, in the order of their
-numbers, is checked on every call.
-
-Every plan is checked before it's shown or prompted from, and the request fails if it's wrong. Each
-topic has to be one to put to its witness, and their minutes have to fit that witness's time and
-leave just what's `spare`. It's proved that if a plan passes, and its topics are admitted in order,
-then nothing comes before its preliminaries and every planned claim is established. That plans do
-pass, and the count of the minutes that a witness has used, are only tested.
-
-That proof is about one plan, followed to its end. The plan is made again after each answer, so **a
-planned claim can become `no_time` even when every prompt is followed and admitted on time**.
+- Every plan is checked before it's shown or prompted from, and the request fails if it's wrong.
+  Each topic has to be one to put to its witness, and has to fit their time. It's proved that if a
+  plan passes, and its topics are admitted in order, then nothing comes before its preliminaries and
+  every planned claim is established. That plans do pass is only tested.
+- The limits on cases, juniors and outlines are checked, and so is that an outline's ids fit
+  together and that a report has read all of its case's answers in order.
 
 ### Only tested
 
-- The minutes, which answers are to be revisited, the order of prompts that have the same reason and
-  of what's reopened and restored, the witnesses left, the progress report's lines, and the
-  reports' wording, such as a topic's text in the closing. Random trials compare every report in
-  full with a slow model, both directly and through the server. They have up to 5 witnesses and 9
-  topics, replace the outline, undo calls, mark answers late, and strike and reinstate them.
-- That the plan and each prompt's `fit` follow the rules above, in those trials and in others where
-  time is short. So is that optional claims never lessen how many required ones are planned.
-- That slipping an early denial or doubt into a trial changes no prompt, plan, progress report or
-  warning, whatever is later struck, reinstated or saved. That's if it takes no minutes, and is the
-  witness's first answer on the topic.
-- That a short join code stops the server, that a refused join tells nothing of the name, and that
-  the code reaches no reply, log or file.
-- That answers survive crashes and races, and the largest case.
-- That a prompt or a plan takes under 0.1 seconds with 20 witnesses, 300 topics and 100 claims, and
-  under ten at the limits. slow/plan_speed.stet times that, and is run by hand.
+- Random trials compare every report in full with a slow model, both directly and through the
+  server. They have up to 5 witnesses and 9 topics. They and some examples are all that checks which
+  claims are planned, on which lines and with which witnesses, `spare` against `no_time`, the counts
+  of minutes, what's to be revisited, the witnesses left, the progress report's lines, the reports'
+  wording, and any order that isn't named as proved above.
+- Other trials show that optional claims never lessen how many required ones are planned. They also
+  show that an early refusal changes no later prompt, plan, progress report or warning, if it takes
+  no minutes and is the witness's first answer on the topic.
+- Tests of the server cover its JSON, members' names, retries, crashes, races and the largest case,
+  and that the pages and ids of cases give nothing away. They cover reading the join code, that it
+  reaches no reply, log or file, and that no route makes an account in another way.
+- A prompt or a plan takes under 0.1 seconds with 20 witnesses, 300 topics and 100 claims, and under
+  ten at the limits. slow/plan_speed.stet times that, and is run by hand.
